@@ -1,0 +1,24 @@
+// What build systems tell the service. Every figure that it reports is worked out from these.
+
+// Names a project, an environment, a commit or a record. Each fits in a path with no escaping.
+pub type Id = Text
+  where is_id(it),
+    "must be 1 to 200 letters, digits or . _ - + : @, starting with a letter or digit"
+
+fn is_id(text: Str) -> Bool {
+  1 <= text.size <= 200
+    and (text[0].is_letter() or text[0].is_digit())
+    and text.bytes.all(byte => byte.is_letter() or byte.is_digit() or "._-+:@".bytes.has(byte))
+}
+
+pub type Stages = List<Id> where it.size <= 20
+
+// One repository, and the environments that its changes go through. `stages` are those that come
+// before production, in order.
+pub data Project { stages: Stages, production: Id }
+
+pub fn Project.environments(self) -> List<Id> {
+  var environments: List<Id> = copy @stages
+  environments.push(@production)
+  environments
+}

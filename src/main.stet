@@ -1,0 +1,48 @@
+// A service that matches commits to the deployments that first carried them. README.md describes
+// its API, and NOTES.md lists the rules that must always hold.
+
+import cores
+import settings
+import system
+import server/config
+import server/http
+import server/saved_state
+import ./access
+import ./projects
+import ./state { database }
+
+fn add_routes(edit router: http.Router<Text>) {
+  // Only a build system can call a route that writes, and only a caller with a token any other.
+  claim before http.Router.adds(_, route, _) {
+    route.entry is :staff or (route.entry is :credential and not route.writes)
+  }
+
+  projects.add_routes(edit router)
+}
+
+pub fn main() {
+  system.private_file_modes()  // so that this machine's other users can't read what it saves
+  host = settings.host("HOST") else "127.0.0.1"
+  port = settings.port("PORT") else 8080
+  tokens = access.tokens_from_settings()
+  http_config = http.Config { max_body: 65_536, staff_role: access.build_role }
+
+  // Check the settings first, since opening the data may upgrade it, and that can't be undone.
+  http_config.validate(host)
+  with saved_state.Store = database.open() {
+    cores.each(config.core_count(port), _ => {
+      http.serve(
+        host,
+        port,
+        http_config,
+        request => access.sign_in(tokens, request),
+        http.coded_errors,
+        router => {
+          add_routes(edit router)
+          router.health("/healthz", () => true)
+        },
+        store: database.upkeep(),
+      )
+    })
+  }
+}

@@ -1,0 +1,45 @@
+import server/scenarios { anonymous, kill, start }
+import ./scene { builder, is_refused, member, with_server, with_shop }
+
+with scenarios
+
+test "a project survives a crash" {
+  with_shop(() => {
+    kill()
+    start([])
+    expect member().get("/projects").json_at("projects")
+      == `[{"name":"shop","stages":["staging"],"production":"production"}]`
+  })
+}
+
+test "a project's stages can change, but not its production" {
+  with_shop(() => {
+    longer = `{"stages":["test","staging"],"production":"production"}`
+    expect builder().put("/projects/shop", longer).status() == 200
+    moved = builder().put("/projects/shop", `{"production":"staging"}`)
+    expect is_refused(moved, 409, "production_is_fixed")
+    expect member().get("/projects").json_at("projects.0.stages") == `["test","staging"]`
+  })
+}
+
+test "environments have plain names, and each is listed once" {
+  with_server(() => {
+    twice = builder().put("/projects/shop", `{"stages":["live"],"production":"live"}`)
+    expect is_refused(twice, 400, "repeated_environment")
+    for name in ["", "a/b", "..", "a b", "é", "a".repeat(201)] {
+      expect builder().put("/projects/shop", "\{\"production\":\"{name}\"}").status() == 400
+    }
+  })
+}
+
+test "only a build system writes, and a stranger can't read" {
+  with_shop(() => {
+    expect member().put("/projects/blog", `{"production":"live"}`).status() == 403
+    expect anonymous().put("/projects/blog", `{"production":"live"}`).status() == 401
+    expect anonymous().get("/projects").status() == 401
+    forger = anonymous().with_header("authorization", "Bearer [REDACTED]")
+    expect forger.get("/projects").status() == 401
+    expect builder().get("/projects").int_at("projects.size") == 1
+    expect anonymous().get("/healthz").status() == 200
+  })
+}

@@ -1,0 +1,29 @@
+// The stored data, and the rules that every change to it follows.
+import error
+import server/saved_state { Tx }
+import server/store
+import ./facts { Project }
+
+pub type State { pub projects: store.Table<Text, Project> = store.Table() }
+pub State is store.Tables
+
+pub const database = saved_state.Database<State>.new()
+
+pub fn State.project(self, name: Str) -> Project {
+  @projects.get(name) else fail error.not_found("there's no such project")
+}
+
+pub State is saved_state.Stored {
+  fn rules(before: State, after: State, edit tx: Tx) {
+    // A new table won't compile until it's listed here.
+    State { projects } = after
+
+    // Another production would give every change another lead time.
+    same_production = projects.all_changes(before.projects, (_, was, now) => {
+      was is none or now?.production == was?.production
+    })
+
+    kept_production = tx.keeps_rule("a project keeps its production", same_production)
+    proved require kept_production
+  }
+}

@@ -1,0 +1,22 @@
+// These break each rule in `State.rules` on purpose. The routes never do, so nothing else would
+// notice if a rule were weakened.
+
+fn sample_state() -> State {
+  var state = State {}
+  state.projects.insert("shop", Project { stages: [], production: "live" })
+  state
+}
+
+fn is_allowed(make_edit: fn(edit State)) -> Bool {
+  before = sample_state()
+  var after = copy before, tx = saved_state.fake_tx("ci", Moment.epoch())
+  make_edit(edit after)
+  saved_state.run_rules(before, after, edit tx)
+  tx.broken_rule is none
+}
+
+test "a project keeps its production" {
+  expect is_allowed(state => _ = state.projects.update("shop", it => it.stages = ["test"]))
+  expect not is_allowed(state => _ = state.projects.update("shop", it => it.production = "test"))
+  expect not is_allowed(state => state.projects.remove("shop"))
+}
