@@ -22,3 +22,14 @@ pub fn Project.environments(self) -> List<Id> {
   environments.push(@production)
   environments
 }
+
+pub type Parents = List<Id> where it.size <= 100
+pub type Title = Text where it.size <= 1_000
+
+// A parent needn't have been posted.
+pub data Commit { parents: Parents, committed_at: Moment, title: Title }
+
+// Two build systems may post one commit, and word its title differently.
+pub fn Commit.agrees_with(self, other: Commit) -> Bool {
+  Set.of(@parents) == Set.of(other.parents) and @committed_at == other.committed_at
+}

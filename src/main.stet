@@ -8,6 +8,7 @@ import server/config
 import server/http
 import server/saved_state
 import ./access
+import ./commits
 import ./projects
 import ./state { database }
 
@@ -18,6 +19,7 @@ fn add_routes(edit router: http.Router<Text>) {
   }
 
   projects.add_routes(edit router)
+  commits.add_routes(edit router)
 }
 
 pub fn main() {

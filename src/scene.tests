@@ -1,4 +1,5 @@
 // Helpers for tests that run the real server on a simulated network, disk and clock.
+import json
 import server/scenarios { Reply, TestClient, as_user }
 import ./main
 
@@ -29,4 +30,21 @@ pub fn with_shop(scene: fn()) {
 
 pub fn is_refused(reply: Reply, status: Int, code: Str) -> Bool {
   reply.status() == status and reply.text_at("error") == code
+}
+
+// The time, so many minutes into the day before a scene starts.
+pub fn at(minutes: Int) -> Moment { Moment.from_seconds(1_803_772_800 + minutes * 60) }
+
+pub fn post(path: Str, body: Str) -> Reply { builder().post("/projects/shop/{path}", body) }
+
+pub fn commit_json(id: Str, parents: [Text], minutes: Int) -> Text {
+  json.object().put("id", id).put("parents", parents).put("committed_at", at(minutes)).finish()
+}
+
+pub fn post_commits(commits: [Text]) -> Reply {
+  post("commits", "\{\"commits\":[{commits.join(",")}]}")
+}
+
+pub fn commit(id: Str, parents: [Text], minutes: Int) {
+  expect post_commits([commit_json(id, parents, minutes)]).status() == 200
 }

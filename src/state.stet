@@ -2,10 +2,25 @@
 import error
 import server/saved_state { Tx }
 import server/store
-import ./facts { Project }
+import ./facts { Commit, Project }
 
-pub type State { pub projects: store.Table<Text, Project> = store.Table() }
+// A project's name, and an id within that project.
+pub type RecordKey = (Text, Text)
+
+pub type State {
+  pub projects: store.Table<Text, Project> = store.Table(),
+  pub commits: store.Table<RecordKey, Commit, store.InMemory, CommitIndexes> = store.Table(),
+}
+
 pub State is store.Tables
+
+pub data CommitIndexes { pub parent: store.Index<RecordKey> }
+
+CommitIndexes is store.Indexes<RecordKey, Commit> {
+  fn add_keys(edit self, key: RecordKey, commit: Commit) {
+    for parent in commit.parents { @parent.add((key.0, parent)) }
+  }
+}
 
 pub const database = saved_state.Database<State>.new()
 
@@ -16,7 +31,7 @@ pub fn State.project(self, name: Str) -> Project {
 pub State is saved_state.Stored {
   fn rules(before: State, after: State, edit tx: Tx) {
     // A new table won't compile until it's listed here.
-    State { projects } = after
+    State { projects, commits } = after
 
     // Another production would give every change another lead time.
     same_production = projects.all_changes(before.projects, (_, was, now) => {
@@ -25,5 +40,9 @@ pub State is saved_state.Stored {
 
     kept_production = tx.keeps_rule("a project keeps its production", same_production)
     proved require kept_production
+
+    only_added = commits.all_old_rows(before.commits, _ => false)
+    kept_records = tx.keeps_rule("a record is never edited or removed", only_added)
+    proved require kept_records
   }
 }

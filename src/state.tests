@@ -1,9 +1,12 @@
 // These break each rule in `State.rules` on purpose. The routes never do, so nothing else would
 // notice if a rule were weakened.
 
+const noon = Moment.from_seconds(12 * 3600)
+
 fn sample_state() -> State {
   var state = State {}
   state.projects.insert("shop", Project { stages: [], production: "live" })
+  state.commits.insert(("shop", "a"), Commit { parents: [], committed_at: noon, title: "" })
   state
 }
 
@@ -19,4 +22,11 @@ test "a project keeps its production" {
   expect is_allowed(state => _ = state.projects.update("shop", it => it.stages = ["test"]))
   expect not is_allowed(state => _ = state.projects.update("shop", it => it.production = "test"))
   expect not is_allowed(state => state.projects.remove("shop"))
+}
+
+test "a commit is never edited or removed" {
+  child = Commit { parents: ["a"], committed_at: noon, title: "" }
+  expect is_allowed(state => state.commits.insert(("shop", "b"), child))
+  expect not is_allowed(state => state.commits.put(("shop", "a"), child))
+  expect not is_allowed(state => state.commits.remove(("shop", "a")))
 }

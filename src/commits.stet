@@ -1,0 +1,60 @@
+// The route that takes commits from build systems, in any order.
+import error
+import graph
+import json { Json }
+import server/http { Request, Response, Staff }
+import server/verbs { Verbs }
+import ./facts { Commit, Id, Parents, Title }
+import ./state { database, State }
+
+pub fn add_routes(edit router: http.Router<Text>) {
+  // Posting old history has to look through all that came after it.
+  router.with(http.Options { max_body: 2_000_000, cpu: 5s }, group => {
+    group.write("POST /projects/:project/commits", add)
+  })
+}
+
+// `parents` has no default, since leaving it out would pass for the start of history.
+data NewCommit is Json { id: Id, parents: Parents, committed_at: Moment, title: Title = "" }
+type NewCommits = List<NewCommit> where it.size <= 1_000
+data Batch is Json { commits: NewCommits }
+data Receipt is Json { added: Int, already_known: Int }
+
+fn add(caller: Staff<Text>, request: Request, project: Str, batch: Batch) -> Response {
+  database.write(request, caller, (state, _) => {
+    _ = state.project(project)
+    var added = List<Text>()
+    for position, new in batch.commits {
+      commit = Commit { parents: new.parents, committed_at: new.committed_at, title: new.title }
+      if state.commits.get((project, new.id)) is some(known) {
+        if known.agrees_with(commit) { continue }
+        fail error.conflict(
+          "commits[{position}] is already known, with other parents or another time",
+          code: "already_recorded",
+        )
+      }
+
+      state.commits.insert((project, new.id), commit)
+      added.push(new.id)
+    }
+
+    if has_cycle_through(state, project, added) {
+      fail error.conflict("a commit would be its own ancestor", code: "cycle")
+    }
+
+    http.json_of(200, Receipt { added: added.size, already_known: batch.commits.size - added.size })
+  })
+}
+
+// A cycle through these commits could only go through their descendants, and new commits seldom
+// have any but each other.
+fn has_cycle_through(state: State, project: Str, ids: [Text]) -> Bool {
+  var edges = List<(Text, Text)>()
+  descendants = graph.reachable(ids, id => {
+    children = state.commits.all_with_key(it => it.parent, (project, id)).map(row => row.key().1)
+    for child in children { edges.push((child, id)) }
+    children
+  })
+
+  graph.dependency_order(descendants.keys(), edges) is :cycle(_)
+}

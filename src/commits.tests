@@ -1,0 +1,47 @@
+import server/scenarios
+import ./scene { builder, commit, commit_json, is_refused, post, post_commits, with_shop }
+
+with scenarios
+
+test "a commit that's posted again is only added once" {
+  with_shop(() => {
+    merge = commit_json("m", ["a", "b"], 5)
+    expect post_commits([merge, merge]).body == `{"added":1,"already_known":1}`
+    again = post_commits([commit_json("m", ["b", "a"], 5), commit_json("a", [], 0)])
+    expect again.body == `{"added":1,"already_known":1}`
+  })
+}
+
+test "a batch that contradicts a known commit saves nothing" {
+  with_shop(() => {
+    commit("a", [], 0)
+    child = commit_json("b", ["a"], 1)
+    for other in [commit_json("a", ["z"], 0), commit_json("a", [], 1)] {
+      refused = post_commits([child, other])
+      expect is_refused(refused, 409, "already_recorded") and refused.contains("commits[1]")
+    }
+
+    expect post_commits([child]).int_at("added") == 1
+  })
+}
+
+test "a commit can't be its own ancestor" {
+  with_shop(() => {
+    expect is_refused(post_commits([commit_json("a", ["a"], 0)]), 409, "cycle")
+    pair = [commit_json("a", ["b"], 0), commit_json("b", ["a"], 0)]
+    expect is_refused(post_commits(pair), 409, "cycle")
+
+    commit("c", ["b"], 2)
+    commit("b", ["a", "a"], 1)
+    expect is_refused(post_commits([commit_json("a", ["c"], 0)]), 409, "cycle")
+    commit("a", [], 0)
+  })
+}
+
+test "a commit needs its parents and a project" {
+  with_shop(() => {
+    orphan = `{"commits":[{"id":"a","committed_at":"2027-01-01T00:00:00Z"}]}`
+    expect post("commits", orphan).status() == 400
+    expect builder().post("/projects/blog/commits", `{"commits":[]}`).status() == 404
+  })
+}
