@@ -1,4 +1,6 @@
 // What build systems tell the service. Every figure that it reports is worked out from these.
+import error
+import json { Json }
 
 // Names a project, an environment, a commit or a record. Each fits in a path with no escaping.
 pub type Id = Text
@@ -32,4 +34,21 @@ pub data Commit { parents: Parents, committed_at: Moment, title: Title }
 // Two build systems may post one commit, and word its title differently.
 pub fn Commit.agrees_with(self, other: Commit) -> Bool {
   Set.of(@parents) == Set.of(other.parents) and @committed_at == other.committed_at
+}
+
+pub type Status = succeeded | failed
+pub Status is Json
+
+// An attempt to have an environment run `commit`, which needn't have been posted. One that failed
+// leaves the environment as it was.
+pub data Deployment { environment: Id, commit: Id, status: Status, finished_at: Moment }
+
+// How far ahead of the server's clock a build system's may be.
+const clock_allowance = 5m
+
+// Records are never corrected, so one from the future would stay the latest until its time came.
+pub fn check_has_happened(time: Moment, now: Moment) {
+  if time > now + clock_allowance {
+    fail error.new(422, "that time is in the future", code: "in_the_future")
+  }
 }

@@ -9,6 +9,7 @@ import server/http
 import server/saved_state
 import ./access
 import ./commits
+import ./deployments
 import ./projects
 import ./state { database }
 
@@ -20,6 +21,7 @@ fn add_routes(edit router: http.Router<Text>) {
 
   projects.add_routes(edit router)
   commits.add_routes(edit router)
+  deployments.add_routes(edit router)
 }
 
 pub fn main() {

@@ -48,3 +48,26 @@ pub fn post_commits(commits: [Text]) -> Reply {
 pub fn commit(id: Str, parents: [Text], minutes: Int) {
   expect post_commits([commit_json(id, parents, minutes)]).status() == 200
 }
+
+pub fn get(path: Str) -> Reply { member().get("/projects/shop/{path}") }
+
+pub fn post_deployment(
+  id: Str,
+  head: Str,
+  minutes: Int,
+  environment: Str = "production",
+  status: Str = "succeeded",
+) -> Reply {
+  body = json.object().put("id", id).put("environment", environment).put("commit", head)
+  post("deployments", body.put("status", status).put("finished_at", at(minutes)).finish())
+}
+
+pub fn deploy(
+  id: Str,
+  head: Str,
+  minutes: Int,
+  environment: Str = "production",
+  status: Str = "succeeded",
+) {
+  expect post_deployment(id, head, minutes, environment, status).status() == 201
+}

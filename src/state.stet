@@ -2,7 +2,7 @@
 import error
 import server/saved_state { Tx }
 import server/store
-import ./facts { Commit, Project }
+import ./facts { Commit, Deployment, Project }
 
 // A project's name, and an id within that project.
 pub type RecordKey = (Text, Text)
@@ -10,6 +10,8 @@ pub type RecordKey = (Text, Text)
 pub type State {
   pub projects: store.Table<Text, Project> = store.Table(),
   pub commits: store.Table<RecordKey, Commit, store.InMemory, CommitIndexes> = store.Table(),
+  pub deployments: store.Table<RecordKey, Deployment, store.InMemory, DeploymentIndexes> =
+    store.Table(),
 }
 
 pub State is store.Tables
@@ -22,6 +24,14 @@ CommitIndexes is store.Indexes<RecordKey, Commit> {
   }
 }
 
+pub data DeploymentIndexes { pub time: store.Index<(Text, Moment)> }
+
+DeploymentIndexes is store.Indexes<RecordKey, Deployment> {
+  fn add_keys(edit self, key: RecordKey, deployment: Deployment) {
+    @time.add((key.0, deployment.finished_at))
+  }
+}
+
 pub const database = saved_state.Database<State>.new()
 
 pub fn State.project(self, name: Str) -> Project {
@@ -31,7 +41,7 @@ pub fn State.project(self, name: Str) -> Project {
 pub State is saved_state.Stored {
   fn rules(before: State, after: State, edit tx: Tx) {
     // A new table won't compile until it's listed here.
-    State { projects, commits } = after
+    State { projects, commits, deployments } = after
 
     // Another production would give every change another lead time.
     same_production = projects.all_changes(before.projects, (_, was, now) => {
@@ -42,6 +52,7 @@ pub State is saved_state.Stored {
     proved require kept_production
 
     only_added = commits.all_old_rows(before.commits, _ => false)
+      and deployments.all_old_rows(before.deployments, _ => false)
     kept_records = tx.keeps_rule("a record is never edited or removed", only_added)
     proved require kept_records
   }

@@ -3,10 +3,15 @@
 
 const noon = Moment.from_seconds(12 * 3600)
 
+fn deployment_at(finished_at: Moment) -> Deployment {
+  Deployment { environment: "live", commit: "a", status: :succeeded, finished_at }
+}
+
 fn sample_state() -> State {
   var state = State {}
   state.projects.insert("shop", Project { stages: [], production: "live" })
   state.commits.insert(("shop", "a"), Commit { parents: [], committed_at: noon, title: "" })
+  state.deployments.insert(("shop", "d1"), deployment_at(noon))
   state
 }
 
@@ -29,4 +34,11 @@ test "a commit is never edited or removed" {
   expect is_allowed(state => state.commits.insert(("shop", "b"), child))
   expect not is_allowed(state => state.commits.put(("shop", "a"), child))
   expect not is_allowed(state => state.commits.remove(("shop", "a")))
+}
+
+test "a deployment is never edited or removed" {
+  later = deployment_at(noon + 1h)
+  expect is_allowed(state => state.deployments.insert(("shop", "d2"), later))
+  expect not is_allowed(state => state.deployments.put(("shop", "d1"), later))
+  expect not is_allowed(state => state.deployments.remove(("shop", "d1")))
 }

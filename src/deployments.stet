@@ -1,0 +1,61 @@
+// The routes for deployments.
+import error
+import json { Json }
+import server/http { Request, Response, SignedIn, Staff }
+import server/verbs { Verbs }
+import ./facts { Deployment, Id, Status }
+import ./state { database }
+
+pub fn add_routes(edit router: http.Router<Text>) {
+  router.write("POST /projects/:project/deployments", add)
+  router.read("GET /projects/:project/deployments", list)
+}
+
+data DeploymentJson is Json {
+  id: Id,
+  environment: Id,
+  commit: Id,
+  status: Status,
+  finished_at: Moment,
+}
+
+fn to_json(id: Str, deployment: Deployment) -> DeploymentJson {
+  Deployment { environment, commit, status, finished_at } = deployment
+  DeploymentJson { id, environment, commit, status, finished_at }
+}
+
+fn add(caller: Staff<Text>, request: Request, project: Str, new: DeploymentJson) -> Response {
+  DeploymentJson { id, environment, commit, status, finished_at } = new
+  deployment = Deployment { environment, commit, status, finished_at }
+  database.write(request, caller, (state, tx) => {
+    environments = state.project(project).environments()
+    if state.deployments.get((project, id)) is some(known) {
+      if known == deployment { return http.json_of(200, new) }
+      fail error.conflict("another deployment has that id", code: "already_recorded")
+    }
+
+    // A misspelled production would otherwise go unnoticed, and its changes would wait forever.
+    if not environments.has(environment) {
+      fail error.new(422, "the project has no such environment", code: "unknown_environment")
+    }
+
+    facts.check_has_happened(finished_at, tx.now)
+    state.deployments.insert((project, id), deployment)
+    http.json_of(201, new)
+  })
+}
+
+type PageSize = Int where 1 <= it <= 1_000
+data Wanted is http.Query { cursor: Text = "", limit: PageSize = 100 }
+
+data DeploymentList { deployments: List<DeploymentJson>, next: Text? }
+DeploymentList is Json { writes_null = true }
+
+fn list(_: SignedIn<Text>, request: Request, project: Str, wanted: Wanted) -> DeploymentList {
+  database.read(request, state => {
+    _ = state.project(project)
+    newest_first = state.deployments.all_by(it => it.time).under(project).reversed()
+    page = newest_first.page(wanted.cursor, wanted.limit, ((_, id), row) => some(to_json(id, row)))
+    DeploymentList { deployments: page.items, next: page.next }
+  })
+}
