@@ -3,12 +3,15 @@ import error
 import json { Json }
 import server/http { Request, Response, SignedIn, Staff }
 import server/verbs { Verbs }
+import ./arrivals
 import ./facts { Deployment, Id, Status }
+import ./ledger { Ledger }
 import ./state { database }
 
 pub fn add_routes(edit router: http.Router<Text>) {
   router.write("POST /projects/:project/deployments", add)
   router.read("GET /projects/:project/deployments", list)
+  router.read("GET /projects/:project/deployments/:id", show)
 }
 
 data DeploymentJson is Json {
@@ -57,5 +60,23 @@ fn list(_: SignedIn<Text>, request: Request, project: Str, wanted: Wanted) -> De
     newest_first = state.deployments.all_by(it => it.time).under(project).reversed()
     page = newest_first.page(wanted.cursor, wanted.limit, ((_, id), row) => some(to_json(id, row)))
     DeploymentList { deployments: page.items, next: page.next }
+  })
+}
+
+data Contents is Json { deployment: DeploymentJson, introduced: List<Text> }
+
+fn show(_: SignedIn<Text>, request: Request, project: Str, id: Str) -> Contents {
+  database.read(request, state => {
+    deployment = error.found(state.deployments.get((project, id)))
+    ledger = Ledger(state, project)
+    position = ledger.attempts.find_where(attempt => attempt.id == id)
+      else panic("the ledger has each deployment")
+
+    carriers = arrivals.first_carriers(ledger, deployment.environment)
+    introduced = ledger.history.changes_where(commit => carriers[commit] == position)
+    Contents {
+      deployment: to_json(id, deployment),
+      introduced: introduced.map(change => ledger.history.ids[change.number]),
+    }
   })
 }

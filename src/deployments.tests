@@ -1,5 +1,5 @@
 import server/scenarios
-import ./scene { builder, deploy, get, is_refused, member, post_deployment, with_shop }
+import ./scene { builder, commit, deploy, get, is_refused, member, post_deployment, with_shop }
 
 with scenarios
 
@@ -36,5 +36,52 @@ test "a project's deployments are listed newest first, in pages" {
     expect builder().put("/projects/sho", `{"production":"live"}`).status() == 201
     expect member().get("/projects/sho/deployments").int_at("deployments.size") == 0
     expect member().get("/projects/blog/deployments").status() == 404
+  })
+}
+
+fn introduced(id: Str) -> Text { get("deployments/{id}").json_at("introduced") }
+
+test "a change is introduced to each environment by its first successful deployment there" {
+  with_shop(() => {
+    commit("a", [], 0)
+    commit("b", ["a"], 1)
+    commit("c", ["b"], 2)
+    deploy("staged", "c", 10, "staging")
+    deploy("broken", "c", 11, status: "failed")
+    deploy("first", "b", 12)
+    deploy("second", "c", 13)
+    deploy("again", "c", 14)
+    expect introduced("staged") == `["a","b","c"]` and introduced("broken") == "[]"
+    expect introduced("first") == `["a","b"]` and introduced("second") == `["c"]`
+    expect introduced("again") == "[]"
+    expect get("deployments/other").status() == 404
+  })
+}
+
+test "a hotfix introduces what's under it, and its merge doesn't introduce that again" {
+  with_shop(() => {
+    commit("base", [], 0)
+    deploy("d1", "base", 5)
+    commit("passenger", ["base"], 10)
+    commit("feature", ["passenger"], 11)
+    commit("fix", ["passenger"], 12)
+    deploy("hotfix", "fix", 15)
+    commit("merge", ["feature", "fix"], 20)
+    deploy("d2", "merge", 25)
+    expect introduced("hotfix") == `["passenger","fix"]`
+    expect introduced("d2") == `["feature","merge"]`
+  })
+}
+
+test "a deployment that's posted late takes its place by its time, and a tie goes by id" {
+  with_shop(() => {
+    deploy("d3", "b", 20)
+    commit("b", ["a"], 1)
+    commit("a", [], 0)
+    expect introduced("d3") == `["a","b"]`
+    deploy("late", "a", 10)
+    deploy("d2", "b", 20)
+    expect introduced("late") == `["a"]` and introduced("d2") == `["b"]`
+    expect introduced("d3") == "[]"
   })
 }

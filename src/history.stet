@@ -1,0 +1,70 @@
+// A project's commits, numbered so that each comes after its parents.
+import graph
+import ./ancestry { Ancestry }
+import ./facts { Commit }
+
+// Each list is by a commit's number.
+pub type History {
+  pub readonly ancestry: Ancestry,
+  pub readonly ids: List<Text>,
+
+  // This is none for a missing commit: one that a parent or a deployment names, but nobody posted.
+  pub readonly commits: List<Commit?>,
+  numbers: Map<Text, Size>,
+}
+
+// `deployed` has the commits that deployments name.
+pub fn History.new(posted: Map<Text, Commit>, deployed: [Text]) -> History {
+  var positions = Map<Text, Size>()
+  for id, _ in posted { _ = position_of(edit positions, id) }
+
+  var edges = List<List<Int>>()
+  for _, commit in posted {
+    edges.push(commit.parents.map(parent => Int(position_of(edit positions, parent))))
+  }
+
+  for id in deployed { _ = position_of(edit positions, id) }
+  edges.grow_to(positions.size, [])
+
+  order = graph.Graph.of_lists(edges).reverse_toposort() catch _ {
+    panic("a cycle is refused when it's posted")
+  }
+
+  var number_at = List<Size>.filled(order.size, 0)
+  for number, position in order { number_at[position] = number }
+
+  unordered_ids = positions.keys()
+  ids: List<Text> = order.map(position => unordered_ids[position])
+  for _, edit position in positions { position = number_at[position] }
+
+  History {
+    ancestry: Ancestry { parents: order.map(child => edges[child].map(at => number_at[at])) },
+    ids,
+    commits: ids.map(id => posted.get(id)),
+    numbers: positions,
+  }
+}
+
+// Gives an id the next position, unless it has one.
+fn position_of(edit positions: Map<Text, Size>, id: Str) -> Size {
+  next = positions.size
+  positions.get_or_insert(id, next)
+}
+
+pub fn History.number_of(self, id: Str) -> Size? { @numbers.get(id) }
+
+// A change is a commit that was posted.
+pub data Change { number: Size, committed_at: Moment }
+
+// Returns the changes that pass a test, oldest first.
+pub fn History.changes_where(self, is_wanted: fn(Size) -> Bool) -> List<Change> {
+  var changes = List<Change>()
+  for number, posted in @commits {
+    if posted is some(commit) and is_wanted(number) {
+      changes.push(Change { number, committed_at: commit.committed_at })
+    }
+  }
+
+  changes.sort_by(change => (change.committed_at, @ids[change.number][..]))
+  changes
+}
