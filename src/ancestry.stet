@@ -72,6 +72,42 @@ pub fn Ancestry.first_containing(self, heads: [Size?]) -> List<Size?> {
   first
 }
 
+// The positions from `start` up to `end`, which are none if `end` isn't the larger.
+pub data Span { start: Size, end: Size }
+
+// Returns, for each commit, whether it contains all of the `targets` that are in its own span.
+pub fn Ancestry.contains_all(self, targets: [Size], spans: [Span]) -> List<Bool> {
+  require spans.size == @parents.size
+
+  var has_all = List.filled(@parents.size, true)
+  for offset in 0..targets.size by 64 {
+    contained = @contained_bits(targets[offset..].first_items(64))
+    for commit, span in spans {
+      wanted = bits_below(span.end - offset) & ~bits_below(span.start - offset)
+      if (contained[commit] & wanted) != wanted { has_all[commit] = false }
+    }
+  }
+
+  has_all
+}
+
+// Returns, for each commit, a word with a bit set for each of the `targets` that it contains.
+fn Ancestry.contained_bits(self, targets: [Size]) -> List<u64> {
+  require targets.size <= 64
+
+  var bits = List.filled(@parents.size, u64(0))
+  for bit, target in targets { bits[target] |= u64(1) << bit }
+  for child, parents in @parents {
+    for parent in parents { bits[child] |= bits[parent] }
+  }
+
+  bits
+}
+
+fn bits_below(end: Int) -> u64 {
+  if end <= 0 { 0 } else if end >= 64 { u64.max_value() } else { (u64(1) << end) - 1 }
+}
+
 pub spec fn is_at_most(position: Size?, limit: Int) -> Bool { position is some(at) and at <= limit }
 
 spec fn Ancestry.is_sound(self, heads: [Size?], first: [Size?]) -> Bool {

@@ -9,3 +9,18 @@ test "the first head that contains a commit keeps it" {
   expect diamond.first_containing([1, none, 4, 3, 1]) == [0, 0, 2, 3, 2]
   expect diamond.first_containing([]) == [none, none, none, none, none]
 }
+
+test "a span of targets can cross words" {
+  // Commit 200 + n has the parents n and 199 + n, so it contains the first n + 1 of 200 roots.
+  parents = List.filled_by<List<Size>>(400, commit => {
+    if commit < 200 { [] } else if commit == 200 { [0] } else { [commit - 200, commit - 1] }
+  })
+
+  roots = List.filled_by<Size>(200, root => root)
+  span = Span { start: each(0, 1, 63, 64, 65, 199), end: each(0, 1, 63, 64, 65, 128, 129, 200) }
+  has_all = Ancestry { parents }.contains_all(roots, List.filled(400, span))
+  for commit in 0..400 {
+    (low, high) = if commit < 200 { (commit, commit + 1) } else { (0, commit - 199) }
+    expect has_all[commit] == (span.end <= span.start or (low <= span.start and span.end <= high))
+  }
+}

@@ -1,5 +1,33 @@
 // Which deployment first carried each commit to an environment.
+import ./gaps { Gap }
 import ./ledger { Attempt, Ledger }
+
+// `by` has the deployment's position in the ledger.
+pub type Arrival = not_yet | by(Size) | unknown
+
+pub type Arrivals {
+  pub readonly carriers: List<Size?>,  // see `first_carriers`
+  pub readonly gaps: List<Gap>,
+
+  // Whether a commit may have come sooner than `carriers` says, under a missing one.
+  is_doubtful: List<Bool>,
+}
+
+pub fn Arrivals.new(ledger: Ledger, environment: Str) -> Arrivals {
+  carriers = first_carriers(ledger, environment)
+  found = gaps.find(ledger, carriers)
+  is_doubtful = gaps.may_hide(ledger.history, found, commit => {
+    carrier = carriers[commit] else return found.size
+    found.partition_point(gap => gap.carrier < carrier)
+  })
+
+  Arrivals { carriers, gaps: found, is_doubtful }
+}
+
+pub fn Arrivals.of(self, commit: Size) -> Arrival {
+  if @is_doubtful[commit] { return :unknown }
+  :by(@carriers[commit] else return :not_yet)
+}
 
 // Whether, by the ancestry that was posted, a deployment brought a commit to an environment.
 pub spec fn carries(ledger: Ledger, attempt: Attempt, environment: Str, commit: Int) -> Bool {

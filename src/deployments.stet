@@ -3,7 +3,7 @@ import error
 import json { Json }
 import server/http { Request, Response, SignedIn, Staff }
 import server/verbs { Verbs }
-import ./arrivals
+import ./arrivals { Arrivals }
 import ./facts { Deployment, Id, Status }
 import ./ledger { Ledger }
 import ./state { database }
@@ -63,7 +63,18 @@ fn list(_: SignedIn<Text>, request: Request, project: Str, wanted: Wanted) -> De
   })
 }
 
-data Contents is Json { deployment: DeploymentJson, introduced: List<Text> }
+// With `unknown`, the deployment may have introduced more than is listed as `introduced`.
+type Certainty = known | unknown
+
+data Contents is Json {
+  deployment: DeploymentJson,
+  ancestry: Certainty,
+  introduced: List<Text>,
+
+  // It contains these, but so may an earlier deployment.
+  possibly_introduced: List<Text>,
+  missing_commits: List<Text>,
+}
 
 fn show(_: SignedIn<Text>, request: Request, project: Str, id: Str) -> Contents {
   database.read(request, state => {
@@ -72,11 +83,26 @@ fn show(_: SignedIn<Text>, request: Request, project: Str, id: Str) -> Contents 
     position = ledger.attempts.find_where(attempt => attempt.id == id)
       else panic("the ledger has each deployment")
 
-    carriers = arrivals.first_carriers(ledger, deployment.environment)
-    introduced = ledger.history.changes_where(commit => carriers[commit] == position)
+    history = ledger.history
+    arrivals = Arrivals(ledger, deployment.environment)
+    var introduced = List<Text>(), possibly_introduced = List<Text>()
+    for change in history.changes_where(commit => arrivals.carriers[commit] == position) {
+      is_certain = arrivals.of(change.number) is :by(_)
+      edit ids = if is_certain { introduced } else { possibly_introduced }
+      ids.push(history.ids[change.number])
+    }
+
+    missing = arrivals.gaps.filter(gap => gap.carrier == position)
     Contents {
       deployment: to_json(id, deployment),
-      introduced: introduced.map(change => ledger.history.ids[change.number]),
+      ancestry: if missing.is_empty() and possibly_introduced.is_empty() {
+        :known
+      } else {
+        :unknown
+      },
+      introduced,
+      possibly_introduced,
+      missing_commits: missing.map<Text>(gap => history.ids[gap.commit]).sorted(),
     }
   })
 }

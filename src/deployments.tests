@@ -85,3 +85,38 @@ test "a deployment that's posted late takes its place by its time, and a tie goe
     expect introduced("d3") == "[]"
   })
 }
+
+test "what's under a missing commit is unknown until that's posted" {
+  with_shop(() => {
+    commit("a", [], 0)
+    commit("c", ["b"], 2)
+    deploy("d1", "c", 10)
+    commit("d", ["c", "a"], 11)
+    deploy("d2", "d", 20)
+    first = get("deployments/d1")
+    expect first.text_at("ancestry") == "unknown" and first.json_at("missing_commits") == `["b"]`
+    second = get("deployments/d2")
+    expect second.text_at("ancestry") == "unknown" and second.json_at("missing_commits") == "[]"
+    expect introduced("d1") == `["c"]` and introduced("d2") == `["d"]`
+    expect second.json_at("possibly_introduced") == `["a"]`
+
+    commit("b", ["a"], 1)
+    expect introduced("d1") == `["a","b","c"]` and introduced("d2") == `["d"]`
+    for id in ["d1", "d2"] {
+      expect get("deployments/{id}").text_at("ancestry") == "known"
+    }
+  })
+}
+
+test "a missing commit can't hide its descendants, or a commit made after it was deployed" {
+  with_shop(() => {
+    deploy("d1", "lost", 10)
+    commit("child", ["lost"], 5)
+    commit("tied", [], 10)
+    commit("newer", [], 11)
+    commit("merge", ["child", "tied", "newer"], 12)
+    deploy("d2", "merge", 20)
+    expect introduced("d2") == `["child","newer","merge"]`
+    expect get("deployments/d2").json_at("possibly_introduced") == `["tied"]`
+  })
+}
