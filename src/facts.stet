@@ -43,6 +43,18 @@ pub Status is Json
 // leaves the environment as it was.
 pub data Deployment { environment: Id, commit: Id, status: Status, finished_at: Moment }
 
+// Undoes the deployment `deployment`, and has its environment run what `restores` deployed.
+pub data Rollback { deployment: Id, restores: Id, finished_at: Moment }
+
+// A rollback only goes back to what its environment has run, so it's never a change's first
+// delivery.
+pub fn Rollback.fits(self, undone: Deployment, restored: Deployment) -> Bool {
+  @restores != @deployment
+    and restored.status is :succeeded
+    and restored.environment == undone.environment
+    and restored.finished_at <= undone.finished_at <= @finished_at
+}
+
 // How far ahead of the server's clock a build system's may be.
 const clock_allowance = 5m
 

@@ -11,6 +11,7 @@ import ./access
 import ./commits
 import ./deployments
 import ./projects
+import ./rollbacks
 import ./state { database }
 
 fn add_routes(edit router: http.Router<Text>) {
@@ -22,6 +23,7 @@ fn add_routes(edit router: http.Router<Text>) {
   projects.add_routes(edit router)
   commits.add_routes(edit router)
   deployments.add_routes(edit router)
+  rollbacks.add_routes(edit router)
 }
 
 pub fn main() {

@@ -71,3 +71,12 @@ pub fn deploy(
 ) {
   expect post_deployment(id, head, minutes, environment, status).status() == 201
 }
+
+pub fn post_rollback(id: Str, deployment: Str, restores: Str, minutes: Int) -> Reply {
+  body = json.object().put("id", id).put("deployment", deployment).put("restores", restores)
+  post("rollbacks", body.put("finished_at", at(minutes)).finish())
+}
+
+pub fn roll_back(id: Str, deployment: Str, restores: Str, minutes: Int) {
+  expect post_rollback(id, deployment, restores, minutes).status() == 201
+}

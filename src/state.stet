@@ -2,7 +2,7 @@
 import error
 import server/saved_state { Tx }
 import server/store
-import ./facts { Commit, Deployment, Project }
+import ./facts { Commit, Deployment, Project, Rollback }
 
 // A project's name, and an id within that project.
 pub type RecordKey = (Text, Text)
@@ -12,6 +12,7 @@ pub type State {
   pub commits: store.Table<RecordKey, Commit, store.InMemory, CommitIndexes> = store.Table(),
   pub deployments: store.Table<RecordKey, Deployment, store.InMemory, DeploymentIndexes> =
     store.Table(),
+  pub rollbacks: store.Table<RecordKey, Rollback> = store.Table(),
 }
 
 pub State is store.Tables
@@ -38,10 +39,16 @@ pub fn State.project(self, name: Str) -> Project {
   @projects.get(name) else fail error.not_found("there's no such project")
 }
 
+// The deployment that a posted record refers to.
+pub fn State.named_deployment(self, project: Str, id: Str) -> Deployment {
+  @deployments.get((project, id))
+    else fail error.new(422, "it names a deployment that isn't known", code: "unknown_deployment")
+}
+
 pub State is saved_state.Stored {
   fn rules(before: State, after: State, edit tx: Tx) {
     // A new table won't compile until it's listed here.
-    State { projects, commits, deployments } = after
+    State { projects, commits, deployments, rollbacks } = after
 
     // Another production would give every change another lead time.
     same_production = projects.all_changes(before.projects, (_, was, now) => {
@@ -53,7 +60,18 @@ pub State is saved_state.Stored {
 
     only_added = commits.all_old_rows(before.commits, _ => false)
       and deployments.all_old_rows(before.deployments, _ => false)
+      and rollbacks.all_old_rows(before.rollbacks, _ => false)
     kept_records = tx.keeps_rule("a record is never edited or removed", only_added)
     proved require kept_records
+
+    rollbacks_fit = rollbacks.all_changes(before.rollbacks, ((project, _), _, saved) => {
+      rollback = saved else return true
+      deployments.get((project, rollback.deployment)) is some(undone)
+        and deployments.get((project, rollback.restores)) is some(restored)
+        and rollback.fits(undone, restored)
+    })
+
+    kept_rollbacks = tx.keeps_rule("a rollback restores an earlier success", rollbacks_fit)
+    proved require kept_rollbacks
   }
 }

@@ -1,10 +1,16 @@
 // These break each rule in `State.rules` on purpose. The routes never do, so nothing else would
 // notice if a rule were weakened.
 
+import ./facts { Id }
+
 const noon = Moment.from_seconds(12 * 3600)
 
 fn deployment_at(finished_at: Moment) -> Deployment {
   Deployment { environment: "live", commit: "a", status: :succeeded, finished_at }
+}
+
+fn rollback_to(restores: Id) -> Rollback {
+  Rollback { deployment: "d1", restores, finished_at: noon + 1h }
 }
 
 fn sample_state() -> State {
@@ -12,6 +18,8 @@ fn sample_state() -> State {
   state.projects.insert("shop", Project { stages: [], production: "live" })
   state.commits.insert(("shop", "a"), Commit { parents: [], committed_at: noon, title: "" })
   state.deployments.insert(("shop", "d1"), deployment_at(noon))
+  state.deployments.insert(("shop", "d0"), deployment_at(noon - 1h))
+  state.rollbacks.insert(("shop", "r1"), rollback_to("d0"))
   state
 }
 
@@ -41,4 +49,11 @@ test "a deployment is never edited or removed" {
   expect is_allowed(state => state.deployments.insert(("shop", "d2"), later))
   expect not is_allowed(state => state.deployments.put(("shop", "d1"), later))
   expect not is_allowed(state => state.deployments.remove(("shop", "d1")))
+}
+
+test "a rollback restores an earlier success, and is never removed" {
+  expect is_allowed(state => state.rollbacks.insert(("shop", "r2"), rollback_to("d0")))
+  expect not is_allowed(state => state.rollbacks.insert(("shop", "r2"), rollback_to("d1")))
+  expect not is_allowed(state => state.rollbacks.insert(("blog", "r2"), rollback_to("d0")))
+  expect not is_allowed(state => state.rollbacks.remove(("shop", "r1")))
 }
