@@ -6,6 +6,7 @@ import server/verbs { Verbs }
 import ./arrivals { Arrivals }
 import ./facts { Deployment, Id, Status }
 import ./ledger { Ledger }
+import ./paging { PageSize }
 import ./state { database }
 
 pub fn add_routes(edit router: http.Router<Text>) {
@@ -48,7 +49,6 @@ fn add(caller: Staff<Text>, request: Request, project: Str, new: DeploymentJson)
   })
 }
 
-type PageSize = Int where 1 <= it <= 1_000
 data Wanted is http.Query { cursor: Text = "", limit: PageSize = 100 }
 
 data DeploymentList { deployments: List<DeploymentJson>, next: Text? }

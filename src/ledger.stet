@@ -11,16 +11,24 @@ pub fn Attempt.succeeded_in(self, environment: Str) -> Bool {
   @status is :succeeded and @environment == environment
 }
 
+// A rollback. `undone` and `restored` are deployments.
+pub data Reversal { environment: Text, undone: Size, restored: Size, finished_at: Moment }
+
+// The lists go by time, and then by id. A deployment is referred to by its position in `attempts`.
 pub type Ledger {
   pub readonly project: Project,
   pub readonly history: History,
-
-  // By time, and then by id. Other modules refer to a deployment by its position here.
   pub readonly attempts: List<Attempt>,
+  pub readonly reversals: List<Reversal>,
 }
   claim every later in 0..@attempts.size {
     every earlier in 0..later {
       @attempts[earlier].finished_at <= @attempts[later].finished_at
+    }
+  }
+  claim every later in 0..@reversals.size {
+    every earlier in 0..later {
+      @reversals[earlier].finished_at <= @reversals[later].finished_at
     }
   }
 
@@ -41,5 +49,17 @@ pub fn Ledger.new(state: State, name: Str) -> Ledger {
 
   // The rows came in the order of their ids, which the sort keeps for ties.
   attempts.sort_by(attempt => attempt.finished_at)
-  Ledger { project, history, attempts }
+
+  var positions = Map<Text, Size>()
+  for position, attempt in attempts { positions[attempt.id] = position }
+
+  var reversals = state.rollbacks.all().under(name).values().map(rollback => Reversal {
+    environment: attempts[positions[rollback.deployment]].environment,
+    undone: positions[rollback.deployment],
+    restored: positions[rollback.restores],
+    finished_at: rollback.finished_at,
+  })
+
+  reversals.sort_by(reversal => reversal.finished_at)
+  Ledger { project, history, attempts, reversals }
 }

@@ -13,6 +13,7 @@ import ./deployments
 import ./projects
 import ./rollbacks
 import ./state { database }
+import ./waiting
 
 fn add_routes(edit router: http.Router<Text>) {
   // Only a build system can call a route that writes, and only a caller with a token any other.
@@ -24,6 +25,7 @@ fn add_routes(edit router: http.Router<Text>) {
   commits.add_routes(edit router)
   deployments.add_routes(edit router)
   rollbacks.add_routes(edit router)
+  waiting.add_routes(edit router)
 }
 
 pub fn main() {

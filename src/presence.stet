@@ -1,0 +1,77 @@
+// Which commits an environment is running now.
+import json { Json }
+import ./gaps { Gap }
+import ./ledger { Ledger }
+
+pub type Presence = live | waiting | unknown
+pub Presence is Json
+
+// No deployment succeeded there after that time, and no rollback was made.
+pub spec fn is_quiet_after(ledger: Ledger, environment: Str, time: Moment) -> Bool {
+  every attempt in ledger.attempts {
+    if attempt.status is :succeeded and attempt.environment == environment {
+      attempt.finished_at <= time
+    }
+  }
+    and every reversal in ledger.reversals {
+      if reversal.environment == environment { reversal.finished_at <= time }
+    }
+}
+
+// Returns the deployment that an environment is running. If a rollback and a deployment finish at
+// the same time, the rollback is taken to be the later.
+pub fn running(ledger: Ledger, environment: Str) -> Size? {
+  claim if result is none {
+    every attempt in ledger.attempts {
+      attempt.status is :failed or attempt.environment != environment
+    }
+  }
+
+  // Either the last thing that happened was a rollback to it, or it was itself.
+  claim if result is some(position) {
+    any reversal in ledger.reversals {
+      reversal.environment == environment
+        and reversal.restored == position
+        and is_quiet_after(ledger, environment, reversal.finished_at)
+    }
+      or (ledger.attempts.get(position) is some(attempt)
+        and attempt.status is :succeeded
+        and attempt.environment == environment
+        and is_quiet_after(ledger, environment, attempt.finished_at)
+        and every reversal in ledger.reversals {
+          if reversal.environment == environment { reversal.finished_at < attempt.finished_at }
+        })
+  }
+
+  latest = try ledger.attempts.find_last_where(attempt => attempt.succeeded_in(environment))
+  if ledger.reversals.last_where(reversal => reversal.environment == environment) is some(reversal)
+      and reversal.finished_at >= ledger.attempts[latest].finished_at {
+    return reversal.restored
+  }
+
+  latest
+}
+
+// Returns each commit's presence. `deployed_gaps` has all that were ever deployed there, in order.
+pub fn of_commits(ledger: Ledger, environment: Str, deployed_gaps: [Gap]) -> List<Presence> {
+  claim result.size == ledger.history.ancestry.parents.size
+  claim every commit in 0..result.size {
+    (result[commit] is :live)
+      == (running(ledger, environment) is some(position)
+        and ledger.history.ancestry.contains(ledger.attempts[position].head, commit))
+  }
+
+  head = running(ledger, environment).map(position => ledger.attempts[position].head)
+  contained = ledger.history.ancestry.first_containing([head])
+  live_gaps = deployed_gaps.filter(gap => contained[gap.commit] is not none)
+  is_doubtful = gaps.may_hide(ledger.history, live_gaps, _ => live_gaps.size)
+  List.filled_by<Presence>(contained.size, commit => {
+    if contained[commit] is not none {
+      :live
+    } else if is_doubtful[commit] {
+      :unknown
+    } else {
+      :waiting
+    }
+  })
+}
