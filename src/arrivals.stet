@@ -14,6 +14,8 @@ pub type Arrivals {
 }
 
 pub fn Arrivals.new(ledger: Ledger, environment: Str) -> Arrivals {
+  claim are_first_carriers(ledger, environment, result.carriers)
+
   carriers = first_carriers(ledger, environment)
   found = gaps.find(ledger, carriers)
   is_doubtful = gaps.may_hide(ledger.history, found, commit => {
@@ -36,23 +38,29 @@ pub spec fn carries(ledger: Ledger, attempt: Attempt, environment: Str, commit: 
     and ledger.history.ancestry.contains(attempt.head, commit)
 }
 
-// Returns, for each commit, the first deployment that's known to have carried it there.
-pub fn first_carriers(ledger: Ledger, environment: Str) -> List<Size?> {
-  claim result.size == ledger.history.ancestry.parents.size
-  claim every commit in 0..result.size {
-    if result[commit] is some(first) {
-      first < ledger.attempts.size and carries(ledger, ledger.attempts[first], environment, commit)
-    }
-  }
-
-  // No delivery is overlooked, and a redeployment never takes the place of an earlier one.
-  claim every commit in 0..result.size {
-    every attempt in ledger.attempts {
-      if carries(ledger, attempt, environment, commit) {
-        result[commit] is some(first) and ledger.attempts[first].finished_at <= attempt.finished_at
+// Each commit's entry is a deployment that carries it. No delivery is overlooked, and a
+// redeployment never takes the place of an earlier one.
+pub spec fn are_first_carriers(ledger: Ledger, environment: Str, carriers: [Size?]) -> Bool {
+  carriers.size == ledger.history.ancestry.parents.size
+    and every commit in 0..carriers.size {
+      if carriers[commit] is some(first) {
+        first < ledger.attempts.size
+          and carries(ledger, ledger.attempts[first], environment, commit)
       }
     }
-  }
+    and every commit in 0..carriers.size {
+      every attempt in ledger.attempts {
+        if carries(ledger, attempt, environment, commit) {
+          carriers[commit] is some(first)
+            and ledger.attempts[first].finished_at <= attempt.finished_at
+        }
+      }
+    }
+}
+
+// Returns, for each commit, the first deployment that's known to have carried it there.
+fn first_carriers(ledger: Ledger, environment: Str) -> List<Size?> {
+  claim are_first_carriers(ledger, environment, result)
 
   heads = ledger.attempts.map<Size?>(attempt => {
     if attempt.succeeded_in(environment) { attempt.head } else { none }

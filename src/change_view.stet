@@ -1,5 +1,8 @@
 // How a change is shown to a reader.
 import json { Json }
+import time
+import ./history { Change }
+import ./lead_times
 import ./pipeline { Pipeline }
 import ./presence { Presence }
 
@@ -10,9 +13,21 @@ pub data ChangeView {
   status: Presence,     // in production
   was_removed: Bool,    // It reached production, and is known to have left again.
   live_in: List<Text>,  // the environments that are known to be running it
+  lead_time: LeadTimeView,
 }
 
 pub ChangeView is Json { writes_null = true }
+
+pub type LeadTimeView = measured(Measured) | pending | unknown | misdated
+pub LeadTimeView is Json { tag = :member("status") }
+
+// `stages` is none if it's unknown when the change reached one of them.
+pub data Measured { deployment: Text, seconds: time.Seconds, stages: List<StageWait>? }
+pub Measured is Json { writes_null = true }
+
+// `seconds` is none for a stage that was skipped.
+pub data StageWait { environment: Text, seconds: time.Seconds? }
+pub StageWait is Json { writes_null = true }
 
 pub fn ChangeView.new(pipeline: Pipeline, number: Size) -> ChangeView {
   Pipeline { ledger, stages, production } = pipeline
@@ -30,5 +45,23 @@ pub fn ChangeView.new(pipeline: Pipeline, number: Size) -> ChangeView {
     status,
     was_removed: status is :waiting and production.arrivals.carriers[number] is not none,
     live_in,
+    lead_time: view_lead_time(pipeline, Change { number, committed_at: commit.committed_at }),
+  }
+}
+
+fn view_lead_time(pipeline: Pipeline, change: Change) -> LeadTimeView {
+  match lead_times.of_change(pipeline, change) {
+    :pending => :pending
+    :unknown => :unknown
+    :misdated => :misdated
+    :measured(delivery) => {
+      names = pipeline.ledger.project.environments()
+      stages = lead_times.waits_of(pipeline, change, delivery).map(waits => {
+        List.filled_by(names.size, at => StageWait { environment: names[at], seconds: waits[at] })
+      })
+
+      deployment = pipeline.ledger.attempts[delivery.deployment].id
+      :measured(Measured { deployment, seconds: delivery.lead_time, stages })
+    }
   }
 }

@@ -1,16 +1,30 @@
-// The route that takes commits from build systems, in any order.
+// The routes for commits, which build systems may post in any order.
 import error
 import graph
 import json { Json }
-import server/http { Request, Response, Staff }
+import server/http { Request, Response, SignedIn, Staff }
 import server/verbs { Verbs }
+import ./change_view { ChangeView }
 import ./facts { Commit, Id, Parents, Title }
+import ./ledger { Ledger }
+import ./pipeline { Pipeline }
 import ./state { database, State }
 
 pub fn add_routes(edit router: http.Router<Text>) {
+  router.read("GET /projects/:project/commits/:id", show)
+
   // Posting old history has to look through all that came after it.
   router.with(http.Options { max_body: 2_000_000, cpu: 5s }, group => {
     group.write("POST /projects/:project/commits", add)
+  })
+}
+
+fn show(_: SignedIn<Text>, request: Request, project: Str, id: Str) -> ChangeView {
+  database.read(request, state => {
+    if not state.commits.has((project, id)) { fail error.not_found("there's no such commit") }
+    ledger = Ledger(state, project)
+    number = ledger.history.number_of(id) else panic("the history has each commit")
+    ChangeView(Pipeline(ledger), number)
   })
 }
 

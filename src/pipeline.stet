@@ -1,5 +1,5 @@
 // Where each of a project's changes has been, and where it is now.
-import ./arrivals { Arrivals }
+import ./arrivals { Arrivals, are_first_carriers }
 import ./history { Change }
 import ./ledger { Ledger }
 import ./presence { Presence }
@@ -17,6 +17,7 @@ pub type Pipeline {
   pub readonly stages: List<Environment>,
   pub readonly production: Environment,
 }
+  claim are_first_carriers(@ledger, @ledger.project.production, @production.arrivals.carriers)
 
 pub fn Pipeline.new(take ledger: Ledger) -> Pipeline {
   stages = ledger.project.stages.map(name => Environment(ledger, name))
