@@ -55,6 +55,31 @@ pub fn Rollback.fits(self, undone: Deployment, restored: Deployment) -> Bool {
     and restored.finished_at <= undone.finished_at <= @finished_at
 }
 
+// A problem in production. `deployment` is the release that caused it, if one is known to have.
+pub data Incident { started_at: Moment, deployment: Id?, resolved_at: Moment? }
+  where not (resolved_at is some(end) and end < started_at)
+
+// Whether this says all that `earlier` does.
+pub fn Incident.extends(self, earlier: Incident) -> Bool {
+  @started_at == earlier.started_at
+    and (earlier.deployment is none or @deployment == earlier.deployment)
+    and (earlier.resolved_at is none or @resolved_at == earlier.resolved_at)
+}
+
+// Combines two reports of one incident, or returns none if they contradict each other.
+pub fn Incident.merged_with(self, other: Incident) -> Incident? {
+  claim if result is some(merged) { merged.extends(self) and merged.extends(other) }
+
+  if @started_at != other.started_at { return none }
+  merged = Incident {
+    started_at: @started_at,
+    deployment: @deployment else other.deployment,
+    resolved_at: @resolved_at else other.resolved_at,
+  }
+
+  if merged.extends(other) { merged } else { none }
+}
+
 // How far ahead of the server's clock a build system's may be.
 const clock_allowance = 5m
 

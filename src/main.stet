@@ -10,6 +10,7 @@ import server/saved_state
 import ./access
 import ./commits
 import ./deployments
+import ./incidents
 import ./projects
 import ./rollbacks
 import ./state { database }
@@ -25,6 +26,7 @@ fn add_routes(edit router: http.Router<Text>) {
   commits.add_routes(edit router)
   deployments.add_routes(edit router)
   rollbacks.add_routes(edit router)
+  incidents.add_routes(edit router)
   waiting.add_routes(edit router)
 }
 

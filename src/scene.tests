@@ -80,3 +80,10 @@ pub fn post_rollback(id: Str, deployment: Str, restores: Str, minutes: Int) -> R
 pub fn roll_back(id: Str, deployment: Str, restores: Str, minutes: Int) {
   expect post_rollback(id, deployment, restores, minutes).status() == 201
 }
+
+pub fn post_incident(id: Str, start: Int, cause: Str? = none, end: Int? = none) -> Reply {
+  var body = json.object().put("id", id).put("started_at", at(start))
+  if cause is some(deployment) { body = body.put("deployment", deployment) }
+  if end is some(minutes) { body = body.put("resolved_at", at(minutes)) }
+  post("incidents", body.finish())
+}

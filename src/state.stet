@@ -2,7 +2,7 @@
 import error
 import server/saved_state { Tx }
 import server/store
-import ./facts { Commit, Deployment, Project, Rollback }
+import ./facts { Commit, Deployment, Incident, Project, Rollback }
 
 // A project's name, and an id within that project.
 pub type RecordKey = (Text, Text)
@@ -13,6 +13,7 @@ pub type State {
   pub deployments: store.Table<RecordKey, Deployment, store.InMemory, DeploymentIndexes> =
     store.Table(),
   pub rollbacks: store.Table<RecordKey, Rollback> = store.Table(),
+  pub incidents: store.Table<RecordKey, Incident> = store.Table(),
 }
 
 pub State is store.Tables
@@ -48,7 +49,7 @@ pub fn State.named_deployment(self, project: Str, id: Str) -> Deployment {
 pub State is saved_state.Stored {
   fn rules(before: State, after: State, edit tx: Tx) {
     // A new table won't compile until it's listed here.
-    State { projects, commits, deployments, rollbacks } = after
+    State { projects, commits, deployments, rollbacks, incidents } = after
 
     // Another production would give every change another lead time.
     same_production = projects.all_changes(before.projects, (_, was, now) => {
@@ -73,5 +74,13 @@ pub State is saved_state.Stored {
 
     kept_rollbacks = tx.keeps_rule("a rollback restores an earlier success", rollbacks_fit)
     proved require kept_rollbacks
+
+    only_extended = incidents.all_changes(before.incidents, (_, was, now) => {
+      earlier = was else return true
+      now is some(incident) and incident.extends(earlier)
+    })
+
+    kept_incidents = tx.keeps_rule("what's known of an incident stays known", only_extended)
+    proved require kept_incidents
   }
 }

@@ -4,6 +4,7 @@
 import ./facts { Id }
 
 const noon = Moment.from_seconds(12 * 3600)
+const blamed = Incident { started_at: noon, deployment: "d1", resolved_at: none }
 
 fn deployment_at(finished_at: Moment) -> Deployment {
   Deployment { environment: "live", commit: "a", status: :succeeded, finished_at }
@@ -20,6 +21,7 @@ fn sample_state() -> State {
   state.deployments.insert(("shop", "d1"), deployment_at(noon))
   state.deployments.insert(("shop", "d0"), deployment_at(noon - 1h))
   state.rollbacks.insert(("shop", "r1"), rollback_to("d0"))
+  state.incidents.insert(("shop", "i1"), blamed)
   state
 }
 
@@ -56,4 +58,11 @@ test "a rollback restores an earlier success, and is never removed" {
   expect not is_allowed(state => state.rollbacks.insert(("shop", "r2"), rollback_to("d1")))
   expect not is_allowed(state => state.rollbacks.insert(("blog", "r2"), rollback_to("d0")))
   expect not is_allowed(state => state.rollbacks.remove(("shop", "r1")))
+}
+
+test "what's known of an incident stays known" {
+  key = ("shop", "i1")
+  expect is_allowed(state => state.incidents.put(key, Incident { ..blamed, resolved_at: noon }))
+  expect not is_allowed(state => state.incidents.put(key, Incident { ..blamed, deployment: none }))
+  expect not is_allowed(state => state.incidents.remove(key))
 }

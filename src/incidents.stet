@@ -1,0 +1,45 @@
+// The route that takes incidents. One is posted again to give its cause or its end.
+import error
+import json { Json }
+import server/http { Request, Response, Staff }
+import server/verbs { Verbs }
+import ./facts { Id, Incident }
+import ./state { database }
+
+pub fn add_routes(edit router: http.Router<Text>) {
+  router.write("POST /projects/:project/incidents", add)
+}
+
+data IncidentJson { id: Id, started_at: Moment, deployment: Id?, resolved_at: Moment? }
+IncidentJson is Json { writes_null = true }
+
+fn add(caller: Staff<Text>, request: Request, project: Str, new: IncidentJson) -> Response {
+  IncidentJson { id, started_at, deployment, resolved_at } = new
+  if resolved_at is some(end) and end < started_at {
+    fail error.new(422, "it's resolved before it started", code: "ends_before_start")
+  }
+
+  reported = Incident { started_at, deployment, resolved_at }
+  database.write(request, caller, (state, tx) => {
+    production = state.project(project).production
+    if deployment is some(cause)
+        and state.named_deployment(project, cause).environment != production {
+      fail error.new(422, "that deployment wasn't to production", code: "not_a_release")
+    }
+
+    facts.check_has_happened(resolved_at else started_at, tx.now)
+    known = state.incidents.get((project, id))
+    incident = (known else reported).merged_with(reported) else fail error.conflict(
+      "it contradicts what's known of that incident",
+      code: "already_recorded",
+    )
+
+    state.incidents.put((project, id), incident)
+    http.json_of(if known is none { 201 } else { 200 }, to_json(id, incident))
+  })
+}
+
+fn to_json(id: Id, incident: Incident) -> IncidentJson {
+  Incident { started_at, deployment, resolved_at } = incident
+  IncidentJson { id, started_at, deployment, resolved_at }
+}
