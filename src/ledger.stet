@@ -14,12 +14,17 @@ pub fn Attempt.succeeded_in(self, environment: Str) -> Bool {
 // A rollback. `undone` and `restored` are deployments.
 pub data Reversal { environment: Text, undone: Size, restored: Size, finished_at: Moment }
 
-// The lists go by time, and then by id. A deployment is referred to by its position in `attempts`.
+// An incident. `cause` is a deployment.
+pub data Outage { id: Text, cause: Size?, started_at: Moment, resolved_at: Moment? }
+
+// Deployments and rollbacks go by time, and then by id.
+// A deployment is referred to by its position in `attempts`.
 pub type Ledger {
   pub readonly project: Project,
   pub readonly history: History,
   pub readonly attempts: List<Attempt>,
   pub readonly reversals: List<Reversal>,
+  pub readonly outages: List<Outage>,
 }
   claim every later in 0..@attempts.size {
     every earlier in 0..later {
@@ -61,5 +66,13 @@ pub fn Ledger.new(state: State, name: Str) -> Ledger {
   })
 
   reversals.sort_by(reversal => reversal.finished_at)
-  Ledger { project, history, attempts, reversals }
+
+  outages = state.incidents.all().under(name).to_list().map((((_, id), incident)) => Outage {
+    id,
+    cause: incident.deployment.map(deployment => positions[deployment]),
+    started_at: incident.started_at,
+    resolved_at: incident.resolved_at,
+  })
+
+  Ledger { project, history, attempts, reversals, outages }
 }

@@ -12,6 +12,7 @@ import ./commits
 import ./deployments
 import ./incidents
 import ./projects
+import ./reports
 import ./rollbacks
 import ./state { database }
 import ./waiting
@@ -28,6 +29,7 @@ fn add_routes(edit router: http.Router<Text>) {
   rollbacks.add_routes(edit router)
   incidents.add_routes(edit router)
   waiting.add_routes(edit router)
+  reports.add_routes(edit router)
 }
 
 pub fn main() {

@@ -1,0 +1,74 @@
+// What went wrong in production, and how long it took to recover. A release is a deployment to
+// production, whether or not it succeeded.
+import json { Json }
+import ./ledger { Ledger }
+import ./period { Period }
+
+pub type Kind = incident | rollback | failed_deployment
+pub Kind is Json
+
+// `incident` and `deployment` are ids.
+pub data Failure {
+  kind: Kind,
+  incident: Text?,
+  deployment: Text?,
+  started_at: Moment,
+  recovered_at: Moment?,
+}
+
+pub fn Failure.recovery_time(self) -> Duration? { @recovered_at.map(end => end - @started_at) }
+
+// Returns the failures that started in a period, oldest first. Each incident is one, and so is each
+// failed release that no incident already stands for.
+pub fn in_period(ledger: Ledger, period: Period) -> List<Failure> {
+  incidents = ledger.outages.map(outage => Failure {
+    kind: :incident,
+    incident: outage.id,
+    deployment: outage.cause.map<Text>(cause => ledger.attempts[cause].id),
+    started_at: outage.started_at,
+    recovered_at: outage.resolved_at,
+  })
+
+  var failures = incidents + releases_without_incident(ledger)
+  failures.retain(failure => period.has(failure.started_at))
+  failures.sort_by(failure => failure.started_at)
+  failures
+}
+
+fn releases_without_incident(ledger: Ledger) -> List<Failure> {
+  production = ledger.project.production
+  blamed = Set.of(ledger.outages.filter_map(outage => outage.cause))
+  rollbacks = ledger.reversals.filter(reversal => reversal.environment == production)
+  var first_undone_at = Map<Size, Moment>()
+  for rollback in reverse rollbacks { first_undone_at[rollback.undone] = rollback.finished_at }
+
+  var failures = List<Failure>(), next_success: Moment? = none
+  for position, release in reverse ledger.attempts {
+    if release.environment != production { continue }
+    if release.status is :succeeded { next_success = release.finished_at }
+    if blamed.has(position) { continue }
+
+    started_at = release.finished_at
+    (kind, recovered_at): (Kind, Moment?) = match release.status {
+      :succeeded => (:rollback, first_undone_at.get(position) else continue)
+      :failed => {
+        next_rollback = rollbacks.get(rollbacks.partition_point(it => it.finished_at < started_at))
+        (:failed_deployment, earlier_of(next_success, next_rollback?.finished_at))
+      }
+    }
+
+    failures.push(Failure {
+      kind,
+      incident: none,
+      deployment: release.id,
+      started_at,
+      recovered_at,
+    })
+  }
+
+  failures.reversed()
+}
+
+fn earlier_of(a: Moment?, b: Moment?) -> Moment? {
+  if a is some(first) and b is some(second) { min(first, second) } else { a else b }
+}

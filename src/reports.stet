@@ -1,0 +1,54 @@
+// The routes that report on a period of time.
+import json { Json }
+import time
+import server/http { Request, SignedIn }
+import server/verbs { Verbs }
+import ./failures { Failure, Kind }
+import ./ledger { Ledger }
+import ./paging { PageSize }
+import ./period { Period }
+import ./state { database }
+
+pub fn add_routes(edit router: http.Router<Text>) {
+  router.read("GET /projects/:project/failures", list_failures)
+}
+
+data WantedPage is http.Query {
+  from: Moment?,
+  to: Moment?,
+  offset: Size = 0,
+  limit: PageSize = 100,
+}
+
+data FailureList is Json { total: Size, failures: List<FailureView> }
+
+data FailureView {
+  kind: Kind,
+  incident: Text?,
+  deployment: Text?,
+  started_at: Moment,
+  recovered_at: Moment?,
+  recovery_seconds: time.Seconds?,
+}
+
+FailureView is Json { writes_null = true }
+
+fn view(failure: Failure) -> FailureView {
+  Failure { kind, incident, deployment, started_at, recovered_at } = failure
+  recovery_seconds = failure.recovery_time()
+  FailureView { kind, incident, deployment, started_at, recovered_at, recovery_seconds }
+}
+
+fn list_failures(
+  _: SignedIn<Text>,
+  request: Request,
+  project: Str,
+  wanted: WantedPage,
+) -> FailureList {
+  period = Period(wanted.from, wanted.to)
+  database.read(request, state => {
+    found = failures.in_period(Ledger(state, project), period)
+    page = paging.page(found, wanted.offset, wanted.limit)
+    FailureList { total: found.size, failures: page.map(view) }
+  })
+}
