@@ -7,10 +7,19 @@ import ./failures { Failure, Kind }
 import ./ledger { Ledger }
 import ./paging { PageSize }
 import ./period { Period }
+import ./report { Report }
 import ./state { database }
 
 pub fn add_routes(edit router: http.Router<Text>) {
+  router.read("GET /projects/:project/report", show_report)
   router.read("GET /projects/:project/failures", list_failures)
+}
+
+data Wanted is http.Query { from: Moment?, to: Moment? }
+
+fn show_report(_: SignedIn<Text>, request: Request, project: Str, wanted: Wanted) -> Report {
+  period = Period(wanted.from, wanted.to)
+  database.read(request, state => Report(Ledger(state, project), period))
 }
 
 data WantedPage is http.Query {
