@@ -1,5 +1,5 @@
 import server/scenarios
-import ./scene { at, deploy, get, post_incident, roll_back, with_shop }
+import ./scene { at, commit, deploy, get, post_incident, roll_back, with_shop }
 
 with scenarios
 
@@ -36,5 +36,55 @@ test "a release fails once, however much goes wrong with it" {
     early = get("report?from={at(10)}&to={at(11)}")
     expect early.int_at("releases.total") == 1 and early.int_at("releases.failed") == 1
     expect early.int_at("recovery.recovered.count") == 0
+  })
+}
+
+test "lead times are split by stage, and counted in the period of their first delivery" {
+  with_shop(() => {
+    commit("a", [], 0)
+    commit("b", ["a"], 10)
+    deploy("s1", "b", 20, "staging")
+    deploy("d1", "b", 60)
+    commit("fix", ["b"], 70)
+    deploy("d2", "fix", 75)
+    deploy("s2", "fix", 80, "staging")
+    deploy("again", "fix", 100)
+    commit("c", ["fix"], 110)
+
+    report = get("report")
+    expect report.json_at("lead_time.measured")
+      == `{"count":3,"median_seconds":3000,"p90_seconds":3480,"max_seconds":3600}`
+    expect report.text_at("stages.0.environment") == "staging"
+    expect report.int_at("stages.0.wait.median_seconds") == 900
+    expect report.int_at("stages.0.skipped") == 1 and report.int_at("stages.1.skipped") == 0
+    expect report.int_at("stages.1.wait.median_seconds") == 2400
+    expect report.int_at("not_live.waiting") == 1
+    expect report.text_at("not_live.oldest_waiting_since") == "{at(110)}"
+
+    expect get("report?to={at(75)}").int_at("lead_time.measured.count") == 2
+    expect get("report?from={at(75)}").int_at("lead_time.measured.count") == 1
+    expect get("report?from={at(76)}").int_at("lead_time.measured.count") == 0
+  })
+}
+
+test "what's unknown is counted apart, and stays out of the figures" {
+  with_shop(() => {
+    commit("a", [], 0)
+    commit("aside", [], 1)
+    deploy("d1", "lost", 10)
+    commit("b", ["a"], 20)
+    commit("future", ["b"], 50)
+    deploy("s1", "stray", 25, "staging")
+    deploy("d2", "future", 30)
+
+    report = get("report")
+    expect report.json_at("lead_time")
+      == `{"measured":{"count":1,"median_seconds":600,`
+        + `"p90_seconds":600,"max_seconds":600},"unknown":2,"misdated":1,"stages_unknown":1}`
+    expect report.int_at("stages.1.wait.count") == 0 and report.int_at("not_live.waiting") == 1
+
+    deploy("d3", "lost", 40)
+    expect get("report").json_at("not_live")
+      == "\{\"waiting\":2,\"unknown\":2,\"oldest_waiting_since\":\"{at(20)}\"}"
   })
 }

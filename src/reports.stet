@@ -7,6 +7,7 @@ import ./failures { Failure, Kind }
 import ./ledger { Ledger }
 import ./paging { PageSize }
 import ./period { Period }
+import ./pipeline { Pipeline }
 import ./report { Report }
 import ./state { database }
 
@@ -19,7 +20,7 @@ data Wanted is http.Query { from: Moment?, to: Moment? }
 
 fn show_report(_: SignedIn<Text>, request: Request, project: Str, wanted: Wanted) -> Report {
   period = Period(wanted.from, wanted.to)
-  database.read(request, state => Report(Ledger(state, project), period))
+  database.read(request, state => Report(Pipeline(Ledger(state, project)), period))
 }
 
 data WantedPage is http.Query {
