@@ -7,11 +7,13 @@ import server/verbs { Verbs }
 import ./change_view { ChangeView }
 import ./facts { Commit, Id, Parents, Title }
 import ./ledger { Ledger }
+import ./paging { OffsetPage }
 import ./pipeline { Pipeline }
 import ./state { database, State }
 
 pub fn add_routes(edit router: http.Router<Text>) {
   router.read("GET /projects/:project/commits/:id", show)
+  router.read("GET /projects/:project/missing-commits", list_missing)
 
   // Posting old history has to look through all that came after it.
   router.with(http.Options { max_body: 2_000_000, cpu: 5s }, group => {
@@ -25,6 +27,20 @@ fn show(_: SignedIn<Text>, request: Request, project: Str, id: Str) -> ChangeVie
     ledger = Ledger(state, project)
     number = ledger.history.number_of(id) else panic("the history has each commit")
     ChangeView(Pipeline(ledger), number)
+  })
+}
+
+data MissingList is Json { total: Size, ids: List<Text> }
+
+fn list_missing(
+  _: SignedIn<Text>,
+  request: Request,
+  project: Str,
+  wanted: OffsetPage,
+) -> MissingList {
+  database.read(request, state => {
+    ids = Ledger(state, project).history.missing_ids()
+    MissingList { total: ids.size, ids: paging.page(ids, wanted.offset, wanted.limit) }
   })
 }
 

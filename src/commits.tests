@@ -1,5 +1,7 @@
 import server/scenarios
-import ./scene { builder, commit, commit_json, is_refused, post, post_commits, with_shop }
+import ./scene {
+  builder, commit, commit_json, deploy, get, is_refused, post, post_commits, with_shop,
+}
 
 with scenarios
 
@@ -43,5 +45,17 @@ test "a commit needs its parents and a project" {
     orphan = `{"commits":[{"id":"a","committed_at":"2027-01-01T00:00:00Z"}]}`
     expect post("commits", orphan).status() == 400
     expect builder().post("/projects/blog/commits", `{"commits":[]}`).status() == 404
+  })
+}
+
+test "a commit that a parent or a deployment names is listed as missing until it's posted" {
+  with_shop(() => {
+    commit("c", ["b"], 2)
+    deploy("d1", "a", 10)
+    expect get("missing-commits").body == `{"total":2,"ids":["a","b"]}`
+    expect get("missing-commits?offset=1").body == `{"total":2,"ids":["b"]}`
+    commit("b", ["a"], 1)
+    commit("a", [], 0)
+    expect get("missing-commits").body == `{"total":0,"ids":[]}`
   })
 }

@@ -53,6 +53,15 @@ fn position_of(edit positions: Map<Text, Size>, id: Str) -> Size {
 
 pub fn History.number_of(self, id: Str) -> Size? { @numbers.get(id) }
 
+pub fn History.missing_ids(self) -> List<Text> {
+  var missing = List<Text>()
+  for number, posted in @commits {
+    if posted is none { missing.push(@ids[number]) }
+  }
+
+  missing.sorted()
+}
+
 // A change is a commit that was posted.
 pub data Change { number: Size, committed_at: Moment }
 

@@ -1,6 +1,8 @@
 // Pages of the lists that reads return.
+import server/http
 
 pub type PageSize = Int where 1 <= it <= 1_000
+pub data OffsetPage is http.Query { offset: Size = 0, limit: PageSize = 100 }
 
 // A page of a list that's worked out for each read, and so has no keys for a cursor.
 pub fn page<T>(items: [T], offset: Size, limit: PageSize) -> [T] {

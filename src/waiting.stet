@@ -4,7 +4,7 @@ import server/http { Request, SignedIn }
 import server/verbs { Verbs }
 import ./change_view { ChangeView }
 import ./ledger { Ledger }
-import ./paging { PageSize }
+import ./paging { OffsetPage }
 import ./pipeline { Pipeline }
 import ./state { database }
 
@@ -12,10 +12,9 @@ pub fn add_routes(edit router: http.Router<Text>) {
   router.read("GET /projects/:project/waiting", list)
 }
 
-data Wanted is http.Query { offset: Size = 0, limit: PageSize = 100 }
 data WaitingList is Json { total: Size, changes: List<ChangeView> }
 
-fn list(_: SignedIn<Text>, request: Request, project: Str, wanted: Wanted) -> WaitingList {
+fn list(_: SignedIn<Text>, request: Request, project: Str, wanted: OffsetPage) -> WaitingList {
   database.read(request, state => {
     pipeline = Pipeline(Ledger(state, project))
     changes = pipeline.waiting_list()
