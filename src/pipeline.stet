@@ -2,7 +2,7 @@
 import ./arrivals { Arrivals, are_first_carriers }
 import ./history { Change }
 import ./ledger { Ledger }
-import ./presence { Presence }
+import ./presence { Presence, is_live, marks_live }
 
 // `presence` is by commit.
 pub data Environment { name: Text, arrivals: Arrivals, presence: List<Presence> }
@@ -18,6 +18,7 @@ pub type Pipeline {
   pub readonly production: Environment,
 }
   claim are_first_carriers(@ledger, @ledger.project.production, @production.arrivals.carriers)
+  claim marks_live(@ledger, @ledger.project.production, @production.presence)
 
 pub fn Pipeline.new(take ledger: Ledger) -> Pipeline {
   stages = ledger.project.stages.map(name => Environment(ledger, name))
@@ -27,5 +28,16 @@ pub fn Pipeline.new(take ledger: Ledger) -> Pipeline {
 
 // The changes that production isn't known to be running, oldest first.
 pub fn Pipeline.waiting_list(self) -> List<Change> {
+  // Nothing that's live is listed, and no other change is left out.
+  claim every change in result {
+    not is_live(@ledger, @ledger.project.production, change.number)
+  }
+
+  claim every commit in 0..@ledger.history.commits.size {
+    @ledger.history.commits[commit] is none
+      or is_live(@ledger, @ledger.project.production, commit)
+      or any change in result { change.number == commit }
+  }
+
   @ledger.history.changes_where(commit => @production.presence[commit] is not :live)
 }

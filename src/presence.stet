@@ -52,14 +52,22 @@ pub fn running(ledger: Ledger, environment: Str) -> Size? {
   latest
 }
 
+// Whether, by the ancestry that was posted, what the environment is running contains a commit.
+pub spec fn is_live(ledger: Ledger, environment: Str, commit: Int) -> Bool {
+  running(ledger, environment) is some(position)
+    and ledger.attempts.get(position) is some(attempt)
+    and ledger.history.ancestry.contains(attempt.head, commit)
+}
+
+pub spec fn marks_live(ledger: Ledger, environment: Str, presence: [Presence]) -> Bool {
+  presence.size == ledger.history.ancestry.parents.size and every commit in 0..presence.size {
+    (presence[commit] is :live) == is_live(ledger, environment, commit)
+  }
+}
+
 // Returns each commit's presence. `deployed_gaps` has all that were ever deployed there, in order.
 pub fn of_commits(ledger: Ledger, environment: Str, deployed_gaps: [Gap]) -> List<Presence> {
-  claim result.size == ledger.history.ancestry.parents.size
-  claim every commit in 0..result.size {
-    (result[commit] is :live)
-      == (running(ledger, environment) is some(position)
-        and ledger.history.ancestry.contains(ledger.attempts[position].head, commit))
-  }
+  claim marks_live(ledger, environment, result)
 
   head = running(ledger, environment).map(position => ledger.attempts[position].head)
   contained = ledger.history.ancestry.first_containing([head])
