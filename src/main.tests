@@ -1,0 +1,131 @@
+// Tests of the whole service: late and repeated records, races, faults and who may call what.
+import random
+import tasks
+import server/access_test { Customer }
+import server/request_search
+import server/scenarios { power_loss, start }
+import ./model { World, random_world }
+import ./scene {
+  builder, commit, commit_json, deploy, get, member, post_commits, post_deployment, post_incident,
+  post_rollback, roll_back, with_shop,
+}
+
+with scenarios
+
+// Posts a world's commits and deployments in this order, and then its rollbacks, which name them.
+fn post_world(world: World, order: [Int]) {
+  for position in order {
+    if world.commits.get(position) is some(it) {
+      if it.is_posted { commit(it.id, it.parents, it.at) }
+    } else {
+      it = world.deployments[position - world.commits.size]
+      status = if it.is_success { "succeeded" } else { "failed" }
+      expect post_deployment(it.id, it.head, it.at, it.environment, status).status() is 200 | 201
+    }
+  }
+
+  for it in world.rollbacks { roll_back(it.id, it.deployment, it.restored.id, it.at) }
+}
+
+fn all_that_is_shown(world: World) -> List<Text> {
+  lists: List<Text> = ["report", "waiting", "failures", "deployments", "missing-commits"]
+  paths = lists
+    + world.commits.filter(it => it.is_posted).map<Text>(it => "commits/{it.id}")
+    + world.deployments.map<Text>(it => "deployments/{it.id}")
+
+  paths.map(path => {
+    reply = get(path)
+    expect reply.status() == 200
+    reply.body
+  })
+}
+
+test "records that come shuffled and twice give the same answers, even after a power loss" {
+  seed = each(0..6)
+  world = random_world(seed, 25)
+  in_order = List.filled_by<Int>(world.commits.size + world.deployments.size, position => position)
+  var expected = List<Text>(), shuffled = in_order + in_order, rng = random.new(seed)
+  rng.shuffle(edit shuffled)
+  with_shop(() => {
+    post_world(world, in_order)
+    expected = all_that_is_shown(world)
+  })
+
+  with_shop(() => {
+    post_world(world, shuffled)
+    power_loss()
+    start([])
+    expect all_that_is_shown(world) == expected
+  })
+}
+
+test "when build systems race, only one version of a record is kept" {
+  with_shop(() => {
+    replies = simulate(only: [], () => tasks.map_index(2, n => post_deployment("d1", "c{n}", 10)))
+    expect replies.map(reply => reply.status()).sorted() == [201, 409]
+    winner = if replies[0].status() == 201 { "c0" } else { "c1" }
+    expect get("deployments/d1").text_at("deployment.commit") == winner
+  })
+}
+
+test "two batches can't make a cycle between them" {
+  with_shop(() => {
+    statuses = simulate(only: [], () => tasks.map_index(2, n => {
+      post_commits([commit_json("c{n}", ["c{1 - n}"], 0)]).status()
+    }))
+
+    expect statuses.sorted() == [200, 409] and get("waiting").int_at("total") == 1
+  })
+}
+
+test "an incident's cause and its end can be posted at the same time" {
+  with_shop(() => {
+    deploy("d1", "a", 0)
+    _ = simulate(only: [], () => {
+      tasks.all(() => post_incident("i1", 10, cause: "d1"), () => post_incident("i1", 10, end: 11))
+    })
+
+    expect get("failures").text_at("failures.0.deployment") == "d1"
+    expect get("failures").int_at("failures.0.recovery_seconds") == 60
+  })
+}
+
+test "whatever fails, what was acknowledged is kept, and a retry counts nothing twice" {
+  with_shop(() => {
+    batch = [commit_json("a", [], 0), commit_json("b", ["a"], 1)]
+    (commits, deployment) = simulate(() => {
+      tasks.all(() => post_commits(batch), () => post_deployment("d1", "a", 10))
+    })
+
+    added = post_commits(batch).int_at("added")
+    expect added == 0 or (added == 2 and commits.end is not :status(200))
+    status = post_deployment("d1", "a", 10).status()
+    expect status == 200 or (status == 201 and deployment.end is not :status(201))
+
+    report = get("report")
+    expect report.int_at("lead_time.measured.count") == 1 and report.int_at("releases.total") == 1
+    expect report.int_at("not_live.waiting") == 1
+  })
+}
+
+// Everyone with a token shares every project.
+fn set_up_team(name: Str) -> Customer {
+  (first, second) = ("{name}-1", "{name}-2")
+  commit(first, [], 0)
+  commit(second, [first, "{name}-lost"], 1)
+  deploy(first, first, 10)
+  deploy(second, second, 20)
+  expect post_rollback(name, second, first, 30).status() == 201
+  expect post_incident(name, 25, second, 35).status() == 201
+  for path in ["commits/{first}", "deployments/{first}"] { expect get(path).status() == 200 }
+  Customer { people: [builder(), member()], refused: [(member(), "POST PUT /*")] }
+}
+
+test "a stranger can use no route, and a team member none that writes" {
+  set_time_limit(5m)
+  access_test.run(with_shop, set_up_team, [:shared("/*")])
+}
+
+test "no sequence of requests breaks a rule or gets a 500" (seed: request_search.Seed) {
+  request_search.run(with_shop, seed, set_up_team)
+}
