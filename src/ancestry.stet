@@ -79,29 +79,51 @@ pub data Span { start: Size, end: Size }
 pub fn Ancestry.contains_all(self, targets: [Size], spans: [Span]) -> List<Bool> {
   require spans.size == @parents.size
 
+  // Targets are tested 64 at a time, as the bits of a word. A commit waits for the first word of
+  // its span, and goes on to the next only if it passes.
+  var queues = List.filled(targets.size.ceil_div(64), List<Size>())
+  for commit, span in spans {
+    if span.start < span.end { queues[span.start / 64].push(commit) }
+  }
+
   var has_all = List.filled(@parents.size, true)
-  for offset in 0..targets.size by 64 {
-    contained = @contained_bits(targets[offset..].first_items(64))
-    for commit, span in spans {
+  for word in 0..queues.size {
+    queue = replace(edit queues[word], [])
+    offset = word * 64
+    contained = @contained_bits(targets[offset..].first_items(64), queue)
+    for at, commit in queue {
+      span = spans[commit]
       wanted = bits_below(span.end - offset) & ~bits_below(span.start - offset)
-      if (contained[commit] & wanted) != wanted { has_all[commit] = false }
+      if (contained[at] & wanted) != wanted {
+        has_all[commit] = false
+      } else if span.end > offset + 64 {
+        queues[word + 1].push(commit)
+      }
     }
   }
 
   has_all
 }
 
-// Returns, for each commit, a word with a bit set for each of the `targets` that it contains.
-fn Ancestry.contained_bits(self, targets: [Size]) -> List<u64> {
-  require targets.size <= 64
+// Returns, for each of `heads`, a word with a bit set for each of the `targets` that it contains.
+fn Ancestry.contained_bits(self, targets: [Size], heads: [Size]) -> List<u64> {
+  require 1 <= targets.size <= 64
 
-  var bits = List.filled(@parents.size, u64(0))
-  for bit, target in targets { bits[target] |= u64(1) << bit }
-  for child, parents in @parents {
-    for parent in parents { bits[child] |= bits[parent] }
+  // Only the commits from the lowest target to the highest head can link the two.
+  low = targets.min() else panic("there's a target")
+  high = heads.max() else return []
+  var bits = List.filled(max(high + 1 - low, 0), u64(0))
+  for bit, target in targets {
+    if target <= high { bits[target - low] |= u64(1) << bit }
   }
 
-  bits
+  for at in 0..bits.size {
+    for parent in @parents[low + at] {
+      if parent >= low { bits[at] |= bits[parent - low] }
+    }
+  }
+
+  heads.map(head => if head >= low { bits[head - low] } else { 0 })
 }
 
 fn bits_below(end: Int) -> u64 {

@@ -1,3 +1,5 @@
+import random
+
 // 1 and 2 branch from 0, 3 merges them, and 4 follows 2.
 const diamond = Ancestry { parents: [[], [0], [0], [1, 2], [2]] }
 
@@ -22,5 +24,27 @@ test "a span of targets can cross words" {
   for commit in 0..400 {
     (low, high) = if commit < 200 { (commit, commit + 1) } else { (0, commit - 199) }
     expect has_all[commit] == (span.end <= span.start or (low <= span.start and span.end <= high))
+  }
+}
+
+test "each commit is tested against its own span" (seed: Int) {
+  var rng = random.new(seed)
+  ancestry = Ancestry {
+    parents: List.filled_by<List<Size>>(300, commit => {
+      if commit == 0 {
+        []
+      } else {
+        List.filled_by<Size>(3, _ => max(commit - 1 - rng.below(5), 0))
+      }
+    }),
+  }
+
+  targets = List.filled_by<Size>(200, at => at + rng.below(20))
+  spans = List.filled_by(300, _ => Span { start: rng.below(201), end: rng.below(201) })
+  has_all = ancestry.contains_all(targets, spans)
+  for commit, span in spans {
+    contained = ancestry.first_containing([commit])
+    asked = targets[min(span.start, span.end)..span.end]
+    expect has_all[commit] == asked.all(target => contained[target] is not none)
   }
 }

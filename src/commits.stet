@@ -15,7 +15,7 @@ pub fn add_routes(edit router: http.Router<Text>) {
   router.read("GET /projects/:project/commits/:id", show)
   router.read("GET /projects/:project/missing-commits", list_missing)
 
-  // Posting old history has to look through all that came after it.
+  // Filling a gap in old history has to look through all that came after it.
   router.with(http.Options { max_body: 2_000_000, cpu: 5s }, group => {
     group.write("POST /projects/:project/commits", add)
   })
@@ -76,12 +76,21 @@ fn add(caller: Staff<Text>, request: Request, project: Str, batch: Batch) -> Res
   })
 }
 
-// A cycle through these commits could only go through their descendants, and new commits seldom
-// have any but each other.
+// A cycle through new commits could only go through their descendants, and they seldom have any but
+// each other. Old history that's posted late does, but if it rests on no earlier batch, a cycle
+// couldn't lead back to it from there.
 fn has_cycle_through(state: State, project: Str, ids: [Text]) -> Bool {
+  new = Set.of(ids)
+  rests_on_earlier = ids.any(id => {
+    commit = state.commits.get((project, id)) else panic("it was just added")
+    commit.parents.any(parent => not new.has(parent) and state.commits.has((project, parent)))
+  })
+
   var edges = List<(Text, Text)>()
   descendants = graph.reachable(ids, id => {
-    children = state.commits.all_with_key(it => it.parent, (project, id)).map(row => row.key().1)
+    var children =
+      state.commits.all_with_key(it => it.parent, (project, id)).map(row => row.key().1)
+    if not rests_on_earlier { children.retain(child => new.has(child)) }
     for child in children { edges.push((child, id)) }
     children
   })

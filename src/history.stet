@@ -14,12 +14,16 @@ pub type History {
 }
 
 // `deployed` has the commits that deployments name.
-pub fn History.new(posted: Map<Text, Commit>, deployed: [Text]) -> History {
+pub fn History.new(take posted: List<(Text, Commit)>, deployed: [Text]) -> History {
+  // Starting from the order of time keeps the numbers of related commits close together, which
+  // `Ancestry.contains_all` needs to be fast.
+  posted.sort_by_int(((_, commit)) => commit.committed_at.micros())
+
   var positions = Map<Text, Size>()
-  for id, _ in posted { _ = position_of(edit positions, id) }
+  for (id, _) in posted { _ = position_of(edit positions, id) }
 
   var edges = List<List<Int>>()
-  for _, commit in posted {
+  for (_, commit) in posted {
     edges.push(commit.parents.map(parent => Int(position_of(edit positions, parent))))
   }
 
@@ -40,7 +44,7 @@ pub fn History.new(posted: Map<Text, Commit>, deployed: [Text]) -> History {
   History {
     ancestry: Ancestry { parents: order.map(child => edges[child].map(at => number_at[at])) },
     ids,
-    commits: ids.map(id => posted.get(id)),
+    commits: order.map(position => posted.get(position)?.1),
     numbers: positions,
   }
 }

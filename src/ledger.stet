@@ -39,9 +39,7 @@ pub type Ledger {
 
 pub fn Ledger.new(state: State, name: Str) -> Ledger {
   project = state.project(name)
-  var posted = Map<Text, Commit>()
-  for row in state.commits.all().under(name) { posted[row.key().1] = row.value() }
-
+  posted = state.commits.all().under(name).map<(Text, Commit)>(row => (row.key().1, row.value()))
   deployments = state.deployments.all().under(name).to_list()
   history = History(posted, deployments.map<Text>(((_, deployment)) => deployment.commit))
   var attempts = deployments.map((((_, id), deployment)) => Attempt {

@@ -37,7 +37,11 @@ pub fn main() {
   host = settings.host("HOST") else "127.0.0.1"
   port = settings.port("PORT") else 8080
   tokens = access.tokens_from_settings()
-  http_config = http.Config { max_body: 65_536, staff_role: access.build_role }
+  http_config = http.Config {
+    max_body: 65_536,
+    memory: 2 << 30,  // A read holds all of one project's history.
+    staff_role: access.build_role,
+  }
 
   // Check the settings first, since opening the data may upgrade it, and that can't be undone.
   http_config.validate(host)

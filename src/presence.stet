@@ -72,7 +72,10 @@ pub fn of_commits(ledger: Ledger, environment: Str, deployed_gaps: [Gap]) -> Lis
   head = running(ledger, environment).map(position => ledger.attempts[position].head)
   contained = ledger.history.ancestry.first_containing([head])
   live_gaps = deployed_gaps.filter(gap => contained[gap.commit] is not none)
-  is_doubtful = gaps.may_hide(ledger.history, live_gaps, _ => live_gaps.size)
+  is_doubtful = gaps.may_hide(ledger.history, live_gaps, commit => {
+    if contained[commit] is none { live_gaps.size } else { 0 }
+  })
+
   List.filled_by<Presence>(contained.size, commit => {
     if contained[commit] is not none {
       :live
