@@ -1,0 +1,120 @@
+// Runs the built server on a long history, for what a simulation can't show: real sockets and
+// files, speed and memory. PROGRAM is the server's path, and URL is its address.
+import exec
+import json { Json }
+import settings
+import web
+
+data Commit is Json { id: Text, parents: List<Text>, committed_at: Moment, title: Text }
+data Batch is Json { commits: List<Commit> }
+
+data Deployment is Json {
+  id: Text,
+  environment: Text,
+  commit: Text,
+  status: Text,
+  finished_at: Moment,
+}
+
+const token = "token-of-the-build-system"
+const commit_count = 100_000
+const batch_size = 1_000
+
+// Starts the server, and waits until it says that it's ready.
+fn start() -> exec.Child {
+  program = settings.program("PROGRAM") else panic("PROGRAM isn't set")
+  options = exec.Start {
+    output: :pipe,
+    env: [
+      exec.Variable { name: "BUILD_TOKENS", value: "ci:{token}" },
+      exec.Variable { name: "TEAM_TOKENS", value: "ann:token-of-a-team-member" },
+    ],
+    overrides: exec.any_environment(),
+  }
+
+  :started(server) = exec.start(program, options) else panic("the server didn't start")
+  if Exec.stream(server, :output)?.next() is none { panic("the server didn't start") }
+  server
+}
+
+fn send(api: web.Client, method: Str, path: Url, body: Str) {
+  request = web.Request { method, body: :bytes("application/json", body.bytes) }
+  _ = api.request(path, request)
+}
+
+fn minute(n: Int) -> Moment { Moment.from_seconds(1_600_000_000 + n * 60) }
+fn id_of(n: Int) -> Text { n.hex(40) }
+
+// A commit each minute, which merges a branch that's never posted. The first batch that's sent has
+// the longest titles and comes close to the largest body.
+fn post_commits_newest_first(api: web.Client) {
+  for batch in reverse 0..commit_count / batch_size {
+    is_largest = batch == commit_count / batch_size - 1
+    commits = List.filled_by(batch_size, at => {
+      n = batch * batch_size + at
+      var parents: List<Text> = ["branch-{n}"]
+      for back in 1..=min(n, if is_largest { 19 } else { 1 }) { parents.push(id_of(n - back)) }
+      title = "a".repeat(if is_largest { 1_000 } else { 60 })
+      Commit { id: id_of(n), parents, committed_at: minute(n), title }
+    })
+
+    send(api, "POST", "/projects/shop/commits", json.encode(Batch { commits }))
+  }
+}
+
+// Every hundredth commit is staged at once, and released half a minute later.
+fn post_deployments(api: web.Client) {
+  for n in 99..commit_count by 100 {
+    for (environment, delay) in [("staging", 0s), ("production", 30s)] {
+      deployment = Deployment {
+        id: "{environment}-{n}",
+        environment,
+        commit: id_of(n),
+        status: "succeeded",
+        finished_at: minute(n) + delay,
+      }
+
+      send(api, "POST", "/projects/shop/deployments", json.encode(deployment))
+    }
+  }
+}
+
+fn check(what: Str, found: Int, expected: Int) {
+  if found != expected { panic("{what} is {found}, and not {expected}") }
+}
+
+fn check_reads(api: web.Client) {
+  report = api.get("/projects/shop/report").json()
+  measured = report.at("lead_time").at("measured")
+  check("the count of lead times", measured.at("count").int(), commit_count)
+  check("the longest lead time", measured.at("max_seconds").int(), 99 * 60 + 30)
+  check("the count of failed releases", report.at("releases").at("failed").int(), 1)
+
+  check("the waiting list", api.get("/projects/shop/waiting").json().at("total").int(), 99_900)
+  missing = api.get("/projects/shop/missing-commits").json()
+  check("the count of missing commits", missing.at("total").int(), commit_count)
+  failure = api.get("/projects/shop/failures").json().at("failures").item(0).tree()
+  check("the recovery time", failure.at("recovery_seconds").int(), 30)
+}
+
+fn main() {
+  url = settings.url("URL") else panic("URL isn't set")
+  api = web.Client { site: web.site(url), auth: web.bearer_from_secret(token, url) }
+  var server = start()
+  send(api, "PUT", "/projects/shop", `{"stages":["staging"],"production":"production"}`)
+  post_commits_newest_first(api)
+  post_deployments(api)
+
+  rollback = json.object()
+    .put("id", "r1")
+    .put("finished_at", minute(commit_count))
+    .put("deployment", "production-{commit_count - 1}")
+    .put("restores", "production-99")
+  send(api, "POST", "/projects/shop/rollbacks", rollback.finish())
+
+  // It's all really on the disk.
+  _ = exec.stop(server, :kill, 0s)
+  server = start()
+  check_reads(api)
+  if exec.stop(server, :term, 10s) is not :exited(0) { panic("the server didn't stop cleanly") }
+}
