@@ -11,9 +11,38 @@
 ## Rules that must always hold
 1. A change's lead time ends at the first successful production deployment that contains it. A
    failed deployment doesn't end it, and deploying it again neither moves it nor counts it twice.
-2. The waiting list has every change that production isn't running, and no other. So a rollback
-   puts back the changes that it removed.
+2. The waiting list has every change that production isn't known to be running, and no other. So a
+   rollback puts back the changes that it removed.
 3. We're never given a guess. If a missing commit could change an answer, the answer is "unknown".
 4. A release counts once in the share that failed, however many things went wrong with it.
-5. What a build system was told is saved stays saved, and posting it again or late changes nothing.
+5. What a build system was told is saved stays saved, and posting it again or late changes no figure.
 6. Only build systems write, and only they and team members read.
+
+## Other rules
+- Everyone with a token sees every project. A project is one repository.
+- A project's stages can be changed, up to 20, but not its production. A new deployment has to be to
+  one of its environments, and those to a stage that was dropped are kept.
+- An id has 1 to 200 ASCII letters, digits or `._-+:@`, and starts with a letter or a digit. Ids are
+  compared exactly, so an abbreviated hash, like a cherry-pick, is another commit.
+- A commit has up to 100 parents and 1,000 bytes of title. The first title that's posted is kept.
+- A batch of commits is saved whole or not at all. One that would close a cycle gets 409.
+- Every posted commit is a change, even a merge. One on an abandoned branch waits for good.
+- A deployment, a rollback or an incident may be dated at most 5 minutes ahead of the server's
+  clock. A commit may have any date, since refusing it would leave a gap in the history.
+- If times tie, deployments come before rollbacks, and each go in the order of their ids.
+- A failed deployment leaves its environment as it was. A successful one replaces what was running,
+  so a hotfix from an older commit returns the changes that it lacks to the waiting list.
+- A change that's rolled back keeps its lead time, and no later deployment introduces it again.
+- A missing commit may hide any change, apart from its own descendants and those dated after it was
+  first deployed to that environment. So this trusts commits' dates.
+- A stage's wait runs from the stage before, or from the commit. A stage is skipped if the change
+  reached it out of turn or after production. If one arrival is unknown, so is the whole split.
+- Each deployment to production is a release, even of the same commit. A rollback isn't one, and
+  fails only the release that it names.
+- An incident is in production, and needn't name a release. Its recovery runs from its start to its
+  resolution, and stands in for that of the release that it names.
+- With no incident, a release that was rolled back recovers at its first rollback, and a failed
+  deployment at production's next success or rollback. Each is timed from when it finished.
+- A period has the changes first delivered in it, the releases that finished in it and the failures
+  that started in it. An unknown change goes by its first known delivery, or else its commit's date.
+- A median or a 90th percentile that falls between two values is interpolated.

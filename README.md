@@ -1,4 +1,102 @@
 # Change Delivery Times
 
 An HTTP service that matches commits to the deployments that first carried them, and reports lead
-times, failed releases and recovery times.
+times, failed releases and recovery times. Build systems post what happened, and team members read
+the figures.
+
+## Running it
+
+    stet build
+    export BUILD_TOKENS=ci:[REDACTED] TEAM_TOKENS=ann:[REDACTED]
+    tmp/main
+
+Each of those settings is a comma-separated list of `name:token` pairs. Use random tokens of your
+own. A build token may read and write, and a team token may read. The server listens on `HOST` and
+`PORT` (127.0.0.1:8080), and keeps its data in the folder `DATA` (./data).
+
+## An example
+
+    shop=127.0.0.1:8080/projects/shop
+    ci() { curl -s -H 'Authorization: Bearer [REDACTED]' "$@"; echo; }
+    team() { curl -s -H 'Authorization: Bearer [REDACTED]' "$@"; echo; }
+
+    ci -X PUT $shop --json '{"stages": ["staging"], "production": "production"}'
+    ci $shop/commits --json '{"commits": [
+      {"id": "a1", "parents": [], "committed_at": "2026-11-02T09:00:00Z"},
+      {"id": "b2", "parents": ["a1"], "committed_at": "2026-11-02T11:00:00Z", "title": "Add gifts"}]}'
+    ci $shop/deployments --json '{"id": "d1", "environment": "production", "commit": "a1",
+      "status": "succeeded", "finished_at": "2026-11-02T10:00:00Z"}'
+    ci $shop/deployments --json '{"id": "d2", "environment": "production", "commit": "b2",
+      "status": "succeeded", "finished_at": "2026-11-02T14:00:00Z"}'
+    ci $shop/rollbacks --json '{"id": "r1", "deployment": "d2", "restores": "d1",
+      "finished_at": "2026-11-02T14:30:00Z"}'
+    ci $shop/incidents --json '{"id": "i1", "deployment": "d2",
+      "started_at": "2026-11-02T14:10:00Z", "resolved_at": "2026-11-02T14:35:00Z"}'
+
+    team $shop/waiting    # b2 is waiting again, and its lead time is still 3 hours
+    team $shop/report     # one of two releases failed, and recovery took 25 minutes
+
+## The API
+
+`GET /projects` lists the projects, and `GET /healthz` needs no token. The other paths start with
+`/projects/NAME`. Times are in RFC 3339, and lengths of time are in seconds. An error has a code in
+`error`, and a `message`.
+
+| A build system sends | With |
+|-|-|
+| `PUT` | `production`, which names that environment, and the `stages` before it, in order |
+| `POST /commits` | `commits`: up to 1,000 in 2 MB, each with `id`, `parents`, `committed_at` and optionally `title` |
+| `POST /deployments` | `id`, `environment`, `commit`, `status` (`succeeded` or `failed`) and `finished_at` |
+| `POST /rollbacks` | `id`, the `deployment` at fault, the earlier one that it `restores`, and `finished_at` |
+| `POST /incidents` | `id` and `started_at`. Give the `deployment` that caused it and `resolved_at` now, or in a later post |
+
+Records may come late and in any order, except that a rollback or an incident has to follow the
+deployments that it names. It's safe to post a record again. One that contradicts what's known gets
+409, and one that's impossible gets 422.
+
+| Anyone with a token reads | For |
+|-|-|
+| `GET /report` | Lead time, the wait for each stage, the share of releases that failed, recovery time, and how much isn't live |
+| `GET /waiting` | The changes that aren't live, oldest first. Each is `waiting` or `unknown`, and `was_removed` marks one that had been live |
+| `GET /commits/ID` | One change: where it's live, its lead time, and its wait for each stage |
+| `GET /deployments` | The deployments, newest first |
+| `GET /deployments/ID` | The changes that it `introduced` to its environment. If `ancestry` is `unknown`, there may be more: see `possibly_introduced` and `missing_commits` |
+| `GET /failures` | Incidents and failed releases, oldest first, with their recovery times |
+| `GET /missing-commits` | The commits that a parent or a deployment names, but nobody has posted |
+
+The report and the failures take `from` (included) and `to` (not included). The waiting list, the
+failures and the missing commits take `offset` and `limit` (100, or up to 1,000). The deployments
+take `limit`, and a page's `next` as `cursor`.
+
+A lead time is `measured`, `pending` (never in production), `unknown` (a missing commit may have
+carried it), or `misdated` (the commit is dated after its deployment). Only measured ones go into
+the figures. NOTES.md has the finer rules.
+
+Most reads work through the project's whole history. That takes about 0.3 s for 100,000 commits,
+and about 2 s for a million, when the server needs 1 GB.
+
+## What's proved, and what's tested
+
+The first four are proved of a project's history once it's loaded. Loading it from the stored
+records, and writing the answers as JSON, are only tested.
+
+- A lead time that's measured runs from the commit to the earliest successful production deployment
+  that contains it by the posted ancestry, and is never negative. A change that such a deployment
+  contains is never pending.
+- When a lead time is split by stage, no wait is negative, and the waits add up to the time from
+  the commit to its delivery. Which stage gets which part is only tested.
+- The waiting list has each posted commit that isn't in what production is running, by the posted
+  ancestry, and none that is. Production is running its latest success, or what a rollback at that
+  time or later restored.
+- A release counts once among those that failed, just if it didn't succeed, was rolled back or
+  caused an incident. Which period it's in, and the division that gives the share, are only tested.
+- No route edits or removes a commit, a deployment or a rollback, drops what's known of an incident,
+  changes a project's production, or saves a rollback to anything but another success in the same
+  environment that's no later than the deployment it undoes.
+- Each route under /projects asks for a token, and each that writes asks for the build systems'
+  role. Which token gets that role is only tested.
+
+When an answer is unknown is only tested: against a plain model, and by checking that no other
+answer changes when the missing commits are posted. Recovery times, the report's medians and other
+counts, the refusal of cycles, late and repeated records, races, crashes and disk faults are also
+only tested. That each commit is numbered after its parents is checked on every read that uses them.
