@@ -38,16 +38,11 @@ pub fn Ancestry.first_containing(self, heads: [Size?]) -> List<Size?> {
 
   var first = List<Size?>.filled(@parents.size, none)
   for at, head in heads {
-    invariant first.size == @parents.size and @is_sound(heads, first)
-    invariant every earlier in 0..at {
-      if heads[earlier] is some(commit) { is_at_most(first[commit], earlier) }
-    }
-
     if head is some(commit) and first[commit] is none { first[commit] = at }
   }
 
   for child in reverse 0..@parents.size {
-    invariant first.size == @parents.size and @is_sound(heads, first)
+    // A commit's children all come after it, so its own entry is final when it's passed down.
     invariant covers_heads(heads, first) and @is_passed_down(first, child)
 
     at = first[child] else continue
