@@ -49,6 +49,10 @@ pub data Rollback { deployment: Id, restores: Id, finished_at: Moment }
 // A rollback only goes back to what its environment has run, so it's never a change's first
 // delivery.
 pub fn Rollback.fits(self, undone: Deployment, restored: Deployment) -> Bool {
+  // The route and the store's rule both rest on this function, so neither would notice a slip here.
+  claim if restored.status is :failed or restored.environment != undone.environment { not result }
+  claim if @restores == @deployment or restored.finished_at > undone.finished_at { not result }
+
   @restores != @deployment
     and restored.status is :succeeded
     and restored.environment == undone.environment
@@ -61,6 +65,11 @@ pub data Incident { started_at: Moment, deployment: Id?, resolved_at: Moment? }
 
 // Whether this says all that `earlier` does.
 pub fn Incident.extends(self, earlier: Incident) -> Bool {
+  // The route and the store's rule both rest on this function, so neither would notice a slip here.
+  claim if @started_at != earlier.started_at { not result }
+  claim if earlier.deployment is some(cause) and @deployment != some(cause) { not result }
+  claim if earlier.resolved_at is some(end) and @resolved_at != some(end) { not result }
+
   @started_at == earlier.started_at
     and (earlier.deployment is none or @deployment == earlier.deployment)
     and (earlier.resolved_at is none or @resolved_at == earlier.resolved_at)

@@ -47,6 +47,13 @@ pub fn of_change(pipeline: Pipeline, change: Change) -> LeadTime {
 // Returns how long a delivered change waited for each environment, with production last, or none if
 // it's unknown when it reached one of them.
 pub fn waits_of(pipeline: Pipeline, change: Change, delivery: Delivery) -> List<Duration?>? {
+  // No part of the lead time is lost, or counted for two stages.
+  claim if result is some(waits) {
+    waits.sum(wait => micros_of(wait))
+        == delivery.finished_at.micros() - change.committed_at.micros()
+      and every wait in waits { micros_of(wait) >= 0 }
+  }
+
   var reached_at = List<Moment?>()
   for stage in pipeline.stages {
     match stage.arrivals.of(change.number) {
