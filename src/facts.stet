@@ -53,6 +53,17 @@ pub fn Rollback.fits(self, undone: Deployment, restored: Deployment) -> Bool {
   claim if restored.status is :failed or restored.environment != undone.environment { not result }
   claim if @restores == @deployment or restored.finished_at > undone.finished_at { not result }
 
+  // A release can't be undone before it's made, which would give it a negative recovery time.
+  claim if @finished_at < undone.finished_at { not result }
+
+  // Nothing else is refused, not even a tie.
+  claim result
+    or restored.status is :failed
+    or restored.environment != undone.environment
+    or @restores == @deployment
+    or restored.finished_at > undone.finished_at
+    or @finished_at < undone.finished_at
+
   @restores != @deployment
     and restored.status is :succeeded
     and restored.environment == undone.environment
@@ -78,6 +89,9 @@ pub fn Incident.extends(self, earlier: Incident) -> Bool {
 // Combines two reports of one incident, or returns none if they contradict each other.
 pub fn Incident.merged_with(self, other: Incident) -> Incident? {
   claim if result is some(merged) { merged.extends(self) and merged.extends(other) }
+
+  // A repeat is never refused, and changes nothing, even if more has become known since.
+  claim if @extends(other) { result == some(self) }
 
   if @started_at != other.started_at { return none }
   merged = Incident {

@@ -60,6 +60,13 @@ test "a rollback restores an earlier success, and is never removed" {
   expect not is_allowed(state => state.rollbacks.remove(("shop", "r1")))
 }
 
+test "a rollback is no earlier than the deployment that it undoes" {
+  tied = Rollback { ..rollback_to("d0"), finished_at: noon }
+  early = Rollback { ..tied, finished_at: noon - 1us }
+  expect is_allowed(state => state.rollbacks.insert(("shop", "r2"), tied))
+  expect not is_allowed(state => state.rollbacks.insert(("shop", "r2"), early))
+}
+
 test "what's known of an incident stays known" {
   key = ("shop", "i1")
   expect is_allowed(state => state.incidents.put(key, Incident { ..blamed, resolved_at: noon }))
