@@ -22,7 +22,7 @@ fn add(caller: Staff<Text>, request: Request, project: Str, new: IncidentJson) -
   reported = Incident { started_at, deployment, resolved_at }
   database.write(request, caller, (state, tx) => {
     production = state.project(project).production
-    if deployment is some(cause)
+    if reported.deployment is some(cause)
         and state.named_deployment(project, cause).environment != production {
       fail error.new(422, "that deployment wasn't to production", code: "not_a_release")
     }

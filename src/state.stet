@@ -82,5 +82,17 @@ pub State is saved_state.Stored {
 
     kept_incidents = tx.keeps_rule("what's known of an incident stays known", only_extended)
     proved require kept_incidents
+
+    // Each read looks up every incident's cause. The rules above keep a release once it's there.
+    causes_exist = incidents.all_changes(before.incidents, ((project, _), was, now) => {
+      cause = now?.deployment else return true
+      if was?.deployment == cause { return true }
+      deployments.get((project, cause)) is some(release)
+        and projects.get(project) is some(owner)
+        and release.environment == owner.production
+    })
+
+    kept_causes = tx.keeps_rule("an incident's cause is a release of its project", causes_exist)
+    proved require kept_causes
   }
 }

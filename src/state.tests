@@ -73,3 +73,20 @@ test "what's known of an incident stays known" {
   expect not is_allowed(state => state.incidents.put(key, Incident { ..blamed, deployment: none }))
   expect not is_allowed(state => state.incidents.remove(key))
 }
+
+test "an incident's cause is a release of its project" {
+  key = ("shop", "i2")
+  expect is_allowed(state => state.incidents.put(key, blamed))
+  expect is_allowed(state => state.incidents.put(key, Incident { ..blamed, deployment: none }))
+  expect not is_allowed(state => state.incidents.put(key, Incident { ..blamed, deployment: "d9" }))
+  expect not is_allowed(state => {
+    state.projects.insert("blog", Project { stages: [], production: "live" })
+    state.incidents.put(("blog", "i2"), blamed)
+  })
+
+  expect not is_allowed(state => {
+    staged = Deployment { ..deployment_at(noon), environment: "test" }
+    state.deployments.insert(("shop", "s1"), staged)
+    state.incidents.put(key, Incident { ..blamed, deployment: "s1" })
+  })
+}
