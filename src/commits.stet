@@ -1,10 +1,10 @@
 // The routes for commits, which build systems may post in any order.
 import error
-import graph
 import json { Json }
 import server/http { Request, Response, SignedIn, Staff }
 import server/verbs { Verbs }
 import ./change_view { ChangeView }
+import ./cycles
 import ./facts { Commit, Id, Parents, Title }
 import ./ledger { Ledger }
 import ./paging { OffsetPage }
@@ -53,7 +53,7 @@ data Receipt is Json { added: Int, already_known: Int }
 fn add(caller: Staff<Text>, request: Request, project: Str, batch: Batch) -> Response {
   database.write(request, caller, (state, _) => {
     _ = state.project(project)
-    var added = List<Text>()
+    var added = 0
     for position, new in batch.commits {
       commit = Commit { parents: new.parents, committed_at: new.committed_at, title: new.title }
       if state.commits.get((project, new.id)) is some(known) {
@@ -65,35 +65,12 @@ fn add(caller: Staff<Text>, request: Request, project: Str, batch: Batch) -> Res
       }
 
       state.commits.insert((project, new.id), commit)
-      added.push(new.id)
+      added += 1
     }
 
-    if has_cycle_through(state, project, added) {
-      fail error.conflict("a commit would be its own ancestor", code: "cycle")
-    }
-
-    http.json_of(200, Receipt { added: added.size, already_known: batch.commits.size - added.size })
-  })
-}
-
-// A cycle through new commits could only go through their descendants, and they seldom have any but
-// each other. Old history that's posted late does, but if it rests on no earlier batch, a cycle
-// couldn't lead back to it from there.
-fn has_cycle_through(state: State, project: Str, ids: [Text]) -> Bool {
-  new = Set.of(ids)
-  rests_on_earlier = ids.any(id => {
-    commit = state.commits.get((project, id)) else panic("it was just added")
-    commit.parents.any(parent => not new.has(parent) and state.commits.has((project, parent)))
-  })
-
-  var edges = List<(Text, Text)>()
-  descendants = graph.reachable(ids, id => {
-    var children =
-      state.commits.all_with_key(it => it.parent, (project, id)).map(row => row.key().1)
-    if not rests_on_earlier { children.retain(child => new.has(child)) }
-    for child in children { edges.push((child, id)) }
-    children
-  })
-
-  graph.dependency_order(descendants.keys(), edges) is :cycle(_)
+    http.json_of(200, Receipt { added, already_known: batch.commits.size - added })
+  }) catch error.Error(e) {
+    // `State.rules` refuses a cycle, but can't give it a code of its own.
+    fail if e.reason == cycles.refusal { error.conflict(cycles.refusal, code: "cycle") } else { e }
+  }
 }

@@ -36,6 +36,7 @@ test "a commit can't be its own ancestor" {
     commit("c", ["b"], 2)
     commit("b", ["a", "a"], 1)
     expect is_refused(post_commits([commit_json("a", ["c"], 0)]), 409, "cycle")
+    expect get("missing-commits").json_at("ids") == `["a"]`
     commit("a", [], 0)
   })
 }
@@ -58,30 +59,4 @@ test "a commit that a parent or a deployment names is listed as missing until it
     commit("a", [], 0)
     expect get("missing-commits").body == `{"total":0,"ids":[]}`
   })
-}
-
-test "a batch is refused just when it would close a cycle" {
-  // Three commits, each with any one parent or with the missing commit 3, in two batches.
-  parents = [each(0..4), each(0..4), each(0..4)]
-  split = each(1, 2)
-  var state = State {}
-  for batch in [[0, 1, 2][..split], [0, 1, 2][split..]] {
-    for n in batch {
-      row = Commit { parents: ["c{parents[n]}"], committed_at: Moment.epoch(), title: "" }
-      state.commits.insert(("shop", "c{n}"), row)
-    }
-
-    // Only a cycle can keep a walk among the posted commits for four steps.
-    is_cyclic = batch.any(start => {
-      var at = start
-      for _ in 0..4 {
-        if at <= batch[batch.size - 1] { at = parents[at] }
-      }
-
-      at <= batch[batch.size - 1]
-    })
-
-    expect has_cycle_through(state, "shop", batch.map<Text>(n => "c{n}")) == is_cyclic
-    if is_cyclic { break }
-  }
 }

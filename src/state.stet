@@ -2,6 +2,7 @@
 import error
 import server/saved_state { Tx }
 import server/store
+import ./cycles
 import ./facts { Commit, Deployment, Incident, Project, Rollback }
 
 // A project's name, and an id within that project.
@@ -64,6 +65,16 @@ pub State is saved_state.Stored {
       and rollbacks.all_old_rows(before.rollbacks, _ => false)
     kept_records = tx.keeps_rule("a record is never edited or removed", only_added)
     proved require kept_records
+
+    var added = List<RecordKey>()
+    _ = commits.all_changes(before.commits, (key, _, now) => {
+      if now is not none { added.push(key) }
+      true
+    })
+
+    // This can take a long walk, so the route leaves it to the rule and doesn't test it first.
+    has_cycle = cycles.any_through(after, added)
+    tx.guard_rule("no commit is its own ancestor", not has_cycle, message: cycles.refusal)
 
     rollbacks_fit = rollbacks.all_changes(before.rollbacks, ((project, _), _, saved) => {
       rollback = saved else return true

@@ -46,6 +46,23 @@ test "a commit is never edited or removed" {
   expect not is_allowed(state => state.commits.remove(("shop", "a")))
 }
 
+fn commit_on(parent: Id) -> Commit { Commit { parents: [parent], committed_at: noon, title: "" } }
+
+fn allows_commits(first: (RecordKey, Id), second: (RecordKey, Id)) -> Bool {
+  is_allowed(state => {
+    for (key, parent) in [first, second] { state.commits.insert(key, commit_on(parent)) }
+  })
+}
+
+test "no commit is its own ancestor" {
+  expect not is_allowed(state => state.commits.insert(("shop", "b"), commit_on("b")))
+  expect not allows_commits((("shop", "b"), "c"), (("shop", "c"), "b"))
+  expect allows_commits((("shop", "b"), "c"), (("shop", "c"), "a"))
+
+  // Each project has its own commits.
+  expect allows_commits((("shop", "b"), "c"), (("blog", "c"), "b"))
+}
+
 test "a deployment is never edited or removed" {
   later = deployment_at(noon + 1h)
   expect is_allowed(state => state.deployments.insert(("shop", "d2"), later))
