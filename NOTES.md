@@ -5,6 +5,10 @@
   fails a release. Here it does, as do a rollback and an incident. The report counts each cause too.
 - **Should the first recorded deployment count all of the history under it?** Here it does, as the
   spec's rule says. To keep old commits out of the figures, start the report after that deployment.
+- **Should "unknown" allow for a commit with a wrong date?** Here it doesn't, which is the one
+  exception to rule 3. A change that's dated after a missing commit was deployed is taken not to be
+  under it. If it is, then posting that commit makes it `misdated` and may make it live. Otherwise
+  one lost commit would leave all later work that doesn't descend from it unknown for good.
 - **Who corrects a wrong record?** Nobody can: the spec only has build systems post, so nothing is
   edited or deleted.
 

@@ -52,3 +52,15 @@ test "a stage that's skipped or reached out of turn has no wait" {
   expect split_by_stage(at(0), [at(-1), at(8)], at(7)) == [none, none, 7m]
   expect split_by_stage(at(0), [at(0), at(0)], at(0)) == [0s, 0s, 0s]
 }
+
+test "a commit that's dated after a missing one was deployed is taken not to be under it"
+    with scenarios {
+  with_shop(() => {
+    deploy("d1", "lost", 10)
+    commit("a", [], 15)
+    expect lead_time("a", "status") == `"pending"`
+      and get("commits/a").text_at("status") == "waiting"
+    commit("lost", ["a"], 5)
+    expect lead_time("a", "status") == `"misdated"` and get("commits/a").text_at("status") == "live"
+  })
+}

@@ -4,7 +4,7 @@ import tasks
 import server/access_test { Customer }
 import server/request_search
 import server/scenarios { power_loss, start }
-import ./model { World, random_world }
+import ./worlds { World, random_world }
 import ./scene {
   builder, commit, commit_json, deploy, get, member, post_commits, post_deployment, post_incident,
   post_rollback, roll_back, with_shop,
@@ -14,6 +14,8 @@ with scenarios
 
 // Posts a world's commits and deployments in this order, and then its rollbacks, which name them.
 fn post_world(world: World, order: [Int]) {
+  stages = `{"stages":["test","staging"],"production":"production"}`
+  expect builder().put("/projects/shop", stages).status() == 200
   for position in order {
     if world.commits.get(position) is some(it) {
       if it.is_posted { commit(it.id, it.parents, it.at) }
@@ -30,7 +32,7 @@ fn post_world(world: World, order: [Int]) {
 fn all_that_is_shown(world: World) -> List<Text> {
   lists: List<Text> = ["report", "waiting", "failures", "deployments", "missing-commits"]
   paths = lists
-    + world.commits.filter(it => it.is_posted).map<Text>(it => "commits/{it.id}")
+    + world.posted().map<Text>(it => "commits/{it.id}")
     + world.deployments.map<Text>(it => "deployments/{it.id}")
 
   paths.map(path => {

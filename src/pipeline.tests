@@ -1,33 +1,5 @@
-import ./facts { Commit, Deployment, Id, Project, Rollback }
-import ./model { Made, World, random_world }
-import ./scene { at }
-import ./state { State }
-
-fn pipeline_of(world: World) -> Pipeline {
-  var state = State {}
-  state.projects.insert("shop", Project { stages: ["staging"], production: "production" })
-  for commit in world.commits.filter(it => it.is_posted) {
-    parents = commit.parents.map<Id>(parent => parent)
-    row = Commit { parents, committed_at: at(commit.at), title: "" }
-    state.commits.insert(("shop", commit.id), row)
-  }
-
-  for it in world.deployments {
-    state.deployments.insert(("shop", it.id), Deployment {
-      environment: it.environment,
-      commit: it.head,
-      status: if it.is_success { :succeeded } else { :failed },
-      finished_at: at(it.at),
-    })
-  }
-
-  for it in world.rollbacks {
-    row = Rollback { deployment: it.deployment, restores: it.restored.id, finished_at: at(it.at) }
-    state.rollbacks.insert(("shop", it.id), row)
-  }
-
-  Pipeline(Ledger(state, "shop"))
-}
+import ./model
+import ./worlds { Made, random_world }
 
 // Returns a commit's delivery and its status, in the model's words.
 fn answers(pipeline: Pipeline, environment: Environment, commit: Made) -> (Text, Text) {
@@ -44,16 +16,19 @@ fn answers(pipeline: Pipeline, environment: Environment, commit: Made) -> (Text,
 test "deliveries and the waiting list agree with the model" {
   for seed in 0..500 {
     world = random_world(seed, 30)
-    pipeline = pipeline_of(world)
-    posted = world.commits.filter(it => it.is_posted)
-    for environment in [pipeline.stages[0], pipeline.production] {
+    pipeline = world.pipeline()
+    posted = world.posted()
+    for environment in pipeline.stages + [pipeline.production] {
       for commit in posted {
         expect answers(pipeline, environment, commit)
-          == (world.delivery(environment.name, commit), world.status(environment.name, commit))
+          == (
+            model.delivery(world, environment.name, commit),
+            model.status(world, environment.name, commit),
+          )
       }
     }
 
-    not_live = posted.filter(commit => world.status("production", commit) != "live")
+    not_live = posted.filter(commit => model.status(world, "production", commit) != "live")
     expect pipeline.waiting_list().map<Text>(it => pipeline.ledger.history.ids[it.number])
       == not_live.sorted_by(it => (it.at, it.id[..])).map<Text>(it => it.id)
   }
@@ -64,11 +39,14 @@ test "an answer that isn't unknown stays the same when the missing commits are p
   var known = 0, unknown = 0
   for seed in 0..500 {
     world = random_world(seed, 60)
-    (partial, whole) = (pipeline_of(world), pipeline_of(world.with_all_posted()))
-    for commit in world.commits.filter(it => it.is_posted) {
+    (partial, whole) = (world.pipeline(), world.with_all_posted().pipeline())
+    for commit in world.posted() {
       (delivery, status) = answers(partial, partial.production, commit)
       (true_delivery, true_status) = answers(whole, whole.production, commit)
       expect true_delivery != "unknown" and true_status != "unknown"
+
+      // A missing commit is taken not to hide one that's dated after it was deployed (NOTES.md).
+      if model.is_misdated(world.with_all_posted(), "production", commit) { continue }
       expect delivery == "unknown" or delivery == true_delivery
       expect status == "unknown" or status == true_status
       if delivery == "unknown" { unknown += 1 } else { known += 1 }
