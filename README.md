@@ -57,8 +57,8 @@ deployments that it names. It's safe to post a record again. One that contradict
 | Anyone with a token reads | For |
 |-|-|
 | `GET /report` | Lead time, the wait for each stage, the share of releases that failed, recovery time, and how much isn't live |
-| `GET /waiting` | The changes that aren't live, oldest first. Each is `waiting` or `unknown`, and `was_removed` marks one that had been live |
-| `GET /commits/ID` | One change: where it's live, its lead time, and its wait for each stage |
+| `GET /waiting` | The changes that aren't live, oldest first. Each is `waiting` or `unknown`, and `was_removed` says whether it had been live, or is null if a missing commit leaves that open |
+| `GET /commits/ID` | One change: where it's known to be live, its lead time, and its wait for each stage |
 | `GET /deployments` | The deployments, newest first |
 | `GET /deployments/ID` | The changes that it `introduced` to its environment. If `ancestry` is `unknown`, there may be more: see `possibly_introduced` and `missing_commits` |
 | `GET /failures` | Incidents and failed releases, oldest first, with their recovery times |

@@ -11,7 +11,7 @@ pub data ChangeView {
   title: Text,
   committed_at: Moment,
   status: Presence,     // in production
-  was_removed: Bool,    // It reached production, and is known to have left again.
+  was_removed: Bool?,   // It reached production, and has left again. It's none if that's unknown.
   live_in: List<Text>,  // the environments that are known to be running it
   lead_time: LeadTimeView,
 }
@@ -43,7 +43,7 @@ pub fn ChangeView.new(pipeline: Pipeline, number: Size) -> ChangeView {
     title: commit.title,
     committed_at: commit.committed_at,
     status,
-    was_removed: status is :waiting and production.arrivals.carriers[number] is not none,
+    was_removed: production.has_removed(number),
     live_in,
     lead_time: view_lead_time(pipeline, Change { number, committed_at: commit.committed_at }),
   }

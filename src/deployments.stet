@@ -1,9 +1,10 @@
 // The routes for deployments.
 import error
+import format
 import json { Json }
 import server/http { Request, Response, SignedIn, Staff }
 import server/verbs { Verbs }
-import ./arrivals { Arrivals }
+import ./contents { Contents }
 import ./facts { Deployment, Id, Status }
 import ./ledger { Ledger }
 import ./paging { PageSize }
@@ -63,46 +64,16 @@ fn list(_: SignedIn<Text>, request: Request, project: Str, wanted: Wanted) -> De
   })
 }
 
-// With `unknown`, the deployment may have introduced more than is listed as `introduced`.
-type Certainty = known | unknown
+data DeploymentView is Json { deployment: DeploymentJson, contents: format.Flat<Contents> }
 
-data Contents is Json {
-  deployment: DeploymentJson,
-  ancestry: Certainty,
-  introduced: List<Text>,
-
-  // It contains these, but so may an earlier deployment.
-  possibly_introduced: List<Text>,
-  missing_commits: List<Text>,
-}
-
-fn show(_: SignedIn<Text>, request: Request, project: Str, id: Str) -> Contents {
+fn show(_: SignedIn<Text>, request: Request, project: Str, id: Str) -> DeploymentView {
   database.read(request, state => {
     deployment = error.found(state.deployments.get((project, id)))
     ledger = Ledger(state, project)
     position = ledger.attempts.find_where(attempt => attempt.id == id)
       else panic("the ledger has each deployment")
 
-    history = ledger.history
-    arrivals = Arrivals(ledger, deployment.environment)
-    var introduced = List<Text>(), possibly_introduced = List<Text>()
-    for change in history.changes_where(commit => arrivals.carriers[commit] == position) {
-      is_certain = arrivals.of(change.number) is :by(_)
-      edit ids = if is_certain { introduced } else { possibly_introduced }
-      ids.push(history.ids[change.number])
-    }
-
-    missing = arrivals.gaps.filter(gap => gap.carrier == position)
-    Contents {
-      deployment: to_json(id, deployment),
-      ancestry: if missing.is_empty() and possibly_introduced.is_empty() {
-        :known
-      } else {
-        :unknown
-      },
-      introduced,
-      possibly_introduced,
-      missing_commits: missing.map<Text>(gap => history.ids[gap.commit]).sorted(),
-    }
+    contents = format.Flat(Contents(ledger, position))
+    DeploymentView { deployment: to_json(id, deployment), contents }
   })
 }

@@ -12,6 +12,16 @@ fn Environment.new(ledger: Ledger, name: Str) -> Environment {
   Environment { name, presence: presence.of_commits(ledger, name, arrivals.gaps), arrivals }
 }
 
+// Whether a commit was here and is no longer, or none if a missing commit leaves that open.
+pub fn Environment.has_removed(self, commit: Size) -> Bool? {
+  match @presence[commit] {
+    :live => false
+    :unknown => none
+    :waiting if @arrivals.carriers[commit] is not none => true
+    :waiting => if @arrivals.of(commit) is :unknown { none } else { false }
+  }
+}
+
 pub type Pipeline {
   pub readonly ledger: Ledger,
   pub readonly stages: List<Environment>,

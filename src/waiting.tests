@@ -85,3 +85,19 @@ test "a change that may be under a missing commit is unknown while that's live" 
     expect waiting() == "b:waiting c:waiting child:waiting"
   })
 }
+
+test "whether a change was removed is unknown if a missing commit may have carried it" {
+  with_shop(() => {
+    commit_a_b_c()
+    deploy("d1", "a", 10)
+    deploy("d2", "lost", 20)
+    expect get("commits/a").json_at("was_removed") == "null"
+    roll_back("r1", "d2", "d1", 30)
+    expect get("commits/a").json_at("was_removed") == "false"
+    for id in ["b", "c"] { expect get("commits/{id}").json_at("was_removed") == "null" }
+
+    commit("lost", ["b"], 15)
+    expect get("commits/b").json_at("was_removed") == "true"
+    expect get("commits/c").json_at("was_removed") == "false"
+  })
+}

@@ -1,0 +1,82 @@
+// We're never given a guess: what's shown while commits are missing is still shown once they're
+// posted. These tests don't rest on the rule for what's unknown, which the model shares.
+import ./change_view { ChangeView }
+import ./contents { Contents }
+import ./model
+import ./pipeline { Pipeline }
+import ./worlds { World, environments, random_world }
+
+fn view(pipeline: Pipeline, id: Str) -> ChangeView {
+  ChangeView(pipeline, pipeline.ledger.history.number_of(id) else panic("it was posted"))
+}
+
+// A missing commit is taken not to hide one that's dated after it was deployed (NOTES.md).
+fn misdated_in(world: World, environment: Str) -> List<Text> {
+  whole = world.with_all_posted()
+  world.posted().filter(it => model.is_misdated(whole, environment, it)).map<Text>(it => it.id)
+}
+
+test "what's shown of a change stays the same when the missing commits are posted" {
+  var splits = 0, unknown_splits = 0, removed = 0
+  for seed in 0..500 {
+    world = random_world(seed, 60)
+    (partial, whole) = (world.pipeline(), world.with_all_posted().pipeline())
+    misdated = environments.map(environment => misdated_in(world, environment))
+    for commit in world.posted() {
+      (shown, truth) = (view(partial, commit.id), view(whole, commit.id))
+      expect shown.live_in.all(environment => truth.live_in.has(environment))
+      if misdated[2].has(commit.id) {
+        expect truth.lead_time is :misdated
+        continue
+      }
+
+      expect shown.status is :unknown or shown.status == truth.status
+      expect shown.was_removed is none or shown.was_removed == truth.was_removed
+      if shown.was_removed == true { removed += 1 }
+      match shown.lead_time {
+        :unknown => {}
+        :pending | :misdated => expect shown.lead_time == truth.lead_time
+        :measured(it) => {
+          :measured(real) = truth.lead_time else panic("a measured lead time was taken back")
+          expect it.deployment == real.deployment and it.seconds == real.seconds
+          expect real.stages is not none
+          if it.stages is none {
+            unknown_splits += 1
+          } else if not misdated.any(ids => ids.has(commit.id)) {
+            expect it.stages == real.stages
+            splits += 1
+          }
+        }
+      }
+    }
+  }
+
+  expect splits > 500 and unknown_splits > 500 and removed > 500
+}
+
+test "what a deployment introduced stays the same when the missing commits are posted" {
+  var known = 0, unknown = 0
+  for seed in 0..300 {
+    world = random_world(seed, 60)
+    (partial, whole) = (world.pipeline().ledger, world.with_all_posted().pipeline().ledger)
+    for environment in environments {
+      misdated = misdated_in(world, environment)
+      for position, deployment in world.deployments {
+        if deployment.environment != environment { continue }
+        (shown, truth) = (Contents(partial, position), Contents(whole, position))
+        expect truth.ancestry is :known
+        listed = shown.introduced.filter(id => not misdated.has(id))
+        if shown.ancestry is :known {
+          expect truth.introduced.all(id => shown.introduced.has(id))
+          expect listed == truth.introduced.filter(id => not misdated.has(id))
+          known += listed.size
+        } else {
+          expect listed.all(id => truth.introduced.has(id))
+          unknown += 1
+        }
+      }
+    }
+  }
+
+  expect known > 1_000 and unknown > 1_000
+}
