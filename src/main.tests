@@ -4,15 +4,16 @@ import tasks
 import server/access_test { Customer }
 import server/request_search
 import server/scenarios { power_loss, start }
+import ./answers
 import ./worlds { World, random_world }
 import ./scene {
-  builder, commit, commit_json, deploy, get, member, post_commits, post_deployment, post_incident,
-  post_rollback, roll_back, with_shop,
+  at, builder, commit, commit_json, deploy, get, member, post_commits, post_deployment,
+  post_incident, post_rollback, roll_back, with_shop,
 }
 
 with scenarios
 
-// Posts a world's commits and deployments in this order, and then its rollbacks, which name them.
+// Posts a world's commits and deployments in this order, and then the records that name them.
 fn post_world(world: World, order: [Int]) {
   stages = `{"stages":["test","staging"],"production":"production"}`
   expect builder().put("/projects/shop", stages).status() == 200
@@ -27,6 +28,9 @@ fn post_world(world: World, order: [Int]) {
   }
 
   for it in world.rollbacks { roll_back(it.id, it.deployment, it.restored.id, it.at) }
+  for it in world.incidents {
+    expect post_incident(it.id, it.at, it.cause, it.end).status() == 201
+  }
 }
 
 fn all_that_is_shown(world: World) -> List<Text> {
@@ -130,4 +134,26 @@ test "a stranger can use no route, and a team member none that writes" {
 
 test "no sequence of requests breaks a rule or gets a 500" (seed: request_search.Seed) {
   request_search.run(with_shop, seed, set_up_team)
+}
+
+test "each read's JSON is what the model says" {
+  world = random_world(each(0..8), 50)
+  with_shop(() => {
+    post_world(world, List.filled_by<Int>(world.commits.size + world.deployments.size, n => n))
+    expect get("waiting").body == answers.waiting(world)
+    expect get("missing-commits").body == answers.missing_commits(world)
+    for it in world.posted() {
+      expect get("commits/{it.id}").body == answers.change(world, it)
+    }
+
+    for it in world.deployments {
+      expect get("deployments/{it.id}").body.ends_with(answers.contents(world, it)[1..])
+    }
+
+    for (from, to) in [(-100, 100), (5, 15)] {
+      query = "from={at(from)}&to={at(to)}"
+      expect get("report?{query}").body == answers.report(world, from, to)
+      expect get("failures?{query}").body == answers.failures(world, from, to)
+    }
+  })
 }

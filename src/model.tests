@@ -1,5 +1,5 @@
 // A slow, plain model of the spec, which shares no code with the service. Its times are minutes.
-import ./worlds { Deployed, Made, World }
+import ./worlds { Deployed, Made, World, environments }
 
 // Follows only the parents of commits that were posted.
 pub fn contains(world: World, head: Str, id: Str) -> Bool {
@@ -50,4 +50,84 @@ pub fn status(world: World, environment: Str, commit: Made) -> Text {
 pub fn is_misdated(world: World, environment: Str, commit: Made) -> Bool {
   successes(world, environment)
     .any(it => { it.at < commit.at and contains(world, it.head, commit.id) })
+}
+
+// Returns the minute at which a commit first reached an environment, if that's known.
+pub fn delivered_at(world: World, environment: Str, commit: Made) -> Int? {
+  id = delivery(world, environment, commit)
+  world.deployments.first_where(it => it.id == id)?.at
+}
+
+pub fn first_known_carrier(world: World, environment: Str, id: Str) -> Deployed? {
+  successes(world, environment).first_where(it => contains(world, it.head, id))
+}
+
+pub fn lead_time_status(world: World, commit: Made) -> Text {
+  live_at =
+    delivered_at(world, "production", commit) else return delivery(world, "production", commit)
+  if live_at < commit.at { "misdated" } else { "measured" }
+}
+
+// Returns a measured change's wait for each environment, or none if an arrival is unknown.
+pub fn waits(world: World, commit: Made) -> List<Int?>? {
+  if environments.any(it => delivery(world, it, commit) == "unknown") { return none }
+  live_at = try delivered_at(world, "production", commit)
+  var found = List<Int?>()
+  for environment in environments {
+    ready_at = commit.at + found.sum(wait => wait else 0)
+    reached_at = delivered_at(world, environment, commit)
+    found.push(
+      if reached_at is some(at) and ready_at <= at <= live_at { at - ready_at } else { none }
+    )
+  }
+
+  found
+}
+
+pub fn was_removed(world: World, commit: Made) -> Bool? {
+  now = status(world, "production", commit)
+  if now == "unknown" { return none }
+  if now == "live" or delivery(world, "production", commit) == "pending" { return false }
+  if first_known_carrier(world, "production", commit.id) is none { none } else { true }
+}
+
+pub fn releases(world: World) -> List<Deployed> {
+  world.deployments.filter(it => it.environment == "production")
+}
+
+pub fn is_rolled_back(world: World, release: Deployed) -> Bool {
+  world.rollbacks.any(it => it.deployment == release.id)
+}
+
+pub fn is_blamed(world: World, release: Deployed) -> Bool {
+  world.incidents.any(it => it.cause == release.id)
+}
+
+pub data Trouble { kind: Text, incident: Text? = none, deployment: Text?, at: Int, end: Int? }
+
+// Oldest first, and with incidents ahead of the releases that they tie with.
+pub fn troubles(world: World) -> List<Trouble> {
+  var found = world.incidents.map(it => {
+    Trouble { kind: "incident", incident: it.id, deployment: it.cause, at: it.at, end: it.end }
+  })
+
+  all = releases(world)
+  for position, release in all {
+    if is_blamed(world, release) { continue }
+    if not release.is_success {
+      mends = all[position..].filter(it => it.is_success).map(it => it.at)
+        + world.rollbacks
+          .filter(it => {
+            it.restored.environment == "production" and it.at >= release.at
+          })
+          .map(it => it.at)
+      end = mends.min()
+      found.push(Trouble { kind: "failed_deployment", deployment: release.id, at: release.at, end })
+    } else if is_rolled_back(world, release) {
+      end = world.rollbacks.filter(it => it.deployment == release.id).map(it => it.at).min()
+      found.push(Trouble { kind: "rollback", deployment: release.id, at: release.at, end })
+    }
+  }
+
+  found.sorted_by(it => it.at)
 }

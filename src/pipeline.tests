@@ -1,8 +1,12 @@
+import json
+import ./answers
+import ./change_view { ChangeView }
+import ./contents { Contents }
 import ./model
 import ./worlds { Made, random_world }
 
 // Returns a commit's delivery and its status, in the model's words.
-fn answers(pipeline: Pipeline, environment: Environment, commit: Made) -> (Text, Text) {
+fn answers_of(pipeline: Pipeline, environment: Environment, commit: Made) -> (Text, Text) {
   number = pipeline.ledger.history.number_of(commit.id) else panic("it was posted")
   delivery: Text = match environment.arrivals.of(number) {
     :by(position) => pipeline.ledger.attempts[position].id
@@ -20,7 +24,7 @@ test "deliveries and the waiting list agree with the model" {
     posted = world.posted()
     for environment in pipeline.stages + [pipeline.production] {
       for commit in posted {
-        expect answers(pipeline, environment, commit)
+        expect answers_of(pipeline, environment, commit)
           == (
             model.delivery(world, environment.name, commit),
             model.status(world, environment.name, commit),
@@ -34,6 +38,21 @@ test "deliveries and the waiting list agree with the model" {
   }
 }
 
+test "each change and each deployment is shown as the model says" {
+  for seed in 0..300 {
+    world = random_world(seed, 40)
+    pipeline = world.pipeline()
+    for commit in world.posted() {
+      number = pipeline.ledger.history.number_of(commit.id) else panic("it was posted")
+      expect json.encode(ChangeView(pipeline, number)) == answers.change(world, commit)
+    }
+
+    for position, deployment in world.deployments {
+      expect json.encode(Contents(pipeline.ledger, position)) == answers.contents(world, deployment)
+    }
+  }
+}
+
 // This doesn't rest on the rule for what's unknown, which the model shares with the service.
 test "an answer that isn't unknown stays the same when the missing commits are posted" {
   var known = 0, unknown = 0
@@ -41,8 +60,8 @@ test "an answer that isn't unknown stays the same when the missing commits are p
     world = random_world(seed, 60)
     (partial, whole) = (world.pipeline(), world.with_all_posted().pipeline())
     for commit in world.posted() {
-      (delivery, status) = answers(partial, partial.production, commit)
-      (true_delivery, true_status) = answers(whole, whole.production, commit)
+      (delivery, status) = answers_of(partial, partial.production, commit)
+      (true_delivery, true_status) = answers_of(whole, whole.production, commit)
       expect true_delivery != "unknown" and true_status != "unknown"
 
       // A missing commit is taken not to hide one that's dated after it was deployed (NOTES.md).

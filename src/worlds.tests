@@ -1,6 +1,6 @@
 // Made-up histories, for the tests that compare many answers. Their times are minutes.
 import random
-import ./facts { Commit, Deployment, Id, Project, Rollback }
+import ./facts { Commit, Deployment, Id, Incident, Project, Rollback }
 import ./ledger { Ledger }
 import ./pipeline { Pipeline }
 import ./scene { at }
@@ -11,12 +11,14 @@ pub const environments: List<Text> = ["test", "staging", "production"]
 pub data Made { id: Text, parents: List<Text>, at: Int, is_posted: Bool }
 pub data Deployed { id: Text, environment: Text, head: Text, is_success: Bool, at: Int }
 pub data Undone { id: Text, deployment: Text, restored: Deployed, at: Int }
+pub data Reported { id: Text, cause: Text?, at: Int, end: Int? }
 
-// Deployments and rollbacks go by time, and then by id.
+// Deployments, rollbacks and incidents go by time, and then by id.
 pub data World {
   commits: List<Made> = [],
   deployments: List<Deployed> = [],
   rollbacks: List<Undone> = [],
+  incidents: List<Reported> = [],
 }
 
 // Makes up a history with branches, merges, several roots, missing commits and many tied times.
@@ -26,19 +28,22 @@ pub fn random_world(seed: Int, steps: Int) -> World {
   for step in 0..steps {
     now += rng.below(2)
     id = "{rng.below(100)}-{step}"  // so that ids aren't in the order of ancestry or of time
-    kind = if world.commits.is_empty() { 0 } else { rng.below(11) }
+    kind = if world.commits.is_empty() { 0 } else { rng.below(12) }
     if kind < 5 {
       skew = if seed % 2 != 0 and rng.below(3) == 0 { rng.below(21) - 10 } else { 0 }
       world.add_commit(edit rng, "c{id}", now + skew)
     } else if kind < 10 {
       world.add_deployment(edit rng, "d{id}", now)
-    } else {
+    } else if kind < 11 {
       world.add_rollback(edit rng, "r{id}", now)
+    } else {
+      world.add_incident(edit rng, "i{id}", now)
     }
   }
 
   world.deployments.sort_by(it => (it.at, it.id[..]))
   world.rollbacks.sort_by(it => (it.at, it.id[..]))
+  world.incidents.sort_by(it => (it.at, it.id[..]))
   world
 }
 
@@ -73,6 +78,13 @@ fn World.add_rollback(edit self, edit rng: random.Rng, id: Str, now: Int) {
   @rollbacks.push(Undone { id, deployment: undone.id, restored, at: now })
 }
 
+fn World.add_incident(edit self, edit rng: random.Rng, id: Str, now: Int) {
+  release = rng.choice(@deployments.filter(it => it.environment == "production"))
+  cause: Text? = if rng.below(4) == 0 { none } else { release?.id }
+  end: Int? = if rng.below(4) == 0 { none } else { now + rng.below(10) }
+  @incidents.push(Reported { id, cause, at: now, end })
+}
+
 pub fn World.posted(self) -> List<Made> { @commits.filter(it => it.is_posted) }
 
 pub fn World.with_all_posted(self) -> World {
@@ -101,6 +113,14 @@ pub fn World.pipeline(self) -> Pipeline {
   for it in @rollbacks {
     row = Rollback { deployment: it.deployment, restores: it.restored.id, finished_at: at(it.at) }
     state.rollbacks.insert(("shop", it.id), row)
+  }
+
+  for it in @incidents {
+    state.incidents.insert(("shop", it.id), Incident {
+      started_at: at(it.at),
+      deployment: it.cause.map<Id>(cause => cause),
+      resolved_at: it.end.map(end => at(end)),
+    })
   }
 
   Pipeline(Ledger(state, "shop"))
