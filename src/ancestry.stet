@@ -1,5 +1,6 @@
 // Which commits contain which. Commits are numbered so that each comes after its parents, and then
 // one pass over them answers a question for all of them at once.
+part proofs/ancestry
 
 pub data Ancestry { parents: List<List<Size>> }
   where every child in 0..parents.size {
@@ -67,32 +68,97 @@ pub fn Ancestry.first_containing(self, heads: [Size?]) -> List<Size?> {
   first
 }
 
+// Whether `head` contains each of the `targets` from `start` up to `end`.
+pub spec fn Ancestry.contains_span(self, head: Int, targets: [Size], start: Int, end: Int) -> Bool {
+  every at in 0..targets.size {
+    if start <= at < end { @contains(head, targets[at]) }
+  }
+}
+
 // The positions from `start` up to `end`, which are none if `end` isn't the larger.
 pub data Span { start: Size, end: Size }
 
 // Returns, for each commit, whether it contains all of the `targets` that are in its own span.
 pub fn Ancestry.contains_all(self, targets: [Size], spans: [Span]) -> List<Bool> {
   require spans.size == @parents.size
+  require every span in spans { span.end <= targets.size }
+
+  claim result.size == spans.size
+  claim every commit, span in spans {
+    result[commit] == @contains_span(commit, targets, span.start, span.end)
+  }
 
   // Targets are tested 64 at a time, as the bits of a word. A commit waits for the first word of
   // its span, and goes on to the next only if it passes.
   var queues = List.filled(targets.size.ceil_div(64), List<Size>())
   for commit, span in spans {
+    invariant queues.size == targets.size.ceil_div(64)
+    invariant every done in 0..commit {
+      if spans[done].start < spans[done].end { is_queued(queues, spans[done].start / 64, done) }
+    }
+
     if span.start < span.end { queues[span.start / 64].push(commit) }
   }
 
   var has_all = List.filled(@parents.size, true)
   for word in 0..queues.size {
+    invariant queues.size == targets.size.ceil_div(64) and has_all.size == spans.size
+    invariant every commit, span in spans {
+      if not has_all[commit] { not @contains_span(commit, targets, span.start, span.end) }
+    }
+
+    // A commit that lacks a target has either failed already, or is queued for a word still to
+    // come.
+    invariant every commit, span in spans {
+      if has_all[commit] and not @contains_span(commit, targets, span.start, span.end) {
+        @is_due(commit, targets, span, queues, word)
+      }
+    }
+
     queue = replace(edit queues[word], [])
     offset = word * 64
     contained = @contained_bits(targets[offset..].first_items(64), queue)
     for at, commit in queue {
+      invariant queues.size == targets.size.ceil_div(64) and has_all.size == spans.size
+      invariant every other, span in spans {
+        if not has_all[other] { not @contains_span(other, targets, span.start, span.end) }
+      }
+
+      invariant every other, span in spans {
+        if has_all[other] and not @contains_span(other, targets, span.start, span.end) {
+          @is_due(other, targets, span, queues, word + 1)
+            or (@contains_span(other, targets, span.start, offset)
+              and span.start < offset + 64
+              and any i in at..queue.size { queue[i] == other })
+        }
+      }
+
       span = spans[commit]
-      wanted = bits_below(span.end - offset) & ~bits_below(span.start - offset)
-      if (contained[at] & wanted) != wanted {
+      prove every i in offset..min(offset + 64, targets.size) {
+        has_bit(contained[at], i - offset) == @contains(commit, targets[i])
+      }
+
+      passes = has_bits(contained[at], span.start - offset, span.end - offset)
+      prove passes
+        == @contains_span(commit, targets, max(span.start, offset), min(span.end, offset + 64))
+      if not passes {
         has_all[commit] = false
       } else if span.end > offset + 64 {
+        spec before = queues
         queues[word + 1].push(commit)
+        prove queues[word + 1][before[word + 1].size] == commit
+        prove is_queued(queues, word + 1, commit)
+        prove every other, its in spans {
+          if @is_due(other, targets, its, before, word + 1) {
+            @is_due(other, targets, its, queues, word + 1)
+          }
+        }
+
+        prove if @contains_span(commit, targets, span.start, offset)
+            and not @contains_span(commit, targets, span.start, span.end)
+            and span.start < offset + 128 {
+          @is_due(commit, targets, span, queues, word + 1)
+        }
       }
     }
   }
@@ -104,65 +170,87 @@ pub fn Ancestry.contains_all(self, targets: [Size], spans: [Span]) -> List<Bool>
 fn Ancestry.contained_bits(self, targets: [Size], heads: [Size]) -> List<u64> {
   require 1 <= targets.size <= 64
 
+  claim result.size == heads.size
+  claim every at, head in heads { @marks_contained(result[at], head, targets) }
+
   // Only the commits from the lowest target to the highest head can link the two.
   low = targets.min() else panic("there's a target")
   high = heads.max() else return []
   var bits = List.filled(max(high + 1 - low, 0), u64(0))
+  proof zero_has_no_bits()
   for bit, target in targets {
-    if target <= high { bits[target - low] |= u64(1) << bit }
+    invariant bits.size == max(high + 1 - low, 0)
+    invariant every at in 0..bits.size {
+      every k in 0..targets.size { has_bit(bits[at], k) == (k < bit and targets[k] == low + at) }
+    }
+
+    if target <= high {
+      proof with_bit_set(bits[target - low], bit)
+      bits[target - low] |= u64(1) << bit
+    }
   }
 
   for at in 0..bits.size {
-    for parent in @parents[low + at] {
-      if parent >= low { bits[at] |= bits[parent - low] }
+    invariant bits.size == max(high + 1 - low, 0)
+    invariant every done in 0..at { @marks_contained(bits[done], low + done, targets) }
+    invariant every later in at..bits.size {
+      every k in 0..targets.size { has_bit(bits[later], k) == (targets[k] == low + later) }
     }
+
+    var word = bits[at]
+    for done, parent in @parents[low + at] {
+      invariant every k in 0..targets.size {
+        has_bit(word, k)
+          == (targets[k] == low + at
+            or any i in 0..done { @contains(@parents[low + at][i], targets[k]) })
+      }
+
+      prove every k in 0..targets.size {
+        if @contains(parent, targets[k]) { parent >= low }
+      } by {
+        @comes_before(parent, targets[k])
+      }
+
+      if parent >= low {
+        proof bits_of_either(word, bits[parent - low])
+        word |= bits[parent - low]
+      }
+    }
+
+    prove every k in 0..targets.size { has_bit(word, k) == @contains(low + at, targets[k]) } by {
+      @through_parents(low + at, targets[k])
+    }
+
+    bits[at] = word
+  }
+
+  prove every head in heads {
+    every target in targets {
+      if @contains(head, target) { head >= low }
+    }
+  } by {
+    @comes_before(head, target)
   }
 
   heads.map(head => if head >= low { bits[head - low] } else { 0 })
 }
 
+// Whether a word has each of its bits from `start` up to `end`.
+fn has_bits(word: u64, start: Int, end: Int) -> Bool {
+  claim result == every k in 0..64 {
+    if start <= k < end { has_bit(word, k) }
+  }
+
+  wanted = bits_below(end) & ~bits_below(start)
+  proof bits_between(bits_below(end), bits_below(start))
+  proof covers_mask(word, wanted)
+  (word & wanted) == wanted
+}
+
 fn bits_below(end: Int) -> u64 {
+  claim every k in 0..64 { has_bit(result, k) == (k < end) }
+
   if end <= 0 { 0 } else if end >= 64 { u64.max_value() } else { (u64(1) << end) - 1 }
 }
 
 pub spec fn is_at_most(position: Size?, limit: Int) -> Bool { position is some(at) and at <= limit }
-
-spec fn Ancestry.is_sound(self, heads: [Size?], first: [Size?]) -> Bool {
-  every commit in 0..first.size {
-    if first[commit] is some(at) {
-      at < heads.size and heads[at] is some(head) and @contains(head, commit)
-    }
-  }
-}
-
-spec fn covers_heads(heads: [Size?], first: [Size?]) -> Bool {
-  every at in 0..heads.size {
-    if heads[at] is some(head) { head < first.size and is_at_most(first[head], at) }
-  }
-}
-
-// No commit from `start` on is reached before its parents are.
-spec fn Ancestry.is_passed_down(self, first: [Size?], start: Size) -> Bool {
-  first.size == @parents.size and every child in start..first.size {
-    if first[child] is some(at) {
-      every parent in @parents[child] { is_at_most(first[parent], at) }
-    }
-  }
-}
-
-proof fn Ancestry.reaches_ancestors(self, heads: [Size?], first: [Size?], commit: Size) {
-  require covers_heads(heads, first), @is_passed_down(first, 0), commit < first.size
-  decreases first.size - commit
-
-  claim every at in 0..heads.size {
-    if heads[at] is some(head) and @contains(head, commit) { is_at_most(first[commit], at) }
-  }
-
-  prove every child in commit + 1..first.size {
-    every at in 0..heads.size {
-      if heads[at] is some(head) and @contains(head, child) { is_at_most(first[child], at) }
-    }
-  } by {
-    @reaches_ancestors(heads, first, child)
-  }
-}
