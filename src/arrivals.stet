@@ -1,5 +1,6 @@
 // Which deployment first carried each commit to an environment.
-import ./gaps { Gap }
+import ./ancestry { is_at_most }
+import ./gaps { Gap, could_hide }
 import ./ledger { Attempt, Ledger }
 
 // `by` has the deployment's position in the ledger.
@@ -14,7 +15,7 @@ pub type Arrivals {
 }
 
 pub fn Arrivals.new(ledger: Ledger, environment: Str) -> Arrivals {
-  claim are_first_carriers(ledger, environment, result.carriers)
+  claim result.are_true_of(ledger, environment)
 
   carriers = first_carriers(ledger, environment)
   found = gaps.find(ledger, carriers)
@@ -23,7 +24,22 @@ pub fn Arrivals.new(ledger: Ledger, environment: Str) -> Arrivals {
     found.partition_point(gap => gap.carrier < carrier)
   })
 
+  prove every commit in 0..carriers.size {
+    is_doubtful[commit] == may_have_come_unseen(ledger, environment, commit)
+  } by {
+    doubt_is_by_earlier_gaps(ledger, environment, carriers, found, commit)
+  }
+
   Arrivals { carriers, gaps: found, is_doubtful }
+}
+
+pub spec fn Arrivals.are_true_of(self, ledger: Ledger, environment: Str) -> Bool {
+  are_first_carriers(ledger, environment, @carriers)
+    and gaps.are_all_found(ledger, @carriers, @gaps)
+    and @is_doubtful.size == @carriers.size
+    and every commit in 0..@carriers.size {
+      @is_doubtful[commit] == may_have_come_unseen(ledger, environment, commit)
+    }
 }
 
 pub fn Arrivals.of(self, commit: Size) -> Arrival {
@@ -38,6 +54,23 @@ pub spec fn carries(ledger: Ledger, attempt: Attempt, environment: Str, commit: 
     and ledger.history.ancestry.contains(attempt.head, commit)
 }
 
+// Whether none of the first `count` deployments did.
+pub spec fn is_absent_before(ledger: Ledger, environment: Str, commit: Int, count: Int) -> Bool {
+  every position, attempt in ledger.attempts {
+    if position < count { not carries(ledger, attempt, environment, commit) }
+  }
+}
+
+// A missing commit that could hide this one got there before this one is known to have.
+pub spec fn may_have_come_unseen(ledger: Ledger, environment: Str, commit: Int) -> Bool {
+  any position, attempt in ledger.attempts {
+    is_absent_before(ledger, environment, commit, position + 1)
+      and any gap in 0..ledger.history.commits.size {
+        carries(ledger, attempt, environment, gap) and could_hide(ledger, environment, gap, commit)
+      }
+  }
+}
+
 // Each commit's entry is a deployment that carries it. No delivery is overlooked, and a
 // redeployment never takes the place of an earlier one.
 pub spec fn are_first_carriers(ledger: Ledger, environment: Str, carriers: [Size?]) -> Bool {
@@ -49,9 +82,10 @@ pub spec fn are_first_carriers(ledger: Ledger, environment: Str, carriers: [Size
       }
     }
     and every commit in 0..carriers.size {
-      every attempt in ledger.attempts {
+      every position, attempt in ledger.attempts {
         if carries(ledger, attempt, environment, commit) {
           carriers[commit] is some(first)
+            and first <= position
             and ledger.attempts[first].finished_at <= attempt.finished_at
         }
       }
@@ -67,4 +101,61 @@ fn first_carriers(ledger: Ledger, environment: Str) -> List<Size?> {
   })
 
   ledger.history.ancestry.first_containing(heads)
+}
+
+// A gap's first deployment is its earliest, so a change's date needs comparing with that one alone.
+pub proof fn first_deployment_decides(
+  ledger: Ledger,
+  environment: Str,
+  carriers: [Size?],
+  gap: Gap,
+  commit: Int,
+) {
+  require are_first_carriers(ledger, environment, carriers), gaps.is_found(ledger, carriers, gap)
+
+  claim could_hide(ledger, environment, gap.commit, commit) == gap.may_cover(ledger.history, commit)
+
+  prove carries(ledger, ledger.attempts[gap.carrier], environment, gap.commit)
+}
+
+proof fn doubt_is_by_earlier_gaps(
+  ledger: Ledger,
+  environment: Str,
+  carriers: [Size?],
+  found: [Gap],
+  commit: Size,
+) {
+  require are_first_carriers(ledger, environment, carriers),
+    gaps.are_all_found(ledger, carriers, found)
+  require commit < carriers.size
+
+  claim may_have_come_unseen(ledger, environment, commit) == any gap in found {
+    not is_at_most(carriers[commit], gap.carrier) and gap.may_cover(ledger.history, commit)
+  }
+
+  prove every gap in found {
+    could_hide(ledger, environment, gap.commit, commit) == gap.may_cover(ledger.history, commit)
+  } by {
+    first_deployment_decides(ledger, environment, carriers, gap, commit)
+  }
+
+  prove every gap in found {
+    if not is_at_most(carriers[commit], gap.carrier) and gap.may_cover(ledger.history, commit) {
+      may_have_come_unseen(ledger, environment, commit)
+    }
+  } by {
+    prove carries(ledger, ledger.attempts[gap.carrier], environment, gap.commit)
+    prove is_absent_before(ledger, environment, commit, gap.carrier + 1)
+  }
+
+  prove every position, attempt in ledger.attempts {
+    every missing in 0..carriers.size {
+      if is_absent_before(ledger, environment, commit, position + 1)
+          and carries(ledger, attempt, environment, missing)
+          and could_hide(ledger, environment, missing, commit) {
+        not is_at_most(carriers[commit], position)
+          and any gap in found { gap.commit == missing and gap.carrier <= position }
+      }
+    }
+  }
 }

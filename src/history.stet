@@ -12,6 +12,20 @@ pub type History {
   pub readonly commits: List<Commit?>,
   numbers: Map<Text, Size>,
 }
+  claim @commits.size == @ancestry.parents.size and @ids.size == @commits.size
+
+pub spec fn History.is_missing(self, number: Int) -> Bool {
+  0 <= number < @commits.size and @commits[number] is none
+}
+
+// This is none unless the commit was posted.
+pub spec fn History.date_of(self, number: Int) -> Moment? {
+  if 0 <= number < @commits.size and @commits[number] is some(commit) {
+    commit.committed_at
+  } else {
+    none
+  }
+}
 
 // `deployed` has the commits that deployments name.
 pub fn History.new(take posted: List<(Text, Commit)>, deployed: [Text]) -> History {

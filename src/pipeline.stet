@@ -1,15 +1,24 @@
 // Where each of a project's changes has been, and where it is now.
-import ./arrivals { Arrivals, are_first_carriers }
+import ./arrivals { Arrivals }
 import ./history { Change }
 import ./ledger { Ledger }
-import ./presence { Presence, is_live, marks_live }
+import ./presence { Presence, is_live, marks_live, marks_unknown }
 
 // `presence` is by commit.
 pub data Environment { name: Text, arrivals: Arrivals, presence: List<Presence> }
 
 fn Environment.new(ledger: Ledger, name: Str) -> Environment {
+  claim result.is_true_of(ledger, name)
+
   arrivals = Arrivals(ledger, name)
-  Environment { name, presence: presence.of_commits(ledger, name, arrivals.gaps), arrivals }
+  Environment { name, presence: presence.of_commits(ledger, name, arrivals), arrivals }
+}
+
+pub spec fn Environment.is_true_of(self, ledger: Ledger, name: Str) -> Bool {
+  @name == name
+    and @arrivals.are_true_of(ledger, name)
+    and marks_live(ledger, name, @presence)
+    and marks_unknown(ledger, name, @presence)
 }
 
 // Whether a commit was here and is no longer, or none if a missing commit leaves that open.
@@ -27,8 +36,9 @@ pub type Pipeline {
   pub readonly stages: List<Environment>,
   pub readonly production: Environment,
 }
-  claim are_first_carriers(@ledger, @ledger.project.production, @production.arrivals.carriers)
-  claim marks_live(@ledger, @ledger.project.production, @production.presence)
+  claim @production.is_true_of(@ledger, @ledger.project.production)
+  claim @stages.size == @ledger.project.stages.size
+    and every at, stage in @stages { stage.is_true_of(@ledger, @ledger.project.stages[at]) }
 
 pub fn Pipeline.new(take ledger: Ledger) -> Pipeline {
   stages = ledger.project.stages.map(name => Environment(ledger, name))

@@ -1,6 +1,7 @@
 // Which commits an environment is running now.
 import json { Json }
-import ./gaps { Gap }
+import ./arrivals { Arrivals }
+import ./gaps { could_hide }
 import ./ledger { Ledger }
 
 pub type Presence = live | waiting | unknown
@@ -59,22 +60,61 @@ pub spec fn is_live(ledger: Ledger, environment: Str, commit: Int) -> Bool {
     and ledger.history.ancestry.contains(attempt.head, commit)
 }
 
+// What the environment is running has a missing commit that could hide this one.
+pub spec fn may_be_live_unseen(ledger: Ledger, environment: Str, commit: Int) -> Bool {
+  running(ledger, environment) is some(position)
+    and ledger.attempts.get(position) is some(attempt)
+    and any gap in 0..ledger.history.commits.size {
+      ledger.history.ancestry.contains(attempt.head, gap)
+        and could_hide(ledger, environment, gap, commit)
+    }
+}
+
+pub spec fn marks_unknown(ledger: Ledger, environment: Str, presence: [Presence]) -> Bool {
+  every commit in 0..presence.size {
+    (presence[commit] is :unknown)
+      == (not is_live(ledger, environment, commit)
+        and may_be_live_unseen(ledger, environment, commit))
+  }
+}
+
 pub spec fn marks_live(ledger: Ledger, environment: Str, presence: [Presence]) -> Bool {
   presence.size == ledger.history.ancestry.parents.size and every commit in 0..presence.size {
     (presence[commit] is :live) == is_live(ledger, environment, commit)
   }
 }
 
-// Returns each commit's presence. `deployed_gaps` has all that were ever deployed there, in order.
-pub fn of_commits(ledger: Ledger, environment: Str, deployed_gaps: [Gap]) -> List<Presence> {
+// Returns each commit's presence.
+pub fn of_commits(ledger: Ledger, environment: Str, arrived: Arrivals) -> List<Presence> {
+  proved require arrived.are_true_of(ledger, environment)
+
   claim marks_live(ledger, environment, result)
+  claim marks_unknown(ledger, environment, result)
 
   head = running(ledger, environment).map(position => ledger.attempts[position].head)
   contained = ledger.history.ancestry.first_containing([head])
-  live_gaps = deployed_gaps.filter(gap => contained[gap.commit] is not none)
+  live_gaps = arrived.gaps.filter(gap => contained[gap.commit] is not none)
   is_doubtful = gaps.may_hide(ledger.history, live_gaps, commit => {
     if contained[commit] is none { live_gaps.size } else { 0 }
   })
+
+  prove every commit in 0..contained.size {
+    if contained[commit] is none {
+      is_doubtful[commit] == may_be_live_unseen(ledger, environment, commit)
+    }
+  } by {
+    prove every gap in arrived.gaps {
+      could_hide(ledger, environment, gap.commit, commit) == gap.may_cover(ledger.history, commit)
+    } by {
+      arrivals.first_deployment_decides(ledger, environment, arrived.carriers, gap, commit)
+    }
+
+    prove every gap in 0..contained.size {
+      if could_hide(ledger, environment, gap, commit) and contained[gap] is not none {
+        any found in live_gaps { found.commit == gap }
+      }
+    }
+  }
 
   List.filled_by<Presence>(contained.size, commit => {
     if contained[commit] is not none {
