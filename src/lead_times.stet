@@ -1,7 +1,8 @@
 // How long a change took to reach customers, and where it spent that time.
-import ./arrivals { carries }
+import ./arrivals { carries, may_have_come_unseen }
 import ./history { Change }
-import ./pipeline { Pipeline }
+import ./ledger { Ledger }
+import ./pipeline { Environment, Pipeline }
 
 pub type LeadTime =
   | measured(Delivery)
@@ -11,6 +12,19 @@ pub type LeadTime =
 
 // `deployment` is a position in the ledger.
 pub data Delivery { deployment: Size, finished_at: Moment, lead_time: Duration }
+
+pub spec fn is_delivered(ledger: Ledger, change: Change) -> Bool {
+  any attempt in ledger.attempts {
+    carries(ledger, attempt, ledger.project.production, change.number)
+  }
+}
+
+pub spec fn is_dated_after_delivery(ledger: Ledger, change: Change) -> Bool {
+  any attempt in ledger.attempts {
+    carries(ledger, attempt, ledger.project.production, change.number)
+      and attempt.finished_at < change.committed_at
+  }
+}
 
 pub fn of_change(pipeline: Pipeline, change: Change) -> LeadTime {
   // It ends at a successful production deployment that contains the change.
@@ -31,6 +45,22 @@ pub fn of_change(pipeline: Pipeline, change: Change) -> LeadTime {
         :unknown | :misdated => true
       }
     }
+  }
+
+  // It's unknown just if a missing commit may have got it there sooner, so never if none is
+  // missing.
+  claim (result is :unknown)
+    == may_have_come_unseen(pipeline.ledger, pipeline.ledger.project.production, change.number)
+  claim if pipeline.ledger.history.is_complete() { result is not :unknown }
+
+  // Otherwise it's misdated just if it's dated after a deployment that delivered it.
+  claim (result is :misdated)
+    == (result is not :unknown and is_dated_after_delivery(pipeline.ledger, change))
+
+  // So with every commit posted, a delivered change whose date is possible is always measured.
+  claim if pipeline.ledger.history.is_complete()
+      and not is_dated_after_delivery(pipeline.ledger, change) {
+    if is_delivered(pipeline.ledger, change) { result is :measured(_) } else { result is :pending }
   }
 
   match pipeline.production.arrivals.of(change.number) {
@@ -54,16 +84,88 @@ pub fn waits_of(pipeline: Pipeline, change: Change, delivery: Delivery) -> List<
       and every wait in waits { micros_of(wait) >= 0 }
   }
 
-  var reached_at = List<Moment?>()
-  for stage in pipeline.stages {
-    match stage.arrivals.of(change.number) {
-      :not_yet => reached_at.push(none)
-      :unknown => return none
-      :by(deployment) => reached_at.push(pipeline.ledger.attempts[deployment].finished_at)
-    }
+  // It's split unless a missing commit may have got it to a stage sooner.
+  claim (result is none) == any name in pipeline.ledger.project.stages {
+    may_have_come_unseen(pipeline.ledger, name, change.number)
   }
 
+  claim if result is some(waits) {
+    is_split(
+      change.committed_at,
+      arrival_times(pipeline, change.number),
+      delivery.finished_at,
+      waits,
+    )
+  }
+
+  if pipeline.stages.any(stage => stage.arrivals.of(change.number) is :unknown) { return none }
+  reached_at = pipeline.stages.map(stage => {
+    stage.arrivals.carriers[change.number].map(first => pipeline.ledger.attempts[first].finished_at)
+  })
+
+  prove reached_at == arrival_times(pipeline, change.number)
   split_by_stage(change.committed_at, reached_at, delivery.finished_at)
+}
+
+// When a commit is first known to have reached each stage.
+pub spec fn arrival_times(pipeline: Pipeline, commit: Int) -> [Moment?] {
+  pipeline.stages.map(stage => arrival_time(pipeline.ledger, stage, commit))
+}
+
+pub spec fn arrival_time(ledger: Ledger, environment: Environment, commit: Int) -> Moment? {
+  carrier = try environment.arrivals.carriers.get(commit)
+  ledger.attempts.get(try carrier)?.finished_at
+}
+
+// Each stage's wait ends when the change reached it, and production's when it was delivered.
+pub spec fn is_split(
+  committed_at: Moment,
+  reached_at: [Moment?],
+  live_at: Moment,
+  waits: [Duration?],
+) -> Bool {
+  waits.size == reached_at.size + 1
+    and every at in 0..reached_at.size {
+      is_wait(
+        ready_after(committed_at, reached_at, live_at, at),
+        reached_at[at],
+        live_at,
+        waits[at],
+      )
+    }
+    and is_wait(
+      ready_after(committed_at, reached_at, live_at, reached_at.size),
+      live_at,
+      live_at,
+      waits[reached_at.size],
+    )
+}
+
+pub spec fn is_wait(
+  ready_at: Moment,
+  reached_at: Moment?,
+  live_at: Moment,
+  wait: Duration?,
+) -> Bool {
+  if reached_at is some(time) and ready_at <= time <= live_at {
+    wait is some(length) and length.micros() == time.micros() - ready_at.micros()
+  } else {
+    wait is none
+  }
+}
+
+// When it reached the last of the first `count` stages that it didn't skip.
+pub spec fn ready_after(
+  committed_at: Moment,
+  reached_at: [Moment?],
+  live_at: Moment,
+  count: Int,
+) -> Moment {
+  decreases count
+
+  if not 0 < count <= reached_at.size { return committed_at }
+  ready_at = ready_after(committed_at, reached_at, live_at, count - 1)
+  if reached_at[count - 1] is some(time) and ready_at <= time <= live_at { time } else { ready_at }
 }
 
 // Divides a lead time among the stages and production. Each wait starts where the one before ended.
@@ -72,12 +174,23 @@ pub fn waits_of(pipeline: Pipeline, change: Change, delivery: Delivery) -> List<
 fn split_by_stage(committed_at: Moment, reached_at: [Moment?], live_at: Moment) -> List<Duration?> {
   require committed_at <= live_at
 
-  claim result.size == reached_at.size + 1
+  claim is_split(committed_at, reached_at, live_at, result)
   claim result.sum(wait => micros_of(wait)) == live_at.micros() - committed_at.micros()
   claim every wait in result { micros_of(wait) >= 0 }
 
   var waits = List<Duration?>(), ready_at = committed_at
-  for reached in reached_at {
+  for done, reached in reached_at {
+    invariant waits.size == done
+      and ready_at == ready_after(committed_at, reached_at, live_at, done)
+    invariant every at in 0..done {
+      is_wait(
+        ready_after(committed_at, reached_at, live_at, at),
+        reached_at[at],
+        live_at,
+        waits[at],
+      )
+    }
+
     if reached is some(time) and ready_at <= time <= live_at {
       waits.push(time - ready_at)
       ready_at = time

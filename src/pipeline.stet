@@ -1,6 +1,6 @@
 // Where each of a project's changes has been, and where it is now.
 import ./arrivals { Arrivals }
-import ./history { Change }
+import ./history { Change, is_oldest_first }
 import ./ledger { Ledger }
 import ./presence { Presence, is_live, marks_live, marks_unknown }
 
@@ -58,6 +58,11 @@ pub fn Pipeline.waiting_list(self) -> List<Change> {
       or is_live(@ledger, @ledger.project.production, commit)
       or any change in result { change.number == commit }
   }
+
+  // Each is a commit that was posted, with its own date, and is listed once.
+  claim every change in result { @ledger.history.has_change(change) }
+  claim result.all_distinct(change => change.number)
+  claim is_oldest_first(result)
 
   @ledger.history.changes_where(commit => @production.presence[commit] is not :live)
 }
