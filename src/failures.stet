@@ -18,9 +18,18 @@ pub data Failure {
 
 pub fn Failure.recovery_time(self) -> Duration? { @recovered_at.map(end => end - @started_at) }
 
-// Returns the failures that started in a period, oldest first. Each incident is one, and so is each
-// failed release that no incident already stands for.
+// Returns the failures that started in a period, oldest first.
 pub fn in_period(ledger: Ledger, period: Period) -> List<Failure> {
+  claim is_permutation(result, of_project(ledger).filter(failure => period.has(failure.started_at)))
+
+  var failures = of_project(ledger)
+  failures.retain(failure => period.has(failure.started_at))
+  failures.sort_by(failure => failure.started_at)
+  failures
+}
+
+// Each incident is a failure, and so is each failed release that no incident already stands for.
+pub fn of_project(ledger: Ledger) -> List<Failure> {
   incidents = ledger.outages.map(outage => Failure {
     kind: :incident,
     incident: outage.id,
@@ -29,10 +38,7 @@ pub fn in_period(ledger: Ledger, period: Period) -> List<Failure> {
     recovered_at: outage.resolved_at,
   })
 
-  var failures = incidents + releases_without_incident(ledger)
-  failures.retain(failure => period.has(failure.started_at))
-  failures.sort_by(failure => failure.started_at)
-  failures
+  incidents + releases_without_incident(ledger)
 }
 
 fn releases_without_incident(ledger: Ledger) -> List<Failure> {

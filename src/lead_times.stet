@@ -13,16 +13,13 @@ pub type LeadTime =
 // `deployment` is a position in the ledger.
 pub data Delivery { deployment: Size, finished_at: Moment, lead_time: Duration }
 
-pub spec fn is_delivered(ledger: Ledger, change: Change) -> Bool {
-  any attempt in ledger.attempts {
-    carries(ledger, attempt, ledger.project.production, change.number)
-  }
+pub spec fn is_delivered(ledger: Ledger, commit: Int) -> Bool {
+  any attempt in ledger.attempts { carries(ledger, attempt, ledger.project.production, commit) }
 }
 
-pub spec fn is_dated_after_delivery(ledger: Ledger, change: Change) -> Bool {
+pub spec fn is_delivered_before(ledger: Ledger, commit: Int, time: Moment) -> Bool {
   any attempt in ledger.attempts {
-    carries(ledger, attempt, ledger.project.production, change.number)
-      and attempt.finished_at < change.committed_at
+    carries(ledger, attempt, ledger.project.production, commit) and attempt.finished_at < time
   }
 }
 
@@ -55,12 +52,17 @@ pub fn of_change(pipeline: Pipeline, change: Change) -> LeadTime {
 
   // Otherwise it's misdated just if it's dated after a deployment that delivered it.
   claim (result is :misdated)
-    == (result is not :unknown and is_dated_after_delivery(pipeline.ledger, change))
+    == (result is not :unknown
+      and is_delivered_before(pipeline.ledger, change.number, change.committed_at))
 
   // So with every commit posted, a delivered change whose date is possible is always measured.
   claim if pipeline.ledger.history.is_complete()
-      and not is_dated_after_delivery(pipeline.ledger, change) {
-    if is_delivered(pipeline.ledger, change) { result is :measured(_) } else { result is :pending }
+      and not is_delivered_before(pipeline.ledger, change.number, change.committed_at) {
+    if is_delivered(pipeline.ledger, change.number) {
+      result is :measured(_)
+    } else {
+      result is :pending
+    }
   }
 
   match pipeline.production.arrivals.of(change.number) {

@@ -13,5 +13,30 @@ pub fn Period.new(from: Moment?, to: Moment?) -> Period {
 }
 
 pub fn Period.has(self, time: Moment) -> Bool {
+  // The report's claims rest on this function, so they wouldn't notice a slip here.
+  claim result == ((@from else time) <= time and (@to is none or time < (@to else time)))
+
   not (@from is some(start) and time < start) and not (@to is some(end) and time >= end)
+}
+
+// Whether `later` starts where `earlier` ends, and the two make up this period.
+pub spec fn Period.is_made_of(self, earlier: Period, later: Period) -> Bool {
+  earlier.from == @from
+    and later.to == @to
+    and earlier.to is some(middle)
+    and later.from == some(middle)
+    and (@from else middle) <= middle <= (@to else middle)
+}
+
+// If each item that passes `whole` passes just one of the other tests, and no other item passes
+// either, then their counts add up.
+pub proof fn counts_add_up<T: Exact>(
+  items: [T],
+  whole: fn(T) -> Bool,
+  earlier: fn(T) -> Bool,
+  later: fn(T) -> Bool,
+) {
+  require every item in items { Int(whole(item)) == Int(earlier(item)) + Int(later(item)) }
+
+  claim items.count(whole) == items.count(earlier) + items.count(later)
 }

@@ -1,7 +1,7 @@
 // The share of releases that failed.
 import json { Json }
 import ./ledger { Ledger }
-import ./period { Period }
+import ./period { Period, counts_add_up }
 
 // A release with several causes of failure is under each, but is in `failed` once.
 pub data Releases {
@@ -21,18 +21,40 @@ spec fn is_release_in(ledger: Ledger, period: Period, position: Int) -> Bool {
     and period.has(attempt.finished_at)
 }
 
-spec fn has_failed(ledger: Ledger, position: Int) -> Bool {
-  (ledger.attempts.get(position) is some(attempt) and attempt.status is :failed)
-    or any reversal in ledger.reversals { reversal.undone == position }
-    or any outage in ledger.outages { outage.cause is some(cause) and cause == position }
+spec type Tally = total | failed | failed_to_deploy | rolled_back | caused_incident
+
+spec fn is_under(ledger: Ledger, tally: Tally, position: Int) -> Bool {
+  did_not_deploy = ledger.attempts.get(position) is some(attempt) and attempt.status is :failed
+  was_undone = any reversal in ledger.reversals { reversal.undone == position }
+  was_blamed = any outage in ledger.outages { outage.cause is some(cause) and cause == position }
+  match tally {
+    :total => true
+    :failed => did_not_deploy or was_undone or was_blamed
+    :failed_to_deploy => did_not_deploy
+    :rolled_back => was_undone
+    :caused_incident => was_blamed
+  }
+}
+
+// Counts a period's releases among the first `end` deployments.
+spec fn count_of(ledger: Ledger, period: Period, tally: Tally, end: Int) -> Int {
+  range_list(0, end).count(at => {
+    is_release_in(ledger, period, at) and is_under(ledger, tally, at)
+  })
+}
+
+pub spec fn Releases.are_counted(self, ledger: Ledger, period: Period) -> Bool {
+  end = ledger.attempts.size
+  @total == count_of(ledger, period, :total, end)
+    and @failed == count_of(ledger, period, :failed, end)
+    and @failed_to_deploy == count_of(ledger, period, :failed_to_deploy, end)
+    and @rolled_back == count_of(ledger, period, :rolled_back, end)
+    and @caused_incident == count_of(ledger, period, :caused_incident, end)
 }
 
 // A failure counts against its release's period, even if it came to light after that.
 pub fn in_period(ledger: Ledger, period: Period) -> Releases {
-  claim result.total
-    == range_list(0, ledger.attempts.size).count(at => is_release_in(ledger, period, at))
-  claim result.failed == range_list(0, ledger.attempts.size)
-    .count(at => { is_release_in(ledger, period, at) and has_failed(ledger, at) })
+  claim result.are_counted(ledger, period)
 
   // However much goes wrong, no more releases fail than were made.
   claim result.failed <= result.total
@@ -41,6 +63,12 @@ pub fn in_period(ledger: Ledger, period: Period) -> Releases {
   blamed = Set.of(ledger.outages.filter_map(outage => outage.cause))
   var total = 0, failed = 0, failed_to_deploy = 0, rolled_back = 0, caused_incident = 0
   for position, attempt in ledger.attempts {
+    invariant total == count_of(ledger, period, :total, position) and failed <= total
+    invariant failed == count_of(ledger, period, :failed, position)
+    invariant failed_to_deploy == count_of(ledger, period, :failed_to_deploy, position)
+    invariant rolled_back == count_of(ledger, period, :rolled_back, position)
+    invariant caused_incident == count_of(ledger, period, :caused_incident, position)
+
     if attempt.environment != ledger.project.production { continue }
     if not period.has(attempt.finished_at) { continue }
 
@@ -53,4 +81,41 @@ pub fn in_period(ledger: Ledger, period: Period) -> Releases {
 
   failed_share: F64? = if total == 0 { none } else { F64(failed) / F64(total) }
   Releases { total, failed, failed_share, failed_to_deploy, rolled_back, caused_incident }
+}
+
+pub spec fn Releases.is_sum_of(self, a: Releases, b: Releases) -> Bool {
+  @total == a.total + b.total
+    and @failed == a.failed + b.failed
+    and @failed_to_deploy == a.failed_to_deploy + b.failed_to_deploy
+    and @rolled_back == a.rolled_back + b.rolled_back
+    and @caused_incident == a.caused_incident + b.caused_incident
+}
+
+pub proof fn periods_add_up(ledger: Ledger, whole: Period, earlier: Period, later: Period) {
+  require whole.is_made_of(earlier, later)
+
+  claim every tally: Tally {
+    count_of(ledger, whole, tally, ledger.attempts.size)
+      == count_of(ledger, earlier, tally, ledger.attempts.size)
+        + count_of(ledger, later, tally, ledger.attempts.size)
+  }
+
+  end = ledger.attempts.size
+  prove every tally: Tally {
+    count_of(ledger, whole, tally, end)
+      == count_of(ledger, earlier, tally, end) + count_of(ledger, later, tally, end)
+  } by {
+    counts_add_up(
+      range_list(0, end),
+      at => {
+        is_release_in(ledger, whole, at) and is_under(ledger, tally, at)
+      },
+      at => {
+        is_release_in(ledger, earlier, at) and is_under(ledger, tally, at)
+      },
+      at => {
+        is_release_in(ledger, later, at) and is_under(ledger, tally, at)
+      },
+    )
+  }
 }

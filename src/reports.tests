@@ -15,3 +15,17 @@ test "the report and the failures agree with the model" {
     }
   }
 }
+
+fn stage_counts(pipeline: Pipeline, from: Moment?, to: Moment?) -> List<Int> {
+  stages = Report(pipeline, Period(from, to)).stages
+  stages.map<Int>(stage => stage.wait.count) + stages.map<Int>(stage => stage.skipped)
+}
+
+// The report's other counts are proved to.
+test "each stage's counts add up over two periods that meet" {
+  for seed in 0..200 {
+    (pipeline, middle) = (random_world(seed, 50).pipeline(), at(seed % 25))
+    (earlier, later) = (stage_counts(pipeline, none, middle), stage_counts(pipeline, middle, none))
+    expect stage_counts(pipeline, none, none) == List.filled_by(6, n => earlier[n] + later[n])
+  }
+}

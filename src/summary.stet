@@ -14,6 +14,8 @@ pub data Summary {
 pub Summary is Json { writes_null = true }
 
 pub fn Summary.new(lengths: [Duration]) -> Summary {
+  claim result.count == lengths.size
+
   if lengths.is_empty() { return Summary { count: 0 } }
   quantiles = sorted.quantiles(lengths.map(length => F64(length.micros())), [0.5, 0.9])
     else panic("a list of whole numbers has quantiles")
