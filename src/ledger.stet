@@ -1,6 +1,6 @@
 // All that's known about one project, in the order that it happened. A read builds this afresh, so
 // it doesn't matter in which order the records came.
-import ./facts { Commit, Project, Status }
+import ./facts { Commit, Deployment, Incident, Project, Rollback, Status }
 import ./history { History }
 import ./state { State }
 
@@ -12,7 +12,7 @@ pub fn Attempt.succeeded_in(self, environment: Str) -> Bool {
 }
 
 // A rollback. `undone` and `restored` are deployments.
-pub data Reversal { environment: Text, undone: Size, restored: Size, finished_at: Moment }
+pub data Reversal { id: Text, environment: Text, undone: Size, restored: Size, finished_at: Moment }
 
 // An incident. `cause` is a deployment.
 pub data Outage { id: Text, cause: Size?, started_at: Moment, resolved_at: Moment? }
@@ -37,12 +37,141 @@ pub type Ledger {
     }
   }
 
+// The ledger has each of the project's stored records once, as it was posted, and nothing else.
+pub spec fn Ledger.is_loaded_from(self, state: State, name: Str) -> Bool {
+  state.projects.row(name) == some(@project)
+    and every id: Text { @history.posted_as(id) == state.commits.row((name, id)) }
+    and has_deployments(@attempts, @history, state, name)
+    and has_rollbacks(@reversals, @attempts, state, name)
+    and has_incidents(@outages, @attempts, state, name)
+}
+
+pub spec fn has_deployments(
+  attempts: [Attempt],
+  history: History,
+  state: State,
+  name: Str,
+) -> Bool {
+  every attempt in attempts {
+    state.deployments.row((name, attempt.id)) is some(stored)
+      and attempt.stands_for(stored, history)
+  }
+    and every id: Text {
+      state.deployments.row((name, id)) is none or any attempt in attempts { attempt.id == id }
+    }
+    and attempts.all_distinct(attempt => attempt.id)
+    and every later in 0..attempts.size {
+      every earlier in 0..later {
+        attempts[earlier].finished_at < attempts[later].finished_at
+          or (attempts[earlier].finished_at == attempts[later].finished_at
+            and attempts[earlier].id <= attempts[later].id)
+      }
+    }
+}
+
+pub spec fn Attempt.stands_for(self, stored: Deployment, history: History) -> Bool {
+  @environment == stored.environment
+    and @status == stored.status
+    and @finished_at == stored.finished_at
+    and @head < history.ids.size
+    and history.ids[@head] == stored.commit
+}
+
+pub spec fn has_rollbacks(
+  reversals: [Reversal],
+  attempts: [Attempt],
+  state: State,
+  name: Str,
+) -> Bool {
+  every reversal in reversals {
+    state.rollbacks.row((name, reversal.id)) is some(stored)
+      and reversal.stands_for(stored, attempts)
+  }
+    and every id: Text {
+      state.rollbacks.row((name, id)) is none or any reversal in reversals { reversal.id == id }
+    }
+    and reversals.all_distinct(reversal => reversal.id)
+    and every later in 0..reversals.size {
+      every earlier in 0..later {
+        reversals[earlier].finished_at < reversals[later].finished_at
+          or (reversals[earlier].finished_at == reversals[later].finished_at
+            and reversals[earlier].id <= reversals[later].id)
+      }
+    }
+}
+
+pub spec fn Reversal.stands_for(self, stored: Rollback, attempts: [Attempt]) -> Bool {
+  @undone < attempts.size
+    and @restored < attempts.size
+    and attempts[@undone].id == stored.deployment
+    and attempts[@restored].id == stored.restores
+    and @environment == attempts[@undone].environment
+    and @finished_at == stored.finished_at
+}
+
+pub spec fn has_incidents(outages: [Outage], attempts: [Attempt], state: State, name: Str) -> Bool {
+  every outage in outages {
+    state.incidents.row((name, outage.id)) is some(stored) and outage.stands_for(stored, attempts)
+  }
+    and every id: Text {
+      state.incidents.row((name, id)) is none or any outage in outages { outage.id == id }
+    }
+    and outages.all_distinct(outage => outage.id)
+}
+
+pub spec fn Outage.stands_for(self, stored: Incident, attempts: [Attempt]) -> Bool {
+  @started_at == stored.started_at and @resolved_at == stored.resolved_at and match @cause {
+    some(cause) =>
+      cause < attempts.size and stored.deployment is some(id) and attempts[cause].id == id
+    none => stored.deployment is none
+  }
+}
+
 pub fn Ledger.new(state: State, name: Str) -> Ledger {
+  claim if succeeds { result.is_loaded_from(state, name) }
+
   project = state.project(name)
-  posted = state.commits.all().under(name).map<(Text, Commit)>(row => (row.key().1, row.value()))
-  deployments = state.deployments.all().under(name).to_list()
-  history = History(posted, deployments.map<Text>(((_, deployment)) => deployment.commit))
-  var attempts = deployments.map((((_, id), deployment)) => Attempt {
+  history = load_history(state, name)
+  attempts = load_attempts(state, name, history)
+  positions = positions_by_id(attempts)
+  reversals = load_reversals(state, name, attempts, positions)
+  outages = load_outages(state, name, attempts, positions)
+  Ledger { project, history, attempts, reversals, outages }
+}
+
+fn load_history(state: State, name: Str) -> History {
+  claim every id: Text { result.posted_as(id) == state.commits.row((name, id)) }
+
+  var posted = List<(Text, Commit)>()
+  for row in state.commits.all().under(name) {
+    invariant posted.all_distinct(((id, _)) => id)
+    invariant every (id, commit) in posted {
+      state.commits.row((name, id)) == some(commit) and not _rest.rows_left().has((name, id))
+    }
+
+    invariant every id: Text {
+      state.commits.row((name, id)) is none
+        or _rest.rows_left().has((name, id))
+        or any (listed, _) in posted { listed == id }
+    }
+
+    posted.push((row.key().1, row.value()))
+  }
+
+  prove every (id, commit) in posted { state.commits.row((name, id)) == some(commit) }
+  prove every id: Text {
+    state.commits.row((name, id)) is none or any (listed, _) in posted { listed == id }
+  }
+
+  deployed = state.deployments.all().under(name).values().map<Text>(deployment => deployment.commit)
+  History(posted, deployed)
+}
+
+fn load_attempts(state: State, name: Str, history: History) -> List<Attempt> {
+  claim has_deployments(result, history, state, name)
+
+  rows = state.deployments.all().under(name).to_list()
+  var attempts = rows.map((((_, id), deployment)) => Attempt {
     id,
     environment: deployment.environment,
     head: history.number_of(deployment.commit) else panic("the history has each deployed commit"),
@@ -50,27 +179,81 @@ pub fn Ledger.new(state: State, name: Str) -> Ledger {
     finished_at: deployment.finished_at,
   })
 
-  // The rows came in the order of their ids, which the sort keeps for ties.
-  attempts.sort_by(attempt => attempt.finished_at)
+  prove attempts.all_distinct(attempt => attempt.id)
+  prove every attempt in attempts {
+    state.deployments.row((name, attempt.id)) is some(stored)
+      and attempt.stands_for(stored, history)
+  }
+
+  prove every id: Text {
+    state.deployments.row((name, id)) is none or any attempt in attempts { attempt.id == id }
+  }
+
+  attempts.sort_by(attempt => (attempt.finished_at, attempt.id[..]))
+  attempts
+}
+
+spec fn points_into(positions: Map<Text, Size>, attempts: [Attempt]) -> Bool {
+  every id, position in positions { position < attempts.size and attempts[position].id == id }
+}
+
+fn positions_by_id(attempts: [Attempt]) -> Map<Text, Size> {
+  claim points_into(result, attempts)
 
   var positions = Map<Text, Size>()
   for position, attempt in attempts { positions[attempt.id] = position }
+  positions
+}
 
-  var reversals = state.rollbacks.all().under(name).values().map(rollback => Reversal {
-    environment: attempts[positions[rollback.deployment]].environment,
-    undone: positions[rollback.deployment],
-    restored: positions[rollback.restores],
-    finished_at: rollback.finished_at,
-  })
+fn load_reversals(
+  state: State,
+  name: Str,
+  attempts: [Attempt],
+  positions: Map<Text, Size>,
+) -> List<Reversal> {
+  proved require points_into(positions, attempts)
 
-  reversals.sort_by(reversal => reversal.finished_at)
+  claim has_rollbacks(result, attempts, state, name)
 
-  outages = state.incidents.all().under(name).to_list().map((((_, id), incident)) => Outage {
+  var reversals = state.rollbacks.all()
+    .under(name)
+    .to_list()
+    .map((((_, id), rollback)) => Reversal {
+      id,
+      environment: attempts[positions[rollback.deployment]].environment,
+      undone: positions[rollback.deployment],
+      restored: positions[rollback.restores],
+      finished_at: rollback.finished_at,
+    })
+
+  prove reversals.all_distinct(reversal => reversal.id)
+  prove every reversal in reversals {
+    state.rollbacks.row((name, reversal.id)) is some(stored)
+      and reversal.stands_for(stored, attempts)
+  }
+
+  prove every id: Text {
+    state.rollbacks.row((name, id)) is none or any reversal in reversals { reversal.id == id }
+  }
+
+  reversals.sort_by(reversal => (reversal.finished_at, reversal.id[..]))
+  reversals
+}
+
+fn load_outages(
+  state: State,
+  name: Str,
+  attempts: [Attempt],
+  positions: Map<Text, Size>,
+) -> List<Outage> {
+  proved require points_into(positions, attempts)
+
+  claim has_incidents(result, attempts, state, name)
+
+  state.incidents.all().under(name).to_list().map((((_, id), incident)) => Outage {
     id,
     cause: incident.deployment.map(deployment => positions[deployment]),
     started_at: incident.started_at,
     resolved_at: incident.resolved_at,
   })
-
-  Ledger { project, history, attempts, reversals, outages }
 }
