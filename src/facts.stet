@@ -80,6 +80,7 @@ pub fn Incident.extends(self, earlier: Incident) -> Bool {
   claim if @started_at != earlier.started_at { not result }
   claim if earlier.deployment is some(cause) and @deployment != some(cause) { not result }
   claim if earlier.resolved_at is some(end) and @resolved_at != some(end) { not result }
+  claim if self == earlier { result }
 
   @started_at == earlier.started_at
     and (earlier.deployment is none or @deployment == earlier.deployment)

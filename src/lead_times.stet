@@ -1,5 +1,5 @@
 // How long a change took to reach customers, and where it spent that time.
-import ./arrivals { carries, may_have_come_unseen }
+import ./arrivals { carries, is_absent_before, may_have_come_unseen }
 import ./history { Change }
 import ./ledger { Ledger }
 import ./pipeline { Environment, Pipeline }
@@ -24,10 +24,13 @@ pub spec fn is_delivered_before(ledger: Ledger, commit: Int, time: Moment) -> Bo
 }
 
 pub fn of_change(pipeline: Pipeline, change: Change) -> LeadTime {
-  // It ends at a successful production deployment that contains the change.
+  // It ends at the first successful production deployment that contains the change.
   claim if result is :measured(delivery) {
     pipeline.ledger.attempts.get(delivery.deployment) is some(first)
       and carries(pipeline.ledger, first, pipeline.ledger.project.production, change.number)
+      and is_absent_before(
+        pipeline.ledger, pipeline.ledger.project.production, change.number, delivery.deployment,
+      )
       and delivery.finished_at == first.finished_at
       and delivery.lead_time.micros() == first.finished_at.micros() - change.committed_at.micros()
   }

@@ -77,6 +77,20 @@ pub proof fn Ancestry.through_parents(self, head: Int, commit: Int) {
   }
 }
 
+pub proof fn Ancestry.is_transitive(self, head: Int, middle: Int, commit: Int) {
+  decreases @parents.size - commit
+
+  claim if @contains(head, middle) and @contains(middle, commit) { @contains(head, commit) }
+
+  if 0 <= commit < @parents.size {
+    prove every child in commit + 1..@parents.size {
+      if @contains(head, middle) and @contains(middle, child) { @contains(head, child) }
+    } by {
+      @is_transitive(head, middle, child)
+    }
+  }
+}
+
 proof fn with_bit_set(word: u64, bit: Int) {
   require 0 <= bit < 64
   claim every k in 0..64 {

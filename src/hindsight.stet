@@ -1,0 +1,176 @@
+// We're never given a guess: whatever isn't "unknown" is still the answer once more commits are
+// posted. This module is all proof. It compares what a read loads before those commits with what
+// it loads after them, and so it doesn't depend on the rule for what's unknown being the right one.
+part proofs/hindsight
+
+import ./arrivals { carries, is_absent_before, may_have_come_unseen }
+import ./contents { is_first_to_carry, is_fully_known, is_known_to_introduce }
+import ./gaps { could_hide }
+import ./history { Change, History }
+import ./lead_times { Delivery, arrival_time, arrival_times, of_change, waits_of }
+import ./ledger { Attempt, Ledger }
+import ./pipeline { Environment, Pipeline }
+import ./presence { is_live, may_be_live_unseen, running }
+
+// `later` has all of `earlier`'s commits and any others, and the same deployments and rollbacks.
+pub spec fn is_filled_in(earlier: Ledger, later: Ledger) -> Bool {
+  later.project == earlier.project
+    and keeps_commits(earlier.history, later.history)
+    and later.attempts.size == earlier.attempts.size
+    and every position, attempt in earlier.attempts {
+      is_same_deployment(attempt, earlier.history, later.attempts[position], later.history)
+    }
+    and later.reversals == earlier.reversals
+    and restores_successes(earlier)
+}
+
+pub spec fn keeps_commits(earlier: History, later: History) -> Bool {
+  every id in earlier.ids {
+    if earlier.posted_as(id) is some(commit) { later.posted_as(id) == some(commit) }
+  }
+}
+
+pub spec fn is_same_deployment(a: Attempt, in_a: History, b: Attempt, in_b: History) -> Bool {
+  a.environment == b.environment
+    and a.status == b.status
+    and a.finished_at == b.finished_at
+    and a.head < in_a.ids.size
+    and b.head < in_b.ids.size
+    and in_a.ids[a.head] == in_b.ids[b.head]
+}
+
+// This is one of the store's rules.
+pub spec fn restores_successes(ledger: Ledger) -> Bool {
+  every reversal in ledger.reversals {
+    ledger.attempts.get(reversal.restored) is some(restored)
+      and restored.status is :succeeded
+      and restored.environment == reversal.environment
+  }
+}
+
+// The one thing that's trusted: a change isn't dated after a deployment that carried it there.
+pub spec fn is_well_dated(ledger: Ledger, environment: Str, commit: Int) -> Bool {
+  ledger.history.date_of(commit) is some(date) and every attempt in ledger.attempts {
+    if carries(ledger, attempt, environment, commit) { date <= attempt.finished_at }
+  }
+}
+
+// The two are one commit, which was already posted in `earlier`.
+pub spec fn is_same_change(earlier: Ledger, was: Change, later: Ledger, now: Change) -> Bool {
+  earlier.history.has_change(was)
+    and later.history.has_change(now)
+    and earlier.history.ids[was.number] == later.history.ids[now.number]
+}
+
+pub proof fn lead_time_stays(earlier: Pipeline, was: Change, later: Pipeline, now: Change) {
+  require is_filled_in(earlier.ledger, later.ledger),
+    is_same_change(earlier.ledger, was, later.ledger, now)
+  require is_well_dated(later.ledger, later.ledger.project.production, now.number)
+
+  claim if of_change(earlier, was) returns shown and of_change(later, now) returns truth {
+    shown is :unknown or shown == truth
+  }
+
+  parents_stay(earlier.ledger.history, later.ledger.history, was.number)
+  carrier_stays(earlier.ledger, earlier.production, later.ledger, later.production, was.number)
+}
+
+pub proof fn waits_stay(
+  earlier: Pipeline,
+  was: Change,
+  later: Pipeline,
+  now: Change,
+  delivery: Delivery,
+) {
+  require is_filled_in(earlier.ledger, later.ledger),
+    is_same_change(earlier.ledger, was, later.ledger, now)
+  require every stage in later.ledger.project.stages {
+    is_well_dated(later.ledger, stage, now.number)
+  }
+
+  claim if waits_of(earlier, was, delivery) returns shown
+      and waits_of(later, now, delivery) returns truth {
+    shown is none or shown == truth
+  }
+
+  parents_stay(earlier.ledger.history, later.ledger.history, was.number)
+  prove every at, name in earlier.ledger.project.stages {
+    if not may_have_come_unseen(earlier.ledger, name, was.number) {
+      not may_have_come_unseen(later.ledger, name, now.number)
+        and arrival_time(earlier.ledger, earlier.stages[at], was.number)
+          == arrival_time(later.ledger, later.stages[at], now.number)
+    }
+  } by {
+    carrier_stays(earlier.ledger, earlier.stages[at], later.ledger, later.stages[at], was.number)
+  }
+
+  prove if not any name in earlier.ledger.project.stages {
+    may_have_come_unseen(earlier.ledger, name, was.number)
+  } {
+    identical(arrival_times(earlier, was.number), arrival_times(later, now.number))
+  }
+}
+
+pub proof fn status_stays(earlier: Pipeline, was: Change, later: Pipeline, now: Change) {
+  require is_filled_in(earlier.ledger, later.ledger),
+    is_same_change(earlier.ledger, was, later.ledger, now)
+  require is_well_dated(later.ledger, later.ledger.project.production, now.number)
+
+  claim earlier.production.presence[was.number] is :unknown
+    or earlier.production.presence[was.number] == later.production.presence[now.number]
+  claim earlier.production.has_removed(was.number) is none
+    or earlier.production.has_removed(was.number) == later.production.has_removed(now.number)
+
+  parents_stay(earlier.ledger.history, later.ledger.history, was.number)
+  deliveries_stay(earlier.ledger, later.ledger, earlier.production.name, was.number)
+  carrier_stays(earlier.ledger, earlier.production, later.ledger, later.production, was.number)
+  presence_stays(earlier.ledger, later.ledger, earlier.production.name, was.number)
+}
+
+// What a deployment is said to have introduced, it did.
+pub proof fn introduced_stays(
+  earlier: Ledger,
+  was: Change,
+  later: Ledger,
+  now: Change,
+  position: Size,
+) {
+  require is_filled_in(earlier, later), is_same_change(earlier, was, later, now)
+  require position < later.attempts.size
+  require is_well_dated(later, later.attempts[position].environment, now.number)
+
+  claim if is_known_to_introduce(earlier, position, was.number) {
+    is_known_to_introduce(later, position, now.number)
+  }
+
+  arrival_stays(earlier, later, later.attempts[position].environment, was.number)
+  deliveries_stay(earlier, later, later.attempts[position].environment, was.number)
+}
+
+// If its ancestry is `known`, it introduced nothing else, whatever the dates.
+pub proof fn nothing_more_was_introduced(
+  earlier: Ledger,
+  later: Ledger,
+  position: Size,
+  commit: Size,
+) {
+  require is_filled_in(earlier, later), is_fully_known(earlier, position)
+  require is_first_to_carry(later, position, commit)
+
+  claim any listed in 0..earlier.history.ids.size {
+    is_known_to_introduce(earlier, position, listed)
+      and later.history.number_of(earlier.history.ids[listed]) == some(commit)
+  }
+
+  attempt = earlier.attempts[position]
+  prove later.attempts[position].head == twin(earlier.history, later.history, attempt.head)
+  new_ancestors_were_hidden(earlier.history, later.history, attempt.head, commit)
+  prove every last in 0..earlier.history.commits.size {
+    if earlier.history.ancestry.contains(attempt.head, last)
+        and leads_to(earlier.history, later.history, last, commit) {
+      is_first_to_carry(earlier, position, last)
+    }
+  } by {
+    hidden_came_along(earlier, later, attempt.environment, last, commit)
+  }
+}

@@ -1,0 +1,319 @@
+// Why a known answer stays the same. If a deployment turns out to contain a commit, then the way
+// down to it was either known all along, or it goes through a missing commit that could hide it.
+part of hindsight
+
+// The number that a commit has in the later history, or -1 if it has none.
+spec fn twin(earlier: History, later: History, commit: Int) -> Int {
+  if 0 <= commit < earlier.ids.size and later.number_of(earlier.ids[commit]) is some(number) {
+    number
+  } else {
+    -1
+  }
+}
+
+proof fn parents_stay(earlier: History, later: History, commit: Int) {
+  require keeps_commits(earlier, later), earlier.date_of(commit) is not none
+
+  claim 0 <= twin(earlier, later, commit) < later.commits.size
+  claim later.date_of(twin(earlier, later, commit)) == earlier.date_of(commit)
+  claim every parent in earlier.ancestry.parents[commit] {
+    any other in later.ancestry.parents[twin(earlier, later, commit)] {
+      other == twin(earlier, later, parent)
+    }
+  }
+
+  claim every other in later.ancestry.parents[twin(earlier, later, commit)] {
+    any parent in earlier.ancestry.parents[commit] { other == twin(earlier, later, parent) }
+  }
+
+  number = twin(earlier, later, commit)
+  prove earlier.posted_as(earlier.ids[commit]) == earlier.commits[commit]
+  prove 0 <= number < later.commits.size and later.commits[number] == earlier.commits[commit]
+  prove later.ancestry.parents[number].size == earlier.ancestry.parents[commit].size
+  prove every at, parent in earlier.ancestry.parents[commit] {
+    later.ancestry.parents[number][at] == twin(earlier, later, parent)
+  }
+}
+
+proof fn ancestors_stay(earlier: History, later: History, head: Int, commit: Int) {
+  require keeps_commits(earlier, later), twin(earlier, later, head) >= 0
+  decreases head
+
+  claim if earlier.ancestry.contains(head, commit) {
+    later.ancestry.contains(twin(earlier, later, head), twin(earlier, later, commit))
+  }
+
+  earlier.ancestry.through_parents(head, commit)
+  later.ancestry.through_parents(twin(earlier, later, head), twin(earlier, later, commit))
+  if not earlier.is_missing(head) {
+    parents_stay(earlier, later, head)
+    prove every parent in earlier.ancestry.parents[head] {
+      if earlier.ancestry.contains(parent, commit) {
+        later.ancestry.contains(twin(earlier, later, parent), twin(earlier, later, commit))
+      }
+    } by {
+      ancestors_stay(earlier, later, parent, commit)
+    }
+  }
+}
+
+// `found` is `last` itself, or else is under it and `last` was missing.
+spec fn leads_to(earlier: History, later: History, last: Int, found: Int) -> Bool {
+  later.ancestry.contains(twin(earlier, later, last), found)
+    and (earlier.is_missing(last) or twin(earlier, later, last) == found)
+}
+
+proof fn new_ancestors_were_hidden(earlier: History, later: History, head: Int, found: Int) {
+  require keeps_commits(earlier, later), twin(earlier, later, head) >= 0
+  decreases head
+
+  claim if later.ancestry.contains(twin(earlier, later, head), found) {
+    any last in 0..earlier.commits.size {
+      earlier.ancestry.contains(head, last) and leads_to(earlier, later, last, found)
+    }
+  }
+
+  prove earlier.ancestry.contains(head, head)
+
+  later.ancestry.through_parents(twin(earlier, later, head), found)
+  if not earlier.is_missing(head) {
+    parents_stay(earlier, later, head)
+    prove every parent in earlier.ancestry.parents[head] {
+      if later.ancestry.contains(twin(earlier, later, parent), found) {
+        any last in 0..earlier.commits.size {
+          earlier.ancestry.contains(head, last) and leads_to(earlier, later, last, found)
+        }
+      }
+    } by {
+      new_ancestors_were_hidden(earlier, later, parent, found)
+      prove every last in 0..earlier.commits.size {
+        if earlier.ancestry.contains(parent, last) { earlier.ancestry.contains(head, last) }
+      } by {
+        earlier.ancestry.through_parents(head, last)
+      }
+    }
+  }
+}
+
+proof fn deliveries_stay(earlier: Ledger, later: Ledger, environment: Str, commit: Int) {
+  require is_filled_in(earlier, later)
+
+  claim every position, attempt in earlier.attempts {
+    if carries(earlier, attempt, environment, commit) {
+      carries(
+        later,
+        later.attempts[position],
+        environment,
+        twin(earlier.history, later.history, commit),
+      )
+    }
+  } by {
+    prove later.attempts[position].head == twin(earlier.history, later.history, attempt.head)
+    ancestors_stay(earlier.history, later.history, attempt.head, commit)
+  }
+}
+
+// What a missing commit turns out to have under it reached an environment no later than it did.
+proof fn hidden_came_along(earlier: Ledger, later: Ledger, environment: Str, gap: Int, found: Int) {
+  require is_filled_in(earlier, later), leads_to(earlier.history, later.history, gap, found)
+
+  claim every position, attempt in earlier.attempts {
+    if carries(earlier, attempt, environment, gap) {
+      carries(later, later.attempts[position], environment, found)
+    }
+  } by {
+    deliveries_stay(earlier, later, environment, gap)
+    later.history.ancestry.is_transitive(
+      later.attempts[position].head,
+      twin(earlier.history, later.history, gap),
+      found,
+    )
+  }
+}
+
+// A deployment has a missing commit that could hide this one.
+spec fn may_carry(ledger: Ledger, environment: Str, position: Int, commit: Int) -> Bool {
+  ledger.attempts.get(position) is some(attempt) and any gap in 0..ledger.history.commits.size {
+    carries(ledger, attempt, environment, gap) and could_hide(ledger, environment, gap, commit)
+  }
+}
+
+// A deployment only turns out to have carried a change if that was known to be possible.
+proof fn no_surprise_delivery(
+  earlier: Ledger,
+  later: Ledger,
+  environment: Str,
+  position: Int,
+  commit: Int,
+) {
+  require is_filled_in(earlier, later), 0 <= position < earlier.attempts.size
+  require earlier.history.date_of(commit) is not none
+  require is_well_dated(later, environment, twin(earlier.history, later.history, commit))
+
+  claim if carries(
+    later,
+    later.attempts[position],
+    environment,
+    twin(earlier.history, later.history, commit),
+  ) {
+    carries(earlier, earlier.attempts[position], environment, commit)
+      or may_carry(earlier, environment, position, commit)
+  }
+
+  (before, after) = (earlier.history, later.history)
+  (attempt, found) = (earlier.attempts[position], twin(before, after, commit))
+  parents_stay(before, after, commit)
+  prove later.attempts[position].head == twin(before, after, attempt.head)
+  new_ancestors_were_hidden(before, after, attempt.head, found)
+  prove every last in 0..before.commits.size {
+    if carries(earlier, attempt, environment, last) and leads_to(before, after, last, found) {
+      last == commit or could_hide(earlier, environment, last, commit)
+    }
+  } by {
+    hidden_came_along(earlier, later, environment, last, found)
+
+    // It can't be under its own ancestor.
+    ancestors_stay(before, after, commit, last)
+    after.ancestry.comes_before(found, twin(before, after, last))
+    after.ancestry.comes_before(twin(before, after, last), found)
+    prove if twin(before, after, last) == found { last == commit }
+    prove every at, other in earlier.attempts {
+      if carries(earlier, other, environment, last) {
+        before.date_of(commit) is some(date) and date <= other.finished_at
+      }
+    } by {
+      prove carries(later, later.attempts[at], environment, found)
+    }
+  }
+}
+
+// Posting commits never casts new doubt on a deployment.
+proof fn no_new_doubt(
+  earlier: Ledger,
+  later: Ledger,
+  environment: Str,
+  position: Int,
+  commit: Int,
+) {
+  require is_filled_in(earlier, later), 0 <= position < earlier.attempts.size
+  require earlier.history.date_of(commit) is not none
+
+  claim if may_carry(later, environment, position, twin(earlier.history, later.history, commit)) {
+    may_carry(earlier, environment, position, commit)
+  }
+
+  (before, after) = (earlier.history, later.history)
+  (attempt, change) = (earlier.attempts[position], twin(before, after, commit))
+  parents_stay(before, after, commit)
+  prove later.attempts[position].head == twin(before, after, attempt.head)
+  prove every gap in 0..after.commits.size {
+    if carries(later, later.attempts[position], environment, gap)
+        and could_hide(later, environment, gap, change) {
+      may_carry(earlier, environment, position, commit)
+    }
+  } by {
+    new_ancestors_were_hidden(before, after, attempt.head, gap)
+    prove every last in 0..before.commits.size {
+      if carries(earlier, attempt, environment, last) and leads_to(before, after, last, gap) {
+        could_hide(earlier, environment, last, commit)
+      }
+    } by {
+      if not before.is_missing(last) { parents_stay(before, after, last) }
+      hidden_came_along(earlier, later, environment, last, gap)
+      ancestors_stay(before, after, commit, last)
+      after.ancestry.is_transitive(change, twin(before, after, last), gap)
+      prove every at, other in earlier.attempts {
+        if carries(earlier, other, environment, last) {
+          before.date_of(commit) is some(date) and date <= other.finished_at
+        }
+      } by {
+        prove carries(later, later.attempts[at], environment, gap)
+      }
+    }
+  }
+}
+
+proof fn arrival_stays(earlier: Ledger, later: Ledger, environment: Str, commit: Int) {
+  require is_filled_in(earlier, later), earlier.history.date_of(commit) is not none
+  require is_well_dated(later, environment, twin(earlier.history, later.history, commit))
+
+  claim if not may_have_come_unseen(earlier, environment, commit) {
+    not may_have_come_unseen(later, environment, twin(earlier.history, later.history, commit))
+      and every position, attempt in later.attempts {
+        if is_absent_before(earlier, environment, commit, position + 1) {
+          not carries(later, attempt, environment, twin(earlier.history, later.history, commit))
+        }
+      }
+  }
+
+  change = twin(earlier.history, later.history, commit)
+  deliveries_stay(earlier, later, environment, commit)
+  if not may_have_come_unseen(earlier, environment, commit) {
+    prove every position, attempt in later.attempts {
+      if is_absent_before(earlier, environment, commit, position + 1) {
+        not carries(later, attempt, environment, change)
+          and not may_carry(later, environment, position, change)
+      }
+    } by {
+      prove not may_carry(earlier, environment, position, commit)
+      no_surprise_delivery(earlier, later, environment, position, commit)
+      no_new_doubt(earlier, later, environment, position, commit)
+    }
+
+    prove every position in 0..later.attempts.size {
+      if is_absent_before(later, environment, change, position + 1) {
+        is_absent_before(earlier, environment, commit, position + 1)
+      }
+    }
+  }
+}
+
+proof fn carrier_stays(
+  earlier: Ledger,
+  was: Environment,
+  later: Ledger,
+  now: Environment,
+  commit: Int,
+) {
+  require is_filled_in(earlier, later), earlier.history.date_of(commit) is not none
+  require was.is_true_of(earlier, was.name), now.is_true_of(later, was.name)
+  require is_well_dated(later, was.name, twin(earlier.history, later.history, commit))
+
+  claim if not may_have_come_unseen(earlier, was.name, commit) {
+    not may_have_come_unseen(later, was.name, twin(earlier.history, later.history, commit))
+      and was.arrivals.carriers[commit]
+        == now.arrivals.carriers[twin(earlier.history, later.history, commit)]
+  }
+
+  parents_stay(earlier.history, later.history, commit)
+  arrival_stays(earlier, later, was.name, commit)
+  deliveries_stay(earlier, later, was.name, commit)
+  if now.arrivals.carriers[twin(earlier.history, later.history, commit)] is some(first)
+      and not may_have_come_unseen(earlier, was.name, commit) {
+    prove not is_absent_before(earlier, was.name, commit, first + 1)
+  }
+}
+
+proof fn presence_stays(earlier: Ledger, later: Ledger, environment: Str, commit: Int) {
+  require is_filled_in(earlier, later), earlier.history.date_of(commit) is not none
+  require is_well_dated(later, environment, twin(earlier.history, later.history, commit))
+
+  claim if is_live(earlier, environment, commit) {
+    is_live(later, environment, twin(earlier.history, later.history, commit))
+  }
+
+  claim if not is_live(earlier, environment, commit)
+      and not may_be_live_unseen(earlier, environment, commit) {
+    not is_live(later, environment, twin(earlier.history, later.history, commit))
+      and not may_be_live_unseen(later, environment, twin(earlier.history, later.history, commit))
+  }
+
+  prove running(earlier, environment) == running(later, environment)
+
+  if running(earlier, environment) is some(position) {
+    prove position < earlier.attempts.size and earlier.attempts[position].succeeded_in(environment)
+    deliveries_stay(earlier, later, environment, commit)
+    no_surprise_delivery(earlier, later, environment, position, commit)
+    no_new_doubt(earlier, later, environment, position, commit)
+  }
+}
