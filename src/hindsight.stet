@@ -8,8 +8,9 @@ import ./contents { is_first_to_carry, is_fully_known, is_known_to_introduce }
 import ./gaps { could_hide }
 import ./history { Change, History }
 import ./lead_times { Delivery, arrival_time, arrival_times, of_change, waits_of }
-import ./ledger { Attempt, Ledger }
+import ./ledger { Attempt, Ledger, has_deployments, has_rollbacks }
 import ./pipeline { Environment, Pipeline }
+import ./state { State }
 import ./presence { is_live, may_be_live_unseen, running }
 
 // `later` has all of `earlier`'s commits and any others, and the same deployments and rollbacks.
@@ -46,6 +47,31 @@ pub spec fn restores_successes(ledger: Ledger) -> Bool {
       and restored.status is :succeeded
       and restored.environment == reversal.environment
   }
+}
+
+// That's just what posting commits does to what a read loads.
+pub proof fn posting_commits_fills_in(
+  before: State,
+  earlier: Ledger,
+  after: State,
+  later: Ledger,
+  name: Str,
+) {
+  require before.is_valid(), earlier.is_loaded_from(before, name), later.is_loaded_from(after, name)
+  require after.projects.row(name) == before.projects.row(name)
+  require every id: Text {
+    (before.commits.row((name, id)) is none
+        or after.commits.row((name, id)) == before.commits.row((name, id)))
+      and after.deployments.row((name, id)) == before.deployments.row((name, id))
+      and after.rollbacks.row((name, id)) == before.rollbacks.row((name, id))
+  }
+
+  claim is_filled_in(earlier, later)
+
+  deployments_line_up(before, earlier, after, later, name)
+  rollbacks_line_up(before, earlier, after, later, name)
+  prove keeps_commits(earlier.history, later.history)
+  prove restores_successes(earlier)
 }
 
 // The one thing that's trusted: a change isn't dated after a deployment that carried it there.

@@ -47,6 +47,35 @@ pub fn State.named_deployment(self, project: Str, id: Str) -> Deployment {
     else fail error.new(422, "it names a deployment that isn't known", code: "unknown_deployment")
 }
 
+// What reads rely on, of every row that's stored. Each change is proved to keep it true.
+pub spec fn State.is_valid(self) -> Bool { @rollbacks_fit() and @causes_exist() }
+
+pub spec fn State.rollbacks_fit(self) -> Bool {
+  every project: Text {
+    every id: Text {
+      if @rollbacks.row((project, id)) is some(rollback) {
+        @deployments.row((project, rollback.deployment)) is some(undone)
+          and @deployments.row((project, rollback.restores)) is some(restored)
+          and rollback.fits(undone, restored)
+      }
+    }
+  }
+}
+
+pub spec fn State.causes_exist(self) -> Bool {
+  every project: Text {
+    every id: Text {
+      if @incidents.row((project, id)) is some(incident) and incident.deployment is some(cause) {
+        @deployments.row((project, cause)) is some(release)
+          and @projects.row(project) is some(owner)
+          and release.environment == owner.production
+      }
+    }
+  }
+}
+
+pub proof fn new_state_is_valid() { claim State {}.is_valid() }
+
 pub State is saved_state.Stored {
   fn rules(before: State, after: State, edit tx: Tx) {
     // A new table won't compile until it's listed here.
@@ -105,5 +134,9 @@ pub State is saved_state.Stored {
 
     kept_causes = tx.keeps_rule("an incident's cause is a release of its project", causes_exist)
     proved require kept_causes
+
+    if not tx.skips_proof {
+      proved require if before.is_valid() { after.is_valid() }
+    }
   }
 }

@@ -317,3 +317,76 @@ proof fn presence_stays(earlier: Ledger, later: Ledger, environment: Str, commit
     no_new_doubt(earlier, later, environment, position, commit)
   }
 }
+
+spec fn is_sooner(a: (Moment, Text), b: (Moment, Text)) -> Bool {
+  a.0 < b.0 or (a.0 == b.0 and a.1 < b.1)
+}
+
+// The same records can only be sorted in one way.
+proof fn deployments_line_up(
+  before: State,
+  earlier: Ledger,
+  after: State,
+  later: Ledger,
+  name: Str,
+) {
+  require has_deployments(earlier.attempts, earlier.history, before, name)
+  require has_deployments(later.attempts, later.history, after, name)
+  require every id: Text {
+    after.deployments.row((name, id)) == before.deployments.row((name, id))
+  }
+
+  claim later.attempts.size == earlier.attempts.size
+    and every position, attempt in earlier.attempts {
+      later.attempts[position].id == attempt.id
+        and is_same_deployment(attempt, earlier.history, later.attempts[position], later.history)
+    }
+
+  was = earlier.attempts.map(it => (it.finished_at, it.id))
+  now = later.attempts.map(it => (it.finished_at, it.id))
+  prove every it in earlier.attempts {
+    any other in later.attempts { other.id == it.id and other.finished_at == it.finished_at }
+  }
+
+  prove every it in later.attempts {
+    any other in earlier.attempts { other.id == it.id and other.finished_at == it.finished_at }
+  }
+
+  same_members_sorted(was, now, (a, b) => is_sooner(a, b))
+  prove every position, attempt in earlier.attempts {
+    was[position] == now[position] and later.attempts[position].id == attempt.id
+  }
+}
+
+proof fn rollbacks_line_up(before: State, earlier: Ledger, after: State, later: Ledger, name: Str) {
+  require has_rollbacks(earlier.reversals, earlier.attempts, before, name)
+  require has_rollbacks(later.reversals, later.attempts, after, name)
+  require every id: Text {
+    after.rollbacks.row((name, id)) == before.rollbacks.row((name, id))
+  }
+
+  require earlier.attempts.all_distinct(it => it.id), later.attempts.size == earlier.attempts.size
+  require every position, attempt in earlier.attempts {
+    later.attempts[position].id == attempt.id
+      and later.attempts[position].environment == attempt.environment
+  }
+
+  claim later.reversals == earlier.reversals
+
+  was = earlier.reversals.map(it => (it.finished_at, it.id))
+  now = later.reversals.map(it => (it.finished_at, it.id))
+  prove every it in earlier.reversals {
+    any other in later.reversals { other.id == it.id and other.finished_at == it.finished_at }
+  }
+
+  prove every it in later.reversals {
+    any other in earlier.reversals { other.id == it.id and other.finished_at == it.finished_at }
+  }
+
+  same_members_sorted(was, now, (a, b) => is_sooner(a, b))
+  prove every position, reversal in earlier.reversals {
+    was[position] == now[position] and later.reversals[position].id == reversal.id
+  }
+
+  prove every position, reversal in earlier.reversals { later.reversals[position] == reversal }
+}
