@@ -23,6 +23,12 @@ pub data CommitIndexes { pub parent: store.Index<RecordKey> }
 
 CommitIndexes is store.Indexes<RecordKey, Commit> {
   fn add_keys(edit self, key: RecordKey, commit: Commit) {
+    claim every other: RecordKey {
+      @parent.has(other)
+        == ((old @parent).has(other)
+          or (other.0 == key.0 and any id in commit.parents { id == other.1 }))
+    }
+
     for parent in commit.parents { @parent.add((key.0, parent)) }
   }
 }

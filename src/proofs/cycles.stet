@@ -1,0 +1,143 @@
+// Why it's enough to put the region in order.
+part of cycles
+
+spec fn Region.is_numbered(self) -> Bool {
+  every position, key in @keys { @positions.get(key) == some(position) }
+    and every key, position in @positions { position < @keys.size and @keys[position] == key }
+}
+
+// With `is_fixed`, only its edges grew.
+spec fn Region.grew_from(self, was: Region, is_fixed: Bool) -> Bool {
+  was.keys.size <= @keys.size
+    and every position, key in was.keys { @keys[position] == key }
+    and every key, position in was.positions { @positions.get(key) == some(position) }
+    and every edge in was.edges { @edges.has(edge) }
+    and (not is_fixed or (identical(@keys, was.keys) and identical(@positions, was.positions)))
+}
+
+spec fn Region.links(self, child: RecordKey, parent: Int, may_be_outside: Bool) -> Bool {
+  position = @positions.get(child) else return may_be_outside
+  any edge in @edges { edge.0 == position and edge.1 == parent }
+}
+
+// Each child of its first `count` commits has its edge.
+spec fn Region.links_children(self, state: State, count: Int, may_be_outside: Bool) -> Bool {
+  every parent, key in @keys {
+    every child: RecordKey {
+      if parent < count and is_child(state, child, key) { @links(child, parent, may_be_outside) }
+    }
+  }
+}
+
+spec fn Region.has_its_parents(self, state: State) -> Bool {
+  every child in @keys {
+    every parent: RecordKey {
+      if is_child(state, child, parent) and state.commits.row(parent) is not none {
+        @positions.has(parent)
+      }
+    }
+  }
+}
+
+spec fn is_listed(order: [u32], position: Int, count: Int) -> Bool {
+  any at, listed in order { at < count and listed == position }
+}
+
+spec fn Region.is_sorted_by(self, order: [u32]) -> Bool {
+  every position in 0..@keys.size { is_listed(order, position, order.size) }
+    and every at in 0..order.size {
+      every (child, parent) in @edges {
+        if order[at] == child { is_listed(order, parent, at) }
+      }
+    }
+}
+
+// If each of `commits` that's in the region has a parent that is too, none could come first.
+proof fn none_comes_first(
+  state: State,
+  region: Region,
+  order: [u32],
+  commits: [RecordKey],
+  count: Int,
+) {
+  require region.is_numbered(),
+    region.is_sorted_by(order),
+    region.links_children(state, region.keys.size, true)
+  require every child in commits {
+    if region.positions.has(child) {
+      any parent in commits {
+        is_child(state, child, parent) and region.positions.has(parent)
+      }
+    }
+  }
+
+  require 0 <= count <= order.size
+  decreases count
+
+  claim every key in commits {
+    if region.positions.get(key) is some(position) { not is_listed(order, position, count) }
+  }
+
+  if count > 0 {
+    none_comes_first(state, region, order, commits, count - 1)
+    prove every child in commits {
+      every parent in commits {
+        if region.positions.get(child) is some(below)
+            and region.positions.get(parent) is some(above)
+            and is_child(state, child, parent) {
+          region.links(child, above, true) and order[count - 1] != below
+        }
+      }
+    }
+  }
+}
+
+proof fn stays_acyclic(state: State, added: [RecordKey], region: Region, order: [u32]) {
+  require region.is_numbered(),
+    region.is_sorted_by(order),
+    region.links_children(state, region.keys.size, true)
+  require region.has_its_parents(state) or region.links_children(state, region.keys.size, false)
+  require every key in added { region.positions.has(key) }
+
+  claim is_acyclic(state) or has_cycle_without(state, added)
+
+  prove every commits: List<RecordKey> {
+    if is_endless(state, commits) { has_cycle_without(state, added) }
+  } by {
+    outside = commits.filter(key => not region.positions.has(key))
+    is_endless_outside(state, region, order, commits, outside)
+    prove outside.size <= commits.size and every key in outside { not added.has(key) }
+  }
+}
+
+proof fn is_endless_outside(
+  state: State,
+  region: Region,
+  order: [u32],
+  commits: [RecordKey],
+  outside: [RecordKey],
+) {
+  require region.is_numbered(),
+    region.is_sorted_by(order),
+    region.links_children(state, region.keys.size, true)
+  require region.has_its_parents(state) or region.links_children(state, region.keys.size, false)
+  require is_endless(state, commits)
+  require every key in outside { commits.has(key) and not region.positions.has(key) }
+  require every key in commits { region.positions.has(key) or outside.has(key) }
+
+  claim is_endless(state, outside)
+
+  prove every key in commits { state.commits.row(key) is not none }
+
+  if region.has_its_parents(state) or outside.size == 0 {
+    none_comes_first(state, region, order, commits, order.size)
+    prove every key in commits { not region.positions.has(key) }
+    prove outside.has(commits[0])
+  } else {
+    prove every child in outside {
+      every parent in commits {
+        if is_child(state, child, parent) { not region.positions.has(parent) }
+      }
+    }
+  }
+}
