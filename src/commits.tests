@@ -1,6 +1,7 @@
-import server/scenarios
+import json
+import server/scenarios { Reply }
 import ./scene {
-  builder, commit, commit_json, deploy, get, is_refused, post, post_commits, with_shop,
+  at, builder, commit, commit_json, deploy, get, is_refused, post, post_commits, with_shop,
 }
 
 with scenarios
@@ -58,5 +59,29 @@ test "a commit that a parent or a deployment names is listed as missing until it
     commit("b", ["a"], 1)
     commit("a", [], 0)
     expect get("missing-commits").body == `{"total":0,"ids":[]}`
+  })
+}
+
+fn post_titled(id: Str, title: Str) -> Reply {
+  body = json.object().put("id", id).put("parents", List<Text>()).put("committed_at", at(0))
+  post_commits([body.put("title", title).finish()])
+}
+
+test "the first title that's posted is kept" {
+  with_shop(() => {
+    expect post_titled("a", "Add gifts").int_at("added") == 1
+    expect post_titled("a", "Add presents").int_at("already_known") == 1
+    expect get("commits/a").text_at("title") == "Add gifts"
+  })
+}
+
+test "a commit is taken at each of its limits, and refused past it" {
+  with_shop(() => {
+    (extra, status) = each((0, 200), (1, 400))
+    parents = List.filled_by<Text>(100 + extra, n => "p{n}")
+    expect post_commits([commit_json("merge", parents, 0)]).status() == status
+    expect post_titled("wordy", "a".repeat(1_000 + extra)).status() == status
+    expect post_titled("a".repeat(200 + extra), "").status() == status
+    expect post_commits(List.filled(1_000 + extra, commit_json("a", [], 0))).status() == status
   })
 }

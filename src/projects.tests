@@ -1,5 +1,7 @@
 import server/scenarios { anonymous, kill, start }
-import ./scene { builder, is_refused, member, with_server, with_shop }
+import ./scene {
+  builder, commit, deploy, get, is_refused, member, post_deployment, with_server, with_shop,
+}
 
 with scenarios
 
@@ -19,6 +21,20 @@ test "a project's stages can change, but not its production" {
     moved = builder().put("/projects/shop", `{"production":"staging"}`)
     expect is_refused(moved, 409, "production_is_fixed")
     expect member().get("/projects").json_at("projects.0.stages") == `["test","staging"]`
+  })
+}
+
+test "a stage that's dropped keeps its deployments, and takes no new ones" {
+  with_shop(() => {
+    commit("a", [], 0)
+    deploy("s1", "a", 10, "staging")
+    deploy("d1", "a", 30)
+    expect builder().put("/projects/shop", `{"production":"production"}`).status() == 200
+    expect get("deployments/s1").json_at("introduced") == `["a"]`
+    expect get("commits/a").json_at("lead_time.stages")
+      == `[{"environment":"production","seconds":1800}]`
+    expect post_deployment("s1", "a", 10, "staging").status() == 200
+    expect is_refused(post_deployment("s2", "a", 11, "staging"), 422, "unknown_environment")
   })
 }
 
