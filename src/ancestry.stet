@@ -92,7 +92,6 @@ pub fn Ancestry.contains_all(self, targets: [Size], spans: [Span]) -> List<Bool>
   // its span, and goes on to the next only if it passes.
   var queues = List.filled(targets.size.ceil_div(64), List<Size>())
   for commit, span in spans {
-    invariant queues.size == targets.size.ceil_div(64)
     invariant every done in 0..commit {
       if spans[done].start < spans[done].end { is_queued(queues, spans[done].start / 64, done) }
     }
@@ -102,7 +101,6 @@ pub fn Ancestry.contains_all(self, targets: [Size], spans: [Span]) -> List<Bool>
 
   var has_all = List.filled(@parents.size, true)
   for word in 0..queues.size {
-    invariant queues.size == targets.size.ceil_div(64) and has_all.size == spans.size
     invariant every commit, span in spans {
       if not has_all[commit] { not @contains_span(commit, targets, span.start, span.end) }
     }
@@ -119,11 +117,6 @@ pub fn Ancestry.contains_all(self, targets: [Size], spans: [Span]) -> List<Bool>
     offset = word * 64
     contained = @contained_bits(targets[offset..].first_items(64), queue)
     for at, commit in queue {
-      invariant queues.size == targets.size.ceil_div(64) and has_all.size == spans.size
-      invariant every other, span in spans {
-        if not has_all[other] { not @contains_span(other, targets, span.start, span.end) }
-      }
-
       invariant every other, span in spans {
         if has_all[other] and not @contains_span(other, targets, span.start, span.end) {
           @is_due(other, targets, span, queues, word + 1)
@@ -134,31 +127,12 @@ pub fn Ancestry.contains_all(self, targets: [Size], spans: [Span]) -> List<Bool>
       }
 
       span = spans[commit]
-      prove every i in offset..min(offset + 64, targets.size) {
-        has_bit(contained[at], i - offset) == @contains(commit, targets[i])
-      }
 
       passes = has_bits(contained[at], span.start - offset, span.end - offset)
-      prove passes
-        == @contains_span(commit, targets, max(span.start, offset), min(span.end, offset + 64))
       if not passes {
         has_all[commit] = false
       } else if span.end > offset + 64 {
-        spec before = queues
         queues[word + 1].push(commit)
-        prove queues[word + 1][before[word + 1].size] == commit
-        prove is_queued(queues, word + 1, commit)
-        prove every other, its in spans {
-          if @is_due(other, targets, its, before, word + 1) {
-            @is_due(other, targets, its, queues, word + 1)
-          }
-        }
-
-        prove if @contains_span(commit, targets, span.start, offset)
-            and not @contains_span(commit, targets, span.start, span.end)
-            and span.start < offset + 128 {
-          @is_due(commit, targets, span, queues, word + 1)
-        }
       }
     }
   }
@@ -177,25 +151,16 @@ fn Ancestry.contained_bits(self, targets: [Size], heads: [Size]) -> List<u64> {
   low = targets.min() else panic("there's a target")
   high = heads.max() else return []
   var bits = List.filled(max(high + 1 - low, 0), u64(0))
-  proof zero_has_no_bits()
   for bit, target in targets {
-    invariant bits.size == max(high + 1 - low, 0)
     invariant every at in 0..bits.size {
       every k in 0..targets.size { has_bit(bits[at], k) == (k < bit and targets[k] == low + at) }
     }
 
-    if target <= high {
-      proof with_bit_set(bits[target - low], bit)
-      bits[target - low] |= u64(1) << bit
-    }
+    if target <= high { bits[target - low] |= u64(1) << bit }
   }
 
   for at in 0..bits.size {
-    invariant bits.size == max(high + 1 - low, 0)
     invariant every done in 0..at { @marks_contained(bits[done], low + done, targets) }
-    invariant every later in at..bits.size {
-      every k in 0..targets.size { has_bit(bits[later], k) == (targets[k] == low + later) }
-    }
 
     var word = bits[at]
     for done, parent in @parents[low + at] {
@@ -211,10 +176,7 @@ fn Ancestry.contained_bits(self, targets: [Size], heads: [Size]) -> List<u64> {
         @comes_before(parent, targets[k])
       }
 
-      if parent >= low {
-        proof bits_of_either(word, bits[parent - low])
-        word |= bits[parent - low]
-      }
+      if parent >= low { word |= bits[parent - low] }
     }
 
     prove every k in 0..targets.size { has_bit(word, k) == @contains(low + at, targets[k]) } by {
@@ -242,8 +204,6 @@ fn has_bits(word: u64, start: Int, end: Int) -> Bool {
   }
 
   wanted = bits_below(end) & ~bits_below(start)
-  proof bits_between(bits_below(end), bits_below(start))
-  proof covers_mask(word, wanted)
   (word & wanted) == wanted
 }
 

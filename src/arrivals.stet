@@ -114,8 +114,6 @@ pub proof fn first_deployment_decides(
   require are_first_carriers(ledger, environment, carriers), gaps.is_found(ledger, carriers, gap)
 
   claim could_hide(ledger, environment, gap.commit, commit) == gap.may_cover(ledger.history, commit)
-
-  prove carries(ledger, ledger.attempts[gap.carrier], environment, gap.commit)
 }
 
 proof fn doubt_is_by_earlier_gaps(
@@ -131,31 +129,5 @@ proof fn doubt_is_by_earlier_gaps(
 
   claim may_have_come_unseen(ledger, environment, commit) == any gap in found {
     not is_at_most(carriers[commit], gap.carrier) and gap.may_cover(ledger.history, commit)
-  }
-
-  prove every gap in found {
-    could_hide(ledger, environment, gap.commit, commit) == gap.may_cover(ledger.history, commit)
-  } by {
-    first_deployment_decides(ledger, environment, carriers, gap, commit)
-  }
-
-  prove every gap in found {
-    if not is_at_most(carriers[commit], gap.carrier) and gap.may_cover(ledger.history, commit) {
-      may_have_come_unseen(ledger, environment, commit)
-    }
-  } by {
-    prove carries(ledger, ledger.attempts[gap.carrier], environment, gap.commit)
-    prove is_absent_before(ledger, environment, commit, gap.carrier + 1)
-  }
-
-  prove every position, attempt in ledger.attempts {
-    every missing in 0..carriers.size {
-      if is_absent_before(ledger, environment, commit, position + 1)
-          and carries(ledger, attempt, environment, missing)
-          and could_hide(ledger, environment, missing, commit) {
-        not is_at_most(carriers[commit], position)
-          and any gap in found { gap.commit == missing and gap.carrier <= position }
-      }
-    }
   }
 }

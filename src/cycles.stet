@@ -39,13 +39,6 @@ pub fn any_through(state: State, added: [RecordKey]) -> Bool {
   links =
     graph.Graph.from_edges(region.keys.size, region.edges) else panic("each edge is in the region")
   order = links.reverse_toposort() catch _ { return true }
-  prove every position in 0..region.keys.size { is_listed(order, position, order.size) }
-  prove every at in 0..order.size {
-    every (child, parent) in region.edges {
-      if order[at] == child { is_listed(order, parent, at) }
-    }
-  }
-
   proof stays_acyclic(state, added, region, order)
   false
 }
@@ -76,10 +69,9 @@ fn Region.new(state: State, added: [RecordKey]) -> Region {
   is_apart = not region.rests_on_others(state)
   var next = 0
   while next < region.keys.size {
-    invariant 0 <= next <= region.keys.size and region.is_numbered()
-    invariant every key in added { region.positions.has(key) }
-    invariant if is_apart { region.has_its_parents(state) }
+    // The commits before `next` have had their children linked, and the rest are a queue.
     invariant region.links_children(state, next, is_apart)
+    invariant if is_apart { region.has_its_parents(state) }
 
     region.add_children(state, next, is_apart)
     next += 1
@@ -108,7 +100,6 @@ fn Region.add_children(edit self, state: State, parent: Size, is_apart: Bool) {
 
   children = children_of(state, @keys[parent])
   for done, child in children {
-    invariant @is_numbered() and @grew_from(old self, is_apart)
     invariant every at in 0..done { @links(children[at], parent, is_apart) }
 
     if is_apart and not @positions.has(child) { continue }

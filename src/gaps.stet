@@ -61,7 +61,6 @@ pub fn find(ledger: Ledger, carriers: [Size?]) -> List<Gap> {
 
   var gaps = List<Gap>()
   for commit, posted in ledger.history.commits {
-    invariant every gap in gaps { is_found(ledger, carriers, gap) }
     invariant every done in 0..commit {
       if ledger.history.is_missing(done) and done < carriers.size and carriers[done] is not none {
         any gap in gaps { gap.commit == done }

@@ -10,8 +10,8 @@ import ./history { Change, History }
 import ./lead_times { Delivery, arrival_time, arrival_times, of_change, waits_of }
 import ./ledger { Attempt, Ledger, has_deployments, has_rollbacks }
 import ./pipeline { Environment, Pipeline }
-import ./state { State }
 import ./presence { is_live, may_be_live_unseen, running }
+import ./state { State }
 
 // `later` has all of `earlier`'s commits and any others, and the same deployments and rollbacks.
 pub spec fn is_filled_in(earlier: Ledger, later: Ledger) -> Bool {
@@ -70,8 +70,6 @@ pub proof fn posting_commits_fills_in(
 
   deployments_line_up(before, earlier, after, later, name)
   rollbacks_line_up(before, earlier, after, later, name)
-  prove keeps_commits(earlier.history, later.history)
-  prove restores_successes(earlier)
 }
 
 // The one thing that's trusted: a change isn't dated after a deployment that carried it there.
@@ -189,7 +187,6 @@ pub proof fn nothing_more_was_introduced(
   }
 
   attempt = earlier.attempts[position]
-  prove later.attempts[position].head == twin(earlier.history, later.history, attempt.head)
   new_ancestors_were_hidden(earlier.history, later.history, attempt.head, commit)
   prove every last in 0..earlier.history.commits.size {
     if earlier.history.ancestry.contains(attempt.head, last)

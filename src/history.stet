@@ -87,7 +87,6 @@ fn link(posted: [(Text, Commit)], deployed: [Text]) -> (Map<Text, Size>, List<Li
     invariant is_in_order(positions) and positions.size == done
     invariant every at in 0..done { positions.keys()[at] == posted[at].0 }
 
-    prove not positions.has(id)
     _ = position_of(edit positions, id)
   }
 
@@ -118,7 +117,6 @@ fn positions_of(edit positions: Map<Text, Size>, ids: [Id]) -> List<Int> {
 
   var found = List<Int>()
   for done, id in ids {
-    invariant is_in_order(positions) and starts_with(positions.keys(), (old positions).keys())
     invariant found.size == done and every at in 0..done {
       0 <= found[at] < positions.size and positions.keys()[found[at]] == ids[at]
     }
@@ -181,7 +179,6 @@ fn inverse(order: [u32]) -> List<Size> {
 
   var number_at = List<Size>.filled(order.size, 0)
   for number, position in order {
-    invariant number_at.size == order.size
     invariant every done in 0..number {
       order[done] < order.size
         and number_at[order[done]] < order.size
@@ -191,7 +188,6 @@ fn inverse(order: [u32]) -> List<Size> {
     number_at[position] = number
   }
 
-  prove every position, number in number_at { number < order.size and order[number] == position }
   proof pigeonhole_in_range(number_at, number => number, 0, order.size)
   number_at
 }

@@ -108,7 +108,6 @@ pub fn waits_of(pipeline: Pipeline, change: Change, delivery: Delivery) -> List<
     stage.arrivals.carriers[change.number].map(first => pipeline.ledger.attempts[first].finished_at)
   })
 
-  prove reached_at == arrival_times(pipeline, change.number)
   split_by_stage(change.committed_at, reached_at, delivery.finished_at)
 }
 

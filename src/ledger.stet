@@ -158,11 +158,6 @@ fn load_history(state: State, name: Str) -> History {
     posted.push((row.key().1, row.value()))
   }
 
-  prove every (id, commit) in posted { state.commits.row((name, id)) == some(commit) }
-  prove every id: Text {
-    state.commits.row((name, id)) is none or any (listed, _) in posted { listed == id }
-  }
-
   deployed = state.deployments.all().under(name).values().map<Text>(deployment => deployment.commit)
   History(posted, deployed)
 }

@@ -27,16 +27,3 @@ pub spec fn Period.is_made_of(self, earlier: Period, later: Period) -> Bool {
     and later.from == some(middle)
     and (@from else middle) <= middle <= (@to else middle)
 }
-
-// If each item that passes `whole` passes just one of the other tests, and no other item passes
-// either, then their counts add up.
-pub proof fn counts_add_up<T: Exact>(
-  items: [T],
-  whole: fn(T) -> Bool,
-  earlier: fn(T) -> Bool,
-  later: fn(T) -> Bool,
-) {
-  require every item in items { Int(whole(item)) == Int(earlier(item)) + Int(later(item)) }
-
-  claim items.count(whole) == items.count(earlier) + items.count(later)
-}

@@ -1,7 +1,7 @@
 // The share of releases that failed.
 import json { Json }
 import ./ledger { Ledger }
-import ./period { Period, counts_add_up }
+import ./period { Period }
 
 // A release with several causes of failure is under each, but is in `failed` once.
 pub data Releases {
@@ -98,24 +98,5 @@ pub proof fn periods_add_up(ledger: Ledger, whole: Period, earlier: Period, late
     count_of(ledger, whole, tally, ledger.attempts.size)
       == count_of(ledger, earlier, tally, ledger.attempts.size)
         + count_of(ledger, later, tally, ledger.attempts.size)
-  }
-
-  end = ledger.attempts.size
-  prove every tally: Tally {
-    count_of(ledger, whole, tally, end)
-      == count_of(ledger, earlier, tally, end) + count_of(ledger, later, tally, end)
-  } by {
-    counts_add_up(
-      range_list(0, end),
-      at => {
-        is_release_in(ledger, whole, at) and is_under(ledger, tally, at)
-      },
-      at => {
-        is_release_in(ledger, earlier, at) and is_under(ledger, tally, at)
-      },
-      at => {
-        is_release_in(ledger, later, at) and is_under(ledger, tally, at)
-      },
-    )
   }
 }

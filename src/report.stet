@@ -5,7 +5,7 @@ import ./failures { Failure }
 import ./history { Change }
 import ./lead_times { arrival_time, is_delivered, is_delivered_before }
 import ./ledger { Ledger }
-import ./period { Period, counts_add_up }
+import ./period { Period }
 import ./pipeline { Pipeline }
 import ./releases { Releases }
 import ./summary { Summary }

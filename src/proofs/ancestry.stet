@@ -91,27 +91,6 @@ pub proof fn Ancestry.is_transitive(self, head: Int, middle: Int, commit: Int) {
   }
 }
 
-proof fn with_bit_set(word: u64, bit: Int) {
-  require 0 <= bit < 64
-  claim every k in 0..64 {
-    has_bit(word | (u64(1) << bit), k) == (has_bit(word, k) or k == bit)
-  }
-}
-
-proof fn bits_of_either(a: u64, b: u64) {
-  claim every k in 0..64 { has_bit(a | b, k) == (has_bit(a, k) or has_bit(b, k)) }
-}
-
-proof fn bits_between(a: u64, b: u64) {
-  claim every k in 0..64 { has_bit(a & ~b, k) == (has_bit(a, k) and not has_bit(b, k)) }
-}
-
-proof fn covers_mask(word: u64, mask: u64) {
-  claim ((word & mask) == mask) == every k in 0..64 {
-    if has_bit(mask, k) { has_bit(word, k) }
-  }
-}
-
 spec fn is_queued(queues: [List<Size>], word: Int, commit: Int) -> Bool {
   0 <= word < queues.size and any queued in queues[word] { queued == commit }
 }

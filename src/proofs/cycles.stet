@@ -78,18 +78,7 @@ proof fn none_comes_first(
     if region.positions.get(key) is some(position) { not is_listed(order, position, count) }
   }
 
-  if count > 0 {
-    none_comes_first(state, region, order, commits, count - 1)
-    prove every child in commits {
-      every parent in commits {
-        if region.positions.get(child) is some(below)
-            and region.positions.get(parent) is some(above)
-            and is_child(state, child, parent) {
-          region.links(child, above, true) and order[count - 1] != below
-        }
-      }
-    }
-  }
+  if count > 0 { none_comes_first(state, region, order, commits, count - 1) }
 }
 
 proof fn stays_acyclic(state: State, added: [RecordKey], region: Region, order: [u32]) {
@@ -106,7 +95,6 @@ proof fn stays_acyclic(state: State, added: [RecordKey], region: Region, order: 
   } by {
     outside = commits.filter(key => not region.positions.has(key))
     is_endless_outside(state, region, order, commits, outside)
-    prove outside.size <= commits.size and every key in outside { not added.has(key) }
   }
 }
 
@@ -127,12 +115,8 @@ proof fn is_endless_outside(
 
   claim is_endless(state, outside)
 
-  prove every key in commits { state.commits.row(key) is not none }
-
   if region.has_its_parents(state) or outside.size == 0 {
     none_comes_first(state, region, order, commits, order.size)
-    prove every key in commits { not region.positions.has(key) }
-    prove outside.has(commits[0])
   } else {
     prove every child in outside {
       every parent in commits {

@@ -25,14 +25,6 @@ proof fn parents_stay(earlier: History, later: History, commit: Int) {
   claim every other in later.ancestry.parents[twin(earlier, later, commit)] {
     any parent in earlier.ancestry.parents[commit] { other == twin(earlier, later, parent) }
   }
-
-  number = twin(earlier, later, commit)
-  prove earlier.posted_as(earlier.ids[commit]) == earlier.commits[commit]
-  prove 0 <= number < later.commits.size and later.commits[number] == earlier.commits[commit]
-  prove later.ancestry.parents[number].size == earlier.ancestry.parents[commit].size
-  prove every at, parent in earlier.ancestry.parents[commit] {
-    later.ancestry.parents[number][at] == twin(earlier, later, parent)
-  }
 }
 
 proof fn ancestors_stay(earlier: History, later: History, head: Int, commit: Int) {
@@ -44,7 +36,6 @@ proof fn ancestors_stay(earlier: History, later: History, head: Int, commit: Int
   }
 
   earlier.ancestry.through_parents(head, commit)
-  later.ancestry.through_parents(twin(earlier, later, head), twin(earlier, later, commit))
   if not earlier.is_missing(head) {
     parents_stay(earlier, later, head)
     prove every parent in earlier.ancestry.parents[head] {
@@ -73,8 +64,6 @@ proof fn new_ancestors_were_hidden(earlier: History, later: History, head: Int, 
     }
   }
 
-  prove earlier.ancestry.contains(head, head)
-
   later.ancestry.through_parents(twin(earlier, later, head), found)
   if not earlier.is_missing(head) {
     parents_stay(earlier, later, head)
@@ -86,11 +75,6 @@ proof fn new_ancestors_were_hidden(earlier: History, later: History, head: Int, 
       }
     } by {
       new_ancestors_were_hidden(earlier, later, parent, found)
-      prove every last in 0..earlier.commits.size {
-        if earlier.ancestry.contains(parent, last) { earlier.ancestry.contains(head, last) }
-      } by {
-        earlier.ancestry.through_parents(head, last)
-      }
     }
   }
 }
@@ -108,7 +92,6 @@ proof fn deliveries_stay(earlier: Ledger, later: Ledger, environment: Str, commi
       )
     }
   } by {
-    prove later.attempts[position].head == twin(earlier.history, later.history, attempt.head)
     ancestors_stay(earlier.history, later.history, attempt.head, commit)
   }
 }
@@ -176,14 +159,6 @@ proof fn no_surprise_delivery(
     ancestors_stay(before, after, commit, last)
     after.ancestry.comes_before(found, twin(before, after, last))
     after.ancestry.comes_before(twin(before, after, last), found)
-    prove if twin(before, after, last) == found { last == commit }
-    prove every at, other in earlier.attempts {
-      if carries(earlier, other, environment, last) {
-        before.date_of(commit) is some(date) and date <= other.finished_at
-      }
-    } by {
-      prove carries(later, later.attempts[at], environment, found)
-    }
   }
 }
 
@@ -204,7 +179,6 @@ proof fn no_new_doubt(
 
   (before, after) = (earlier.history, later.history)
   (attempt, change) = (earlier.attempts[position], twin(before, after, commit))
-  parents_stay(before, after, commit)
   prove later.attempts[position].head == twin(before, after, attempt.head)
   prove every gap in 0..after.commits.size {
     if carries(later, later.attempts[position], environment, gap)
@@ -218,17 +192,9 @@ proof fn no_new_doubt(
         could_hide(earlier, environment, last, commit)
       }
     } by {
-      if not before.is_missing(last) { parents_stay(before, after, last) }
       hidden_came_along(earlier, later, environment, last, gap)
       ancestors_stay(before, after, commit, last)
       after.ancestry.is_transitive(change, twin(before, after, last), gap)
-      prove every at, other in earlier.attempts {
-        if carries(earlier, other, environment, last) {
-          before.date_of(commit) is some(date) and date <= other.finished_at
-        }
-      } by {
-        prove carries(later, later.attempts[at], environment, gap)
-      }
     }
   }
 }
@@ -255,15 +221,8 @@ proof fn arrival_stays(earlier: Ledger, later: Ledger, environment: Str, commit:
           and not may_carry(later, environment, position, change)
       }
     } by {
-      prove not may_carry(earlier, environment, position, commit)
       no_surprise_delivery(earlier, later, environment, position, commit)
       no_new_doubt(earlier, later, environment, position, commit)
-    }
-
-    prove every position in 0..later.attempts.size {
-      if is_absent_before(later, environment, change, position + 1) {
-        is_absent_before(earlier, environment, commit, position + 1)
-      }
     }
   }
 }
@@ -285,7 +244,6 @@ proof fn carrier_stays(
         == now.arrivals.carriers[twin(earlier.history, later.history, commit)]
   }
 
-  parents_stay(earlier.history, later.history, commit)
   arrival_stays(earlier, later, was.name, commit)
   deliveries_stay(earlier, later, was.name, commit)
   if now.arrivals.carriers[twin(earlier.history, later.history, commit)] is some(first)
@@ -311,8 +269,6 @@ proof fn presence_stays(earlier: Ledger, later: Ledger, environment: Str, commit
   prove running(earlier, environment) == running(later, environment)
 
   if running(earlier, environment) is some(position) {
-    prove position < earlier.attempts.size and earlier.attempts[position].succeeded_in(environment)
-    deliveries_stay(earlier, later, environment, commit)
     no_surprise_delivery(earlier, later, environment, position, commit)
     no_new_doubt(earlier, later, environment, position, commit)
   }
@@ -344,18 +300,8 @@ proof fn deployments_line_up(
 
   was = earlier.attempts.map(it => (it.finished_at, it.id))
   now = later.attempts.map(it => (it.finished_at, it.id))
-  prove every it in earlier.attempts {
-    any other in later.attempts { other.id == it.id and other.finished_at == it.finished_at }
-  }
-
-  prove every it in later.attempts {
-    any other in earlier.attempts { other.id == it.id and other.finished_at == it.finished_at }
-  }
 
   same_members_sorted(was, now, (a, b) => is_sooner(a, b))
-  prove every position, attempt in earlier.attempts {
-    was[position] == now[position] and later.attempts[position].id == attempt.id
-  }
 }
 
 proof fn rollbacks_line_up(before: State, earlier: Ledger, after: State, later: Ledger, name: Str) {
@@ -375,18 +321,6 @@ proof fn rollbacks_line_up(before: State, earlier: Ledger, after: State, later: 
 
   was = earlier.reversals.map(it => (it.finished_at, it.id))
   now = later.reversals.map(it => (it.finished_at, it.id))
-  prove every it in earlier.reversals {
-    any other in later.reversals { other.id == it.id and other.finished_at == it.finished_at }
-  }
-
-  prove every it in later.reversals {
-    any other in earlier.reversals { other.id == it.id and other.finished_at == it.finished_at }
-  }
 
   same_members_sorted(was, now, (a, b) => is_sooner(a, b))
-  prove every position, reversal in earlier.reversals {
-    was[position] == now[position] and later.reversals[position].id == reversal.id
-  }
-
-  prove every position, reversal in earlier.reversals { later.reversals[position] == reversal }
 }
