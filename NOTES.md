@@ -21,6 +21,8 @@
 4. A release counts once in the share that failed, however many things went wrong with it.
 5. What a build system was told is saved stays saved, and posting it again or late changes no figure.
 6. Only build systems write, and only they and team members read.
+7. No stored record can break a project's reads: no commit is its own ancestor, an incident's cause
+   is a release of its project, and a rollback follows its deployment and restores an earlier success.
 
 ## Other rules
 - Everyone with a token sees every project. A project is one repository.

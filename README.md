@@ -77,26 +77,58 @@ and about 2 s for a million, when the server needs 1 GB.
 
 ## What's proved, and what's tested
 
-The first four are proved of a project's history once it's loaded. Loading it from the stored
-records, and writing the answers as JSON, are only tested.
+The proofs are about reads that return an answer, and take the store's word for how its tables
+work. "Contains" means by the ancestry that was posted.
 
-- A lead time that's measured runs from the commit to the earliest successful production deployment
-  that contains it by the posted ancestry, and is never negative. A change that such a deployment
-  contains is never pending.
-- When a lead time is split by stage, no wait is negative, and the waits add up to the time from
-  the commit to its delivery. Which stage gets which part is only tested.
-- The waiting list has each posted commit that isn't in what production is running, by the posted
-  ancestry, and none that is. Production is running its latest success, or what a rollback at that
-  time or later restored.
-- A release counts once among those that failed, just if it didn't succeed, was rolled back or
-  caused an incident. Which period it's in, and the division that gives the share, are only tested.
-- No route edits or removes a commit, a deployment or a rollback, drops what's known of an incident,
-  changes a project's production, or saves a rollback to anything but another success in the same
-  environment that's no later than the deployment it undoes.
-- Each route under /projects asks for a token, and each that writes asks for the build systems'
-  role. Which token gets that role is only tested.
+### Proved
 
-When an answer is unknown is only tested: against a plain model, and by checking that no other
-answer changes when the missing commits are posted. Recovery times, the report's medians and other
-counts, the refusal of cycles, late and repeated records, races, crashes and disk faults are also
-only tested. That each commit is numbered after its parents is checked on every read that uses them.
+- **Loading.** A read works from each of its project's stored commits, deployments, rollbacks and
+  incidents, once each and with the parents, times and references that were stored, and no others.
+- **Lead times.** One that's measured runs from the commit to the first successful production
+  deployment that contains it, and is never negative. It's `unknown` just if a missing commit could
+  have carried it sooner, by the rule in NOTES.md. Otherwise it's `misdated` just if it's dated after
+  a deployment that delivered it, `pending` just if none did, and else `measured`. So with no commit
+  missing, none is `unknown`.
+- **Stages.** A lead time is split unless its arrival at a stage is unknown. Each stage gets the wait
+  that NOTES.md gives it, none is negative, and they add up to the lead time.
+- **The waiting list** has each posted commit that isn't in what production is running, once and
+  oldest first, and nothing else. Production is running its latest success, or what a rollback at
+  that time or later restored. One is `unknown` just if a missing commit in that could hide it.
+- **A deployment's `introduced`** has just the changes that it's known to have been the first to
+  bring to its environment, each once.
+- **No guesses.** When more commits are posted, a lead time, its split, a status and `was_removed`
+  each stay the same unless they were unknown. A change stays `introduced`, and a deployment whose
+  `ancestry` was `known` introduced nothing else. The exception is a change that's dated after a
+  deployment which turns out to have carried it (NOTES.md).
+- **The report** counts each measured, unknown or misdated change once, in its own period. A release
+  counts once among those that failed, just if it didn't succeed, was rolled back or caused an
+  incident. The counts of lead times, releases and recoveries for two periods that meet add up to
+  those for the whole.
+- **The stored records.** No route edits or removes a commit, a deployment or a rollback, drops
+  what's known of an incident, or changes a project's production. An incident's cause is a release
+  of its project. A rollback is no earlier than the deployment that it undoes, and restores another
+  success in that environment that's no later than that one.
+- **Access.** Each route under /projects asks for a token, and each that writes asks for the build
+  systems' role.
+
+### Checked as it runs
+
+- Every change to the store is checked for a cycle among the commits, and refused if it makes one.
+  That check is proved to miss no cycle through the commits that it's given. That it's given each
+  new commit, and refuses nothing else, is only tested.
+- That each commit is numbered after its parents is checked on every read that uses them.
+
+### Only tested
+
+These are compared with a plain model on made-up histories, which have missing and wrongly dated
+commits, ties, rollbacks of old deployments and incidents:
+
+- Putting the proved answers into each reply, and writing it as JSON.
+- Finding the failures and their recovery times.
+- The report's medians, percentiles, maximums and share, how a stage's changes divide between
+  waited and skipped, and how `not_live` divides between waiting and unknown.
+- `possibly_introduced`, the lists of missing commits, `live_in`, and when `was_removed` is true.
+- Which of two deployments or two rollbacks with the same time an environment is running.
+
+Other tests cover that a route stores what was posted and accepts a valid record, which token gets
+which role, paging, late and repeated records, races, crashes and disk faults.
