@@ -88,3 +88,22 @@ test "what's unknown is counted apart, and stays out of the figures" {
       == "\{\"waiting\":2,\"unknown\":2,\"oldest_waiting_since\":\"{at(20)}\"}"
   })
 }
+
+test "a period's report says that one of its releases has missing ancestry" {
+  with_shop(() => {
+    commit("a", [], 0)
+    deploy("d1", "a", 10)
+    commit("slow", ["a"], 20)
+    commit("quick", ["lost"], 1_000)
+    deploy("d2", "quick", 1_005)
+
+    late = "report?from={at(900)}"
+    expect get(late).int_at("lead_time.measured.median_seconds") == 5 * 60
+    expect get(late).int_at("lead_time.releases_unknown") == 1
+    expect get("report?to={at(900)}").int_at("lead_time.releases_unknown") == 0
+
+    commit("lost", ["slow"], 30)
+    expect get(late).int_at("lead_time.measured.median_seconds") == 975 * 60
+    expect get(late).int_at("lead_time.releases_unknown") == 0
+  })
+}
