@@ -1,9 +1,13 @@
 // We're never given a guess: what's shown while commits are missing is still shown once they're
 // posted. These tests don't rest on the rule for what's unknown, which the model shares.
+import json
 import ./change_view { ChangeView }
 import ./contents { Contents }
 import ./model
+import ./period { Period }
 import ./pipeline { Pipeline }
+import ./report { Report }
+import ./scene { at }
 import ./worlds { World, environments, random_world }
 
 fn view(pipeline: Pipeline, id: Str) -> ChangeView {
@@ -79,4 +83,34 @@ test "what a deployment introduced stays the same when the missing commits are p
   }
 
   expect known > 1_000 and unknown > 1_000
+}
+
+fn admits_doubt(report: Report) -> Bool {
+  reply = json.parse(json.encode(report))
+  for count in reply.at("lead_time").entries() {
+    if count.name.contains("unknown") and count.value.int() > 0 { return true }
+  }
+
+  false
+}
+
+test "a period's lead times with nothing unknown stay the same when the missing commits are posted" {
+  var known = 0, unknown = 0
+  for seed in 0..600 by 2 {  // With an even seed, no commit is misdated.
+    world = random_world(seed, 60)
+    (partial, whole) = (world.pipeline(), world.with_all_posted().pipeline())
+    for from in 0..30 by 3 {
+      period = Period(at(from), at(from + 1 + seed % 7))
+      (shown, truth) = (Report(partial, period), Report(whole, period))
+      expect not admits_doubt(truth)
+      if admits_doubt(shown) {
+        unknown += 1
+      } else {
+        expect shown.lead_time == truth.lead_time and shown.stages == truth.stages
+        known += shown.lead_time.measured.count
+      }
+    }
+  }
+
+  expect known > 200 and unknown > 200
 }
