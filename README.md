@@ -70,7 +70,9 @@ take `limit`, and a page's `next` as `cursor`.
 
 A lead time is `measured`, `pending` (never in production), `unknown` (a missing commit may have
 carried it), or `misdated` (the commit is dated after its deployment). Only measured ones go into
-the figures. NOTES.md has the finer rules.
+the figures. The report's `lead_time.releases_unknown` counts the period's releases whose `ancestry`
+is `unknown`. Unless it's 0, the period may have delivered more than its figures cover. NOTES.md has
+the finer rules.
 
 Most reads work through the project's whole history. That takes about 0.3 s for 100,000 commits,
 and about 2 s for a million, when the server needs 1 GB.
@@ -102,8 +104,8 @@ work. "Contains" means by the ancestry that was posted.
   deployment which turns out to have carried it (NOTES.md).
 - **The report** counts each measured, unknown or misdated change once, in its own period. A release
   counts once among those that failed, just if it didn't succeed, was rolled back or caused an
-  incident. The counts of lead times, releases and recoveries for two periods that meet add up to
-  those for the whole.
+  incident. It's in `releases_unknown` just if its `ancestry` is `unknown`. The counts of lead times,
+  releases and recoveries for two periods that meet add up to those for the whole.
 - **The stored records.** No route edits or removes a commit, a deployment or a rollback, drops
   what's known of an incident, or changes a project's production. An incident's cause is a release
   of its project. A rollback is no earlier than the deployment that it undoes, and restores another

@@ -151,6 +151,10 @@ pub fn report(world: World, from: Int, to: Int) -> Text {
     ("skipped", "{splits.count(split => split[n] is none)}"),
   ]))
 
+  unsure = model.releases(world).filter(it => {
+    from <= it.at < to and contents(world, it).contains(`"ancestry":"unknown"`)
+  })
+
   troubles = model.troubles(world).filter(it => from <= it.at < to)
   waiting_now = with_status(world, "waiting")
   object([
@@ -161,6 +165,7 @@ pub fn report(world: World, from: Int, to: Int) -> Text {
         ("unknown", "{statuses.count(it => it == "unknown")}"),
         ("misdated", "{statuses.count(it => it == "misdated")}"),
         ("stages_unknown", "{measured.count(it => model.waits(world, it) is none)}"),
+        ("releases_unknown", "{unsure.size}"),
       ]),
     ),
     ("stages", list(stages)),

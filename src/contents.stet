@@ -88,3 +88,39 @@ pub fn Contents.new(ledger: Ledger, position: Size) -> Contents {
     missing_commits: missing.map<Text>(gap => history.ids[gap.commit]).sorted(),
   }
 }
+
+// Returns, for each deployment, whether it's to this environment and its `ancestry` is unknown.
+pub fn mark_unknown(ledger: Ledger, environment: Str, arrived: Arrivals) -> List<Bool> {
+  proved require arrived.are_true_of(ledger, environment)
+
+  claim result.size == ledger.attempts.size
+  claim every position, attempt in ledger.attempts {
+    result[position]
+      == (attempt.environment == environment and not is_fully_known(ledger, position))
+  }
+
+  prove every position, attempt in ledger.attempts {
+    every commit, carrier in arrived.carriers {
+      (carrier == some(position))
+        == (attempt.environment == environment and is_first_to_carry(ledger, position, commit))
+    }
+  }
+
+  var is_unknown = List.filled(ledger.attempts.size, false)
+  for commit, carrier in arrived.carriers {
+    invariant is_unknown.size == ledger.attempts.size
+    invariant every at in 0..is_unknown.size {
+      is_unknown[at] == any done in 0..commit {
+        arrived.carriers[done] == some(at)
+          and (ledger.history.is_missing(done) or may_have_come_unseen(ledger, environment, done))
+      }
+    }
+
+    position = carrier else continue
+    if ledger.history.commits[commit] is none or arrived.of(commit) is :unknown {
+      is_unknown[position] = true
+    }
+  }
+
+  is_unknown
+}

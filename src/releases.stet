@@ -15,7 +15,7 @@ pub data Releases {
 
 pub Releases is Json { writes_null = true }
 
-spec fn is_release_in(ledger: Ledger, period: Period, position: Int) -> Bool {
+pub spec fn is_release_in(ledger: Ledger, period: Period, position: Int) -> Bool {
   ledger.attempts.get(position) is some(attempt)
     and attempt.environment == ledger.project.production
     and period.has(attempt.finished_at)

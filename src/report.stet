@@ -1,13 +1,14 @@
 // The figures for one project over a period of time.
 import json { Json }
 import ./arrivals { may_have_come_unseen }
+import ./contents { is_fully_known }
 import ./failures { Failure }
 import ./history { Change }
 import ./lead_times { arrival_time, is_delivered, is_delivered_before }
 import ./ledger { Ledger }
 import ./period { Period }
 import ./pipeline { Pipeline }
-import ./releases { Releases }
+import ./releases { Releases, is_release_in }
 import ./summary { Summary }
 
 pub data Report {
@@ -20,8 +21,13 @@ pub data Report {
 
 pub Report is Json
 
-// `stages_unknown` counts the measured changes that couldn't be split by stage.
-pub data LeadTimes { measured: Summary, unknown: Size, misdated: Size, stages_unknown: Size }
+pub data LeadTimes {
+  measured: Summary,
+  unknown: Size,
+  misdated: Size,
+  stages_unknown: Size,    // measured changes that couldn't be split by stage
+  releases_unknown: Size,  // releases that may have delivered more than is measured
+}
 
 pub data Stage { environment: Text, wait: Summary, skipped: Size }
 pub data Recovery { recovered: Summary, ongoing: Size }
@@ -37,6 +43,9 @@ pub fn Report.new(pipeline: Pipeline, period: Period) -> Report {
   claim result.lead_time.stages_unknown == count_of(pipeline, period, :unsplit)
   claim result.lead_time.unknown == count_of(pipeline, period, :unknown)
   claim result.lead_time.misdated == count_of(pipeline, period, :misdated)
+
+  // What a release's missing commit hides may be counted in another period, or not be posted yet.
+  claim result.lead_time.releases_unknown == unknown_releases(pipeline.ledger, period)
 
   // Each that's split either waited for a stage or skipped it.
   claim result.stages.size == pipeline.ledger.project.stages.size + 1
@@ -70,8 +79,15 @@ pub fn Report.new(pipeline: Pipeline, period: Period) -> Report {
   }
 
   stages_unknown = lengths.size - splits.size
+  releases_unknown = count_unknown_releases(pipeline, period)
   Report {
-    lead_time: LeadTimes { measured: Summary(lengths), unknown, misdated, stages_unknown },
+    lead_time: LeadTimes {
+      measured: Summary(lengths),
+      unknown,
+      misdated,
+      stages_unknown,
+      releases_unknown,
+    },
     stages: stages_of(pipeline.ledger, splits),
     releases: releases.in_period(pipeline.ledger, period),
     recovery: recovery_in(pipeline.ledger, period),
@@ -126,6 +142,8 @@ pub proof fn periods_add_up(pipeline: Pipeline, whole: Period, earlier: Period, 
     }
   }
 
+  prove unknown_releases(pipeline.ledger, whole)
+    == unknown_releases(pipeline.ledger, earlier) + unknown_releases(pipeline.ledger, later)
   prove every outcome: Outcome {
     count_of(pipeline, whole, outcome)
       == count_of(pipeline, earlier, outcome) + count_of(pipeline, later, outcome)
@@ -137,6 +155,7 @@ spec fn Report.is_sum_of(self, a: Report, b: Report) -> Bool {
     and @lead_time.unknown == a.lead_time.unknown + b.lead_time.unknown
     and @lead_time.misdated == a.lead_time.misdated + b.lead_time.misdated
     and @lead_time.stages_unknown == a.lead_time.stages_unknown + b.lead_time.stages_unknown
+    and @lead_time.releases_unknown == a.lead_time.releases_unknown + b.lead_time.releases_unknown
     and @releases.is_sum_of(a.releases, b.releases)
     and @recovery.recovered.count == a.recovery.recovered.count + b.recovery.recovered.count
     and @recovery.ongoing == a.recovery.ongoing + b.recovery.ongoing
@@ -147,6 +166,29 @@ spec fn Report.is_sum_of(self, a: Report, b: Report) -> Bool {
 fn counted_at(pipeline: Pipeline, change: Change) -> Moment {
   carrier = pipeline.production.arrivals.carriers[change.number] else return change.committed_at
   pipeline.ledger.attempts[carrier].finished_at
+}
+
+spec fn unknown_releases(ledger: Ledger, period: Period) -> Int {
+  range_list(0, ledger.attempts.size).count(at => {
+    is_release_in(ledger, period, at) and not is_fully_known(ledger, at)
+  })
+}
+
+fn count_unknown_releases(pipeline: Pipeline, period: Period) -> Size {
+  claim result == unknown_releases(pipeline.ledger, period)
+
+  Pipeline { ledger, production, .. } = pipeline
+  is_unknown = contents.mark_unknown(ledger, production.name, production.arrivals)
+  var count = 0
+  for position, attempt in ledger.attempts {
+    invariant count == range_list(0, position).count(at => {
+      is_release_in(ledger, period, at) and not is_fully_known(ledger, at)
+    })
+
+    if is_unknown[position] and period.has(attempt.finished_at) { count += 1 }
+  }
+
+  count
 }
 
 // `splits` has each change's waits, in the order of the project's environments.

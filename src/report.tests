@@ -80,7 +80,8 @@ test "what's unknown is counted apart, and stays out of the figures" {
     report = get("report")
     expect report.json_at("lead_time")
       == `{"measured":{"count":1,"median_seconds":600,`
-        + `"p90_seconds":600,"max_seconds":600},"unknown":2,"misdated":1,"stages_unknown":1}`
+        + `"p90_seconds":600,"max_seconds":600},"unknown":2,"misdated":1,"stages_unknown":1,`
+        + `"releases_unknown":2}`
     expect report.int_at("stages.1.wait.count") == 0 and report.int_at("not_live.waiting") == 1
 
     deploy("d3", "lost", 40)
