@@ -101,3 +101,16 @@ test "whether a change was removed is unknown if a missing commit may have carri
     expect get("commits/c").json_at("was_removed") == "false"
   })
 }
+
+test "two rollbacks in the same second return what both removed, whatever their ids" {
+  (first, second) = each(("r1", "r2"), ("r9", "r10"))
+  with_shop(() => {
+    commit_a_b_c()
+    deploy("d1", "a", 10)
+    deploy("d2", "b", 20)
+    deploy("d3", "c", 30)
+    roll_back(first, "d3", "d2", 40)
+    roll_back(second, "d2", "d1", 40)
+    expect waiting() == "b:removed c:removed"
+  })
+}
