@@ -44,6 +44,15 @@ pub fn running(ledger: Ledger, environment: Str) -> Size? {
         })
   }
 
+  // What a rollback removed stays out until something later happens there.
+  claim every reversal in ledger.reversals {
+    if reversal.environment == environment
+        and is_quiet_after(ledger, environment, reversal.finished_at)
+        and result is some(position) {
+      position <= reversal.restored
+    }
+  }
+
   latest = try ledger.attempts.find_last_where(attempt => attempt.succeeded_in(environment))
   if ledger.reversals.last_where(reversal => reversal.environment == environment) is some(reversal)
       and reversal.finished_at >= ledger.attempts[latest].finished_at {
