@@ -35,7 +35,8 @@
 - Every posted commit is a change, even a merge. One on an abandoned branch waits for good.
 - A deployment, a rollback or an incident may be dated at most 5 minutes ahead of the server's
   clock. A commit may have any date, since refusing it would leave a gap in the history.
-- If times tie, deployments come before rollbacks, and each go in the order of their ids.
+- If times tie, deployments go in the order of their ids, and come before rollbacks. Of rollbacks
+  that tie, the last is the one that goes furthest back.
 - A failed deployment leaves its environment as it was. A successful one replaces what was running,
   so a hotfix from an older commit returns the changes that it lacks to the waiting list.
 - A change that's rolled back keeps its lead time, and no later deployment introduces it again.

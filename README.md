@@ -95,7 +95,8 @@ work. "Contains" means by the ancestry that was posted.
   that NOTES.md gives it, none is negative, and they add up to the lead time.
 - **The waiting list** has each posted commit that isn't in what production is running, once and
   oldest first, and nothing else. Production is running its latest success, or what a rollback at
-  that time or later restored. One is `unknown` just if a missing commit in that could hide it.
+  that time or later restored: the latest, and of several the one that goes furthest back. A change
+  is `unknown` just if a missing commit in what's running could hide it.
 - **A deployment's `introduced`** has just the changes that it's known to have been the first to
   bring to its environment, each once.
 - **No guesses.** When more commits are posted, a lead time, its split, a status and `was_removed`
@@ -130,7 +131,7 @@ commits, ties, rollbacks of old deployments and incidents:
 - The report's medians, percentiles, maximums and share, how a stage's changes divide between
   waited and skipped, and how `not_live` divides between waiting and unknown.
 - `possibly_introduced`, the lists of missing commits, `live_in`, and when `was_removed` is true.
-- Which of two deployments or two rollbacks with the same time an environment is running.
+- Which of two deployments with the same time an environment is running.
 
 Other tests cover that a route stores what was posted and accepts a valid record, which token gets
 which role, paging, late and repeated records, races, crashes and disk faults.

@@ -35,11 +35,11 @@ pub fn delivery(world: World, environment: Str, commit: Made) -> Text {
 
 pub fn status(world: World, environment: Str, commit: Made) -> Text {
   var running = successes(world, environment).last() else return "waiting"
-  deployed_at = running.at
-  for rollback in world.rollbacks {
-    if rollback.restored.environment == environment and rollback.at >= deployed_at {
-      running = rollback.restored
-    }
+  since =
+    world.rollbacks.filter(it => it.restored.environment == environment and it.at >= running.at)
+  latest = since.filter(it => since.all(other => other.at <= it.at))
+  for deployment in reverse world.deployments {
+    if latest.any(it => it.restored == deployment) { running = deployment }
   }
 
   if contains(world, running.head, commit.id) { return "live" }

@@ -20,7 +20,8 @@ pub spec fn is_quiet_after(ledger: Ledger, environment: Str, time: Moment) -> Bo
 }
 
 // Returns the deployment that an environment is running. If a rollback and a deployment finish at
-// the same time, the rollback is taken to be the later.
+// the same time, the rollback is taken to be the later. So is the one of two rollbacks that goes
+// further back, since a rollback can't go forward.
 pub fn running(ledger: Ledger, environment: Str) -> Size? {
   claim if result is none {
     every attempt in ledger.attempts {
@@ -54,9 +55,10 @@ pub fn running(ledger: Ledger, environment: Str) -> Size? {
   }
 
   latest = try ledger.attempts.find_last_where(attempt => attempt.succeeded_in(environment))
-  if ledger.reversals.last_where(reversal => reversal.environment == environment) is some(reversal)
-      and reversal.finished_at >= ledger.attempts[latest].finished_at {
-    return reversal.restored
+  rollbacks = ledger.reversals.filter(reversal => reversal.environment == environment)
+  if rollbacks.max_by(reversal => (reversal.finished_at, -reversal.restored)) is some(last)
+      and last.finished_at >= ledger.attempts[latest].finished_at {
+    return last.restored
   }
 
   latest
