@@ -97,6 +97,38 @@ fn check_reads(api: web.Client) {
   check("the recovery time", failure.at("recovery_seconds").int(), 30)
 }
 
+// Only the main line was imported, so the first deployments carry all of its missing branches at
+// once. The newest commit is left waiting.
+fn check_import(api: web.Client) {
+  stages = List.filled_by<Text>(20, n => "stage-{n}")
+  project = json.object().put("stages", stages).put("production", "production")
+  send(api, "PUT", "/projects/import", project.finish())
+  for first in 0..commit_count by batch_size {
+    commits = List.filled_by(batch_size, at => {
+      n = first + at
+      parents: List<Text> = if n == 0 { [] } else { [id_of(n - 1), "branch-{n}"] }
+      Commit { id: id_of(n), parents, committed_at: minute(n), title: "" }
+    })
+
+    send(api, "POST", "/projects/import/commits", json.encode(Batch { commits }))
+  }
+
+  for environment in stages + ["production"] {
+    deployment = Deployment {
+      id: environment,
+      environment,
+      commit: id_of(commit_count - 2),
+      status: "succeeded",
+      finished_at: minute(commit_count),
+    }
+
+    send(api, "POST", "/projects/import/deployments", json.encode(deployment))
+  }
+
+  not_live = api.get("/projects/import/report").json().at("not_live").tree()
+  check("the count of waiting changes", not_live.at("waiting").int(), 1)
+}
+
 fn main() {
   url = settings.url("URL") else panic("URL isn't set")
   api = web.Client { site: web.site(url), auth: web.bearer_from_secret(token, url) }
@@ -116,5 +148,6 @@ fn main() {
   _ = exec.stop(server, :kill, 0s)
   server = start()
   check_reads(api)
+  check_import(api)
   if exec.stop(server, :term, 10s) is not :exited(0) { panic("the server didn't stop cleanly") }
 }
