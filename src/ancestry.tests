@@ -1,4 +1,5 @@
 import random
+import tasks
 
 // 1 and 2 branch from 0, 3 merges them, and 4 follows 2.
 const diamond = Ancestry { parents: [[], [0], [0], [1, 2], [2]] }
@@ -46,5 +47,38 @@ test "each commit is tested against its own span" (seed: Int) {
     contained = ancestry.first_containing([commit])
     asked = targets[min(span.start, span.end)..span.end]
     expect has_all[commit] == asked.all(target => contained[target] is not none)
+  }
+}
+
+// Walking the history once for each 64 targets would take several times the limit.
+test "a long line with many targets is quick, wherever commits branch from it" {
+  var rng = random.new(each(0..3)), parents: List<List<Size>> = [[], []], tip: Size = 1
+
+  // Nothing contains the first target. `asked` has branches, and where their targets end.
+  var targets: List<Size> = [0], asked = List<(Size, Size)>()
+  for step in reverse 0..200_000 {
+    targets.push(parents.size)
+    parents.push([])
+    for _ in 0..rng.below(2) { parents.push([parents.size - 1]) }
+    merged = parents.size - 1
+    parents.push(if rng.below(2) == 0 { [tip, merged] } else { [merged, tip] })
+    tip = parents.size - 1
+    if step == 0 or rng.below(1_000) == 0 {
+      asked.push((parents.size, targets.size))
+      parents.push([tip])
+    }
+  }
+
+  parents.push([])  // The newest commit isn't on the line.
+  var spans = List.filled(parents.size, Span { start: 0, end: 0 })
+  for (commit, end) in asked {
+    spans[commit] = Span { start: rng.below(4), end: min(end + rng.below(2), targets.size) }
+  }
+
+  ancestry = Ancestry { parents }
+  limits = tasks.Limits { cpu: :total(1s) }
+  has_all = tasks.isolated(limits: limits, () => ancestry.contains_all(targets, spans))
+  for (commit, end) in asked {
+    expect has_all[commit] == (spans[commit].start > 0 and spans[commit].end <= end)
   }
 }
