@@ -2,6 +2,8 @@
 // one pass over them answers a question for all of them at once.
 part proofs/ancestry
 
+import ./trunk { Trunk }
+
 pub data Ancestry { parents: List<List<Size>> }
   where every child in 0..parents.size {
     every parent in parents[child] { parent < child }
@@ -100,6 +102,9 @@ pub fn Ancestry.contains_all(self, targets: [Size], spans: [Span]) -> List<Bool>
   }
 
   var has_all = List.filled(@parents.size, true)
+  if spans.all(span => span.end <= span.start) { return has_all }
+
+  trunk = Trunk(self)
   for word in 0..queues.size {
     invariant every commit, span in spans {
       if not has_all[commit] { not @contains_span(commit, targets, span.start, span.end) }
@@ -115,7 +120,7 @@ pub fn Ancestry.contains_all(self, targets: [Size], spans: [Span]) -> List<Bool>
 
     queue = replace(edit queues[word], [])
     offset = word * 64
-    contained = @contained_bits(targets[offset..].first_items(64), queue)
+    contained = @contained_bits(trunk, targets[offset..].first_items(64), queue)
     for at, commit in queue {
       invariant every other, span in spans {
         if has_all[other] and not @contains_span(other, targets, span.start, span.end) {
@@ -141,7 +146,21 @@ pub fn Ancestry.contains_all(self, targets: [Size], spans: [Span]) -> List<Bool>
 }
 
 // Returns, for each of `heads`, a word with a bit set for each of the `targets` that it contains.
-fn Ancestry.contained_bits(self, targets: [Size], heads: [Size]) -> List<u64> {
+fn Ancestry.contained_bits(self, trunk: Trunk, targets: [Size], heads: [Size]) -> List<u64> {
+  require 1 <= targets.size <= 64
+  proved require trunk.is_true_of(self)
+
+  claim result.size == heads.size
+  claim every at, head in heads { @marks_contained(result[at], head, targets) }
+
+  // The walk is as long as its highest head, so commit 0 stands in for those that don't need it.
+  has_all = trunk.branched_after(targets, heads)
+  unsure = List.filled_by<Size>(heads.size, at => if has_all[at] { 0 } else { heads[at] })
+  walked = @walk_bits(targets, unsure)
+  List.filled_by(heads.size, at => if has_all[at] { bits_below(64) } else { walked[at] })
+}
+
+fn Ancestry.walk_bits(self, targets: [Size], heads: [Size]) -> List<u64> {
   require 1 <= targets.size <= 64
 
   claim result.size == heads.size
