@@ -135,3 +135,7 @@ commits, ties, rollbacks of old deployments and incidents:
 
 Other tests cover that a route stores what was posted and accepts a valid record, which token gets
 which role, paging, late and repeated records, races, crashes and disk faults.
+
+One test is too slow for `stet test --scripts`. After `stet build`, run it by hand:
+
+    PROGRAM=$PWD/tmp/main DATA=$(mktemp -d) URL=http://127.0.0.1:8080 stet run slow/old_gap.stet

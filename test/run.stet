@@ -5,8 +5,8 @@ import json { Json }
 import settings
 import web
 
-data Commit is Json { id: Text, parents: List<Text>, committed_at: Moment, title: Text }
-data Batch is Json { commits: List<Commit> }
+pub data Commit is Json { id: Text, parents: List<Text>, committed_at: Moment, title: Text }
+pub data Batch is Json { commits: List<Commit> }
 
 data Deployment is Json {
   id: Text,
@@ -16,12 +16,12 @@ data Deployment is Json {
   finished_at: Moment,
 }
 
-const token = "token-of-the-build-system"
+pub const token = "token-of-the-build-system"
 const commit_count = 100_000
-const batch_size = 1_000
+pub const batch_size = 1_000
 
 // Starts the server, and waits until it says that it's ready.
-fn start() -> exec.Child {
+pub fn start() -> exec.Child {
   program = settings.program("PROGRAM") else panic("PROGRAM isn't set")
   options = exec.Start {
     output: :pipe,
@@ -37,12 +37,12 @@ fn start() -> exec.Child {
   server
 }
 
-fn send(api: web.Client, method: Str, path: Url, body: Str) {
+pub fn send(api: web.Client, method: Str, path: Url, body: Str) {
   request = web.Request { method, body: :bytes("application/json", body.bytes) }
   _ = api.request(path, request)
 }
 
-fn minute(n: Int) -> Moment { Moment.from_seconds(1_600_000_000 + n * 60) }
+pub fn minute(n: Int) -> Moment { Moment.from_seconds(1_600_000_000 + n * 60) }
 fn id_of(n: Int) -> Text { n.hex(40) }
 
 // A commit each minute, which merges a branch that's never posted. The first batch that's sent has
@@ -79,7 +79,7 @@ fn post_deployments(api: web.Client) {
   }
 }
 
-fn check(what: Str, found: Int, expected: Int) {
+pub fn check(what: Str, found: Int, expected: Int) {
   if found != expected { panic("{what} is {found}, and not {expected}") }
 }
 

@@ -1,0 +1,41 @@
+// A history that's close to the longest that can be read can still have its oldest gap filled.
+// This takes about two minutes and 3 GB. README.md says how to run it.
+import exec
+import json
+import settings
+import web
+import /test/run { Batch, Commit, batch_size, check, minute, send }
+
+const commit_count = 2_000_000
+
+// Like real hashes, these are scattered through the store.
+fn id_of(n: Int) -> Text { (n * 2_654_435_761 % 4_294_967_296).hex(40) }
+
+fn post_commits(api: web.Client, first: Int, count: Size) {
+  commits = List.filled_by(count, at => {
+    n = first + at
+    parents = List.filled_by<Text>(min(n, 2), back => id_of(n - 1 - back))
+    Commit { id: id_of(n), parents, committed_at: minute(n), title: "" }
+  })
+
+  send(api, "POST", "/projects/shop/commits", json.encode(Batch { commits }))
+}
+
+fn count_missing(api: web.Client) -> Int {
+  api.get("/projects/shop/missing-commits").json().at("total").int()
+}
+
+fn main() {
+  url = settings.url("URL") else panic("URL isn't set")
+  auth = web.bearer_from_secret(run.token, url)
+  api = web.Client { site: web.site(url), auth, timeout: 60s }
+  server = run.start()
+  send(api, "PUT", "/projects/shop", `{"production":"production"}`)
+  post_commits(api, 0, 1)
+  for first in 2..commit_count by batch_size { post_commits(api, first, batch_size) }
+
+  check("the count of missing commits", count_missing(api), 1)
+  post_commits(api, 1, 1)
+  check("the count of missing commits", count_missing(api), 0)
+  _ = exec.stop(server, :kill, 0s)
+}
