@@ -15,8 +15,9 @@ pub fn add_routes(edit router: http.Router<Text>) {
   router.read("GET /projects/:project/commits/:id", show)
   router.read("GET /projects/:project/missing-commits", list_missing)
 
-  // Filling a gap in old history has to look through all that came after it.
-  router.with(http.Options { max_body: 2_000_000, cpu: 5s }, group => {
+  // Filling a gap in old history has to look through all that came after it. This leaves time
+  // for that in the longest history that a read has memory for.
+  router.with(http.Options { max_body: 2_000_000, cpu: 20s }, group => {
     group.write("POST /projects/:project/commits", add)
   })
 }
