@@ -111,8 +111,8 @@ work. "Contains" means by the ancestry that was posted.
   what's known of an incident, or changes a project's production. An incident's cause is a release
   of its project. A rollback is no earlier than the deployment that it undoes, and restores another
   success in that environment that's no later than that one.
-- **Access.** Each route under /projects asks for a token, and each that writes asks for the build
-  systems' role.
+- **Access.** Each route but `GET /healthz` asks for a token, and each that writes asks for a staff
+  role. That just the build tokens have that role is only tested.
 
 ### Checked as it runs
 

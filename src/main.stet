@@ -18,11 +18,6 @@ import ./state { database }
 import ./waiting
 
 fn add_routes(edit router: http.Router<Text>) {
-  // Only a build system can call a route that writes, and only a caller with a token any other.
-  claim before http.Router.adds(_, route, _) {
-    route.entry is :staff or (route.entry is :credential and not route.writes)
-  }
-
   projects.add_routes(edit router)
   commits.add_routes(edit router)
   deployments.add_routes(edit router)
@@ -33,6 +28,12 @@ fn add_routes(edit router: http.Router<Text>) {
 }
 
 pub fn main() {
+  // Only a build system can call a route that writes, and only a caller with a token any other.
+  claim before http.Router.adds(_, route, _) {
+    route.entry is :staff
+      or (not route.writes and (route.entry is :credential or route.text == "GET /healthz"))
+  }
+
   system.private_file_modes()  // so that this machine's other users can't read what it saves
   host = settings.host("HOST") else "127.0.0.1"
   port = settings.port("PORT") else 8080
