@@ -10,7 +10,11 @@
   under it. If it is, then posting that commit makes it `misdated` and may make it live. Otherwise
   one lost commit would leave all later work that doesn't descend from it unknown for good.
 - **Who corrects a wrong record?** Nobody can: the spec only has build systems post, so nothing is
-  edited or deleted.
+  edited or deleted. A release that's dated 1970 by mistake leaves all it contains `misdated`.
+- **Can an incident end before the release that caused it finished?** Here it can, however long
+  before, since a release can do harm while it's going out, and its start isn't posted.
+- **Which of two successful deployments with the same time is running?** Here it's the one whose id
+  sorts last as text, so d9 and not d10. The alternative is to refuse the second.
 
 ## Rules that must always hold
 1. A change's lead time ends at the first successful production deployment that contains it. A

@@ -75,7 +75,8 @@ is `unknown`. Unless it's 0, the period may have delivered more than its figures
 the finer rules.
 
 Most reads work through the project's whole history. That takes about 0.3 s for 100,000 commits,
-and about 2 s for a million, when the server needs 1 GB.
+and 2 to 4 s for a million, when the server needs 1 GB, and 0.7 GB for each further read at once.
+Posting an old missing commit holds up other writes for about 4 s per million commits after it.
 
 ## What's proved, and what's tested
 
