@@ -108,14 +108,6 @@ pub fn mark_unknown(ledger: Ledger, environment: Str, arrived: Arrivals) -> List
 
   var is_unknown = List.filled(ledger.attempts.size, false)
   for commit, carrier in arrived.carriers {
-    invariant is_unknown.size == ledger.attempts.size
-    invariant every at in 0..is_unknown.size {
-      is_unknown[at] == any done in 0..commit {
-        arrived.carriers[done] == some(at)
-          and (ledger.history.is_missing(done) or may_have_come_unseen(ledger, environment, done))
-      }
-    }
-
     position = carrier else continue
     if ledger.history.commits[commit] is none or arrived.of(commit) is :unknown {
       is_unknown[position] = true

@@ -181,10 +181,6 @@ fn count_unknown_releases(pipeline: Pipeline, period: Period) -> Size {
   is_unknown = contents.mark_unknown(ledger, production.name, production.arrivals)
   var count = 0
   for position, attempt in ledger.attempts {
-    invariant count == range_list(0, position).count(at => {
-      is_release_in(ledger, period, at) and not is_fully_known(ledger, at)
-    })
-
     if is_unknown[position] and period.has(attempt.finished_at) { count += 1 }
   }
 

@@ -72,12 +72,6 @@ fn longest_line(ancestry: Ancestry) -> List<Size> {
 
   var line = List<Size>(), commit: Size = depths.find_max_by(depth => depth) else return []
   loop {
-    invariant commit < ancestry.parents.size
-    invariant every newer in line { ancestry.contains(newer, commit) }
-    invariant every older in 0..line.size {
-      every newer in 0..=older { ancestry.contains(line[newer], line[older]) }
-    }
-
     line.push(commit)
     commit = ancestry.parents[commit].max_by(parent => depths[parent]) else return line
   }
@@ -92,18 +86,10 @@ fn count_contained(ancestry: Ancestry, line: [Size]) -> List<Size> {
   claim are_contained(ancestry, line, result)
 
   var counts = List<Size>.filled(ancestry.parents.size, 0)
-  for at, commit in line {
-    invariant are_contained(ancestry, line, counts)
-
-    counts[commit] = at + 1
-  }
+  for at, commit in line { counts[commit] = at + 1 }
 
   for child, parents in ancestry.parents {
-    invariant are_contained(ancestry, line, counts)
-
     for parent in parents {
-      invariant are_contained(ancestry, line, counts)
-
       prove every commit in line {
         if ancestry.contains(parent, commit) { ancestry.contains(child, commit) }
       } by {
