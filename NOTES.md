@@ -1,20 +1,7 @@
 # Notes
 
 ## Open questions
-- **Is a production deployment that didn't succeed a failed release?** The spec doesn't say what
-  fails a release. Here it does, as do a rollback and an incident. The report counts each cause too.
-- **Should the first recorded deployment count all of the history under it?** Here it does, as the
-  spec's rule says. To keep old commits out of the figures, start the report after that deployment.
-- **Should "unknown" allow for a commit with a wrong date?** Here it doesn't, which is the one
-  exception to rule 3. A change that's dated after a missing commit was deployed is taken not to be
-  under it. If it is, then posting that commit makes it `misdated` and may make it live. Otherwise
-  one lost commit would leave all later work that doesn't descend from it unknown for good.
-- **Who corrects a wrong record?** Nobody can: the spec only has build systems post, so nothing is
-  edited or deleted. A release that's dated 1970 by mistake leaves all it contains `misdated`.
-- **Can an incident end before the release that caused it finished?** Here it can, however long
-  before, since a release can do harm while it's going out, and its start isn't posted.
-- **Which of two successful deployments with the same time is running?** Here it's the one whose id
-  sorts last as text, so d9 and not d10. The alternative is to refuse the second.
+None.
 
 ## Rules that must always hold
 1. A change's lead time ends at the first successful production deployment that contains it. A
@@ -22,6 +9,9 @@
 2. The waiting list has every change that production isn't known to be running, and no other. So a
    rollback puts back the changes that it removed.
 3. We're never given a guess. If a missing commit could change an answer, the answer is "unknown".
+   The one exception is that "unknown" trusts commits' dates: a change that's dated after a missing
+   commit was deployed is taken not to be under it. If it is, then posting that commit makes it
+   `misdated` and may make it live.
 4. A release counts once in the share that failed, however many things went wrong with it.
 5. What a build system was told is saved stays saved, and posting it again or late changes no figure.
 6. Only build systems write, and only they and team members read.
@@ -30,6 +20,7 @@
 
 ## Other rules
 - Everyone with a token sees every project. A project is one repository.
+- No record is edited or deleted, even a wrong one. An incident can only gain its cause and its end.
 - A project's stages can be changed, up to 20, but not its production. A new deployment has to be to
   one of its environments, and those to a stage that was dropped are kept.
 - An id has 1 to 200 ASCII letters, digits or `._-+:@`, and starts with a letter or a digit. Ids are
@@ -43,6 +34,8 @@
   that tie, the last is the one that goes furthest back.
 - A failed deployment leaves its environment as it was. A successful one replaces what was running,
   so a hotfix from an older commit returns the changes that it lacks to the waiting list.
+- The first recorded deployment counts all of the history under it. To keep old commits out of the
+  figures, start the report after that deployment.
 - A change that's rolled back keeps its lead time, and no later deployment introduces it again.
 - A missing commit may hide any change, apart from its own descendants and those dated after it was
   first deployed to that environment. So this trusts commits' dates.
@@ -50,6 +43,8 @@
   reached it out of turn or after production. If one arrival is unknown, so is the whole split.
 - Each deployment to production is a release, even of the same commit. A rollback isn't one, and
   fails only the release that it names.
+- A release has failed if it didn't succeed, was rolled back or caused an incident.
+- An incident may end before the release that it blames finished, since a rollout can take days.
 - An incident is in production, and needn't name a release. Its recovery runs from its start to its
   resolution, and stands in for that of the release that it names.
 - With no incident, a release that was rolled back recovers at its first rollback, and a failed

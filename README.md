@@ -54,6 +54,9 @@ Records may come late and in any order, except that a rollback or an incident ha
 deployments that it names. It's safe to post a record again. One that contradicts what's known gets
 409, and one that's impossible gets 422.
 
+Deployments with the same time go by id, as text, so `d9` is later than `d10`. Fractions of a second
+tell them apart, down to a microsecond.
+
 | Anyone with a token reads | For |
 |-|-|
 | `GET /report` | Lead time, the wait for each stage, the share of releases that failed, recovery time, and how much isn't live |

@@ -1,5 +1,7 @@
 import server/scenarios
-import ./scene { builder, commit, deploy, get, is_refused, member, post_deployment, with_shop }
+import ./scene {
+  builder, commit, deploy, get, is_refused, member, post_deployment, post_deployment_at, with_shop,
+}
 
 with scenarios
 
@@ -83,6 +85,18 @@ test "a deployment that's posted late takes its place by its time, and a tie goe
     deploy("d2", "b", 20)
     expect introduced("late") == `["a"]` and introduced("d2") == `["b"]`
     expect introduced("d3") == "[]"
+  })
+}
+
+test "deployments with the same time go by id, unless a fraction of a second tells them apart" {
+  with_shop(() => {
+    commit("a", [], 0)
+    commit("b", ["a"], 1)
+    expect post_deployment_at("d9", "a", "2027-03-01T08:00:00Z").status() == 201
+    expect post_deployment_at("d10", "b", "2027-03-01T08:00:00Z").status() == 201
+    expect get("commits/b").text_at("status") == "waiting"
+    expect post_deployment_at("d11", "b", "2027-03-01T08:00:00.000001Z").status() == 201
+    expect get("commits/b").text_at("status") == "live"
   })
 }
 

@@ -62,6 +62,12 @@ pub fn post_deployment(
   post("deployments", body.put("status", status).put("finished_at", at(minutes)).finish())
 }
 
+// For a time that `at` can't give, in RFC 3339.
+pub fn post_deployment_at(id: Str, head: Str, time: Str, status: Str = "succeeded") -> Reply {
+  body = json.object().put("id", id).put("environment", "production").put("commit", head)
+  post("deployments", body.put("status", status).put("finished_at", time).finish())
+}
+
 pub fn deploy(
   id: Str,
   head: Str,
