@@ -6,9 +6,9 @@ import ./main
 const build_token = "token-of-the-build-system"
 const team_token = "token-of-a-team-member"
 
-pub fn with_server(scene: fn()) {
+pub fn with_server(files: [(Str, [u8])] = [], scene: fn()) {
   settings = ["BUILD_TOKENS=ci:{build_token}", "TEAM_TOKENS=ann:{team_token}"]
-  scenarios.run(main.main, settings: settings, scene)
+  scenarios.run(main.main, settings: settings, files: files, scene)
 }
 
 pub fn builder() -> TestClient {
@@ -24,6 +24,21 @@ pub fn with_shop(scene: fn()) {
   with_server(() => {
     pipeline = `{"stages":["staging"],"production":"production"}`
     expect builder().put("/projects/shop", pipeline).status() == 201
+    scene()
+  })
+}
+
+// The same, but "shop" has no stages. It has the commits `a` and `b`, and `d1`, which released `a`.
+pub fn with_first_release(scene: fn()) {
+  with_server(() => {
+    expect builder().put("/projects/shop", `{"production":"production"}`).status() == 201
+    commits: List<Text> = [
+      `{"id":"a","parents":[],"committed_at":"2026-03-02T09:00:00Z"}`,
+      `{"id":"b","parents":["a"],"committed_at":"2026-03-02T11:00:00Z"}`,
+    ]
+
+    expect post_commits(commits).status() == 200
+    expect post_deployment_at("d1", "a", "2026-03-02T10:00:00Z").status() == 201
     scene()
   })
 }
