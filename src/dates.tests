@@ -101,3 +101,37 @@ test "an incident from 1970 that's already stored can be given its cause and its
     expect get("report").int_at("recovery.ongoing") == 0
   })
 }
+
+type TimeField = deployment_end | rollback_end | incident_start | incident_end
+
+// These reach from the year 1 to 2022.
+type SecondsFrom2000 = Int where -63_000_000_000 <= it <= 700_000_000
+type OffsetHours = Int where -23 <= it <= 23
+
+fn in_rfc_3339(seconds: SecondsFrom2000, offset: OffsetHours) -> Text {
+  local = "{Moment.from_seconds(946_684_800 + seconds + offset * 3_600)}".trim_suffix("Z")
+  "{local}{if offset < 0 { "-" } else { "+" }}{offset.abs().zero_pad(2)}:00"
+}
+
+test "a new record is refused just if a time of its is before 2000, and then changes no figure" (
+  field: TimeField,
+  seconds: SecondsFrom2000,
+  offset: OffsetHours,
+) {
+  time = in_rfc_3339(seconds, offset)
+  with_old_data(() => {
+    before = get("report").body
+    reply = match field {
+      :deployment_end => post_deployment_at("new", "b", time)
+      :rollback_end => post_rollback_at("new", "d00", "d0", time)
+      :incident_start => post_incident_at("new", "d1", time)
+      :incident_end => post_incident_at("new", "d1", "2000-01-01T00:00:00Z", time)
+    }
+
+    if seconds < 0 {
+      expect is_too_long_ago(reply) and get("report").body == before
+    } else {
+      expect reply.status() == 201
+    }
+  })
+}

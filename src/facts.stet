@@ -104,6 +104,10 @@ pub fn Incident.merged_with(self, other: Incident) -> Incident? {
   if merged.extends(other) { merged } else { none }
 }
 
+// 2000-01-01T00:00:00Z. An earlier time is a mistake, such as one that was never set. This isn't in
+// the records' types, since older builds stored such times.
+pub const earliest_time = Moment.from_seconds(946_684_800)
+
 // How far ahead of the server's clock a build system's may be.
 const clock_allowance = 5m
 

@@ -82,6 +82,8 @@ pub spec fn State.causes_exist(self) -> Bool {
 
 pub proof fn new_state_is_valid() { claim State {}.is_valid() }
 
+fn is_recent(time: Moment) -> Bool { time >= facts.earliest_time }
+
 pub State is saved_state.Stored {
   fn rules(before: State, after: State, edit tx: Tx) {
     // A new table won't compile until it's listed here.
@@ -100,6 +102,13 @@ pub State is saved_state.Stored {
       and rollbacks.all_old_rows(before.rollbacks, _ => false)
     kept_records = tx.keeps_rule("a record is never edited or removed", only_added)
     proved require kept_records
+
+    // An incident can't end before it starts, so its start is enough.
+    are_recent = deployments.all_new_values(before.deployments, it => it.finished_at, is_recent)
+      and rollbacks.all_new_values(before.rollbacks, it => it.finished_at, is_recent)
+      and incidents.all_new_values(before.incidents, it => it.started_at, is_recent)
+    kept_dates = tx.keeps_rule("no new deployment, rollback or incident is before 2000", are_recent)
+    proved require kept_dates
 
     var added = List<RecordKey>()
     _ = commits.all_changes(before.commits, (key, _, now) => {

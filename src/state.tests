@@ -3,7 +3,8 @@
 
 import ./facts { Id }
 
-const noon = Moment.from_seconds(12 * 3600)
+const year_2000 = Moment.from_seconds(946_684_800)
+const noon = year_2000 + 12h
 const blamed = Incident { started_at: noon, deployment: "d1", resolved_at: none }
 
 fn deployment_at(finished_at: Moment) -> Deployment {
@@ -22,6 +23,11 @@ fn sample_state() -> State {
   state.deployments.insert(("shop", "d0"), deployment_at(noon - 1h))
   state.rollbacks.insert(("shop", "r1"), rollback_to("d0"))
   state.incidents.insert(("shop", "i1"), blamed)
+
+  // An older build saved these.
+  state.deployments.insert(("shop", "old1"), deployment_at(Moment.epoch()))
+  state.deployments.insert(("shop", "old2"), deployment_at(Moment.epoch()))
+  state.incidents.insert(("shop", "old"), Incident { ..blamed, started_at: Moment.epoch() })
   state
 }
 
@@ -106,4 +112,18 @@ test "an incident's cause is a release of its project" {
     state.deployments.insert(("shop", "s1"), staged)
     state.incidents.put(key, Incident { ..blamed, deployment: "s1" })
   })
+}
+
+test "no new deployment, rollback or incident is before 2000" {
+  key = ("shop", "new")
+  time = each(Moment.epoch(), year_2000 - 1us, year_2000)
+  is_fine = time == year_2000
+  rollback = Rollback { deployment: "old2", restores: "old1", finished_at: time }
+  incident = Incident { ..blamed, started_at: time }
+  expect is_allowed(state => state.deployments.insert(key, deployment_at(time))) == is_fine
+  expect is_allowed(state => state.rollbacks.insert(key, rollback)) == is_fine
+  expect is_allowed(state => state.incidents.insert(key, incident)) == is_fine
+  expect is_allowed(
+    state => _ = state.incidents.update(("shop", "old"), it => it.resolved_at = time)
+  )
 }
