@@ -17,6 +17,8 @@ None.
 6. Only build systems write, and only they and team members read.
 7. No stored record can break a project's reads: no commit is its own ancestor, an incident's cause
    is a release of its project, and a rollback follows its deployment and restores an earlier success.
+8. No deployment, rollback or incident dated before 2000 is newly saved, and a refused post changes
+   no figure.
 
 ## Other rules
 - Everyone with a token sees every project. A project is one repository.
@@ -30,6 +32,8 @@ None.
 - Every posted commit is a change, even a merge. One on an abandoned branch waits for good.
 - A deployment, a rollback or an incident may be dated at most 5 minutes ahead of the server's
   clock. A commit may have any date, since refusing it would leave a gap in the history.
+- A record from before 2000 that's already stored counts like any other, and can be posted again.
+  Such an incident can still be given its cause and its end, even an end before 2000.
 - If times tie, deployments go in the order of their ids, and come before rollbacks. Of rollbacks
   that tie, the last is the one that goes furthest back.
 - A failed deployment leaves its environment as it was. A successful one replaces what was running,

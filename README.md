@@ -54,6 +54,10 @@ Records may come late and in any order, except that a rollback or an incident ha
 deployments that it names. It's safe to post a record again. One that contradicts what's known gets
 409, and one that's impossible gets 422.
 
+A new deployment, rollback or incident with a time before `2000-01-01T00:00:00Z` gets 422
+`too_long_ago`. A wrong date after that can't be detected, unless it's in the future, and no record
+can be corrected. A commit may have any date.
+
 Deployments with the same time go by id, as text, so `d9` is later than `d10`. Fractions of a second
 tell them apart, down to a microsecond.
 
@@ -114,7 +118,8 @@ work. "Contains" means by the ancestry that was posted.
 - **The stored records.** No route edits or removes a commit, a deployment or a rollback, drops
   what's known of an incident, or changes a project's production. An incident's cause is a release
   of its project. A rollback is no earlier than the deployment that it undoes, and restores another
-  success in that environment that's no later than that one.
+  success in that environment that's no later than that one. No route adds a deployment, a rollback
+  or an incident that's dated before 2000.
 - **Access.** Each route but `GET /healthz` asks for a token, and each that writes asks for a staff
   role. That just the build tokens have that role is only tested.
 

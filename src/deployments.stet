@@ -44,6 +44,7 @@ fn add(caller: Staff<Text>, request: Request, project: Str, new: DeploymentJson)
       fail error.new(422, "the project has no such environment", code: "unknown_environment")
     }
 
+    facts.check_not_too_long_ago(finished_at)
     facts.check_has_happened(finished_at, tx.now)
     state.deployments.insert((project, id), deployment)
     http.json_of(201, new)

@@ -108,6 +108,15 @@ pub fn Incident.merged_with(self, other: Incident) -> Incident? {
 // the records' types, since older builds stored such times.
 pub const earliest_time = Moment.from_seconds(946_684_800)
 
+// Records are never corrected, so a release from 1970 would leave all that it contains misdated.
+pub fn check_not_too_long_ago(time: Moment) {
+  claim succeeds == (time >= earliest_time)
+
+  if time < earliest_time {
+    fail error.new(422, "that time is before the year 2000", code: "too_long_ago")
+  }
+}
+
 // How far ahead of the server's clock a build system's may be.
 const clock_allowance = 5m
 

@@ -15,12 +15,18 @@ IncidentJson is Json { writes_null = true }
 
 fn add(caller: Staff<Text>, request: Request, project: Str, new: IncidentJson) -> Response {
   IncidentJson { id, started_at, deployment, resolved_at } = new
-  if resolved_at is some(end) and end < started_at {
-    fail error.new(422, "it's resolved before it started", code: "ends_before_start")
-  }
-
-  reported = Incident { started_at, deployment, resolved_at }
   database.write(request, caller, (state, tx) => {
+    known = state.incidents.get((project, id))
+    is_new = known is none and state.projects.has(project)
+    if is_new {
+      facts.check_not_too_long_ago(min(started_at, resolved_at else started_at))
+    }
+
+    if resolved_at is some(end) and end < started_at {
+      fail error.new(422, "it's resolved before it started", code: "ends_before_start")
+    }
+
+    reported = Incident { started_at, deployment, resolved_at }
     production = state.project(project).production
     if reported.deployment is some(cause)
         and state.named_deployment(project, cause).environment != production {
@@ -28,7 +34,6 @@ fn add(caller: Staff<Text>, request: Request, project: Str, new: IncidentJson) -
     }
 
     facts.check_has_happened(resolved_at else started_at, tx.now)
-    known = state.incidents.get((project, id))
     incident = (known else reported).merged_with(reported) else fail error.conflict(
       "it contradicts what's known of that incident",
       code: "already_recorded",

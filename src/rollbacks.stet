@@ -22,6 +22,7 @@ fn add(caller: Staff<Text>, request: Request, project: Str, new: RollbackJson) -
       fail error.conflict("another rollback has that id", code: "already_recorded")
     }
 
+    facts.check_not_too_long_ago(finished_at)
     undone = state.named_deployment(project, deployment)
     restored = state.named_deployment(project, restores)
     if not rollback.fits(undone, restored) {
