@@ -19,6 +19,7 @@ None.
    is a release of its project, and a rollback follows its deployment and restores an earlier success.
 8. No deployment, rollback or incident dated before 2000 is newly saved, and a refused post changes
    no figure.
+9. Following `next` gives each deployment once, and a bad cursor is never answered with a page.
 
 ## Other rules
 - Everyone with a token sees every project. A project is one repository.

@@ -73,7 +73,9 @@ tell them apart, down to a microsecond.
 
 The report and the failures take `from` (included) and `to` (not included). The waiting list, the
 failures and the missing commits take `offset` and `limit` (100, or up to 1,000). The deployments
-take `limit`, and a page's `next` as `cursor`.
+take `limit`, and a page's `next` as `cursor`, which still works after further deployments and a
+restart. An empty cursor gives the first page. One that no page of the project's list could have
+given gets 400 `bad_cursor`.
 
 A lead time is `measured`, `pending` (never in production), `unknown` (a missing commit may have
 carried it), or `misdated` (the commit is dated after its deployment). Only measured ones go into

@@ -36,6 +36,11 @@ test "a bad cursor is refused, even if it's a deployment's id" {
   })
 }
 
+test "a cursor that isn't text is a bad cursor too" {
+  cursor = each("%00", "%0A", "%FF", "%", "%zz")
+  with_first_release(() => { expect is_bad_cursor(get("deployments?cursor={cursor}")) })
+}
+
 // There are few times, so that many deployments tie.
 type Minute = Int where 0 <= it <= 3
 type Minutes = List<Minute> where it.size <= 8

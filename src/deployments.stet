@@ -5,6 +5,7 @@ import json { Json }
 import server/http { Request, Response, SignedIn, Staff }
 import server/verbs { Verbs }
 import ./contents { Contents }
+import ./cursors
 import ./facts { Deployment, Id, Status }
 import ./ledger { Ledger }
 import ./paging { PageSize }
@@ -56,12 +57,33 @@ data Wanted is http.Query { cursor: Text = "", limit: PageSize = 100 }
 data DeploymentList { deployments: List<DeploymentJson>, next: Text? }
 DeploymentList is Json { writes_null = true }
 
-fn list(_: SignedIn<Text>, request: Request, project: Str, wanted: Wanted) -> DeploymentList {
+fn bad_cursor() -> error.Error {
+  error.bad_request("no page of this list gives that cursor", code: "bad_cursor")
+}
+
+fn list(
+  _: SignedIn<Text>,
+  request: Request,
+  project: Str,
+  query: http.Later<Wanted>,
+) -> DeploymentList {
+  wanted = query.read() catch e {
+    fail if error.field_of(e) == "cursor" { bad_cursor() } else { e }
+  }
+
   database.read(request, state => {
     _ = state.project(project)
-    newest_first = state.deployments.all_by(it => it.time).under(project).reversed()
-    page = newest_first.page(wanted.cursor, wanted.limit, ((_, id), row) => some(to_json(id, row)))
-    DeploymentList { deployments: page.items, next: page.next }
+    var rest = state.deployments.all_by(it => it.time).under(project)
+    if not wanted.cursor.is_empty() {
+      place = cursors.place_of(state, project, wanted.cursor) else fail bad_cursor()
+      rest = rest.before(place)
+    }
+
+    // The store's own cursors aren't used, since it takes a bad one for the start of the list.
+    page = rest.reversed().page("", wanted.limit, ((_, id), row) => some(to_json(id, row)))
+    last = if page.next is none { none } else { page.items.last() }
+    next = last.map(it => cursors.after(project, it.id))
+    DeploymentList { deployments: page.items, next }
   })
 }
 

@@ -33,11 +33,13 @@ CommitIndexes is store.Indexes<RecordKey, Commit> {
   }
 }
 
-pub data DeploymentIndexes { pub time: store.Index<(Text, Moment)> }
+// A deployment's project, time and id.
+pub type TimeKey = (Text, Moment, Text)
+pub data DeploymentIndexes { pub time: store.Index<TimeKey> }
 
 DeploymentIndexes is store.Indexes<RecordKey, Deployment> {
   fn add_keys(edit self, key: RecordKey, deployment: Deployment) {
-    @time.add((key.0, deployment.finished_at))
+    @time.add((key.0, deployment.finished_at, key.1))
   }
 }
 
