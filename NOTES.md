@@ -1,7 +1,9 @@
 # Notes
 
 ## Open questions
-None.
+- **Does "two million commits are supported" cover commits of every shape?** Here one read may take
+  8 GiB, which fits two million with the longest titles and the most stages. Two million that each
+  had dozens of parents would need more, and their reads would get 507.
 
 ## Rules that must always hold
 1. A change's lead time ends at the first successful production deployment that contains it. A
@@ -20,6 +22,7 @@ None.
 8. No deployment, rollback or incident dated before 2000 is newly saved, and a refused post changes
    no figure.
 9. Following `next` gives each deployment once, and a bad cursor is never answered with a page.
+10. However many people read at once, each gets the right answer or is told to try again.
 
 ## Other rules
 - Everyone with a token sees every project. A project is one repository.

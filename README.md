@@ -83,9 +83,29 @@ the figures. The report's `lead_time.releases_unknown` counts the period's relea
 is `unknown`. Unless it's 0, the period may have delivered more than its figures cover. NOTES.md has
 the finer rules.
 
-Most reads work through the project's whole history. That takes about 0.3 s for 100,000 commits,
-and 2 to 4 s for a million, when the server needs 1 GB, and 0.7 GB for each further read at once.
-Posting an old missing commit holds up other writes for about 4 s per million commits after it.
+## Size, time and memory
+
+Projects of up to two million commits are supported. Every read but the lists of projects and of
+deployments works through the project's whole history. That takes about 0.3 s for 100,000 commits,
+2 to 4 s for a million and 4 to 8 s for two million. Posting an old missing commit holds up other
+writes for about 4 s per million commits after it.
+
+Those reads take turns, in one of three queues. Writes wait in none of them.
+
+| The project's commits, deployments, rollbacks and incidents | Reads at once | Readers, with those waiting |
+|-|-|-|
+| Up to 10,000 | 4 | 1,000 |
+| Up to 200,000 | 2 | 200 |
+| More | 1 | 100 |
+
+A reader who finds the queue full, or has waited for 15 s, gets 503 `busy` with `Retry-After`. A lone
+read starts at once.
+
+So however many people read, the reads hold at most the largest project and 440,000 other records.
+With 40-character ids and 60-byte titles, a commit takes about 0.8 KB in a read, and 0.3 KB in the
+store. **With a million such commits the server stays within 2 GB, and with two million within 3 GB.**
+With 1,000-byte titles and 20 stages, those are 3.5 KB and 1.3 KB, so two million need 12 GB, and 10
+to 16 s for a read. A single read that needs over 8 GiB gets 507.
 
 ## What's proved, and what's tested
 
@@ -145,8 +165,10 @@ commits, ties, rollbacks of old deployments and incidents:
 - Which of two deployments with the same time an environment is running.
 
 Other tests cover that a route stores what was posted and accepts a valid record, which token gets
-which role, paging, late and repeated records, races, crashes and disk faults.
+which role, paging and cursors, late and repeated records, races, crashes and disk faults. They
+also cover the reply `too_long_ago`, that readers take turns, and the bound on memory.
 
-One test is too slow for `stet test --scripts`. After `stet build`, run it by hand:
+Two tests are too slow for `stet test --scripts`. After `stet build`, run them by hand:
 
     PROGRAM=$PWD/tmp/main DATA=$(mktemp -d) URL=http://127.0.0.1:8080 stet run slow/old_gap.stet
+    PROGRAM=$PWD/tmp/main DATA=$(mktemp -d) URL=http://127.0.0.1:8080 stet run slow/longest_reads.stet

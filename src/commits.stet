@@ -6,26 +6,30 @@ import server/verbs { Verbs }
 import ./change_view { ChangeView }
 import ./cycles
 import ./facts { Commit, Id, Parents, Title }
-import ./ledger { Ledger }
 import ./paging { OffsetPage }
 import ./pipeline { Pipeline }
+import ./readers
 import ./state { database, State }
 
 pub fn add_routes(edit router: http.Router<Text>) {
-  router.read("GET /projects/:project/commits/:id", show)
-  router.read("GET /projects/:project/missing-commits", list_missing)
+  router.with(readers.route_options, group => {
+    group.read("GET /projects/:project/commits/:id", show)
+    group.read("GET /projects/:project/missing-commits", list_missing)
+  })
 
   // Filling a gap in old history has to look through all that came after it. This leaves time
-  // for that in the longest history that a read has memory for.
+  // for that in the longest history that's supported.
   router.with(http.Options { max_body: 2_000_000, cpu: 20s }, group => {
     group.write("POST /projects/:project/commits", add)
   })
 }
 
 fn show(_: SignedIn<Text>, request: Request, project: Str, id: Str) -> ChangeView {
-  database.read(request, state => {
-    if not state.commits.has((project, id)) { fail error.not_found("there's no such commit") }
-    ledger = Ledger(state, project)
+  if not database.state().commits.has((project, id)) {
+    fail error.not_found("there's no such commit")
+  }
+
+  readers.with_ledger(request, project, ledger => {
     number = ledger.history.number_of(id) else panic("the history has each commit")
     ChangeView(Pipeline(ledger), number)
   })
@@ -39,8 +43,8 @@ fn list_missing(
   project: Str,
   wanted: OffsetPage,
 ) -> MissingList {
-  database.read(request, state => {
-    ids = Ledger(state, project).history.missing_ids()
+  readers.with_ledger(request, project, ledger => {
+    ids = ledger.history.missing_ids()
     MissingList { total: ids.size, ids: paging.page(ids, wanted.offset, wanted.limit) }
   })
 }

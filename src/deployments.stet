@@ -7,14 +7,16 @@ import server/verbs { Verbs }
 import ./contents { Contents }
 import ./cursors
 import ./facts { Deployment, Id, Status }
-import ./ledger { Ledger }
 import ./paging { PageSize }
+import ./readers
 import ./state { database }
 
 pub fn add_routes(edit router: http.Router<Text>) {
   router.write("POST /projects/:project/deployments", add)
   router.read("GET /projects/:project/deployments", list)
-  router.read("GET /projects/:project/deployments/:id", show)
+  router.with(readers.route_options, group => {
+    group.read("GET /projects/:project/deployments/:id", show)
+  })
 }
 
 data DeploymentJson is Json {
@@ -90,9 +92,8 @@ fn list(
 data DeploymentView is Json { deployment: DeploymentJson, contents: format.Flat<Contents> }
 
 fn show(_: SignedIn<Text>, request: Request, project: Str, id: Str) -> DeploymentView {
-  database.read(request, state => {
-    deployment = error.found(state.deployments.get((project, id)))
-    ledger = Ledger(state, project)
+  deployment = error.found(database.state().deployments.get((project, id)))
+  readers.with_ledger(request, project, ledger => {
     position = ledger.attempts.find_where(attempt => attempt.id == id)
       else panic("the ledger has each deployment")
 

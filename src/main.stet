@@ -7,6 +7,7 @@ import system
 import server/config
 import server/http
 import server/saved_state
+import server/slots
 import ./access
 import ./commits
 import ./deployments
@@ -40,13 +41,13 @@ pub fn main() {
   tokens = access.tokens_from_settings()
   http_config = http.Config {
     max_body: 65_536,
-    memory: 2 << 30,  // A read holds all of one project's history.
+    memory: 2 << 30,  // Filling an old gap looks through all of one project's history.
     staff_role: access.build_role,
   }
 
   // Check the settings first, since opening the data may upgrade it, and that can't be undone.
   http_config.validate(host)
-  with saved_state.Store = database.open() {
+  with saved_state.Store = database.open(), slots.Slots = slots.SlotTable.new() {
     cores.each(config.core_count(port), _ => {
       http.serve(
         host,

@@ -96,6 +96,15 @@ test "an incident's cause and its end can be posted at the same time" {
   })
 }
 
+test "each of a crowd of readers gets what a lone one does" {
+  world = random_world(1, 10)
+  with_shop(() => {
+    post_world(world, List.filled_by<Int>(world.commits.size + world.deployments.size, n => n))
+    expected = all_that_is_shown(world)
+    expect tasks.map_index(12, _ => all_that_is_shown(world)).all(shown => shown == expected)
+  })
+}
+
 test "whatever fails, what was acknowledged is kept, and a retry counts nothing twice" {
   with_shop(() => {
     batch = [commit_json("a", [], 0), commit_json("b", ["a"], 1)]

@@ -4,23 +4,24 @@ import time
 import server/http { Request, SignedIn }
 import server/verbs { Verbs }
 import ./failures { Failure, Kind }
-import ./ledger { Ledger }
 import ./paging { PageSize }
 import ./period { Period }
 import ./pipeline { Pipeline }
+import ./readers
 import ./report { Report }
-import ./state { database }
 
 pub fn add_routes(edit router: http.Router<Text>) {
-  router.read("GET /projects/:project/report", show_report)
-  router.read("GET /projects/:project/failures", list_failures)
+  router.with(readers.route_options, group => {
+    group.read("GET /projects/:project/report", show_report)
+    group.read("GET /projects/:project/failures", list_failures)
+  })
 }
 
 data Wanted is http.Query { from: Moment?, to: Moment? }
 
 fn show_report(_: SignedIn<Text>, request: Request, project: Str, wanted: Wanted) -> Report {
   period = Period(wanted.from, wanted.to)
-  database.read(request, state => Report(Pipeline(Ledger(state, project)), period))
+  readers.with_ledger(request, project, ledger => Report(Pipeline(ledger), period))
 }
 
 data WantedPage is http.Query {
@@ -56,8 +57,8 @@ fn list_failures(
   wanted: WantedPage,
 ) -> FailureList {
   period = Period(wanted.from, wanted.to)
-  database.read(request, state => {
-    found = failures.in_period(Ledger(state, project), period)
+  readers.with_ledger(request, project, ledger => {
+    found = failures.in_period(ledger, period)
     page = paging.page(found, wanted.offset, wanted.limit)
     FailureList { total: found.size, failures: page.map(view) }
   })
