@@ -1,41 +1,60 @@
 # Notes
 
 ## Open questions
-- **Does "two million commits are supported" cover commits of every shape?** Here one read may take
-  8 GiB, which fits two million with the longest titles and the most stages. Two million that each
-  had dozens of parents would need more, and their reads would get 507.
+- **Should a marked change read as `unknown` while a missing commit may have delivered it earlier?**
+  Say that commit was deployed and rolled back. The change is known not to be running, and the
+  ticket has it read as if it had no mark: `waiting`, with an `unknown` lead time. Posting the
+  commit can then make it `abandoned`, which rule 3 used to rule out for any known status.
 
 ## Rules that must always hold
-1. A change's lead time ends at the first successful production deployment that contains it. A
-   failed deployment doesn't end it, and deploying it again neither moves it nor counts it twice.
-2. The waiting list has every change that production isn't known to be running, and no other. So a
-   rollback puts back the changes that it removed.
+1. Each piece of work counts once. A change's lead time ends at the first successful production
+   deployment that contains it or a copy of it. A failed deployment doesn't end it, and deploying it
+   again neither moves it nor counts it twice.
+2. The waiting list has every change that production isn't known to be running, unless it's
+   abandoned, and no other. So a rollback puts back the changes that it removed.
 3. We're never given a guess. If a missing commit could change an answer, the answer is "unknown".
-   The one exception is that "unknown" trusts commits' dates: a change that's dated after a missing
-   commit was deployed is taken not to be under it. If it is, then posting that commit makes it
-   `misdated` and may make it live.
+   But "unknown" trusts commits' dates: a change or a copy that's dated after a missing commit was
+   deployed is taken not to be under it. If it is, then posting that commit delivers the change,
+   which may be `misdated`. And a mark is ignored while its change's lead time is unknown.
 4. A release counts once in the share that failed, however many things went wrong with it.
 5. What a build system was told is saved stays saved, and posting it again or late changes no figure.
 6. Only build systems write, and only they and team members read.
-7. No stored record can break a project's reads: no commit is its own ancestor, an incident's cause
-   is a release of its project, and a rollback follows its deployment and restores an earlier success.
-8. No deployment, rollback or incident dated before 2000 is newly saved, and a refused post changes
-   no figure.
+7. No stored record can break a project's reads: no commit is its own ancestor or a copy of itself,
+   pairs and marks name posted commits, an incident's cause is a release of its project, and a
+   rollback follows its deployment and restores an earlier success.
+8. No deployment, rollback, incident or mark dated before 2000 is newly saved, and a refused post
+   changes no figure.
 9. Following `next` gives each deployment once, and a bad cursor is never answered with a page.
 10. However many people read at once, each gets the right answer or is told to try again.
+11. No work gets lost. Every posted commit is exactly one of live, on the waiting list, abandoned or
+    a copy, and a change that has or may have reached production is never abandoned.
+12. The same pairs and marks give the same answers, in whatever order and however often they're
+    posted.
 
 ## Other rules
 - Everyone with a token sees every project. A project is one repository.
+- A project whose read needs over 8 GiB isn't supported, whatever its number of commits, and gets
+  507.
 - No record is edited or deleted, even a wrong one. An incident can only gain its cause and its end.
 - A project's stages can be changed, up to 20, but not its production. A new deployment has to be to
   one of its environments, and those to a stage that was dropped are kept.
 - An id has 1 to 200 ASCII letters, digits or `._-+:@`, and starts with a letter or a digit. Ids are
-  compared exactly, so an abbreviated hash, like a cherry-pick, is another commit.
+  compared exactly, so an abbreviated hash is another commit.
 - A commit has up to 100 parents and 1,000 bytes of title. The first title that's posted is kept.
-- A batch of commits is saved whole or not at all. One that would close a cycle gets 409.
-- Every posted commit is a change, even a merge. One on an abandoned branch waits for good.
-- A deployment, a rollback or an incident may be dated at most 5 minutes ahead of the server's
-  clock. A commit may have any date, since refusing it would leave a gap in the history.
+- A batch of commits, pairs or marks is saved whole or not at all. One that would close a cycle gets
+  409, unless it also names an unknown commit. An entry that it repeats is `already_known`.
+- Every posted commit is a change, even a merge, unless it has an original. A copy is in no figure
+  and no list of changes, but still serves as ancestry.
+- A deployment contains a change if it contains that commit or any copy of it, however indirect. A
+  copy doesn't bring its original's ancestors. A lead time starts at the change's own date.
+- Pairs are independent of ancestry and dates, so a copy may be older than its original, or its
+  ancestor.
+- A commit's mark with the latest `at` decides, and false wins a tie. It says nothing of the
+  commit's ancestors. A mark on a copy is saved, and has no effect.
+- A marked change is `abandoned` only while its lead time is `pending`, even if a stage is running
+  it. Otherwise it reads as if it had no mark.
+- A deployment, a rollback, an incident or a mark may be dated at most 5 minutes ahead of the
+  server's clock. A commit may have any date, since refusing it would leave a gap in the history.
 - A record from before 2000 that's already stored counts like any other, and can be posted again.
   Such an incident can still be given its cause and its end, even an end before 2000.
 - If times tie, deployments go in the order of their ids, and come before rollbacks. Of rollbacks
@@ -45,8 +64,8 @@
 - The first recorded deployment counts all of the history under it. To keep old commits out of the
   figures, start the report after that deployment.
 - A change that's rolled back keeps its lead time, and no later deployment introduces it again.
-- A missing commit may hide any change, apart from its own descendants and those dated after it was
-  first deployed to that environment. So this trusts commits' dates.
+- A missing commit may hide any commit, apart from its own descendants and those dated after it was
+  first deployed to that environment. It may hide a change if it may hide that commit or any copy.
 - A stage's wait runs from the stage before, or from the commit. A stage is skipped if the change
   reached it out of turn or after production. If one arrival is unknown, so is the whole split.
 - Each deployment to production is a release, even of the same commit. A rollback isn't one, and
