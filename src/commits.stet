@@ -53,7 +53,7 @@ fn list_missing(
 data NewCommit is Json { id: Id, parents: Parents, committed_at: Moment, title: Title = "" }
 type NewCommits = List<NewCommit> where it.size <= 1_000
 data Batch is Json { commits: NewCommits }
-data Receipt is Json { added: Int, already_known: Int }
+pub data Receipt is Json { added: Int, already_known: Int }
 
 fn add(caller: Staff<Text>, request: Request, project: Str, batch: Batch) -> Response {
   database.write(request, caller, (state, _) => {
@@ -75,7 +75,6 @@ fn add(caller: Staff<Text>, request: Request, project: Str, batch: Batch) -> Res
 
     http.json_of(200, Receipt { added, already_known: batch.commits.size - added })
   }) catch error.Error(e) {
-    // `State.rules` refuses a cycle, but can't give it a code of its own.
-    fail if e.reason == cycles.refusal { error.conflict(cycles.refusal, code: "cycle") } else { e }
+    fail cycles.with_code(e)
   }
 }

@@ -23,7 +23,7 @@ test "a batch is refused just when it would close a cycle" {
       at <= batch[batch.size - 1]
     })
 
-    expect any_through(state, batch.map<RecordKey>(n => ("shop", "c{n}"))) == is_cyclic
+    expect any_through(state, :parent, batch.map<RecordKey>(n => ("shop", "c{n}"))) == is_cyclic
     if is_cyclic { break }
   }
 }
@@ -50,6 +50,42 @@ test "the store refuses just the batches that close a cycle, with merges and two
         parents = List.filled_by<Id>(rng.below(3), _ => "c{rng.below(10)}")
         after.commits.insert(key, Commit { parents, committed_at: Moment.epoch(), title: "" })
         with_batch[key] = parents
+      }
+
+      var tx = saved_state.fake_tx("ci", Moment.epoch())
+      saved_state.run_rules(state, after, edit tx)
+      expect (tx.broken_rule is not none) == can_walk(with_batch, with_batch.size)
+      if tx.broken_rule is none {
+        state = after
+        posted = with_batch
+        saved += 1
+      } else {
+        refused += 1
+      }
+    }
+  }
+
+  expect saved > 500 and refused > 500
+}
+
+test "the store refuses just the batches of pairs that close a cycle, whatever the ancestry" {
+  var saved = 0, refused = 0
+  for seed in 0..300 {
+    var rng = random.new(seed), state = State {}, posted = Map<RecordKey, List<Id>>()
+    for n in 0..10 {
+      for project in ["blog", "shop"] {
+        row = Commit { parents: ["c{n + 1}"], committed_at: Moment.epoch(), title: "" }
+        state.commits.insert((project, "c{n}"), row)
+      }
+    }
+
+    for _ in 0..12 {
+      var after = copy state, with_batch = copy posted
+      for _ in 0..=rng.below(3) {
+        key: RecordKey = (if rng.below(4) == 0 { "blog" } else { "shop" }, "c{rng.below(10)}")
+        original: Id = "c{rng.below(10)}"
+        after.pairs.put((key.0, key.1, original), ())
+        with_batch.get_or_insert(key, []).push(original)
       }
 
       var tx = saved_state.fake_tx("ci", Moment.epoch())

@@ -10,6 +10,7 @@ import server/saved_state
 import server/slots
 import ./access
 import ./commits
+import ./copies
 import ./deployments
 import ./incidents
 import ./projects
@@ -21,6 +22,7 @@ import ./waiting
 fn add_routes(edit router: http.Router<Text>) {
   projects.add_routes(edit router)
   commits.add_routes(edit router)
+  copies.add_routes(edit router)
   deployments.add_routes(edit router)
   rollbacks.add_routes(edit router)
   incidents.add_routes(edit router)

@@ -7,7 +7,7 @@ import server/scenarios { power_loss, start }
 import ./answers
 import ./worlds { World, random_world }
 import ./scene {
-  at, builder, commit, commit_json, deploy, get, member, post_commits, post_deployment,
+  at, builder, commit, commit_json, deploy, get, member, post_commits, post_copies, post_deployment,
   post_incident, post_rollback, roll_back, with_shop,
 }
 
@@ -84,6 +84,17 @@ test "two batches can't make a cycle between them" {
   })
 }
 
+test "two batches of pairs can't make a cycle between them" {
+  with_shop(() => {
+    for id in ["c0", "c1"] { commit(id, [], 0) }
+    statuses = simulate(only: [], () => tasks.map_index(2, n => {
+      post_copies([("c{n}", "c{1 - n}")]).status()
+    }))
+
+    expect statuses.sorted() == [200, 409]
+  })
+}
+
 test "an incident's cause and its end can be posted at the same time" {
   with_shop(() => {
     deploy("d1", "a", 0)
@@ -128,6 +139,8 @@ fn set_up_team(name: Str) -> Customer {
   (first, second) = ("{name}-1", "{name}-2")
   commit(first, [], 0)
   commit(second, [first, "{name}-lost"], 1)
+  commit("{name}-pick", [first], 2)
+  expect post_copies([("{name}-pick", second)]).status() == 200
   deploy(first, first, 10)
   deploy(second, second, 20)
   expect post_rollback(name, second, first, 30).status() == 201

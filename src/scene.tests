@@ -64,6 +64,12 @@ pub fn commit(id: Str, parents: [Text], minutes: Int) {
   expect post_commits([commit_json(id, parents, minutes)]).status() == 200
 }
 
+// Each pair is a commit and its original.
+pub fn post_copies(pairs: [(Text, Text)]) -> Reply {
+  entries = pairs.map(it => json.object().put("commit", it.0).put("original", it.1).finish())
+  post("copies", "\{\"copies\":[{entries.join(",")}]}")
+}
+
 pub fn get(path: Str) -> Reply { member().get("/projects/shop/{path}") }
 
 pub fn post_deployment(

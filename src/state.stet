@@ -8,6 +8,10 @@ import ./facts { Commit, Deployment, Incident, Project, Rollback }
 // A project's name, and an id within that project.
 pub type RecordKey = (Text, Text)
 
+// A project's name, a commit, and an original whose work that commit carries. A pair is all key, so
+// posting it again or in another order leaves the same rows.
+pub type PairKey = (Text, Text, Text)
+
 pub type State {
   pub projects: store.Table<Text, Project> = store.Table(),
   pub commits: store.Table<RecordKey, Commit, store.InMemory, CommitIndexes> = store.Table(),
@@ -15,6 +19,7 @@ pub type State {
     store.Table(),
   pub rollbacks: store.Table<RecordKey, Rollback> = store.Table(),
   pub incidents: store.Table<RecordKey, Incident> = store.Table(),
+  pub pairs: store.Table<PairKey, (), store.InMemory, PairIndexes> = store.Table(),
 }
 
 pub State is store.Tables
@@ -31,6 +36,12 @@ CommitIndexes is store.Indexes<RecordKey, Commit> {
 
     for parent in commit.parents { @parent.add((key.0, parent)) }
   }
+}
+
+pub data PairIndexes { pub original: store.Index<RecordKey> }
+
+PairIndexes is store.Indexes<PairKey, ()> {
+  fn add_keys(edit self, key: PairKey, _row: ()) { @original.add((key.0, key.2)) }
 }
 
 // A deployment's project, time and id.
@@ -56,7 +67,9 @@ pub fn State.named_deployment(self, project: Str, id: Str) -> Deployment {
 }
 
 // What reads rely on, of every row that's stored. Each change is proved to keep it true.
-pub spec fn State.is_valid(self) -> Bool { @rollbacks_fit() and @causes_exist() }
+pub spec fn State.is_valid(self) -> Bool {
+  @rollbacks_fit() and @causes_exist() and @pairs_name_commits()
+}
 
 pub spec fn State.rollbacks_fit(self) -> Bool {
   every project: Text {
@@ -82,6 +95,14 @@ pub spec fn State.causes_exist(self) -> Bool {
   }
 }
 
+pub spec fn State.pairs_name_commits(self) -> Bool {
+  every key: PairKey {
+    if @pairs.row(key) is not none {
+      @commits.row((key.0, key.1)) is not none and @commits.row((key.0, key.2)) is not none
+    }
+  }
+}
+
 pub proof fn new_state_is_valid() { claim State {}.is_valid() }
 
 fn is_recent(time: Moment) -> Bool { time >= facts.earliest_time }
@@ -89,7 +110,7 @@ fn is_recent(time: Moment) -> Bool { time >= facts.earliest_time }
 pub State is saved_state.Stored {
   fn rules(before: State, after: State, edit tx: Tx) {
     // A new table won't compile until it's listed here.
-    State { projects, commits, deployments, rollbacks, incidents } = after
+    State { projects, commits, deployments, rollbacks, incidents, pairs } = after
 
     // Another production would give every change another lead time.
     same_production = projects.all_changes(before.projects, (_, was, now) => {
@@ -102,6 +123,7 @@ pub State is saved_state.Stored {
     only_added = commits.all_old_rows(before.commits, _ => false)
       and deployments.all_old_rows(before.deployments, _ => false)
       and rollbacks.all_old_rows(before.rollbacks, _ => false)
+      and pairs.all_old_rows(before.pairs, _ => false)
     kept_records = tx.keeps_rule("a record is never edited or removed", only_added)
     proved require kept_records
 
@@ -119,8 +141,24 @@ pub State is saved_state.Stored {
     })
 
     // This can take a long walk, so the route leaves it to the rule and doesn't test it first.
-    has_cycle = cycles.any_through(after, added)
-    tx.guard_rule("no commit is its own ancestor", not has_cycle, message: cycles.refusal)
+    has_cycle = cycles.any_through(after, :parent, added)
+    tx.guard_rule("no commit is its own ancestor", not has_cycle, message: cycles.own_ancestor)
+
+    pairs_fit = pairs.all_changes(before.pairs, ((project, commit, original), _, _) => {
+      commits.has((project, commit)) and commits.has((project, original))
+    })
+
+    kept_pairs = tx.keeps_rule("a pair names two commits of its project", pairs_fit)
+    proved require kept_pairs
+
+    var paired = List<RecordKey>()
+    _ = pairs.all_changes(before.pairs, ((project, commit, _), _, _) => {
+      paired.push((project, commit))
+      true
+    })
+
+    copies_itself = cycles.any_through(after, :original, paired)
+    tx.guard_rule("no commit is its own copy", not copies_itself, message: cycles.own_copy)
 
     rollbacks_fit = rollbacks.all_changes(before.rollbacks, ((project, _), _, saved) => {
       rollback = saved else return true

@@ -24,6 +24,9 @@ fn sample_state() -> State {
   state.rollbacks.insert(("shop", "r1"), rollback_to("d0"))
   state.incidents.insert(("shop", "i1"), blamed)
 
+  for id in ["fix", "pick"] { state.commits.insert(("shop", id), commit_on("a")) }
+  state.pairs.insert(("shop", "pick", "fix"), ())
+
   // An older build saved these.
   state.deployments.insert(("shop", "old1"), deployment_at(Moment.epoch()))
   state.deployments.insert(("shop", "old2"), deployment_at(Moment.epoch()))
@@ -67,6 +70,20 @@ test "no commit is its own ancestor" {
 
   // Each project has its own commits.
   expect allows_commits((("shop", "b"), "c"), (("blog", "c"), "b"))
+}
+
+test "a pair names two commits of its project, and is never removed" {
+  expect is_allowed(state => state.pairs.insert(("shop", "pick", "a"), ()))
+  for key in [("shop", "pick", "zz"), ("shop", "zz", "a"), ("blog", "pick", "a")] {
+    expect not is_allowed(state => state.pairs.insert(key, ()))
+  }
+
+  expect not is_allowed(state => state.pairs.remove(("shop", "pick", "fix")))
+}
+
+test "no commit is its own copy" {
+  expect not is_allowed(state => state.pairs.insert(("shop", "a", "a"), ()))
+  expect not is_allowed(state => state.pairs.insert(("shop", "fix", "pick"), ()))
 }
 
 test "a deployment is never edited or removed" {

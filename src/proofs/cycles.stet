@@ -21,19 +21,30 @@ spec fn Region.links(self, child: RecordKey, parent: Int, may_be_outside: Bool) 
 }
 
 // Each child of its first `count` commits has its edge.
-spec fn Region.links_children(self, state: State, count: Int, may_be_outside: Bool) -> Bool {
+spec fn Region.links_children(
+  self,
+  state: State,
+  link: Link,
+  count: Int,
+  may_be_outside: Bool,
+) -> Bool {
   every parent, key in @keys {
     every child: RecordKey {
-      if parent < count and is_child(state, child, key) { @links(child, parent, may_be_outside) }
+      if parent < count and is_child(state, link, child, key) {
+        @links(child, parent, may_be_outside)
+      }
     }
   }
 }
 
-spec fn Region.has_its_parents(self, state: State) -> Bool {
+// A parent that has none of its own can't be in a cycle, and doesn't count.
+spec fn Region.has_its_parents(self, state: State, link: Link) -> Bool {
   every child in @keys {
     every parent: RecordKey {
-      if is_child(state, child, parent) and state.commits.row(parent) is not none {
-        @positions.has(parent)
+      every next: RecordKey {
+        if is_child(state, link, child, parent) and is_child(state, link, parent, next) {
+          @positions.has(parent)
+        }
       }
     }
   }
@@ -55,6 +66,7 @@ spec fn Region.is_sorted_by(self, order: [u32]) -> Bool {
 // If each of `commits` that's in the region has a parent that is too, none could come first.
 proof fn none_comes_first(
   state: State,
+  link: Link,
   region: Region,
   order: [u32],
   commits: [RecordKey],
@@ -62,11 +74,11 @@ proof fn none_comes_first(
 ) {
   require region.is_numbered(),
     region.is_sorted_by(order),
-    region.links_children(state, region.keys.size, true)
+    region.links_children(state, link, region.keys.size, true)
   require every child in commits {
     if region.positions.has(child) {
       any parent in commits {
-        is_child(state, child, parent) and region.positions.has(parent)
+        is_child(state, link, child, parent) and region.positions.has(parent)
       }
     }
   }
@@ -78,28 +90,32 @@ proof fn none_comes_first(
     if region.positions.get(key) is some(position) { not is_listed(order, position, count) }
   }
 
-  if count > 0 { none_comes_first(state, region, order, commits, count - 1) }
+  if count > 0 {
+    none_comes_first(state, link, region, order, commits, count - 1)
+  }
 }
 
-proof fn stays_acyclic(state: State, added: [RecordKey], region: Region, order: [u32]) {
+proof fn stays_acyclic(state: State, link: Link, added: [RecordKey], region: Region, order: [u32]) {
   require region.is_numbered(),
     region.is_sorted_by(order),
-    region.links_children(state, region.keys.size, true)
-  require region.has_its_parents(state) or region.links_children(state, region.keys.size, false)
+    region.links_children(state, link, region.keys.size, true)
+  require region.has_its_parents(state, link)
+    or region.links_children(state, link, region.keys.size, false)
   require every key in added { region.positions.has(key) }
 
-  claim is_acyclic(state) or has_cycle_without(state, added)
+  claim is_acyclic(state, link) or has_cycle_without(state, link, added)
 
   prove every commits: List<RecordKey> {
-    if is_endless(state, commits) { has_cycle_without(state, added) }
+    if is_endless(state, link, commits) { has_cycle_without(state, link, added) }
   } by {
     outside = commits.filter(key => not region.positions.has(key))
-    is_endless_outside(state, region, order, commits, outside)
+    is_endless_outside(state, link, region, order, commits, outside)
   }
 }
 
 proof fn is_endless_outside(
   state: State,
+  link: Link,
   region: Region,
   order: [u32],
   commits: [RecordKey],
@@ -107,20 +123,21 @@ proof fn is_endless_outside(
 ) {
   require region.is_numbered(),
     region.is_sorted_by(order),
-    region.links_children(state, region.keys.size, true)
-  require region.has_its_parents(state) or region.links_children(state, region.keys.size, false)
-  require is_endless(state, commits)
+    region.links_children(state, link, region.keys.size, true)
+  require region.has_its_parents(state, link)
+    or region.links_children(state, link, region.keys.size, false)
+  require is_endless(state, link, commits)
   require every key in outside { commits.has(key) and not region.positions.has(key) }
   require every key in commits { region.positions.has(key) or outside.has(key) }
 
-  claim is_endless(state, outside)
+  claim is_endless(state, link, outside)
 
-  if region.has_its_parents(state) or outside.size == 0 {
-    none_comes_first(state, region, order, commits, order.size)
+  if region.has_its_parents(state, link) or outside.size == 0 {
+    none_comes_first(state, link, region, order, commits, order.size)
   } else {
     prove every child in outside {
       every parent in commits {
-        if is_child(state, child, parent) { not region.positions.has(parent) }
+        if is_child(state, link, child, parent) { not region.positions.has(parent) }
       }
     }
   }
