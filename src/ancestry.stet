@@ -80,20 +80,34 @@ pub spec fn Ancestry.contains_span(self, head: Int, targets: [Size], start: Int,
 // The positions from `start` up to `end`, which are none if `end` isn't the larger.
 pub data Span { start: Size, end: Size }
 
-// Returns, for each commit, whether it contains all of the `targets` that are in its own span.
-pub fn Ancestry.contains_all(self, targets: [Size], spans: [Span]) -> List<Bool> {
+// `found` is the first position in the span whose target `head` doesn't contain, if there is one.
+pub spec fn Ancestry.lacks_first(
+  self,
+  head: Int,
+  targets: [Size],
+  span: Span,
+  found: Size?,
+) -> Bool {
+  at = found else return @contains_span(head, targets, span.start, span.end)
+  span.start <= at < min(span.end, targets.size)
+    and not @contains(head, targets[at])
+    and @contains_span(head, targets, span.start, at)
+}
+
+// Returns, for each commit, the position of the first of the `targets` in its own span that it
+// doesn't contain.
+pub fn Ancestry.first_lacking(self, targets: [Size], spans: [Span]) -> List<Size?> {
   require spans.size == @parents.size
   require every span in spans { span.end <= targets.size }
 
   claim result.size == spans.size
-  claim every commit, span in spans {
-    result[commit] == @contains_span(commit, targets, span.start, span.end)
-  }
+  claim every commit, span in spans { @lacks_first(commit, targets, span, result[commit]) }
 
   // Targets are tested 64 at a time, as the bits of a word. A commit waits for the first word of
   // its span, and goes on to the next only if it passes.
   var queues = List.filled(targets.size.ceil_div(64), List<Size>())
   for commit, span in spans {
+    invariant @have_passed(targets, spans, queues)
     invariant every done in 0..commit {
       if spans[done].start < spans[done].end { is_queued(queues, spans[done].start / 64, done) }
     }
@@ -101,19 +115,20 @@ pub fn Ancestry.contains_all(self, targets: [Size], spans: [Span]) -> List<Bool>
     if span.start < span.end { queues[span.start / 64].push(commit) }
   }
 
-  var has_all = List.filled(@parents.size, true)
-  if spans.all(span => span.end <= span.start) { return has_all }
+  var lacking = List<Size?>.filled(@parents.size, none)
+  if spans.all(span => span.end <= span.start) { return lacking }
 
   trunk = Trunk(self)
   for word in 0..queues.size {
+    invariant @have_passed(targets, spans, queues)
     invariant every commit, span in spans {
-      if not has_all[commit] { not @contains_span(commit, targets, span.start, span.end) }
+      lacking[commit] is none or @lacks_first(commit, targets, span, lacking[commit])
     }
 
     // A commit that lacks a target has either failed already, or is queued for a word still to
     // come.
     invariant every commit, span in spans {
-      if has_all[commit] and not @contains_span(commit, targets, span.start, span.end) {
+      if lacking[commit] is none and not @contains_span(commit, targets, span.start, span.end) {
         @is_due(commit, targets, span, queues, word)
       }
     }
@@ -123,7 +138,7 @@ pub fn Ancestry.contains_all(self, targets: [Size], spans: [Span]) -> List<Bool>
     contained = @contained_bits(trunk, targets[offset..].first_items(64), queue)
     for at, commit in queue {
       invariant every other, span in spans {
-        if has_all[other] and not @contains_span(other, targets, span.start, span.end) {
+        if lacking[other] is none and not @contains_span(other, targets, span.start, span.end) {
           @is_due(other, targets, span, queues, word + 1)
             or (@contains_span(other, targets, span.start, offset)
               and span.start < offset + 64
@@ -133,16 +148,15 @@ pub fn Ancestry.contains_all(self, targets: [Size], spans: [Span]) -> List<Bool>
 
       span = spans[commit]
 
-      passes = has_bits(contained[at], span.start - offset, span.end - offset)
-      if not passes {
-        has_all[commit] = false
+      if first_clear_bit(contained[at], span.start - offset, span.end - offset) is some(bit) {
+        lacking[commit] = offset + bit
       } else if span.end > offset + 64 {
         queues[word + 1].push(commit)
       }
     }
   }
 
-  has_all
+  lacking
 }
 
 // Returns, for each of `heads`, a word with a bit set for each of the `targets` that it contains.
@@ -216,14 +230,15 @@ fn Ancestry.walk_bits(self, targets: [Size], heads: [Size]) -> List<u64> {
   heads.map(head => if head >= low { bits[head - low] } else { 0 })
 }
 
-// Whether a word has each of its bits from `start` up to `end`.
-fn has_bits(word: u64, start: Int, end: Int) -> Bool {
-  claim result == every k in 0..64 {
-    if start <= k < end { has_bit(word, k) }
+// The first of a word's bits from `start` up to `end` that isn't set.
+fn first_clear_bit(word: u64, start: Int, end: Int) -> Size? {
+  claim if result is some(bit) { start <= bit < min(end, 64) and not has_bit(word, bit) }
+  claim every k in 0..64 {
+    if start <= k < (result else end) { has_bit(word, k) }
   }
 
-  wanted = bits_below(end) & ~bits_below(start)
-  (word & wanted) == wanted
+  clear = bits_below(end) & ~bits_below(start) & ~word
+  if clear == 0 { none } else { clear.trailing_zeros() }
 }
 
 fn bits_below(end: Int) -> u64 {

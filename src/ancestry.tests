@@ -21,10 +21,11 @@ test "a span of targets can cross words" {
 
   roots = List.filled_by<Size>(200, root => root)
   span = Span { start: each(0, 1, 63, 64, 65, 199), end: each(0, 1, 63, 64, 65, 128, 129, 200) }
-  has_all = Ancestry { parents }.contains_all(roots, List.filled(400, span))
+  lacking = Ancestry { parents }.first_lacking(roots, List.filled(400, span))
   for commit in 0..400 {
     (low, high) = if commit < 200 { (commit, commit + 1) } else { (0, commit - 199) }
-    expect has_all[commit] == (span.end <= span.start or (low <= span.start and span.end <= high))
+    first = if low <= span.start < high { high } else { span.start }
+    expect lacking[commit] == if first < span.end { Size.of(first) } else { none }
   }
 }
 
@@ -42,11 +43,12 @@ test "each commit is tested against its own span" (seed: Int) {
 
   targets = List.filled_by<Size>(200, at => at + rng.below(20))
   spans = List.filled_by(300, _ => Span { start: rng.below(201), end: rng.below(201) })
-  has_all = ancestry.contains_all(targets, spans)
+  lacking = ancestry.first_lacking(targets, spans)
   for commit, span in spans {
     contained = ancestry.first_containing([commit])
     asked = targets[min(span.start, span.end)..span.end]
-    expect has_all[commit] == asked.all(target => contained[target] is not none)
+    first = asked.find_where(target => contained[target] is none)
+    expect lacking[commit] == first.map<Size>(at => span.start + at)
   }
 }
 
@@ -77,8 +79,10 @@ test "a long line with many targets is quick, wherever commits branch from it" {
 
   ancestry = Ancestry { parents }
   limits = tasks.Limits { cpu: :total(1s) }
-  has_all = tasks.isolated(limits: limits, () => ancestry.contains_all(targets, spans))
+  lacking = tasks.isolated(limits: limits, () => ancestry.first_lacking(targets, spans))
   for (commit, end) in asked {
-    expect has_all[commit] == (spans[commit].start > 0 and spans[commit].end <= end)
+    first: Size = if spans[commit].start == 0 { 0 } else { max(spans[commit].start, end) }
+    expect (lacking[commit] is none) == (spans[commit].start > 0 and spans[commit].end <= end)
+    expect (lacking[commit] else first) == first
   }
 }

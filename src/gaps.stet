@@ -94,6 +94,6 @@ pub fn may_hide(history: History, gaps: [Gap], count: fn(Size) -> Size) -> List<
     none => Span { start: 0, end: 0 }
   })
 
-  descends = history.ancestry.contains_all(gaps.map(gap => gap.commit), spans)
-  descends.map(descends_from_all => not descends_from_all)
+  lacking = history.ancestry.first_lacking(gaps.map(gap => gap.commit), spans)
+  lacking.map(first => first is not none)
 }

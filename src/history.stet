@@ -64,7 +64,7 @@ pub fn History.new(take posted: List<(Text, Commit)>, deployed: [Text]) -> Histo
   }
 
   // Starting from the order of time keeps the numbers of related commits close together, which
-  // `Ancestry.contains_all` needs to be fast.
+  // `Ancestry.first_lacking` needs to be fast.
   posted.sort_by_int(((_, commit)) => commit.committed_at.micros())
 
   (positions, edges) = link(posted, deployed)

@@ -95,6 +95,15 @@ spec fn is_queued(queues: [List<Size>], word: Int, commit: Int) -> Bool {
   0 <= word < queues.size and any queued in queues[word] { queued == commit }
 }
 
+// Each commit that's queued for a word contains all of its span's targets before that word.
+spec fn Ancestry.have_passed(self, targets: [Size], spans: [Span], queues: [List<Size>]) -> Bool {
+  every word, queue in queues {
+    every commit in queue {
+      commit < spans.size and @contains_span(commit, targets, spans[commit].start, word * 64)
+    }
+  }
+}
+
 // A commit has passed the words before `word`, and is queued for the next one that its span has.
 spec fn Ancestry.is_due(
   self,
