@@ -13,7 +13,7 @@ fn list(items: [Text]) -> Text { "[{items.join(",")}]" }
 fn seconds(minutes: Int?) -> Text { json.encode(minutes.map(it => it * 60)) }
 fn moment(minutes: Int?) -> Text { json.encode(minutes.map(it => at(it))) }
 
-fn oldest_first(world: World) -> List<Made> { world.posted().sorted_by(it => (it.at, it.id[..])) }
+fn oldest_first(world: World) -> List<Made> { world.changes().sorted_by(it => (it.at, it.id[..])) }
 
 fn with_status(world: World, status: Str) -> List<Made> {
   oldest_first(world).filter(it => model.status(world, "production", it) == status)
@@ -29,6 +29,18 @@ fn missing_ids(world: World) -> List<Text> {
 pub fn missing_commits(world: World) -> Text {
   ids = missing_ids(world)
   object([("total", "{ids.size}"), ("ids", json.encode(ids))])
+}
+
+pub fn of_commit(world: World, commit: Made) -> Text {
+  if not world.is_copy(commit.id) { return change(world, commit) }
+  originals = world.pairs.filter(it => it.commit == commit.id).map<Text>(it => it.original)
+  object([
+    ("id", json.quote(commit.id)),
+    ("title", json.quote("")),
+    ("committed_at", moment(commit.at)),
+    ("status", json.quote("copy")),
+    ("copy_of", json.encode(originals.sorted())),
+  ])
 }
 
 pub fn change(world: World, commit: Made) -> Text {
@@ -138,7 +150,7 @@ fn releases(world: World, from: Int, to: Int) -> Text {
 }
 
 pub fn report(world: World, from: Int, to: Int) -> Text {
-  changes = world.posted().filter(it => {
+  changes = world.changes().filter(it => {
     from <= (model.first_known_carrier(world, "production", it.id)?.at else it.at) < to
   })
 

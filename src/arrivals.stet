@@ -19,11 +19,12 @@ pub fn Arrivals.new(ledger: Ledger, environment: Str) -> Arrivals {
 
   carriers = first_carriers(ledger, environment)
   found = gaps.find(ledger, carriers)
-  is_doubtful = gaps.may_hide(ledger.history, found, commit => {
-    carrier = carriers[commit] else return found.size
+  counts = carriers.map<Size>(first => {
+    carrier = first else return found.size
     found.partition_point(gap => gap.carrier < carrier)
   })
 
+  is_doubtful = gaps.may_hide(ledger, found, counts)
   prove every commit in 0..carriers.size {
     is_doubtful[commit] == may_have_come_unseen(ledger, environment, commit)
   } by {
@@ -47,11 +48,12 @@ pub fn Arrivals.of(self, commit: Size) -> Arrival {
   :by(@carriers[commit] else return :not_yet)
 }
 
-// Whether, by the ancestry that was posted, a deployment brought a commit to an environment.
+// Whether, by the ancestry that was posted, a deployment brought a commit or a copy of it to an
+// environment.
 pub spec fn carries(ledger: Ledger, attempt: Attempt, environment: Str, commit: Int) -> Bool {
   attempt.status is :succeeded
     and attempt.environment == environment
-    and ledger.history.ancestry.contains(attempt.head, commit)
+    and ledger.contains(attempt.head, commit)
 }
 
 // Whether none of the first `count` deployments did.
@@ -100,7 +102,7 @@ fn first_carriers(ledger: Ledger, environment: Str) -> List<Size?> {
     if attempt.succeeded_in(environment) { attempt.head } else { none }
   })
 
-  ledger.history.ancestry.first_containing(heads)
+  ledger.first_containing(heads)
 }
 
 // A gap's first deployment is its earliest, so a change's date needs comparing with that one alone.
@@ -113,7 +115,7 @@ pub proof fn first_deployment_decides(
 ) {
   require are_first_carriers(ledger, environment, carriers), gaps.is_found(ledger, carriers, gap)
 
-  claim could_hide(ledger, environment, gap.commit, commit) == gap.may_cover(ledger.history, commit)
+  claim could_hide(ledger, environment, gap.commit, commit) == gap.may_cover(ledger, commit)
 }
 
 proof fn doubt_is_by_earlier_gaps(
@@ -128,6 +130,6 @@ proof fn doubt_is_by_earlier_gaps(
   require commit < carriers.size
 
   claim may_have_come_unseen(ledger, environment, commit) == any gap in found {
-    not is_at_most(carriers[commit], gap.carrier) and gap.may_cover(ledger.history, commit)
+    not is_at_most(carriers[commit], gap.carrier) and gap.may_cover(ledger, commit)
   }
 }

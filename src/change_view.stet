@@ -1,8 +1,9 @@
-// How a change is shown to a reader.
+// How a change or a copy is shown to a reader.
 import json { Json }
 import time
 import ./history { Change }
 import ./lead_times
+import ./ledger { Ledger }
 import ./pipeline { Pipeline }
 import ./presence { Presence }
 
@@ -63,5 +64,22 @@ fn view_lead_time(pipeline: Pipeline, change: Change) -> LeadTimeView {
       deployment = pipeline.ledger.attempts[delivery.deployment].id
       :measured(Measured { deployment, seconds: delivery.lead_time, stages })
     }
+  }
+}
+
+// `copy_of` has its direct originals, in order of id.
+pub data CopyView { id: Text, title: Text, committed_at: Moment, status: Text, copy_of: List<Text> }
+pub CopyView is Json
+
+pub fn CopyView.new(ledger: Ledger, number: Size) -> CopyView {
+  Ledger { history, lineage, .. } = ledger
+  commit = history.commits[number] else panic("a copy is a commit that was posted")
+  own_pairs = lineage.pairs.filter(pair => pair.commit == number)
+  CopyView {
+    id: history.ids[number],
+    title: commit.title,
+    committed_at: commit.committed_at,
+    status: "copy",
+    copy_of: own_pairs.map<Text>(pair => history.ids[pair.original]).sorted(),
   }
 }

@@ -3,7 +3,7 @@ import error
 import json { Json }
 import server/http { Request, Response, SignedIn, Staff }
 import server/verbs { Verbs }
-import ./change_view { ChangeView }
+import ./change_view { ChangeView, CopyView }
 import ./cycles
 import ./facts { Commit, Id, Parents, Title }
 import ./paging { OffsetPage }
@@ -24,14 +24,15 @@ pub fn add_routes(edit router: http.Router<Text>) {
   })
 }
 
-fn show(_: SignedIn<Text>, request: Request, project: Str, id: Str) -> ChangeView {
+fn show(_: SignedIn<Text>, request: Request, project: Str, id: Str) -> Response {
   if not database.state().commits.has((project, id)) {
     fail error.not_found("there's no such commit")
   }
 
   readers.with_ledger(request, project, ledger => {
     number = ledger.history.number_of(id) else panic("the history has each commit")
-    ChangeView(Pipeline(ledger), number)
+    if ledger.lineage.is_copy[number] { return http.json_of(200, CopyView(ledger, number)) }
+    http.json_of(200, ChangeView(Pipeline(ledger), number))
   })
 }
 

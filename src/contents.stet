@@ -23,17 +23,17 @@ pub spec fn is_first_to_carry(ledger: Ledger, position: Int, commit: Int) -> Boo
     and is_absent_before(ledger, attempt.environment, commit, position)
 }
 
-// It's also a commit that was posted, and no missing one can have brought it sooner.
+// It's also a change, and no missing commit can have brought it sooner.
 pub spec fn is_known_to_introduce(ledger: Ledger, position: Int, commit: Int) -> Bool {
   is_first_to_carry(ledger, position, commit)
-    and not ledger.history.is_missing(commit)
+    and ledger.is_change(commit)
     and ledger.attempts.get(position) is some(attempt)
     and not may_have_come_unseen(ledger, attempt.environment, commit)
 }
 
 pub spec fn is_fully_known(ledger: Ledger, position: Int) -> Bool {
   every commit in 0..ledger.history.commits.size {
-    if is_first_to_carry(ledger, position, commit) {
+    if is_first_to_carry(ledger, position, commit) and not ledger.is_copy(commit) {
       is_known_to_introduce(ledger, position, commit)
     }
   }
@@ -55,7 +55,7 @@ pub fn Contents.new(ledger: Ledger, position: Size) -> Contents {
     (arrivals.carriers[commit] == some(position)) == is_first_to_carry(ledger, position, commit)
   }
 
-  carried = history.changes_where(commit => arrivals.carriers[commit] == position)
+  carried = ledger.changes_where(commit => arrivals.carriers[commit] == position)
   var introduced = List<Text>(), possibly_introduced = List<Text>()
   for done, change in carried {
     invariant every commit, id in history.ids {
@@ -109,6 +109,7 @@ pub fn mark_unknown(ledger: Ledger, environment: Str, arrived: Arrivals) -> List
   var is_unknown = List.filled(ledger.attempts.size, false)
   for commit, carrier in arrived.carriers {
     position = carrier else continue
+    if ledger.lineage.is_copy[commit] { continue }
     if ledger.history.commits[commit] is none or arrived.of(commit) is :unknown {
       is_unknown[position] = true
     }

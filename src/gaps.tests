@@ -17,20 +17,26 @@ fn view(pipeline: Pipeline, id: Str) -> ChangeView {
 // A missing commit is taken not to hide one that's dated after it was deployed (NOTES.md).
 fn misdated_in(world: World, environment: Str) -> List<Text> {
   whole = world.with_all_posted()
-  world.posted().filter(it => model.is_misdated(whole, environment, it)).map<Text>(it => it.id)
+  misdated = world.changes().filter(it => {
+    model.is_misdated(whole, environment, it) or model.has_misdated_copy(whole, environment, it)
+  })
+
+  misdated.map<Text>(it => it.id)
 }
 
 test "what's shown of a change stays the same when the missing commits are posted" {
+  has_rework = each(false, true)
   var splits = 0, unknown_splits = 0, removed = 0
   for seed in 0..500 {
-    world = random_world(seed, 60)
+    world = random_world(seed, 60, has_rework)
     (partial, whole) = (world.pipeline(), world.with_all_posted().pipeline())
     misdated = environments.map(environment => misdated_in(world, environment))
-    for commit in world.posted() {
+    for commit in world.changes() {
       (shown, truth) = (view(partial, commit.id), view(whole, commit.id))
       expect shown.live_in.all(environment => truth.live_in.has(environment))
       if misdated[2].has(commit.id) {
         expect truth.lead_time is :misdated
+          or not model.is_misdated(world.with_all_posted(), "production", commit)
         continue
       }
 
@@ -59,9 +65,10 @@ test "what's shown of a change stays the same when the missing commits are poste
 }
 
 test "what a deployment introduced stays the same when the missing commits are posted" {
+  has_rework = each(false, true)
   var known = 0, unknown = 0
   for seed in 0..300 {
-    world = random_world(seed, 60)
+    world = random_world(seed, 60, has_rework)
     (partial, whole) = (world.pipeline().ledger, world.with_all_posted().pipeline().ledger)
     for environment in environments {
       misdated = misdated_in(world, environment)
@@ -95,9 +102,10 @@ fn admits_doubt(report: Report) -> Bool {
 }
 
 test "a period's lead times with nothing unknown stay the same when the missing commits are posted" {
+  has_rework = each(false, true)
   var known = 0, unknown = 0
   for seed in 0..600 by 2 {  // With an even seed, no commit is misdated.
-    world = random_world(seed, 60)
+    world = random_world(seed, 60, has_rework)
     (partial, whole) = (world.pipeline(), world.with_all_posted().pipeline())
     for from in 0..30 by 3 {
       period = Period(at(from), at(from + 1 + seed % 7))

@@ -170,7 +170,8 @@ fn renumber(
   }
 }
 
-fn inverse(order: [u32]) -> List<Size> {
+// Returns each position's place in `order`.
+pub fn inverse(order: [u32]) -> List<Size> {
   proved require lists_all(order)
 
   claim result.size == order.size
@@ -203,7 +204,7 @@ pub fn History.missing_ids(self) -> List<Text> {
   missing.sorted()
 }
 
-// A change is a commit that was posted.
+// A change is a commit that was posted, and isn't a copy.
 pub data Change { number: Size, committed_at: Moment }
 
 pub spec fn History.has_change(self, change: Change) -> Bool {
@@ -216,8 +217,8 @@ pub spec fn is_oldest_first(changes: [Change]) -> Bool {
   }
 }
 
-// Returns the changes that pass a test, oldest first.
-pub fn History.changes_where(self, is_wanted: fn(Size) -> Bool) -> List<Change> {
+// Returns the posted commits that pass a test, oldest first.
+pub fn History.posted_where(self, is_wanted: fn(Size) -> Bool) -> List<Change> {
   claim every change in result { @has_change(change) and is_wanted(change.number) }
   claim every number in 0..@commits.size {
     @is_missing(number) or not is_wanted(number) or any change in result { change.number == number }

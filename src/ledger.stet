@@ -1,7 +1,9 @@
 // All that's known about one project, in the order that it happened. A read builds this afresh, so
 // it doesn't matter in which order the records came.
+import ./ancestry { is_at_most }
 import ./facts { Commit, Deployment, Incident, Project, Rollback, Status }
-import ./history { History }
+import ./history { Change, History, is_oldest_first }
+import ./lineage { Lineage, Pair }
 import ./state { State }
 
 // A deployment. `head` is the number of its commit.
@@ -22,10 +24,12 @@ pub data Outage { id: Text, cause: Size?, started_at: Moment, resolved_at: Momen
 pub type Ledger {
   pub readonly project: Project,
   pub readonly history: History,
+  pub readonly lineage: Lineage,
   pub readonly attempts: List<Attempt>,
   pub readonly reversals: List<Reversal>,
   pub readonly outages: List<Outage>,
 }
+  claim @lineage.is_copy.size == @history.commits.size and are_posted(@lineage.pairs, @history)
   claim every later in 0..@attempts.size {
     every earlier in 0..later {
       @attempts[earlier].finished_at <= @attempts[later].finished_at
@@ -37,13 +41,86 @@ pub type Ledger {
     }
   }
 
+pub spec fn are_posted(pairs: [Pair], history: History) -> Bool {
+  every pair in pairs {
+    history.date_of(pair.commit) is not none and history.date_of(pair.original) is not none
+  }
+}
+
+pub spec fn Ledger.is_copy(self, commit: Int) -> Bool {
+  any pair in @lineage.pairs { pair.commit == commit }
+}
+
+pub spec fn Ledger.is_change(self, commit: Int) -> Bool {
+  @history.date_of(commit) is not none and not @is_copy(commit)
+}
+
+// Whether, by the ancestry that was posted, `head` contains a commit or any copy of it.
+pub spec fn Ledger.contains(self, head: Int, commit: Int) -> Bool {
+  any holder in 0..@history.commits.size {
+    @lineage.holds(holder, commit) and @history.ancestry.contains(head, holder)
+  }
+}
+
+// Returns, for each commit, the position of the first of `heads` that contains it or a copy of it.
+pub fn Ledger.first_containing(self, heads: [Size?]) -> List<Size?> {
+  claim result.size == @history.commits.size
+  claim every commit in 0..result.size {
+    if result[commit] is some(at) {
+      at < heads.size and heads[at] is some(head) and @contains(head, commit)
+    }
+  }
+
+  claim every commit in 0..result.size {
+    every at in 0..heads.size {
+      if heads[at] is some(head) and @contains(head, commit) { is_at_most(result[commit], at) }
+    }
+  }
+
+  @lineage.least_of_holders(@history.ancestry.first_containing(heads))
+}
+
+// Returns the changes that pass a test, oldest first.
+pub fn Ledger.changes_where(self, is_wanted: fn(Size) -> Bool) -> List<Change> {
+  claim every change in result {
+    @history.has_change(change) and @is_change(change.number) and is_wanted(change.number)
+  }
+
+  claim every number in 0..@history.commits.size {
+    not @is_change(number)
+      or not is_wanted(number)
+      or any change in result { change.number == number }
+  }
+
+  claim result.all_distinct(change => change.number)
+  claim is_oldest_first(result)
+
+  @history.posted_where(number => not @lineage.is_copy[number] and is_wanted(number))
+}
+
 // The ledger has each of the project's stored records once, as it was posted, and nothing else.
 pub spec fn Ledger.is_loaded_from(self, state: State, name: Str) -> Bool {
   state.projects.row(name) == some(@project)
     and every id: Text { @history.posted_as(id) == state.commits.row((name, id)) }
+    and has_pairs(@lineage.pairs, @history, state, name)
     and has_deployments(@attempts, @history, state, name)
     and has_rollbacks(@reversals, @attempts, state, name)
     and has_incidents(@outages, @attempts, state, name)
+}
+
+pub spec fn has_pairs(pairs: [Pair], history: History, state: State, name: Str) -> Bool {
+  every pair in pairs {
+    pair.commit < history.ids.size
+      and pair.original < history.ids.size
+      and state.pairs.row((name, history.ids[pair.commit], history.ids[pair.original])) is not none
+  }
+    and every commit: Text {
+      every original: Text {
+        state.pairs.row((name, commit, original)) is none or any pair in pairs {
+          history.ids[pair.commit] == commit and history.ids[pair.original] == original
+        }
+      }
+    }
 }
 
 pub spec fn has_deployments(
@@ -132,11 +209,12 @@ pub fn Ledger.new(state: State, name: Str) -> Ledger {
 
   project = state.project(name)
   history = load_history(state, name)
+  lineage = Lineage(history.commits.size, load_pairs(state, name, history))
   attempts = load_attempts(state, name, history)
   positions = positions_by_id(attempts)
   reversals = load_reversals(state, name, attempts, positions)
   outages = load_outages(state, name, attempts, positions)
-  Ledger { project, history, attempts, reversals, outages }
+  Ledger { project, history, lineage, attempts, reversals, outages }
 }
 
 fn load_history(state: State, name: Str) -> History {
@@ -160,6 +238,28 @@ fn load_history(state: State, name: Str) -> History {
 
   deployed = state.deployments.all().under(name).values().map<Text>(deployment => deployment.commit)
   History(posted, deployed)
+}
+
+fn load_pairs(state: State, name: Str, history: History) -> List<Pair> {
+  claim has_pairs(result, history, state, name) and are_posted(result, history)
+
+  var pairs = List<Pair>()
+  for row in state.pairs.all().under(name) {
+    (_, commit, original) = row.key()
+    pairs.push(Pair {
+      commit: posted_number(history, commit),
+      original: posted_number(history, original),
+    })
+  }
+
+  pairs
+}
+
+fn posted_number(history: History, id: Str) -> Size {
+  claim history.date_of(result) is not none and history.ids[result] == id
+
+  if history.number_of(id) is some(number) and history.commits[number] is not none { return number }
+  panic("the store refuses a pair whose commit wasn't posted")
 }
 
 fn load_attempts(state: State, name: Str, history: History) -> List<Attempt> {

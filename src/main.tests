@@ -27,6 +27,13 @@ fn post_world(world: World, order: [Int]) {
     }
   }
 
+  // The pairs follow the order of their commits.
+  for position in order {
+    id = world.commits.get(position)?.id else continue
+    pairs = world.pairs.filter(it => it.commit == id).map<(Text, Text)>(it => (id, it.original))
+    if not pairs.is_empty() { expect post_copies(pairs).status() == 200 }
+  }
+
   for it in world.rollbacks { roll_back(it.id, it.deployment, it.restored.id, it.at) }
   for it in world.incidents {
     expect post_incident(it.id, it.at, it.cause, it.end).status() == 201
@@ -48,7 +55,7 @@ fn all_that_is_shown(world: World) -> List<Text> {
 
 test "records that come shuffled and twice give the same answers, even after a power loss" {
   seed = each(0..6)
-  world = random_world(seed, 25)
+  world = random_world(seed, 25, has_rework: each(false, true))
   in_order = List.filled_by<Int>(world.commits.size + world.deployments.size, position => position)
   var expected = List<Text>(), shuffled = in_order + in_order, rng = random.new(seed)
   rng.shuffle(edit shuffled)
@@ -159,13 +166,13 @@ test "no sequence of requests breaks a rule or gets a 500" (seed: request_search
 }
 
 test "each read's JSON is what the model says" {
-  world = random_world(each(0..8), 50)
+  world = random_world(each(0..8), 50, has_rework: each(false, true))
   with_shop(() => {
     post_world(world, List.filled_by<Int>(world.commits.size + world.deployments.size, n => n))
     expect get("waiting").body == answers.waiting(world)
     expect get("missing-commits").body == answers.missing_commits(world)
     for it in world.posted() {
-      expect get("commits/{it.id}").body == answers.change(world, it)
+      expect get("commits/{it.id}").body == answers.of_commit(world, it)
     }
 
     for it in world.deployments {

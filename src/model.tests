@@ -2,23 +2,39 @@
 import ./worlds { Deployed, Made, World, environments }
 
 // Follows only the parents of commits that were posted.
-pub fn contains(world: World, head: Str, id: Str) -> Bool {
+fn descends(world: World, head: Str, id: Str) -> Bool {
   head == id or world.commits.any(commit => {
-    commit.id == head and commit.is_posted and commit.parents.any(it => contains(world, it, id))
+    commit.id == head and commit.is_posted and commit.parents.any(it => descends(world, it, id))
   })
+}
+
+// Its copies, their copies, and so on.
+pub fn copies_of(world: World, id: Str) -> List<Made> {
+  world.pairs.filter(pair => pair.original == id).flat_map(pair => {
+    world.commits.filter(it => it.id == pair.commit) + copies_of(world, pair.commit)
+  })
+}
+
+fn contains(world: World, head: Str, id: Str) -> Bool {
+  descends(world, head, id) or copies_of(world, id).any(it => descends(world, head, it.id))
 }
 
 pub fn successes(world: World, environment: Str) -> List<Deployed> {
   world.deployments.filter(it => it.is_success and it.environment == environment)
 }
 
-fn may_hide(world: World, deployment: Deployed, commit: Made) -> Bool {
+fn may_hide(world: World, deployment: Deployed, change: Made) -> Bool {
+  may_hide_commit(world, deployment, change)
+    or copies_of(world, change.id).any(it => may_hide_commit(world, deployment, it))
+}
+
+fn may_hide_commit(world: World, deployment: Deployed, commit: Made) -> Bool {
   world.commits.any(gap => {
     not gap.is_posted
-      and contains(world, deployment.head, gap.id)
-      and not contains(world, commit.id, gap.id)
+      and descends(world, deployment.head, gap.id)
+      and not descends(world, commit.id, gap.id)
       and successes(world, deployment.environment).all(other => {
-        not contains(world, other.head, gap.id) or commit.at <= other.at
+        not descends(world, other.head, gap.id) or commit.at <= other.at
       })
   })
 }
@@ -46,10 +62,14 @@ pub fn status(world: World, environment: Str, commit: Made) -> Text {
   if may_hide(world, running, commit) { "unknown" } else { "waiting" }
 }
 
-// Whether a commit is dated after a deployment that carried it there.
+// Whether a commit is dated after a deployment that carried that very commit there.
 pub fn is_misdated(world: World, environment: Str, commit: Made) -> Bool {
   successes(world, environment)
-    .any(it => { it.at < commit.at and contains(world, it.head, commit.id) })
+    .any(it => { it.at < commit.at and descends(world, it.head, commit.id) })
+}
+
+pub fn has_misdated_copy(world: World, environment: Str, commit: Made) -> Bool {
+  copies_of(world, commit.id).any(it => is_misdated(world, environment, it))
 }
 
 // Returns the minute at which a commit first reached an environment, if that's known.

@@ -54,15 +54,18 @@ pub fn Pipeline.waiting_list(self) -> List<Change> {
   }
 
   claim every commit in 0..@ledger.history.commits.size {
-    @ledger.history.commits[commit] is none
+    not @ledger.is_change(commit)
       or is_live(@ledger, @ledger.project.production, commit)
       or any change in result { change.number == commit }
   }
 
-  // Each is a commit that was posted, with its own date, and is listed once.
-  claim every change in result { @ledger.history.has_change(change) }
+  // Each is a commit that was posted, with its own date. It's no copy, and is listed once.
+  claim every change in result {
+    @ledger.history.has_change(change) and not @ledger.is_copy(change.number)
+  }
+
   claim result.all_distinct(change => change.number)
   claim is_oldest_first(result)
 
-  @ledger.history.changes_where(commit => @production.presence[commit] is not :live)
+  @ledger.changes_where(commit => @production.presence[commit] is not :live)
 }

@@ -18,12 +18,13 @@ fn answers_of(pipeline: Pipeline, environment: Environment, commit: Made) -> (Te
 }
 
 test "deliveries and the waiting list agree with the model" {
+  has_rework = each(false, true)
   for seed in 0..500 {
-    world = random_world(seed, 30)
+    world = random_world(seed, 30, has_rework)
     pipeline = world.pipeline()
-    posted = world.posted()
+    changes = world.changes()
     for environment in pipeline.stages + [pipeline.production] {
-      for commit in posted {
+      for commit in changes {
         expect answers_of(pipeline, environment, commit)
           == (
             model.delivery(world, environment.name, commit),
@@ -32,17 +33,18 @@ test "deliveries and the waiting list agree with the model" {
       }
     }
 
-    not_live = posted.filter(commit => model.status(world, "production", commit) != "live")
+    not_live = changes.filter(commit => model.status(world, "production", commit) != "live")
     expect pipeline.waiting_list().map<Text>(it => pipeline.ledger.history.ids[it.number])
       == not_live.sorted_by(it => (it.at, it.id[..])).map<Text>(it => it.id)
   }
 }
 
 test "each change and each deployment is shown as the model says" {
+  has_rework = each(false, true)
   for seed in 0..300 {
-    world = random_world(seed, 40)
+    world = random_world(seed, 40, has_rework)
     pipeline = world.pipeline()
-    for commit in world.posted() {
+    for commit in world.changes() {
       number = pipeline.ledger.history.number_of(commit.id) else panic("it was posted")
       expect json.encode(ChangeView(pipeline, number)) == answers.change(world, commit)
     }
@@ -55,17 +57,19 @@ test "each change and each deployment is shown as the model says" {
 
 // This doesn't rest on the rule for what's unknown, which the model shares with the service.
 test "an answer that isn't unknown stays the same when the missing commits are posted" {
+  has_rework = each(false, true)
   var known = 0, unknown = 0
   for seed in 0..500 {
-    world = random_world(seed, 60)
+    world = random_world(seed, 60, has_rework)
     (partial, whole) = (world.pipeline(), world.with_all_posted().pipeline())
-    for commit in world.posted() {
+    for commit in world.changes() {
       (delivery, status) = answers_of(partial, partial.production, commit)
       (true_delivery, true_status) = answers_of(whole, whole.production, commit)
       expect true_delivery != "unknown" and true_status != "unknown"
 
       // A missing commit is taken not to hide one that's dated after it was deployed (NOTES.md).
       if model.is_misdated(world.with_all_posted(), "production", commit) { continue }
+      if model.has_misdated_copy(world.with_all_posted(), "production", commit) { continue }
       expect delivery == "unknown" or delivery == true_delivery
       expect status == "unknown" or status == true_status
       if delivery == "unknown" { unknown += 1 } else { known += 1 }

@@ -64,11 +64,12 @@ pub fn running(ledger: Ledger, environment: Str) -> Size? {
   latest
 }
 
-// Whether, by the ancestry that was posted, what the environment is running contains a commit.
+// Whether, by the ancestry that was posted, what the environment is running contains a commit or
+// a copy of it.
 pub spec fn is_live(ledger: Ledger, environment: Str, commit: Int) -> Bool {
   running(ledger, environment) is some(position)
     and ledger.attempts.get(position) is some(attempt)
-    and ledger.history.ancestry.contains(attempt.head, commit)
+    and ledger.contains(attempt.head, commit)
 }
 
 // What the environment is running has a missing commit that could hide this one.
@@ -76,8 +77,7 @@ pub spec fn may_be_live_unseen(ledger: Ledger, environment: Str, commit: Int) ->
   running(ledger, environment) is some(position)
     and ledger.attempts.get(position) is some(attempt)
     and any gap in 0..ledger.history.commits.size {
-      ledger.history.ancestry.contains(attempt.head, gap)
-        and could_hide(ledger, environment, gap, commit)
+      ledger.contains(attempt.head, gap) and could_hide(ledger, environment, gap, commit)
     }
 }
 
@@ -103,11 +103,10 @@ pub fn of_commits(ledger: Ledger, environment: Str, arrived: Arrivals) -> List<P
   claim marks_unknown(ledger, environment, result)
 
   head = running(ledger, environment).map(position => ledger.attempts[position].head)
-  contained = ledger.history.ancestry.first_containing([head])
+  contained = ledger.first_containing([head])
   live_gaps = arrived.gaps.filter(gap => contained[gap.commit] is not none)
-  is_doubtful = gaps.may_hide(ledger.history, live_gaps, commit => {
-    if contained[commit] is none { live_gaps.size } else { 0 }
-  })
+  counts = contained.map<Size>(first => if first is none { live_gaps.size } else { 0 })
+  is_doubtful = gaps.may_hide(ledger, live_gaps, counts)
 
   prove every commit in 0..contained.size {
     if contained[commit] is none {
@@ -115,7 +114,7 @@ pub fn of_commits(ledger: Ledger, environment: Str, arrived: Arrivals) -> List<P
     }
   } by {
     prove every gap in arrived.gaps {
-      could_hide(ledger, environment, gap.commit, commit) == gap.may_cover(ledger.history, commit)
+      could_hide(ledger, environment, gap.commit, commit) == gap.may_cover(ledger, commit)
     } by {
       arrivals.first_deployment_decides(ledger, environment, arrived.carriers, gap, commit)
     }

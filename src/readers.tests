@@ -84,5 +84,6 @@ test "a project's size counts each kind of its records, and no other project's" 
     resolved_at: none,
   })
 
-  expect count_records(stored, "shop") == 4 and count_records(stored, "sho") == 0
+  stored.pairs.insert(("shop", "x", "y"), ())
+  expect count_records(stored, "shop") == 5 and count_records(stored, "sho") == 0
 }

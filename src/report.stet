@@ -65,6 +65,7 @@ pub fn Report.new(pipeline: Pipeline, period: Period) -> Report {
     invariant misdated == count_below(pipeline, period, :misdated, number)
 
     commit = posted else continue
+    if pipeline.ledger.lineage.is_copy[number] { continue }
     change = Change { number, committed_at: commit.committed_at }
     if not period.has(counted_at(pipeline, change)) { continue }
     match lead_times.of_change(pipeline, change) {
@@ -111,6 +112,7 @@ spec fn outcome_of(ledger: Ledger, commit: Int, date: Moment) -> Outcome {
 
 spec fn is_counted(pipeline: Pipeline, period: Period, outcome: Outcome, commit: Int) -> Bool {
   pipeline.ledger.history.date_of(commit) is some(date)
+    and not pipeline.ledger.is_copy(commit)
     and period.has(arrival_time(pipeline.ledger, pipeline.production, commit) else date)
     and outcome_of(pipeline.ledger, commit, date) == outcome
 }

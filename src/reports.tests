@@ -3,8 +3,9 @@ import ./scene { at }
 import ./worlds { random_world }
 
 test "the report and the failures agree with the model" {
+  has_rework = each(false, true)
   for seed in 0..300 {
-    world = random_world(seed, 50)
+    world = random_world(seed, 50, has_rework)
     pipeline = world.pipeline()
     for (from, to) in [(-100, 100), (seed % 15, seed % 15 + seed % 11)] {
       period = Period(at(from), at(to))
@@ -23,8 +24,9 @@ fn stage_counts(pipeline: Pipeline, from: Moment?, to: Moment?) -> List<Int> {
 
 // The report's other counts are proved to.
 test "each stage's counts add up over two periods that meet" {
+  has_rework = each(false, true)
   for seed in 0..200 {
-    (pipeline, middle) = (random_world(seed, 50).pipeline(), at(seed % 25))
+    (pipeline, middle) = (random_world(seed, 50, has_rework).pipeline(), at(seed % 25))
     (earlier, later) = (stage_counts(pipeline, none, middle), stage_counts(pipeline, middle, none))
     expect stage_counts(pipeline, none, none) == List.filled_by(6, n => earlier[n] + later[n])
   }

@@ -43,6 +43,37 @@ pub fn with_first_release(scene: fn()) {
   })
 }
 
+// A time of day such as "09:00", on the day of `with_first_release`. It's in the minutes of `at`.
+pub fn clock(time: Str) -> Int {
+  day = (Moment.from_seconds(1_772_409_600) - at(0)).seconds() / 60
+  day
+    + (time[..2].to_int() else panic("no hour")) * 60
+    + (time[3..].to_int() else panic("no minute"))
+}
+
+// Runs a scene on `with_shop`'s project, once `d1` has released the commit `a`.
+pub fn with_a_released(scene: fn()) {
+  with_shop(() => {
+    commit("a", [], clock("08:00"))
+    deploy("d1", "a", clock("08:30"))
+    scene()
+  })
+}
+
+// The ids in a list of changes, as in "b c".
+pub fn listed(path: Str) -> Text {
+  reply = get(path)
+  List.filled_by(reply.int_at("changes.size"), n => reply.text_at("changes.{n}.id")).join(" ")
+}
+
+// A change's status and its lead time, as in "live 7200" or "waiting pending".
+pub fn standing(id: Str) -> Text {
+  reply = get("commits/{id}")
+  kind = reply.text_at("lead_time.status")
+  lead_time = if kind == "measured" { reply.json_at("lead_time.seconds") } else { kind }
+  "{reply.text_at("status")} {lead_time}"
+}
+
 pub fn is_refused(reply: Reply, status: Int, code: Str) -> Bool {
   reply.status() == status and reply.text_at("error") == code
 }

@@ -13,17 +13,21 @@ pub data Deployed { id: Text, environment: Text, head: Text, is_success: Bool, a
 pub data Undone { id: Text, deployment: Text, restored: Deployed, at: Int }
 pub data Reported { id: Text, cause: Text?, at: Int, end: Int? }
 
+pub data Copied { commit: Text, original: Text }
+
 // Deployments, rollbacks and incidents go by time, and then by id.
 pub data World {
   commits: List<Made> = [],
   deployments: List<Deployed> = [],
   rollbacks: List<Undone> = [],
   incidents: List<Reported> = [],
+  pairs: List<Copied> = [],
 }
 
 // Makes up a history with branches, merges, several roots, missing commits and many tied times.
 // With an odd seed, some commits are dated before their parents or after they're deployed.
-pub fn random_world(seed: Int, steps: Int) -> World {
+// With `has_rework`, some are copies of others.
+pub fn random_world(seed: Int, steps: Int, has_rework: Bool = false) -> World {
   var rng = random.new(seed), world = World {}, now = 0
   for step in 0..steps {
     now += rng.below(2)
@@ -41,6 +45,7 @@ pub fn random_world(seed: Int, steps: Int) -> World {
     }
   }
 
+  if has_rework { world.add_pairs(edit rng) }
   world.deployments.sort_by(it => (it.at, it.id[..]))
   world.rollbacks.sort_by(it => (it.at, it.id[..]))
   world.incidents.sort_by(it => (it.at, it.id[..]))
@@ -85,7 +90,20 @@ fn World.add_incident(edit self, edit rng: random.Rng, id: Str, now: Int) {
   @incidents.push(Reported { id, cause, at: now, end })
 }
 
+// A pair takes no notice of ancestry or of dates.
+fn World.add_pairs(edit self, edit rng: random.Rng) {
+  var posted = @posted()
+  rng.shuffle(edit posted)
+  for n in 1..posted.size {
+    for _ in 0..[0, 0, 0, 0, 1, 2][rng.below(6)] {
+      @pairs.push_unique(Copied { commit: posted[n].id, original: posted[rng.below(n)].id })
+    }
+  }
+}
+
 pub fn World.posted(self) -> List<Made> { @commits.filter(it => it.is_posted) }
+pub fn World.is_copy(self, id: Str) -> Bool { @pairs.any(it => it.commit == id) }
+pub fn World.changes(self) -> List<Made> { @posted().filter(it => not @is_copy(it.id)) }
 
 pub fn World.with_all_posted(self) -> World {
   World { ..self, commits: @commits.map(commit => Made { ..commit, is_posted: true }) }
@@ -101,6 +119,7 @@ pub fn World.pipeline(self) -> Pipeline {
     state.commits.insert(("shop", commit.id), row)
   }
 
+  for it in @pairs { state.pairs.insert(("shop", it.commit, it.original), ()) }
   for it in @deployments {
     state.deployments.insert(("shop", it.id), Deployment {
       environment: it.environment,
@@ -143,4 +162,13 @@ test "the worlds have each awkward case" {
       it.is_success and it.environment == undone.environment and undone.at < it.at < rollback.at
     })
   }))
+}
+
+test "the worlds with rework have squashes, copies of copies and work that's copied twice" {
+  worlds = List.filled_by(100, seed => random_world(seed, 40, has_rework: true))
+  expect worlds.any(world => Set.of(world.pairs.map<Text>(it => it.commit)).size < world.pairs.size)
+  expect worlds.any(
+    world => Set.of(world.pairs.map<Text>(it => it.original)).size < world.pairs.size
+  )
+  expect worlds.any(world => world.pairs.any(it => world.is_copy(it.original)))
 }

@@ -39,7 +39,7 @@ spec fn is_linked(
     and every at in posted.size..edges.size { edges[at].is_empty() }
 }
 
-spec fn lists_all(order: [u32]) -> Bool {
+pub spec fn lists_all(order: [u32]) -> Bool {
   every position in 0..order.size {
     any listed in order { listed == position }
   }
