@@ -8,6 +8,7 @@ import server/config
 import server/http
 import server/saved_state
 import server/slots
+import ./abandonments
 import ./access
 import ./commits
 import ./copies
@@ -23,6 +24,7 @@ fn add_routes(edit router: http.Router<Text>) {
   projects.add_routes(edit router)
   commits.add_routes(edit router)
   copies.add_routes(edit router)
+  abandonments.add_routes(edit router)
   deployments.add_routes(edit router)
   rollbacks.add_routes(edit router)
   incidents.add_routes(edit router)

@@ -8,7 +8,7 @@ import ./answers
 import ./worlds { World, random_world }
 import ./scene {
   at, builder, commit, commit_json, deploy, get, member, post_commits, post_copies, post_deployment,
-  post_incident, post_rollback, roll_back, with_shop,
+  post_incident, post_marks, post_rollback, roll_back, with_shop,
 }
 
 with scenarios
@@ -148,6 +148,7 @@ fn set_up_team(name: Str) -> Customer {
   commit(second, [first, "{name}-lost"], 1)
   commit("{name}-pick", [first], 2)
   expect post_copies([("{name}-pick", second)]).status() == 200
+  expect post_marks([second], true, 5).status() == 200
   deploy(first, first, 10)
   deploy(second, second, 20)
   expect post_rollback(name, second, first, 30).status() == 201

@@ -101,6 +101,11 @@ pub fn post_copies(pairs: [(Text, Text)]) -> Reply {
   post("copies", "\{\"copies\":[{entries.join(",")}]}")
 }
 
+pub fn post_marks(commits: [Text], is_abandoned: Bool, minutes: Int) -> Reply {
+  body = json.object().put("commits", commits).put("abandoned", is_abandoned)
+  post("abandonments", body.put("at", at(minutes)).finish())
+}
+
 pub fn get(path: Str) -> Reply { member().get("/projects/shop/{path}") }
 
 pub fn post_deployment(

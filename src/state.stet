@@ -12,6 +12,10 @@ pub type RecordKey = (Text, Text)
 // posting it again or in another order leaves the same rows.
 pub type PairKey = (Text, Text, Text)
 
+// A project's name, a commit, a time, and whether it was abandoned or reopened then. A mark is all
+// key too.
+pub type MarkKey = (Text, Text, Moment, Bool)
+
 pub type State {
   pub projects: store.Table<Text, Project> = store.Table(),
   pub commits: store.Table<RecordKey, Commit, store.InMemory, CommitIndexes> = store.Table(),
@@ -20,6 +24,7 @@ pub type State {
   pub rollbacks: store.Table<RecordKey, Rollback> = store.Table(),
   pub incidents: store.Table<RecordKey, Incident> = store.Table(),
   pub pairs: store.Table<PairKey, (), store.InMemory, PairIndexes> = store.Table(),
+  pub marks: store.Table<MarkKey, ()> = store.Table(),
 }
 
 pub State is store.Tables
@@ -68,7 +73,7 @@ pub fn State.named_deployment(self, project: Str, id: Str) -> Deployment {
 
 // What reads rely on, of every row that's stored. Each change is proved to keep it true.
 pub spec fn State.is_valid(self) -> Bool {
-  @rollbacks_fit() and @causes_exist() and @pairs_name_commits()
+  @rollbacks_fit() and @causes_exist() and @pairs_name_commits() and @marks_name_commits()
 }
 
 pub spec fn State.rollbacks_fit(self) -> Bool {
@@ -103,6 +108,12 @@ pub spec fn State.pairs_name_commits(self) -> Bool {
   }
 }
 
+pub spec fn State.marks_name_commits(self) -> Bool {
+  every key: MarkKey {
+    if @marks.row(key) is not none { @commits.row((key.0, key.1)) is not none }
+  }
+}
+
 pub proof fn new_state_is_valid() { claim State {}.is_valid() }
 
 fn is_recent(time: Moment) -> Bool { time >= facts.earliest_time }
@@ -110,7 +121,7 @@ fn is_recent(time: Moment) -> Bool { time >= facts.earliest_time }
 pub State is saved_state.Stored {
   fn rules(before: State, after: State, edit tx: Tx) {
     // A new table won't compile until it's listed here.
-    State { projects, commits, deployments, rollbacks, incidents, pairs } = after
+    State { projects, commits, deployments, rollbacks, incidents, pairs, marks } = after
 
     // Another production would give every change another lead time.
     same_production = projects.all_changes(before.projects, (_, was, now) => {
@@ -124,6 +135,7 @@ pub State is saved_state.Stored {
       and deployments.all_old_rows(before.deployments, _ => false)
       and rollbacks.all_old_rows(before.rollbacks, _ => false)
       and pairs.all_old_rows(before.pairs, _ => false)
+      and marks.all_old_rows(before.marks, _ => false)
     kept_records = tx.keeps_rule("a record is never edited or removed", only_added)
     proved require kept_records
 
@@ -159,6 +171,13 @@ pub State is saved_state.Stored {
 
     copies_itself = cycles.any_through(after, :original, paired)
     tx.guard_rule("no commit is its own copy", not copies_itself, message: cycles.own_copy)
+
+    marks_fit = marks.all_changes(before.marks, ((project, commit, at, _), _, _) => {
+      commits.has((project, commit)) and is_recent(at)
+    })
+
+    kept_marks = tx.keeps_rule("a mark names a commit, and isn't before 2000", marks_fit)
+    proved require kept_marks
 
     rollbacks_fit = rollbacks.all_changes(before.rollbacks, ((project, _), _, saved) => {
       rollback = saved else return true

@@ -26,6 +26,7 @@ fn sample_state() -> State {
 
   for id in ["fix", "pick"] { state.commits.insert(("shop", id), commit_on("a")) }
   state.pairs.insert(("shop", "pick", "fix"), ())
+  state.marks.insert(("shop", "fix", noon, true), ())
 
   // An older build saved these.
   state.deployments.insert(("shop", "old1"), deployment_at(Moment.epoch()))
@@ -84,6 +85,14 @@ test "a pair names two commits of its project, and is never removed" {
 test "no commit is its own copy" {
   expect not is_allowed(state => state.pairs.insert(("shop", "a", "a"), ()))
   expect not is_allowed(state => state.pairs.insert(("shop", "fix", "pick"), ()))
+}
+
+test "a mark names a commit of its project, isn't before 2000, and is never removed" {
+  expect is_allowed(state => state.marks.insert(("shop", "a", year_2000, true), ()))
+  expect not is_allowed(state => state.marks.insert(("shop", "a", year_2000 - 1us, true), ()))
+  expect not is_allowed(state => state.marks.insert(("shop", "zz", noon, true), ()))
+  expect not is_allowed(state => state.marks.insert(("blog", "a", noon, true), ()))
+  expect not is_allowed(state => state.marks.remove(("shop", "fix", noon, true)))
 }
 
 test "a deployment is never edited or removed" {
