@@ -1,6 +1,10 @@
 import json
-import server/scenarios { Reply }
-import ./scene { builder, commit, is_refused, member, post, post_marks, with_first_release }
+import server/scenarios { Reply, kill, start }
+import ./copies { release_a_squash }
+import ./scene {
+  builder, commit, is_refused, member, post, post_marks, with_first_release, clock, deploy, get,
+  listed, post_copies, roll_back, standing, with_a_released,
+}
 
 with scenarios
 
@@ -60,5 +64,88 @@ test "a batch marks up to 1,000 commits, even with the longest ids" {
     commit(id, [], 0)
     expect post_marks(List.filled(1_001, id), true, 10).status() == 400
     expect post_marks(List.filled(1_000, id), true, 10).body == `{"added":1,"already_known":999}`
+  })
+}
+
+fn mark(commits: [Text], is_abandoned: Bool, time: Str) {
+  expect post_marks(commits, is_abandoned, clock(time)).status() == 200
+}
+
+fn all_reads(commits: [Text]) -> List<Text> {
+  lists: List<Text> = ["report", "waiting", "abandoned"]
+  (lists + commits.map<Text>(id => "commits/{id}")).map(path => get(path).body)
+}
+
+test "a closed branch leaves the waiting list, until it's reopened or deployed" {
+  with_a_released(() => {
+    commit("x", ["a"], clock("09:00"))
+    commit("y", ["x"], clock("10:00"))
+    commit("z", ["a"], clock("11:00"))
+    mark(["y"], true, "12:00")
+    expect listed("waiting") == "x z"
+    expect post_marks(["x", "y"], true, clock("12:00")).body == `{"added":1,"already_known":1}`
+    for path in ["report", "report?to=2001-01-01T00:00:00Z"] {
+      expect get(path).json_at("not_live")
+        == `{"waiting":1,"unknown":0,"abandoned":2,`
+          + `"oldest_waiting_since":"2026-03-02T11:00:00.000Z"}`
+    }
+
+    expect listed("abandoned") == "x y" and listed("abandoned?offset=1") == "y"
+    expect listed("abandoned?limit=1") == "x" and get("abandoned?limit=1").int_at("total") == 2
+
+    before = all_reads(["x", "y", "z"])
+    mark(["x"], false, "11:30")
+    expect all_reads(["x", "y", "z"]) == before
+    mark(["x"], false, "12:00")
+    expect listed("waiting") == "x z"
+
+    deploy("d2", "y", clock("14:00"))
+    expect standing("y") == "live 14400" and listed("abandoned") == ""
+    after = all_reads(["x", "y", "z"])
+    kill()
+    start([])
+    expect all_reads(["x", "y", "z"]) == after
+  })
+}
+
+test "a mark changes no read of a copy, or of a change that has been in production" {
+  with_a_released(() => {
+    release_a_squash()
+    roll_back("r1", "d2", "d1", clock("15:00"))
+    commit("pick", ["a"], clock("15:10"))
+    expect post_copies([("pick", "b2")]).status() == 200
+    before = all_reads(["a", "b1", "pick"])
+    mark([each("a", "b1", "pick")], true, "15:30")
+    expect all_reads(["a", "b1", "pick"]) == before
+  })
+}
+
+test "a change isn't abandoned while a missing commit could hide a copy of it" {
+  with_a_released(() => {
+    commit("x", ["g"], clock("09:00"))
+    commit("pick", ["a"], clock("10:00"))
+    deploy("d2", "g", clock("11:00"))
+    expect standing("x") == "waiting pending"
+    expect post_copies([("pick", "x")]).status() == 200
+    expect standing("x") == "unknown unknown"
+    mark(["x"], true, "12:00")
+    expect standing("x") == "unknown unknown" and listed("waiting") == "a x"
+
+    commit("g", ["a"], clock("08:45"))
+    expect standing("x") == "abandoned pending" and listed("waiting") == ""
+  })
+}
+
+test "a change isn't abandoned while a missing commit that was rolled back could hide it" {
+  with_a_released(() => {
+    commit("x", ["a"], clock("09:00"))
+    deploy("d2", "g", clock("11:00"))
+    roll_back("r1", "d2", "d1", clock("11:30"))
+    mark(["x"], true, "12:00")
+    expect standing("x") == "waiting unknown"
+
+    (parent, expected) = each(("a", "abandoned pending"), ("x", "waiting 7200"))
+    commit("g", [parent], clock("10:00"))
+    expect standing("x") == expected
   })
 }

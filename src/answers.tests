@@ -16,7 +16,7 @@ fn moment(minutes: Int?) -> Text { json.encode(minutes.map(it => at(it))) }
 fn oldest_first(world: World) -> List<Made> { world.changes().sorted_by(it => (it.at, it.id[..])) }
 
 fn with_status(world: World, status: Str) -> List<Made> {
-  oldest_first(world).filter(it => model.status(world, "production", it) == status)
+  oldest_first(world).filter(it => model.standing(world, it) == status)
 }
 
 fn missing_ids(world: World) -> List<Text> {
@@ -49,7 +49,7 @@ pub fn change(world: World, commit: Made) -> Text {
     ("id", json.quote(commit.id)),
     ("title", json.quote("")),
     ("committed_at", moment(commit.at)),
-    ("status", json.quote(model.status(world, "production", commit))),
+    ("status", json.quote(model.standing(world, commit))),
     ("was_removed", json.encode(model.was_removed(world, commit))),
     ("live_in", json.encode(live_in)),
     ("lead_time", lead_time(world, commit)),
@@ -75,10 +75,16 @@ fn lead_time(world: World, commit: Made) -> Text {
   ])
 }
 
-pub fn waiting(world: World) -> Text {
-  listed = oldest_first(world).filter(it => model.status(world, "production", it) != "live")
+fn list_of_changes(world: World, listed: [Made]) -> Text {
   object([("total", "{listed.size}"), ("changes", list(listed.map(it => change(world, it))))])
 }
+
+pub fn waiting(world: World) -> Text {
+  listed = oldest_first(world).filter(it => model.standing(world, it) is "waiting" | "unknown")
+  list_of_changes(world, listed)
+}
+
+pub fn abandoned(world: World) -> Text { list_of_changes(world, with_status(world, "abandoned")) }
 
 fn is_first_carrier(world: World, deployment: Deployed, id: Str) -> Bool {
   model.first_known_carrier(world, deployment.environment, id) == deployment
@@ -194,6 +200,7 @@ pub fn report(world: World, from: Int, to: Int) -> Text {
       object([
         ("waiting", "{waiting_now.size}"),
         ("unknown", "{with_status(world, "unknown").size}"),
+        ("abandoned", "{with_status(world, "abandoned").size}"),
         ("oldest_waiting_since", moment(waiting_now.map(it => it.at).min())),
       ]),
     ),

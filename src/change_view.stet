@@ -4,14 +4,13 @@ import time
 import ./history { Change }
 import ./lead_times
 import ./ledger { Ledger }
-import ./pipeline { Pipeline }
-import ./presence { Presence }
+import ./pipeline { Pipeline, Standing }
 
 pub data ChangeView {
   id: Text,
   title: Text,
   committed_at: Moment,
-  status: Presence,     // in production
+  status: Standing,     // in production
   was_removed: Bool?,   // It reached production, and has left again. It's none if that's unknown.
   live_in: List<Text>,  // the environments that are known to be running it
   lead_time: LeadTimeView,
@@ -33,7 +32,7 @@ pub StageWait is Json { writes_null = true }
 pub fn ChangeView.new(pipeline: Pipeline, number: Size) -> ChangeView {
   Pipeline { ledger, stages, production } = pipeline
   commit = ledger.history.commits[number] else panic("a change is a commit that was posted")
-  status = production.presence[number]
+  status = pipeline.standing_of(number)
   var live_in = stages.filter_map<Text>(stage => {
     if stage.presence[number] is :live { stage.name } else { none }
   })

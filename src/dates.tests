@@ -87,7 +87,10 @@ test "records from 1970 that are already stored count as before, and can be post
     expect post_rollback_at("r0", "d00", "d0", unset).status() == 200
     for line in old_replies.lines() {
       (path, reply) = line.cut(' ')
-      expect some(get(path).body[..]) == reply
+
+      // The report has gained a count since then.
+      expected = reply.map(it => it.replace(`"oldest_waiting`, `"abandoned":0,"oldest_waiting`))
+      expect some(get(path).body) == expected
     }
   })
 }

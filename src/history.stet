@@ -195,6 +195,14 @@ pub fn inverse(order: [u32]) -> List<Size> {
 
 pub fn History.number_of(self, id: Str) -> Size? { @numbers.get(id) }
 
+// For an id in a pair or a mark.
+pub fn History.number_of_posted(self, id: Str) -> Size {
+  claim @date_of(result) is not none and @ids[result] == id
+
+  if @number_of(id) is some(number) and @commits[number] is not none { return number }
+  panic("the store refuses a pair or a mark whose commit wasn't posted")
+}
+
 pub fn History.missing_ids(self) -> List<Text> {
   var missing = List<Text>()
   for number, posted in @commits {

@@ -4,6 +4,7 @@ import ./ancestry { is_at_most }
 import ./facts { Commit, Deployment, Incident, Project, Rollback, Status }
 import ./history { Change, History, is_oldest_first }
 import ./lineage { Lineage, Pair }
+import ./marks
 import ./state { State }
 
 // A deployment. `head` is the number of its commit.
@@ -25,11 +26,13 @@ pub type Ledger {
   pub readonly project: Project,
   pub readonly history: History,
   pub readonly lineage: Lineage,
+  pub readonly is_marked: List<Bool>,  // as abandoned, by commit
   pub readonly attempts: List<Attempt>,
   pub readonly reversals: List<Reversal>,
   pub readonly outages: List<Outage>,
 }
   claim @lineage.is_copy.size == @history.commits.size and are_posted(@lineage.pairs, @history)
+  claim @is_marked.size == @history.commits.size
   claim every later in 0..@attempts.size {
     every earlier in 0..later {
       @attempts[earlier].finished_at <= @attempts[later].finished_at
@@ -103,6 +106,7 @@ pub spec fn Ledger.is_loaded_from(self, state: State, name: Str) -> Bool {
   state.projects.row(name) == some(@project)
     and every id: Text { @history.posted_as(id) == state.commits.row((name, id)) }
     and has_pairs(@lineage.pairs, @history, state, name)
+    and every commit, id in @history.ids { @is_marked[commit] == marks.is_marked(state, name, id) }
     and has_deployments(@attempts, @history, state, name)
     and has_rollbacks(@reversals, @attempts, state, name)
     and has_incidents(@outages, @attempts, state, name)
@@ -210,11 +214,12 @@ pub fn Ledger.new(state: State, name: Str) -> Ledger {
   project = state.project(name)
   history = load_history(state, name)
   lineage = Lineage(history.commits.size, load_pairs(state, name, history))
+  is_marked = marks.load(state, name, history)
   attempts = load_attempts(state, name, history)
   positions = positions_by_id(attempts)
   reversals = load_reversals(state, name, attempts, positions)
   outages = load_outages(state, name, attempts, positions)
-  Ledger { project, history, lineage, attempts, reversals, outages }
+  Ledger { project, history, lineage, is_marked, attempts, reversals, outages }
 }
 
 fn load_history(state: State, name: Str) -> History {
@@ -247,19 +252,12 @@ fn load_pairs(state: State, name: Str, history: History) -> List<Pair> {
   for row in state.pairs.all().under(name) {
     (_, commit, original) = row.key()
     pairs.push(Pair {
-      commit: posted_number(history, commit),
-      original: posted_number(history, original),
+      commit: history.number_of_posted(commit),
+      original: history.number_of_posted(original),
     })
   }
 
   pairs
-}
-
-fn posted_number(history: History, id: Str) -> Size {
-  claim history.date_of(result) is not none and history.ids[result] == id
-
-  if history.number_of(id) is some(number) and history.commits[number] is not none { return number }
-  panic("the store refuses a pair whose commit wasn't posted")
 }
 
 fn load_attempts(state: State, name: Str, history: History) -> List<Attempt> {

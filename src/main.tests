@@ -13,7 +13,14 @@ import ./scene {
 
 with scenarios
 
-// Posts a world's commits and deployments in this order, and then the records that name them.
+// An order for `post_world` that has each record once.
+fn order_of(world: World) -> List<Int> {
+  count = world.commits.size + world.deployments.size + world.pairs.size + world.marks.size
+  List.filled_by<Int>(count, position => position)
+}
+
+// Posts a world's commits and deployments in this order, then its pairs and marks in this order,
+// and then the other records.
 fn post_world(world: World, order: [Int]) {
   stages = `{"stages":["test","staging"],"production":"production"}`
   expect builder().put("/projects/shop", stages).status() == 200
@@ -21,17 +28,20 @@ fn post_world(world: World, order: [Int]) {
     if world.commits.get(position) is some(it) {
       if it.is_posted { commit(it.id, it.parents, it.at) }
     } else {
-      it = world.deployments[position - world.commits.size]
+      it = world.deployments.get(position - world.commits.size) else continue
       status = if it.is_success { "succeeded" } else { "failed" }
       expect post_deployment(it.id, it.head, it.at, it.environment, status).status() is 200 | 201
     }
   }
 
-  // The pairs follow the order of their commits.
   for position in order {
-    id = world.commits.get(position)?.id else continue
-    pairs = world.pairs.filter(it => it.commit == id).map<(Text, Text)>(it => (id, it.original))
-    if not pairs.is_empty() { expect post_copies(pairs).status() == 200 }
+    if world.pairs.get(position) is some(it) {
+      expect post_copies([(it.commit, it.original)]).status() == 200
+    }
+
+    if world.marks.get(position) is some(it) {
+      expect post_marks([it.commit], it.is_abandoned, it.at).status() == 200
+    }
   }
 
   for it in world.rollbacks { roll_back(it.id, it.deployment, it.restored.id, it.at) }
@@ -41,7 +51,9 @@ fn post_world(world: World, order: [Int]) {
 }
 
 fn all_that_is_shown(world: World) -> List<Text> {
-  lists: List<Text> = ["report", "waiting", "failures", "deployments", "missing-commits"]
+  lists: List<Text> = [
+    "report", "waiting", "abandoned", "failures", "deployments", "missing-commits",
+  ]
   paths = lists
     + world.posted().map<Text>(it => "commits/{it.id}")
     + world.deployments.map<Text>(it => "deployments/{it.id}")
@@ -56,7 +68,7 @@ fn all_that_is_shown(world: World) -> List<Text> {
 test "records that come shuffled and twice give the same answers, even after a power loss" {
   seed = each(0..6)
   world = random_world(seed, 25, has_rework: each(false, true))
-  in_order = List.filled_by<Int>(world.commits.size + world.deployments.size, position => position)
+  in_order = order_of(world)
   var expected = List<Text>(), shuffled = in_order + in_order, rng = random.new(seed)
   rng.shuffle(edit shuffled)
   with_shop(() => {
@@ -102,6 +114,15 @@ test "two batches of pairs can't make a cycle between them" {
   })
 }
 
+test "when marks with the same time race, the one that reopens wins" {
+  with_shop(() => {
+    commit("a", [], 0)
+    replies = simulate(only: [], () => tasks.map_index(3, n => post_marks(["a"], n > 0, 10)))
+    expect replies.sum(reply => reply.int_at("added")) == 2
+    expect get("commits/a").text_at("status") == "waiting"
+  })
+}
+
 test "an incident's cause and its end can be posted at the same time" {
   with_shop(() => {
     deploy("d1", "a", 0)
@@ -117,7 +138,7 @@ test "an incident's cause and its end can be posted at the same time" {
 test "each of a crowd of readers gets what a lone one does" {
   world = random_world(1, 10)
   with_shop(() => {
-    post_world(world, List.filled_by<Int>(world.commits.size + world.deployments.size, n => n))
+    post_world(world, order_of(world))
     expected = all_that_is_shown(world)
     expect tasks.map_index(12, _ => all_that_is_shown(world)).all(shown => shown == expected)
   })
@@ -138,6 +159,26 @@ test "whatever fails, what was acknowledged is kept, and a retry counts nothing 
     report = get("report")
     expect report.int_at("lead_time.measured.count") == 1 and report.int_at("releases.total") == 1
     expect report.int_at("not_live.waiting") == 1
+  })
+}
+
+test "whatever fails, a batch of pairs or of marks is kept whole or not at all" {
+  with_shop(() => {
+    for id in ["a", "b", "m"] { commit(id, [], 0) }
+    squash: List<(Text, Text)> = [("m", "a"), ("m", "b")]
+    (pairs, marks) = simulate(() => {
+      tasks.all(() => post_copies(squash), () => post_marks(["a", "b"], true, 10))
+    })
+
+    for (first, again) in [
+      (pairs, post_copies(squash)),
+      (marks, post_marks(["a", "b"], true, 10)),
+    ] {
+      added = again.int_at("added")
+      expect added == 0 or (added == 2 and first.end is not :status(200))
+    }
+
+    expect get("abandoned").int_at("total") == 2 and get("waiting").int_at("total") == 0
   })
 }
 
@@ -169,8 +210,9 @@ test "no sequence of requests breaks a rule or gets a 500" (seed: request_search
 test "each read's JSON is what the model says" {
   world = random_world(each(0..8), 50, has_rework: each(false, true))
   with_shop(() => {
-    post_world(world, List.filled_by<Int>(world.commits.size + world.deployments.size, n => n))
+    post_world(world, order_of(world))
     expect get("waiting").body == answers.waiting(world)
+    expect get("abandoned").body == answers.abandoned(world)
     expect get("missing-commits").body == answers.missing_commits(world)
     for it in world.posted() {
       expect get("commits/{it.id}").body == answers.of_commit(world, it)

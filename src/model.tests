@@ -88,6 +88,21 @@ pub fn lead_time_status(world: World, commit: Made) -> Text {
   if live_at < commit.at { "misdated" } else { "measured" }
 }
 
+pub fn is_marked(world: World, commit: Made) -> Bool {
+  own = world.marks.filter(it => it.commit == commit.id)
+  latest = own.filter(it => own.all(other => other.at <= it.at))
+  not latest.is_empty() and latest.all(it => it.is_abandoned)
+}
+
+// The status that a reader is shown.
+pub fn standing(world: World, commit: Made) -> Text {
+  if is_marked(world, commit) and lead_time_status(world, commit) == "pending" {
+    return "abandoned"
+  }
+
+  status(world, "production", commit)
+}
+
 // Returns a measured change's wait for each environment, or none if an arrival is unknown.
 pub fn waits(world: World, commit: Made) -> List<Int?>? {
   if environments.any(it => delivery(world, it, commit) == "unknown") { return none }

@@ -1,6 +1,8 @@
 // Where each of a project's changes has been, and where it is now.
-import ./arrivals { Arrivals }
+import json { Json }
+import ./arrivals { Arrivals, may_have_come_unseen }
 import ./history { Change, is_oldest_first }
+import ./lead_times { is_delivered }
 import ./ledger { Ledger }
 import ./presence { Presence, is_live, marks_live, marks_unknown }
 
@@ -46,16 +48,46 @@ pub fn Pipeline.new(take ledger: Ledger) -> Pipeline {
   Pipeline { ledger, stages, production }
 }
 
-// The changes that production isn't known to be running, oldest first.
+// It's marked as abandoned, and its lead time is pending.
+pub spec fn is_abandoned(ledger: Ledger, commit: Int) -> Bool {
+  0 <= commit < ledger.is_marked.size
+    and ledger.is_marked[commit]
+    and not is_delivered(ledger, commit)
+    and not may_have_come_unseen(ledger, ledger.project.production, commit)
+}
+
+// A change's presence in production, unless it's abandoned.
+pub type Standing = live | waiting | unknown | abandoned
+pub Standing is Json
+
+pub fn Pipeline.standing_of(self, commit: Size) -> Standing {
+  claim (result is :abandoned) == is_abandoned(@ledger, commit)
+  claim result is :abandoned or match @production.presence[commit] {
+    :live => result is :live
+    :waiting => result is :waiting
+    :unknown => result is :unknown
+  }
+
+  if @ledger.is_marked[commit] and @production.arrivals.of(commit) is :not_yet { return :abandoned }
+  match @production.presence[commit] {
+    :live => :live
+    :waiting => :waiting
+    :unknown => :unknown
+  }
+}
+
+// The changes that production isn't known to be running and that aren't abandoned, oldest first.
 pub fn Pipeline.waiting_list(self) -> List<Change> {
-  // Nothing that's live is listed, and no other change is left out.
+  // Nothing that's live or abandoned is listed, and no other change is left out.
   claim every change in result {
     not is_live(@ledger, @ledger.project.production, change.number)
+      and not is_abandoned(@ledger, change.number)
   }
 
   claim every commit in 0..@ledger.history.commits.size {
     not @ledger.is_change(commit)
       or is_live(@ledger, @ledger.project.production, commit)
+      or is_abandoned(@ledger, commit)
       or any change in result { change.number == commit }
   }
 
@@ -67,5 +99,19 @@ pub fn Pipeline.waiting_list(self) -> List<Change> {
   claim result.all_distinct(change => change.number)
   claim is_oldest_first(result)
 
-  @ledger.changes_where(commit => @production.presence[commit] is not :live)
+  @ledger.changes_where(commit => @standing_of(commit) is :waiting | :unknown)
+}
+
+// The abandoned changes, oldest first.
+pub fn Pipeline.abandoned_list(self) -> List<Change> {
+  claim every commit in 0..@ledger.history.commits.size {
+    (any change in result { change.number == commit })
+      == (@ledger.is_change(commit) and is_abandoned(@ledger, commit))
+  }
+
+  claim every change in result { @ledger.history.has_change(change) }
+  claim result.all_distinct(change => change.number)
+  claim is_oldest_first(result)
+
+  @ledger.changes_where(commit => @standing_of(commit) is :abandoned)
 }

@@ -33,7 +33,7 @@ test "deliveries and the waiting list agree with the model" {
       }
     }
 
-    not_live = changes.filter(commit => model.status(world, "production", commit) != "live")
+    not_live = changes.filter(commit => model.standing(world, commit) is "waiting" | "unknown")
     expect pipeline.waiting_list().map<Text>(it => pipeline.ledger.history.ids[it.number])
       == not_live.sorted_by(it => (it.at, it.id[..])).map<Text>(it => it.id)
   }

@@ -1,11 +1,9 @@
 // Which commits an environment is running now.
-import json { Json }
 import ./arrivals { Arrivals }
 import ./gaps { could_hide }
 import ./ledger { Ledger }
 
 pub type Presence = live | waiting | unknown
-pub Presence is Json
 
 // No deployment succeeded there after that time, and no rollback was made.
 pub spec fn is_quiet_after(ledger: Ledger, environment: Str, time: Moment) -> Bool {

@@ -48,6 +48,7 @@ pub fn with_ledger<T: Copy + Owned>(
 fn count_records(state: State, project: Str) -> Int {
   state.commits.count_under(project)
     + state.pairs.count_under(project)
+    + state.marks.count_under(project)
     + state.deployments.count_under(project)
     + state.rollbacks.count_under(project)
     + state.incidents.count_under(project)

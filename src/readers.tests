@@ -85,5 +85,6 @@ test "a project's size counts each kind of its records, and no other project's" 
   })
 
   stored.pairs.insert(("shop", "x", "y"), ())
-  expect count_records(stored, "shop") == 5 and count_records(stored, "sho") == 0
+  stored.marks.insert(("shop", "x", time, true), ())
+  expect count_records(stored, "shop") == 6 and count_records(stored, "sho") == 0
 }

@@ -33,7 +33,7 @@ pub data Stage { environment: Text, wait: Summary, skipped: Size }
 pub data Recovery { recovered: Summary, ongoing: Size }
 
 // This is as things stand, whatever the period.
-pub data NotLive { waiting: Size, unknown: Size, oldest_waiting_since: Moment? }
+pub data NotLive { waiting: Size, unknown: Size, abandoned: Size, oldest_waiting_since: Moment? }
 pub NotLive is Json { writes_null = true }
 
 pub fn Report.new(pipeline: Pipeline, period: Period) -> Report {
@@ -56,6 +56,7 @@ pub fn Report.new(pipeline: Pipeline, period: Period) -> Report {
   claim result.releases.are_counted(pipeline.ledger, period)
   claim result.recovery.counts(failures.of_project(pipeline.ledger), period)
   claim result.not_live.waiting + result.not_live.unknown == pipeline.waiting_list().size
+  claim result.not_live.abandoned == pipeline.abandoned_list().size
 
   var lengths = List<Duration>(), splits = List<List<Duration?>>(), unknown = 0, misdated = 0
   for number, posted in pipeline.ledger.history.commits {
@@ -228,6 +229,7 @@ fn not_live(pipeline: Pipeline) -> NotLive {
   NotLive {
     waiting: waiting.size,
     unknown: listed.size - waiting.size,
+    abandoned: pipeline.abandoned_list().size,
     oldest_waiting_since: waiting.first()?.committed_at,
   }
 }

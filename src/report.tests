@@ -86,7 +86,7 @@ test "what's unknown is counted apart, and stays out of the figures" {
 
     deploy("d3", "lost", 40)
     expect get("report").json_at("not_live")
-      == "\{\"waiting\":2,\"unknown\":2,\"oldest_waiting_since\":\"{at(20)}\"}"
+      == "\{\"waiting\":2,\"unknown\":2,\"abandoned\":0,\"oldest_waiting_since\":\"{at(20)}\"}"
   })
 }
 

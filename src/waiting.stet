@@ -1,25 +1,47 @@
-// The route that lists the changes that customers don't have.
+// The routes that list the changes that customers don't have.
 import json { Json }
 import server/http { Request, SignedIn }
 import server/verbs { Verbs }
 import ./change_view { ChangeView }
+import ./history { Change }
 import ./paging { OffsetPage }
 import ./pipeline { Pipeline }
 import ./readers
 
 pub fn add_routes(edit router: http.Router<Text>) {
   router.with(readers.route_options, group => {
-    group.read("GET /projects/:project/waiting", list)
+    group.read("GET /projects/:project/waiting", list_waiting)
+    group.read("GET /projects/:project/abandoned", list_abandoned)
   })
 }
 
-data WaitingList is Json { total: Size, changes: List<ChangeView> }
+data ChangeList is Json { total: Size, changes: List<ChangeView> }
 
-fn list(_: SignedIn<Text>, request: Request, project: Str, wanted: OffsetPage) -> WaitingList {
+fn ChangeList.new(pipeline: Pipeline, changes: [Change], wanted: OffsetPage) -> ChangeList {
+  page = paging.page(changes, wanted.offset, wanted.limit)
+  ChangeList { total: changes.size, changes: page.map(it => ChangeView(pipeline, it.number)) }
+}
+
+fn list_waiting(
+  _: SignedIn<Text>,
+  request: Request,
+  project: Str,
+  wanted: OffsetPage,
+) -> ChangeList {
   readers.with_ledger(request, project, ledger => {
     pipeline = Pipeline(ledger)
-    changes = pipeline.waiting_list()
-    page = paging.page(changes, wanted.offset, wanted.limit)
-    WaitingList { total: changes.size, changes: page.map(it => ChangeView(pipeline, it.number)) }
+    ChangeList(pipeline, pipeline.waiting_list(), wanted)
+  })
+}
+
+fn list_abandoned(
+  _: SignedIn<Text>,
+  request: Request,
+  project: Str,
+  wanted: OffsetPage,
+) -> ChangeList {
+  readers.with_ledger(request, project, ledger => {
+    pipeline = Pipeline(ledger)
+    ChangeList(pipeline, pipeline.abandoned_list(), wanted)
   })
 }

@@ -14,6 +14,7 @@ pub data Undone { id: Text, deployment: Text, restored: Deployed, at: Int }
 pub data Reported { id: Text, cause: Text?, at: Int, end: Int? }
 
 pub data Copied { commit: Text, original: Text }
+pub data Marked { commit: Text, is_abandoned: Bool, at: Int }
 
 // Deployments, rollbacks and incidents go by time, and then by id.
 pub data World {
@@ -22,11 +23,12 @@ pub data World {
   rollbacks: List<Undone> = [],
   incidents: List<Reported> = [],
   pairs: List<Copied> = [],
+  marks: List<Marked> = [],
 }
 
 // Makes up a history with branches, merges, several roots, missing commits and many tied times.
 // With an odd seed, some commits are dated before their parents or after they're deployed.
-// With `has_rework`, some are copies of others.
+// With `has_rework`, some are copies of others, and some are marked as abandoned or reopened.
 pub fn random_world(seed: Int, steps: Int, has_rework: Bool = false) -> World {
   var rng = random.new(seed), world = World {}, now = 0
   for step in 0..steps {
@@ -45,7 +47,11 @@ pub fn random_world(seed: Int, steps: Int, has_rework: Bool = false) -> World {
     }
   }
 
-  if has_rework { world.add_pairs(edit rng) }
+  if has_rework {
+    world.add_pairs(edit rng)
+    world.add_marks(edit rng)
+  }
+
   world.deployments.sort_by(it => (it.at, it.id[..]))
   world.rollbacks.sort_by(it => (it.at, it.id[..]))
   world.incidents.sort_by(it => (it.at, it.id[..]))
@@ -101,6 +107,19 @@ fn World.add_pairs(edit self, edit rng: random.Rng) {
   }
 }
 
+// A commit's marks often tie.
+fn World.add_marks(edit self, edit rng: random.Rng) {
+  for commit in @posted() {
+    for _ in 0..rng.below(4) {
+      @marks.push_unique(Marked {
+        commit: commit.id,
+        is_abandoned: rng.below(3) > 0,
+        at: rng.below(3),
+      })
+    }
+  }
+}
+
 pub fn World.posted(self) -> List<Made> { @commits.filter(it => it.is_posted) }
 pub fn World.is_copy(self, id: Str) -> Bool { @pairs.any(it => it.commit == id) }
 pub fn World.changes(self) -> List<Made> { @posted().filter(it => not @is_copy(it.id)) }
@@ -120,6 +139,10 @@ pub fn World.pipeline(self) -> Pipeline {
   }
 
   for it in @pairs { state.pairs.insert(("shop", it.commit, it.original), ()) }
+  for it in @marks {
+    state.marks.insert(("shop", it.commit, at(it.at), it.is_abandoned), ())
+  }
+
   for it in @deployments {
     state.deployments.insert(("shop", it.id), Deployment {
       environment: it.environment,
