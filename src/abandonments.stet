@@ -2,10 +2,11 @@
 import error
 import json { Json }
 import server/http { Request, Response, Staff }
+import server/store
 import server/verbs { Verbs }
 import ./commits { Receipt }
 import ./facts { Id }
-import ./state { database }
+import ./state { database, MarkKey }
 
 pub fn add_routes(edit router: http.Router<Text>) {
   router.with(http.Options { max_body: 2_000_000 }, group => {
@@ -21,17 +22,32 @@ fn add(caller: Staff<Text>, request: Request, project: Str, batch: Batch) -> Res
     _ = state.project(project)
     facts.check_not_too_long_ago(batch.at)
     facts.check_has_happened(batch.at, tx.now)
-    var added = 0
-    for position, id in batch.commits {
-      if not state.commits.has((project, id)) {
-        fail error.new(422, "commits[{position}] hasn't been posted", code: "unknown_commit")
-      }
-
-      if state.marks.has((project, id, batch.at, batch.abandoned)) { continue }
-      state.marks.insert((project, id, batch.at, batch.abandoned), ())
-      added += 1
+    if batch.commits.find_where(id => not state.commits.has((project, id))) is some(position) {
+      fail error.new(422, "commits[{position}] hasn't been posted", code: "unknown_commit")
     }
 
+    added = save(edit state.marks, project, batch)
     http.json_of(200, Receipt { added, already_known: batch.commits.size - added })
   })
+}
+
+// Returns how many of the marks are new.
+fn save(edit marks: store.Table<MarkKey, ()>, project: Str, batch: Batch) -> Int {
+  claim every key: MarkKey {
+    marks.row(key) == (old marks).row(key)
+      or ((old marks).row(key) is none
+        and key.0 == project
+        and batch.commits.has(key.1)
+        and key.2 == batch.at)
+  }
+
+  var added = 0
+  for id in batch.commits {
+    mark: MarkKey = (project, id, batch.at, batch.abandoned)
+    if marks.has(mark) { continue }
+    marks.insert(mark, ())
+    added += 1
+  }
+
+  added
 }

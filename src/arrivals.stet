@@ -97,6 +97,7 @@ pub spec fn are_first_carriers(ledger: Ledger, environment: Str, carriers: [Size
 // Returns, for each commit, the first deployment that's known to have carried it there.
 fn first_carriers(ledger: Ledger, environment: Str) -> List<Size?> {
   claim are_first_carriers(ledger, environment, result)
+  claim ledger.lineage.puts_originals_first(result)
 
   heads = ledger.attempts.map<Size?>(attempt => {
     if attempt.succeeded_in(environment) { attempt.head } else { none }

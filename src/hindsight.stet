@@ -5,15 +5,17 @@ part proofs/hindsight
 
 import ./arrivals { carries, is_absent_before, may_have_come_unseen }
 import ./contents { is_first_to_carry, is_fully_known, is_known_to_introduce }
-import ./gaps { could_hide }
+import ./gaps { could_be_over, could_hide }
 import ./history { Change, History }
-import ./lead_times { Delivery, arrival_time, arrival_times, of_change, waits_of }
-import ./ledger { Attempt, Ledger, has_deployments, has_rollbacks }
-import ./pipeline { Environment, Pipeline }
+import ./lead_times { Delivery, arrival_time, arrival_times, is_delivered, of_change, waits_of }
+import ./ledger { Attempt, Ledger, has_deployments, has_pairs, has_rollbacks, restores_successes }
+import ./marks
+import ./pipeline { Environment, Pipeline, is_abandoned }
 import ./presence { is_live, may_be_live_unseen, running }
-import ./state { State }
+import ./state { MarkKey, PairKey, State }
 
-// `later` has all of `earlier`'s commits and any others, and the same deployments and rollbacks.
+// `later` has all of `earlier`'s commits and any others, and the same deployments, rollbacks, pairs
+// and marks.
 pub spec fn is_filled_in(earlier: Ledger, later: Ledger) -> Bool {
   later.project == earlier.project
     and keeps_commits(earlier.history, later.history)
@@ -23,11 +25,29 @@ pub spec fn is_filled_in(earlier: Ledger, later: Ledger) -> Bool {
     }
     and later.reversals == earlier.reversals
     and restores_successes(earlier)
+    and keeps_pairs(earlier, later)
+    and keeps_pairs(later, earlier)
+    and have_same_marks(earlier, later)
 }
 
 pub spec fn keeps_commits(earlier: History, later: History) -> Bool {
   every id in earlier.ids {
     if earlier.posted_as(id) is some(commit) { later.posted_as(id) == some(commit) }
+  }
+}
+
+pub spec fn keeps_pairs(a: Ledger, b: Ledger) -> Bool {
+  every pair in a.lineage.pairs {
+    any other in b.lineage.pairs {
+      b.history.ids[other.commit] == a.history.ids[pair.commit]
+        and b.history.ids[other.original] == a.history.ids[pair.original]
+    }
+  }
+}
+
+pub spec fn have_same_marks(a: Ledger, b: Ledger) -> Bool {
+  every commit, id in a.history.ids {
+    if b.history.number_of(id) is some(other) { b.is_marked.get(other) == a.is_marked.get(commit) }
   }
 }
 
@@ -38,15 +58,6 @@ pub spec fn is_same_deployment(a: Attempt, in_a: History, b: Attempt, in_b: Hist
     and a.head < in_a.ids.size
     and b.head < in_b.ids.size
     and in_a.ids[a.head] == in_b.ids[b.head]
-}
-
-// This is one of the store's rules.
-pub spec fn restores_successes(ledger: Ledger) -> Bool {
-  every reversal in ledger.reversals {
-    ledger.attempts.get(reversal.restored) is some(restored)
-      and restored.status is :succeeded
-      and restored.environment == reversal.environment
-  }
 }
 
 // That's just what posting commits does to what a read loads.
@@ -66,17 +77,40 @@ pub proof fn posting_commits_fills_in(
       and after.rollbacks.row((name, id)) == before.rollbacks.row((name, id))
   }
 
+  require every key: PairKey { after.pairs.row(key) == before.pairs.row(key) }
+  require every key: MarkKey { after.marks.row(key) == before.marks.row(key) }
+
   claim is_filled_in(earlier, later)
 
   deployments_line_up(before, earlier, after, later, name)
   rollbacks_line_up(before, earlier, after, later, name)
+  pairs_line_up(before, earlier, after, later, name)
+  pairs_line_up(after, later, before, earlier, name)
+  marks_line_up(before, earlier, after, later, name)
 }
 
-// The one thing that's trusted: a change isn't dated after a deployment that carried it there.
+// The one thing that's trusted: neither a change nor a copy of it is dated after a deployment that
+// carried that very commit there.
 pub spec fn is_well_dated(ledger: Ledger, environment: Str, commit: Int) -> Bool {
-  ledger.history.date_of(commit) is some(date) and every attempt in ledger.attempts {
-    if carries(ledger, attempt, environment, commit) { date <= attempt.finished_at }
+  every holder in 0..ledger.history.commits.size {
+    if ledger.lineage.holds(holder, commit) { has_possible_date(ledger, environment, holder) }
   }
+}
+
+pub spec fn has_possible_date(ledger: Ledger, environment: Str, commit: Int) -> Bool {
+  ledger.history.date_of(commit) is some(date) and every attempt in ledger.attempts {
+    if carries_itself(ledger, attempt, environment, commit) { date <= attempt.finished_at }
+  }
+}
+
+// Like `carries`, but a copy doesn't count.
+pub spec fn carries_itself(
+  ledger: Ledger,
+  attempt: Attempt,
+  environment: Str,
+  commit: Int,
+) -> Bool {
+  attempt.succeeded_in(environment) and ledger.history.ancestry.contains(attempt.head, commit)
 }
 
 // The two are one commit, which was already posted in `earlier`.
@@ -151,6 +185,19 @@ pub proof fn status_stays(earlier: Pipeline, was: Change, later: Pipeline, now: 
   presence_stays(earlier.ledger, later.ledger, earlier.production.name, was.number)
 }
 
+// A mark is ignored while the lead time is unknown, so only then can it come to count.
+pub proof fn abandonment_stays(earlier: Ledger, was: Change, later: Ledger, now: Change) {
+  require is_filled_in(earlier, later), is_same_change(earlier, was, later, now)
+  require is_well_dated(later, later.project.production, now.number)
+
+  claim may_have_come_unseen(earlier, earlier.project.production, was.number)
+    or is_abandoned(earlier, was.number) == is_abandoned(later, now.number)
+  claim if is_delivered(earlier, was.number) { not is_abandoned(later, now.number) }
+
+  arrival_stays(earlier, later, later.project.production, was.number)
+  deliveries_stay(earlier, later, later.project.production, was.number)
+}
+
 // What a deployment is said to have introduced, it did.
 pub proof fn introduced_stays(
   earlier: Ledger,
@@ -167,6 +214,7 @@ pub proof fn introduced_stays(
     is_known_to_introduce(later, position, now.number)
   }
 
+  copies_stay(earlier, later, was.number)
   arrival_stays(earlier, later, later.attempts[position].environment, was.number)
   deliveries_stay(earlier, later, later.attempts[position].environment, was.number)
 }
@@ -179,21 +227,19 @@ pub proof fn nothing_more_was_introduced(
   commit: Size,
 ) {
   require is_filled_in(earlier, later), is_fully_known(earlier, position)
-  require is_first_to_carry(later, position, commit)
+  require is_first_to_carry(later, position, commit), not later.is_copy(commit)
 
   claim any listed in 0..earlier.history.ids.size {
     is_known_to_introduce(earlier, position, listed)
       and later.history.number_of(earlier.history.ids[listed]) == some(commit)
   }
 
-  attempt = earlier.attempts[position]
-  new_ancestors_were_hidden(earlier.history, later.history, attempt.head, commit)
-  prove every last in 0..earlier.history.commits.size {
-    if earlier.history.ancestry.contains(attempt.head, last)
-        and leads_to(earlier.history, later.history, last, commit) {
-      is_first_to_carry(earlier, position, last)
+  prove every found in 0..later.history.commits.size {
+    if later.lineage.holds(found, commit)
+        and later.history.ancestry.contains(later.attempts[position].head, found) {
+      was_introduced(earlier, later, position, commit)
     }
   } by {
-    hidden_came_along(earlier, later, attempt.environment, last, commit)
+    holder_was_known(earlier, later, position, found, commit)
   }
 }

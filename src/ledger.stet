@@ -60,6 +60,9 @@ pub spec fn Ledger.is_change(self, commit: Int) -> Bool {
 
 // Whether, by the ancestry that was posted, `head` contains a commit or any copy of it.
 pub spec fn Ledger.contains(self, head: Int, commit: Int) -> Bool {
+  // A missing commit has no copies.
+  claim if @history.is_missing(commit) { result == @history.ancestry.contains(head, commit) }
+
   any holder in 0..@history.commits.size {
     @lineage.holds(holder, commit) and @history.ancestry.contains(head, holder)
   }
@@ -67,7 +70,7 @@ pub spec fn Ledger.contains(self, head: Int, commit: Int) -> Bool {
 
 // Returns, for each commit, the position of the first of `heads` that contains it or a copy of it.
 pub fn Ledger.first_containing(self, heads: [Size?]) -> List<Size?> {
-  claim result.size == @history.commits.size
+  claim result.size == @history.commits.size and @lineage.puts_originals_first(result)
   claim every commit in 0..result.size {
     if result[commit] is some(at) {
       at < heads.size and heads[at] is some(head) and @contains(head, commit)
@@ -101,6 +104,21 @@ pub fn Ledger.changes_where(self, is_wanted: fn(Size) -> Bool) -> List<Change> {
   @history.posted_where(number => not @lineage.is_copy[number] and is_wanted(number))
 }
 
+// This is one of the store's rules.
+pub spec fn restores_successes(ledger: Ledger) -> Bool {
+  every reversal in ledger.reversals {
+    ledger.attempts.get(reversal.restored) is some(restored)
+      and restored.status is :succeeded
+      and restored.environment == reversal.environment
+  }
+}
+
+pub proof fn rollbacks_restore_successes(ledger: Ledger, state: State, name: Str) {
+  require state.is_valid(), ledger.is_loaded_from(state, name)
+
+  claim restores_successes(ledger)
+}
+
 // The ledger has each of the project's stored records once, as it was posted, and nothing else.
 pub spec fn Ledger.is_loaded_from(self, state: State, name: Str) -> Bool {
   state.projects.row(name) == some(@project)
@@ -113,18 +131,29 @@ pub spec fn Ledger.is_loaded_from(self, state: State, name: Str) -> Bool {
 }
 
 pub spec fn has_pairs(pairs: [Pair], history: History, state: State, name: Str) -> Bool {
+  are_stored(pairs, history, state, name) and every commit: Text {
+    every original: Text {
+      state.pairs.row((name, commit, original)) is none
+        or lists_pair(pairs, history, commit, original)
+    }
+  }
+}
+
+pub spec fn are_stored(pairs: [Pair], history: History, state: State, name: Str) -> Bool {
   every pair in pairs {
     pair.commit < history.ids.size
       and pair.original < history.ids.size
       and state.pairs.row((name, history.ids[pair.commit], history.ids[pair.original])) is not none
   }
-    and every commit: Text {
-      every original: Text {
-        state.pairs.row((name, commit, original)) is none or any pair in pairs {
-          history.ids[pair.commit] == commit and history.ids[pair.original] == original
-        }
-      }
-    }
+}
+
+pub spec fn lists_pair(pairs: [Pair], history: History, commit: Str, original: Str) -> Bool {
+  any pair in pairs {
+    history.ids.get(pair.commit) is some(id)
+      and id == commit
+      and history.ids.get(pair.original) is some(other)
+      and other == original
+  }
 }
 
 pub spec fn has_deployments(
@@ -250,6 +279,15 @@ fn load_pairs(state: State, name: Str, history: History) -> List<Pair> {
 
   var pairs = List<Pair>()
   for row in state.pairs.all().under(name) {
+    invariant are_posted(pairs, history) and are_stored(pairs, history, state, name)
+    invariant every commit: Text {
+      every original: Text {
+        state.pairs.row((name, commit, original)) is none
+          or _rest.rows_left().has((name, commit, original))
+          or lists_pair(pairs, history, commit, original)
+      }
+    }
+
     (_, commit, original) = row.key()
     pairs.push(Pair {
       commit: history.number_of_posted(commit),

@@ -32,6 +32,12 @@ pub type Lineage {
 pub spec fn Lineage.holds(self, holder: Int, commit: Int) -> Bool {
   decreases if 0 <= commit < @ranks.size { max(@ranks.size - @ranks[commit], 0) } else { 0 }
 
+  claim if result { 0 <= holder < @ranks.size }
+  claim if result and holder != commit {
+    (any pair in @pairs { pair.commit == holder })
+      and any pair in @pairs { pair.original == commit }
+  }
+
   if not 0 <= commit < @ranks.size { return false }
   holder == commit or any pair in @pairs { pair.original == commit and @holds(holder, pair.commit) }
 }
@@ -83,6 +89,8 @@ pub fn Lineage.least_of_holders(self, take positions: List<Size?>) -> List<Size?
     }
   }
 
+  claim @puts_originals_first(result)
+
   for done, pair in @pairs {
     // A commit's copies all come before it, so its own entry is final when it's passed on.
     invariant positions.size == @ranks.size and @are_from_holders(old positions, positions)
@@ -107,6 +115,17 @@ pub fn Lineage.least_of_holders(self, take positions: List<Size?>) -> List<Size?
   positions
 }
 
+// No commit's position is after that of a copy.
+pub spec fn Lineage.puts_originals_first(self, positions: [Size?]) -> Bool {
+  every commit in 0..positions.size {
+    every holder in 0..positions.size {
+      if @holds(holder, commit) and positions[holder] is some(at) {
+        is_at_most(positions[commit], at)
+      }
+    }
+  }
+}
+
 pub spec fn Lineage.are_from_holders(self, own: [Size?], least: [Size?]) -> Bool {
   every commit in 0..least.size {
     if least[commit] is some(at) {
@@ -122,7 +141,7 @@ spec fn are_no_greater(least: [Size?], own: [Size?]) -> Bool {
 }
 
 // In each of the first `count` pairs, the original's position is at most the copy's.
-pub spec fn Lineage.is_passed_on(self, positions: [Size?], count: Int) -> Bool {
+spec fn Lineage.is_passed_on(self, positions: [Size?], count: Int) -> Bool {
   positions.size == @ranks.size and every done, pair in @pairs {
     if done < count and positions[pair.commit] is some(at) {
       is_at_most(positions[pair.original], at)
@@ -144,19 +163,5 @@ proof fn Lineage.reaches_originals(self, positions: [Size?], holder: Size, commi
     }
   } by {
     @reaches_originals(positions, holder, pair.commit)
-  }
-}
-
-pub proof fn Lineage.is_transitive(self, holder: Int, middle: Int, commit: Int) {
-  decreases if 0 <= commit < @ranks.size { max(@ranks.size - @ranks[commit], 0) } else { 0 }
-
-  claim if @holds(holder, middle) and @holds(middle, commit) { @holds(holder, commit) }
-
-  prove every pair in @pairs {
-    if pair.original == commit and @holds(holder, middle) and @holds(middle, pair.commit) {
-      @holds(holder, pair.commit)
-    }
-  } by {
-    @is_transitive(holder, middle, pair.commit)
   }
 }

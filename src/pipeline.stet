@@ -3,8 +3,8 @@ import json { Json }
 import ./arrivals { Arrivals, may_have_come_unseen }
 import ./history { Change, is_oldest_first }
 import ./lead_times { is_delivered }
-import ./ledger { Ledger }
-import ./presence { Presence, is_live, marks_live, marks_unknown }
+import ./ledger { Ledger, restores_successes }
+import ./presence { Presence, is_live, marks_live, marks_unknown, may_be_live_unseen }
 
 // `presence` is by commit.
 pub data Environment { name: Text, arrivals: Arrivals, presence: List<Presence> }
@@ -114,4 +114,31 @@ pub fn Pipeline.abandoned_list(self) -> List<Change> {
   claim is_oldest_first(result)
 
   @ledger.changes_where(commit => @standing_of(commit) is :abandoned)
+}
+
+// Every posted commit is exactly one of live, on the waiting list, abandoned or a copy.
+pub proof fn no_work_is_lost(pipeline: Pipeline, commit: Size) {
+  require restores_successes(pipeline.ledger), pipeline.ledger.history.date_of(commit) is not none
+
+  claim if pipeline.waiting_list() returns waiting
+      and pipeline.abandoned_list() returns abandoned
+      and pipeline.standing_of(commit) returns standing {
+    Int(pipeline.ledger.lineage.is_copy[commit])
+        + Int(not pipeline.ledger.lineage.is_copy[commit] and standing is :live)
+        + Int(any change in waiting { change.number == commit })
+        + Int(any change in abandoned { change.number == commit })
+      == 1
+  }
+
+  customers_never_had_it(pipeline.ledger, commit)
+}
+
+// Production isn't running an abandoned change, even under a missing commit.
+pub proof fn customers_never_had_it(ledger: Ledger, commit: Size) {
+  require restores_successes(ledger)
+
+  claim if is_abandoned(ledger, commit) {
+    not is_live(ledger, ledger.project.production, commit)
+      and not may_be_live_unseen(ledger, ledger.project.production, commit)
+  }
 }

@@ -79,12 +79,12 @@ proof fn new_ancestors_were_hidden(earlier: History, later: History, head: Int, 
   }
 }
 
-proof fn deliveries_stay(earlier: Ledger, later: Ledger, environment: Str, commit: Int) {
+proof fn own_deliveries_stay(earlier: Ledger, later: Ledger, environment: Str, commit: Int) {
   require is_filled_in(earlier, later)
 
   claim every position, attempt in earlier.attempts {
-    if carries(earlier, attempt, environment, commit) {
-      carries(
+    if carries_itself(earlier, attempt, environment, commit) {
+      carries_itself(
         later,
         later.attempts[position],
         environment,
@@ -101,11 +101,11 @@ proof fn hidden_came_along(earlier: Ledger, later: Ledger, environment: Str, gap
   require is_filled_in(earlier, later), leads_to(earlier.history, later.history, gap, found)
 
   claim every position, attempt in earlier.attempts {
-    if carries(earlier, attempt, environment, gap) {
-      carries(later, later.attempts[position], environment, found)
+    if carries_itself(earlier, attempt, environment, gap) {
+      carries_itself(later, later.attempts[position], environment, found)
     }
   } by {
-    deliveries_stay(earlier, later, environment, gap)
+    own_deliveries_stay(earlier, later, environment, gap)
     later.history.ancestry.is_transitive(
       later.attempts[position].head,
       twin(earlier.history, later.history, gap),
@@ -114,15 +114,16 @@ proof fn hidden_came_along(earlier: Ledger, later: Ledger, environment: Str, gap
   }
 }
 
-// A deployment has a missing commit that could hide this one.
-spec fn may_carry(ledger: Ledger, environment: Str, position: Int, commit: Int) -> Bool {
+// A deployment has a missing commit that could be over this very one.
+spec fn may_carry_itself(ledger: Ledger, environment: Str, position: Int, commit: Int) -> Bool {
   ledger.attempts.get(position) is some(attempt) and any gap in 0..ledger.history.commits.size {
-    carries(ledger, attempt, environment, gap) and could_hide(ledger, environment, gap, commit)
+    carries_itself(ledger, attempt, environment, gap)
+      and could_be_over(ledger, environment, gap, commit)
   }
 }
 
-// A deployment only turns out to have carried a change if that was known to be possible.
-proof fn no_surprise_delivery(
+// A deployment only turns out to have carried a commit if that was known to be possible.
+proof fn no_surprise_ancestor(
   earlier: Ledger,
   later: Ledger,
   environment: Str,
@@ -131,16 +132,16 @@ proof fn no_surprise_delivery(
 ) {
   require is_filled_in(earlier, later), 0 <= position < earlier.attempts.size
   require earlier.history.date_of(commit) is not none
-  require is_well_dated(later, environment, twin(earlier.history, later.history, commit))
+  require has_possible_date(later, environment, twin(earlier.history, later.history, commit))
 
-  claim if carries(
+  claim if carries_itself(
     later,
     later.attempts[position],
     environment,
     twin(earlier.history, later.history, commit),
   ) {
-    carries(earlier, earlier.attempts[position], environment, commit)
-      or may_carry(earlier, environment, position, commit)
+    carries_itself(earlier, earlier.attempts[position], environment, commit)
+      or may_carry_itself(earlier, environment, position, commit)
   }
 
   (before, after) = (earlier.history, later.history)
@@ -149,8 +150,9 @@ proof fn no_surprise_delivery(
   prove later.attempts[position].head == twin(before, after, attempt.head)
   new_ancestors_were_hidden(before, after, attempt.head, found)
   prove every last in 0..before.commits.size {
-    if carries(earlier, attempt, environment, last) and leads_to(before, after, last, found) {
-      last == commit or could_hide(earlier, environment, last, commit)
+    if carries_itself(earlier, attempt, environment, last)
+        and leads_to(before, after, last, found) {
+      last == commit or could_be_over(earlier, environment, last, commit)
     }
   } by {
     hidden_came_along(earlier, later, environment, last, found)
@@ -163,6 +165,176 @@ proof fn no_surprise_delivery(
 }
 
 // Posting commits never casts new doubt on a deployment.
+proof fn no_new_own_doubt(
+  earlier: Ledger,
+  later: Ledger,
+  environment: Str,
+  position: Int,
+  commit: Int,
+) {
+  require is_filled_in(earlier, later), 0 <= position < earlier.attempts.size
+  require earlier.history.date_of(commit) is not none
+
+  claim if may_carry_itself(
+    later,
+    environment,
+    position,
+    twin(earlier.history, later.history, commit),
+  ) {
+    may_carry_itself(earlier, environment, position, commit)
+  }
+
+  (before, after) = (earlier.history, later.history)
+  (attempt, change) = (earlier.attempts[position], twin(before, after, commit))
+  prove later.attempts[position].head == twin(before, after, attempt.head)
+  prove every gap in 0..after.commits.size {
+    if carries_itself(later, later.attempts[position], environment, gap)
+        and could_be_over(later, environment, gap, change) {
+      may_carry_itself(earlier, environment, position, commit)
+    }
+  } by {
+    new_ancestors_were_hidden(before, after, attempt.head, gap)
+    prove every last in 0..before.commits.size {
+      if carries_itself(earlier, attempt, environment, last)
+          and leads_to(before, after, last, gap) {
+        could_be_over(earlier, environment, last, commit)
+      }
+    } by {
+      hidden_came_along(earlier, later, environment, last, gap)
+      ancestors_stay(before, after, commit, last)
+      after.ancestry.is_transitive(change, twin(before, after, last), gap)
+    }
+  }
+}
+
+// The lemmas above are about one commit. Those below carry them over to a change and its copies.
+proof fn holders_stay(a: Ledger, b: Ledger, holder: Int, commit: Int) {
+  require keeps_pairs(a, b), 0 <= commit < a.lineage.ranks.size
+  decreases max(a.lineage.ranks.size - a.lineage.ranks[commit], 0)
+
+  claim if a.lineage.holds(holder, commit)
+      and (holder != commit or twin(a.history, b.history, commit) >= 0) {
+    b.lineage.holds(twin(a.history, b.history, holder), twin(a.history, b.history, commit))
+  }
+
+  prove every pair in a.lineage.pairs {
+    if pair.original == commit and a.lineage.holds(holder, pair.commit) {
+      b.lineage.holds(twin(a.history, b.history, holder), twin(a.history, b.history, commit))
+    }
+  } by {
+    holders_stay(a, b, holder, pair.commit)
+  }
+}
+
+proof fn has_same_holders(earlier: Ledger, later: Ledger, commit: Int) {
+  require keeps_commits(earlier.history, later.history)
+  require keeps_pairs(earlier, later), keeps_pairs(later, earlier)
+  require earlier.history.date_of(commit) is not none
+
+  spec change = twin(earlier.history, later.history, commit)
+  claim every holder in 0..earlier.history.commits.size {
+    if earlier.lineage.holds(holder, commit) {
+      earlier.history.date_of(holder) is not none
+        and later.lineage.holds(twin(earlier.history, later.history, holder), change)
+    }
+  } by {
+    parents_stay(earlier.history, later.history, commit)
+    holders_stay(earlier, later, holder, commit)
+  }
+
+  claim every found in 0..later.history.commits.size {
+    if later.lineage.holds(found, change) {
+      any holder in 0..earlier.history.commits.size {
+        earlier.lineage.holds(holder, commit)
+          and twin(earlier.history, later.history, holder) == found
+      }
+    }
+  } by {
+    parents_stay(earlier.history, later.history, commit)
+    holders_stay(later, earlier, found, change)
+  }
+}
+
+proof fn copies_stay(earlier: Ledger, later: Ledger, commit: Int) {
+  require keeps_pairs(earlier, later), keeps_pairs(later, earlier)
+  require twin(earlier.history, later.history, commit) >= 0
+
+  claim earlier.is_copy(commit) == later.is_copy(twin(earlier.history, later.history, commit))
+}
+
+proof fn deliveries_stay(earlier: Ledger, later: Ledger, environment: Str, commit: Int) {
+  require is_filled_in(earlier, later), earlier.history.date_of(commit) is not none
+
+  spec change = twin(earlier.history, later.history, commit)
+  claim every position, attempt in earlier.attempts {
+    if carries(earlier, attempt, environment, commit) {
+      carries(later, later.attempts[position], environment, change)
+    }
+  }
+
+  has_same_holders(earlier, later, commit)
+  prove every holder in 0..earlier.history.commits.size {
+    every position, attempt in earlier.attempts {
+      if earlier.lineage.holds(holder, commit)
+          and carries_itself(earlier, attempt, environment, holder) {
+        carries(later, later.attempts[position], environment, change)
+      }
+    }
+  } by {
+    own_deliveries_stay(earlier, later, environment, holder)
+  }
+}
+
+// A deployment has a missing commit that could hide this one.
+spec fn may_carry(ledger: Ledger, environment: Str, position: Int, commit: Int) -> Bool {
+  ledger.attempts.get(position) is some(attempt) and any gap in 0..ledger.history.commits.size {
+    carries(ledger, attempt, environment, gap) and could_hide(ledger, environment, gap, commit)
+  }
+}
+
+proof fn may_carry_a_holder(ledger: Ledger, environment: Str, position: Int, commit: Int) {
+  claim may_carry(ledger, environment, position, commit)
+    == any holder in 0..ledger.history.commits.size {
+      ledger.lineage.holds(holder, commit)
+        and may_carry_itself(ledger, environment, position, holder)
+    }
+}
+
+proof fn no_surprise_delivery(
+  earlier: Ledger,
+  later: Ledger,
+  environment: Str,
+  position: Int,
+  commit: Int,
+) {
+  require is_filled_in(earlier, later), 0 <= position < earlier.attempts.size
+  require earlier.history.date_of(commit) is not none
+  require is_well_dated(later, environment, twin(earlier.history, later.history, commit))
+
+  spec change = twin(earlier.history, later.history, commit)
+  claim if carries(later, later.attempts[position], environment, change) {
+    carries(earlier, earlier.attempts[position], environment, commit)
+      or may_carry(earlier, environment, position, commit)
+  }
+
+  has_same_holders(earlier, later, commit)
+  may_carry_a_holder(earlier, environment, position, commit)
+  prove every holder in 0..earlier.history.commits.size {
+    if earlier.lineage.holds(holder, commit)
+        and carries_itself(
+          later,
+          later.attempts[position],
+          environment,
+          twin(earlier.history, later.history, holder),
+        ) {
+      carries_itself(earlier, earlier.attempts[position], environment, holder)
+        or may_carry_itself(earlier, environment, position, holder)
+    }
+  } by {
+    no_surprise_ancestor(earlier, later, environment, position, holder)
+  }
+}
+
 proof fn no_new_doubt(
   earlier: Ledger,
   later: Ledger,
@@ -173,30 +345,73 @@ proof fn no_new_doubt(
   require is_filled_in(earlier, later), 0 <= position < earlier.attempts.size
   require earlier.history.date_of(commit) is not none
 
-  claim if may_carry(later, environment, position, twin(earlier.history, later.history, commit)) {
+  spec change = twin(earlier.history, later.history, commit)
+  claim if may_carry(later, environment, position, change) {
     may_carry(earlier, environment, position, commit)
   }
 
-  (before, after) = (earlier.history, later.history)
-  (attempt, change) = (earlier.attempts[position], twin(before, after, commit))
-  prove later.attempts[position].head == twin(before, after, attempt.head)
-  prove every gap in 0..after.commits.size {
-    if carries(later, later.attempts[position], environment, gap)
-        and could_hide(later, environment, gap, change) {
-      may_carry(earlier, environment, position, commit)
+  has_same_holders(earlier, later, commit)
+  may_carry_a_holder(earlier, environment, position, commit)
+  may_carry_a_holder(later, environment, position, change)
+  prove every holder in 0..earlier.history.commits.size {
+    if earlier.lineage.holds(holder, commit)
+        and may_carry_itself(
+          later,
+          environment,
+          position,
+          twin(earlier.history, later.history, holder),
+        ) {
+      may_carry_itself(earlier, environment, position, holder)
     }
   } by {
-    new_ancestors_were_hidden(before, after, attempt.head, gap)
-    prove every last in 0..before.commits.size {
-      if carries(earlier, attempt, environment, last) and leads_to(before, after, last, gap) {
-        could_hide(earlier, environment, last, commit)
-      }
-    } by {
-      hidden_came_along(earlier, later, environment, last, gap)
-      ancestors_stay(before, after, commit, last)
-      after.ancestry.is_transitive(change, twin(before, after, last), gap)
-    }
+    no_new_own_doubt(earlier, later, environment, position, holder)
   }
+}
+
+// `commit` is a number in the later history.
+spec fn was_introduced(earlier: Ledger, later: Ledger, position: Int, commit: Int) -> Bool {
+  any listed in 0..earlier.history.ids.size {
+    is_known_to_introduce(earlier, position, listed)
+      and twin(earlier.history, later.history, listed) == commit
+  }
+}
+
+// A missing commit over `found` would have been new in this deployment, which had none.
+proof fn holder_was_known(
+  earlier: Ledger,
+  later: Ledger,
+  position: Size,
+  found: Size,
+  commit: Size,
+) {
+  require is_filled_in(earlier, later), is_fully_known(earlier, position)
+  require is_first_to_carry(later, position, commit), not later.is_copy(commit)
+  require later.lineage.holds(found, commit)
+  require later.history.ancestry.contains(later.attempts[position].head, found)
+
+  claim was_introduced(earlier, later, position, commit)
+
+  (before, after, attempt) = (earlier.history, later.history, earlier.attempts[position])
+  prove later.attempts[position].head == twin(before, after, attempt.head)
+  new_ancestors_were_hidden(before, after, attempt.head, found)
+  prove every last in 0..before.commits.size {
+    if before.ancestry.contains(attempt.head, last) and leads_to(before, after, last, found) {
+      not before.is_missing(last)
+    }
+  } by {
+    hidden_came_along(earlier, later, attempt.environment, last, found)
+    prove if before.is_missing(last) { is_first_to_carry(earlier, position, last) }
+  }
+
+  holder = twin(after, before, found)
+  listed = twin(after, before, commit)
+  prove before.date_of(holder) is not none and before.ancestry.contains(attempt.head, holder)
+  holders_stay(later, earlier, found, commit)
+  prove earlier.lineage.holds(holder, listed) and before.date_of(listed) is not none
+  prove twin(before, after, listed) == commit
+  deliveries_stay(earlier, later, attempt.environment, listed)
+  copies_stay(earlier, later, listed)
+  prove is_first_to_carry(earlier, position, listed)
 }
 
 proof fn arrival_stays(earlier: Ledger, later: Ledger, environment: Str, commit: Int) {
@@ -323,4 +538,23 @@ proof fn rollbacks_line_up(before: State, earlier: Ledger, after: State, later: 
   now = later.reversals.map(it => (it.finished_at, it.id))
 
   same_members_sorted(was, now, (a, b) => is_sooner(a, b))
+}
+
+proof fn pairs_line_up(before: State, a: Ledger, after: State, b: Ledger, name: Str) {
+  require has_pairs(a.lineage.pairs, a.history, before, name)
+  require has_pairs(b.lineage.pairs, b.history, after, name)
+  require every key: PairKey { after.pairs.row(key) == before.pairs.row(key) }
+
+  claim keeps_pairs(a, b)
+}
+
+proof fn marks_line_up(before: State, earlier: Ledger, after: State, later: Ledger, name: Str) {
+  require earlier.is_loaded_from(before, name), later.is_loaded_from(after, name)
+  require every key: MarkKey { after.marks.row(key) == before.marks.row(key) }
+
+  claim have_same_marks(earlier, later)
+
+  prove every id: Text {
+    marks.is_marked(before, name, id) == marks.is_marked(after, name, id)
+  }
 }
