@@ -3,7 +3,7 @@ import ./answers
 import ./change_view { ChangeView }
 import ./contents { Contents }
 import ./model
-import ./worlds { Made, random_world }
+import ./worlds { Made, World, random_world }
 
 // Returns a commit's delivery and its status, in the model's words.
 fn answers_of(pipeline: Pipeline, environment: Environment, commit: Made) -> (Text, Text) {
@@ -77,4 +77,44 @@ test "an answer that isn't unknown stays the same when the missing commits are p
   }
 
   expect known > 1_000 and unknown > 1_000
+}
+
+fn view(pipeline: Pipeline, commit: Made) -> ChangeView {
+  ChangeView(pipeline, pipeline.ledger.history.number_of(commit.id) else panic("it was posted"))
+}
+
+// These two don't use the model either.
+test "no deployment after a change's first moves its lead time" {
+  var count = 0
+  for seed in 0..300 {
+    world = random_world(seed, 60, has_rework: true)
+    earlier = world.deployments[..world.deployments.size / 2]
+    before = World { ..world, deployments: earlier, rollbacks: [], incidents: [] }.pipeline()
+    after = world.pipeline()
+    for commit in world.changes() {
+      :measured(was) = view(before, commit).lead_time else continue
+      :measured(now) = view(after, commit).lead_time else panic("a lead time was taken back")
+      expect now.deployment == was.deployment and now.seconds == was.seconds
+      count += 1
+    }
+  }
+
+  expect count > 300
+}
+
+test "a change that's abandoned was never in production, whatever the missing commits hold" {
+  var count = 0
+  for seed in 0..600 by 2 {  // With an even seed, no commit is misdated.
+    world = random_world(seed, 60, has_rework: true)
+    shown = world.pipeline()
+    truth = World { ..world.with_all_posted(), marks: [] }.pipeline()
+    for commit in world.changes() {
+      if view(shown, commit).status is not :abandoned { continue }
+      real = view(truth, commit)
+      expect real.status is :waiting and real.lead_time is :pending and real.was_removed == false
+      count += 1
+    }
+  }
+
+  expect count > 100
 }

@@ -12,7 +12,7 @@ pub fn connect() -> web.Client {
   web.Client { site: web.site(url), auth: web.bearer_from_secret(run.token, url), timeout: 3m }
 }
 
-fn release(api: web.Client, project: Str, id: Str, commit: Int) {
+pub fn release(api: web.Client, project: Str, id: Str, commit: Int) {
   body = json.object().put("id", id).put("environment", "production").put("commit", commit.hex(40))
   deployment = body.put("status", "succeeded").put("finished_at", minute(commit + 1)).finish()
   reply = api.post("/projects/{project}/deployments", :bytes("application/json", deployment.bytes))
