@@ -46,15 +46,19 @@ own. A build token may read and write, and a team token may read. The server lis
 |-|-|
 | `PUT` | `production`, which names that environment, and the `stages` before it, in order |
 | `POST /commits` | `commits`: up to 1,000 in 2 MB, each with `id`, `parents`, `committed_at` and optionally `title` |
+| `POST /copies` | `copies`: up to 1,000 pairs, each with a `commit` and an `original` whose work it carries |
+| `POST /abandonments` | `commits`: up to 1,000 ids, with `abandoned` (true, or false for a reopened branch) and the time `at` |
 | `POST /deployments` | `id`, `environment`, `commit`, `status` (`succeeded` or `failed`) and `finished_at` |
 | `POST /rollbacks` | `id`, the `deployment` at fault, the earlier one that it `restores`, and `finished_at` |
 | `POST /incidents` | `id` and `started_at`. Give the `deployment` that caused it and `resolved_at` now, or in a later post |
 
 Records may come late and in any order, except that a rollback or an incident has to follow the
-deployments that it names. It's safe to post a record again. One that contradicts what's known gets
-409, and one that's impossible gets 422.
+deployments that it names. A pair or a mark has to follow its commits, or it gets 422
+`unknown_commit`. It's safe to post a record again. One that contradicts what's known gets 409, and
+one that's impossible gets 422. A batch is saved whole or not at all, and its reply counts what was
+`added` and `already_known`.
 
-A new deployment, rollback or incident with a time before `2000-01-01T00:00:00Z` gets 422
+A new deployment, rollback, incident or mark with a time before `2000-01-01T00:00:00Z` gets 422
 `too_long_ago`. A wrong date after that can't be detected, unless it's in the future, and no record
 can be corrected. A commit may have any date.
 
@@ -64,18 +68,19 @@ tell them apart, down to a microsecond.
 | Anyone with a token reads | For |
 |-|-|
 | `GET /report` | Lead time, the wait for each stage, the share of releases that failed, recovery time, and how much isn't live |
-| `GET /waiting` | The changes that aren't live, oldest first. Each is `waiting` or `unknown`, and `was_removed` says whether it had been live, or is null if a missing commit leaves that open |
-| `GET /commits/ID` | One change: where it's known to be live, its lead time, and its wait for each stage |
+| `GET /waiting` | The changes that aren't live or abandoned, oldest first. Each is `waiting` or `unknown`, and `was_removed` says whether it had been live, or is null if a missing commit leaves that open |
+| `GET /abandoned` | The abandoned changes, in the same form and order |
+| `GET /commits/ID` | One change: where it's known to be live, its lead time, and its wait for each stage. A copy has just `id`, `title`, `committed_at`, the `status` `copy`, and `copy_of`, its direct originals in order of id |
 | `GET /deployments` | The deployments, newest first |
 | `GET /deployments/ID` | The changes that it `introduced` to its environment. If `ancestry` is `unknown`, there may be more: see `possibly_introduced` and `missing_commits` |
 | `GET /failures` | Incidents and failed releases, oldest first, with their recovery times |
 | `GET /missing-commits` | The commits that a parent or a deployment names, but nobody has posted |
 
 The report and the failures take `from` (included) and `to` (not included). The waiting list, the
-failures and the missing commits take `offset` and `limit` (100, or up to 1,000). The deployments
-take `limit`, and a page's `next` as `cursor`, which still works after further deployments and a
-restart. An empty cursor gives the first page. One that no page of the project's list could have
-given gets 400 `bad_cursor`.
+abandoned changes, the failures and the missing commits take `offset` and `limit` (100, or up to
+1,000). The deployments take `limit`, and a page's `next` as `cursor`, which still works after
+further deployments and a restart. An empty cursor gives the first page. One that no page of the
+project's list could have given gets 400 `bad_cursor`.
 
 A lead time is `measured`, `pending` (never in production), `unknown` (a missing commit may have
 carried it), or `misdated` (the commit is dated after its deployment). Only measured ones go into
@@ -83,16 +88,39 @@ the figures. The report's `lead_time.releases_unknown` counts the period's relea
 is `unknown`. Unless it's 0, the period may have delivered more than its figures cover. NOTES.md has
 the finer rules.
 
+## Squashes, cherry-picks and closed branches
+
+    ci $shop/copies --json '{"copies": [
+      {"commit": "squash", "original": "b1"}, {"commit": "squash", "original": "b2"}]}'
+    ci $shop/abandonments --json '{"commits": ["x1", "x2"], "abandoned": true,
+      "at": "2026-11-03T12:00:00Z"}'
+
+A commit with an original is a copy, and no longer a change. Deploying it delivers its originals, and
+theirs, but not their ancestors. So give a squash a pair for each commit of its branch. A lead time
+still starts at the original's own date. A pair that would make a commit a copy of itself gets 409
+`cycle`.
+
+**A wrong pair can't be undone.** Pairs are never edited or deleted, so its commit stays out of the
+figures for good, and its original counts as delivered wherever that commit goes.
+
+A mark is for just the commits that it names, and not their ancestors. Marks aren't edited or deleted
+either, but a commit's latest one decides, and false wins a tie. A marked change is `abandoned` only
+while its lead time is `pending`. It then leaves the waiting list, and the report counts it in
+`not_live.abandoned`, whatever the period. One that has or may have reached production reads as if
+it had no mark, and so does a copy.
+
 ## Size, time and memory
 
-Projects of up to two million commits are supported. Every read but the lists of projects and of
-deployments works through the project's whole history. That takes about 0.3 s for 100,000 commits,
-2 to 4 s for a million and 4 to 8 s for two million. Posting an old missing commit holds up other
-writes for about 4 s per million commits after it.
+Projects of up to two million commits are supported, counting copies. Every read but the lists of
+projects and of deployments works through the project's whole history. That takes about 0.3 s for
+100,000 commits, 2 to 4 s for a million and 4 to 8 s for two million. Each million pairs or marks
+adds 1 to 2 s. Posting an old missing commit holds up other writes for about 4 s per million commits
+after it. So does giving an original to a commit that's been copied, per million pairs that lead to
+it or that it has already.
 
 Those reads take turns, in one of three queues. Writes wait in none of them.
 
-| The project's commits, deployments, rollbacks and incidents | Reads at once | Readers, with those waiting |
+| The project's commits, pairs, marks, deployments, rollbacks and incidents | Reads at once | Readers, with those waiting |
 |-|-|-|
 | Up to 10,000 | 4 | 1,000 |
 | Up to 200,000 | 2 | 200 |
@@ -104,18 +132,22 @@ read starts at once.
 So however many people read, the reads hold at most the largest project and 440,000 other records.
 With 40-character ids and 60-byte titles, a commit takes about 0.8 KB in a read, and 0.3 KB in the
 store. **With a million such commits the server stays within 2 GB, and with two million within 3 GB.**
-With 1,000-byte titles and 20 stages, those are 3.5 KB and 1.3 KB, so two million need 12 GB, and 10
-to 16 s for a read. A single read that needs over 8 GiB gets 507.
+That leaves room for a million pairs and a million marks. **Each further million pairs adds 0.4 GB,
+and each further million marks 0.2 GB.** With 1,000-byte titles and 20 stages, a commit takes 3.5 KB
+and 1.3 KB, so two million need 12 GB, and 10 to 16 s for a read. A project whose read needs over
+8 GiB isn't supported, whatever its number of commits, and gets 507.
 
 ## What's proved, and what's tested
 
 The proofs are about reads that return an answer, and take the store's word for how its tables
-work. "Contains" means by the ancestry that was posted.
+work. "Contains" means by the ancestry that was posted, and covers a change or any copy of it.
 
 ### Proved
 
 - **Loading.** A read works from each of its project's stored commits, deployments, rollbacks and
   incidents, once each and with the parents, times and references that were stored, and no others.
+  It has just the pairs that were stored. A commit is marked just if some mark abandons it, and none
+  reopens it at that time or later.
 - **Lead times.** One that's measured runs from the commit to the first successful production
   deployment that contains it, and is never negative. It's `unknown` just if a missing commit could
   have carried it sooner, by the rule in NOTES.md. Otherwise it's `misdated` just if it's dated after
@@ -123,52 +155,63 @@ work. "Contains" means by the ancestry that was posted.
   missing, none is `unknown`.
 - **Stages.** A lead time is split unless its arrival at a stage is unknown. Each stage gets the wait
   that NOTES.md gives it, none is negative, and they add up to the lead time.
-- **The waiting list** has each posted commit that isn't in what production is running, once and
-  oldest first, and nothing else. Production is running its latest success, or what a rollback at
+- **The waiting list** has each change that isn't abandoned or in what production is running, once
+  and oldest first, and nothing else. Production is running its latest success, or what a rollback at
   that time or later restored: the latest, and of several the one that goes furthest back. A change
-  is `unknown` just if a missing commit in what's running could hide it.
+  is `unknown` just if a missing commit in what's running could hide it or a copy.
+- **Abandoned work.** A change is `abandoned` just if it's marked, no production deployment has
+  carried it, and no missing commit could have. Their list has each once, oldest first, and nothing
+  else, and the report counts them.
+- **No work gets lost.** Every posted commit is exactly one of live, on the waiting list, abandoned
+  or a copy.
 - **A deployment's `introduced`** has just the changes that it's known to have been the first to
   bring to its environment, each once.
 - **No guesses.** When more commits are posted, a lead time, its split, a status and `was_removed`
   each stay the same unless they were unknown. A change stays `introduced`, and a deployment whose
-  `ancestry` was `known` introduced nothing else. The exception is a change that's dated after a
-  deployment which turns out to have carried it (NOTES.md).
-- **The report** counts each measured, unknown or misdated change once, in its own period. A release
-  counts once among those that failed, just if it didn't succeed, was rolled back or caused an
-  incident. It's in `releases_unknown` just if its `ancestry` is `unknown`. The counts of lead times,
-  releases and recoveries for two periods that meet add up to those for the whole.
-- **The stored records.** No route edits or removes a commit, a deployment or a rollback, drops
-  what's known of an incident, or changes a project's production. An incident's cause is a release
-  of its project. A rollback is no earlier than the deployment that it undoes, and restores another
-  success in that environment that's no later than that one. No route adds a deployment, a rollback
-  or an incident that's dated before 2000.
+  `ancestry` was `known` introduced nothing else. There are two exceptions (NOTES.md). One is a
+  change or a copy that's dated after a deployment which turns out to have carried it. The other is
+  that a marked change whose lead time was unknown may go from `waiting` to `abandoned`.
+- **The report** counts each measured, unknown or misdated change once, in its own period, and no
+  copy. A release counts once among those that failed, just if it didn't succeed, was rolled back or
+  caused an incident. It's in `releases_unknown` just if its `ancestry` is `unknown`. The counts of
+  lead times, releases and recoveries for two periods that meet add up to those for the whole.
+- **The stored records.** No route edits or removes a commit, a pair, a mark, a deployment or a
+  rollback, drops what's known of an incident, or changes a project's production. A pair or a mark
+  names commits of its project. An incident's cause is a release of its project. A rollback is no
+  earlier than the deployment that it undoes, and restores another success in that environment
+  that's no later than that one. No route adds a deployment, a rollback, an incident or a mark that's
+  dated before 2000.
 - **Access.** Each route but `GET /healthz` asks for a token, and each that writes asks for a staff
   role. That just the build tokens have that role is only tested.
 
 ### Checked as it runs
 
-- Every change to the store is checked for a cycle among the commits, and refused if it makes one.
-  That check is proved to miss no cycle through the commits that it's given. That it's given each
-  new commit, and refuses nothing else, is only tested.
+- Every change to the store is checked for a cycle among the parents, and for one among the pairs,
+  and refused if it makes one. That check is proved to miss no cycle through the commits that it's
+  given. That it's given each commit that's new or has a new original, and refuses nothing else, is
+  only tested.
 - That each commit is numbered after its parents is checked on every read that uses them.
 
 ### Only tested
 
 These are compared with a plain model on made-up histories, which have missing and wrongly dated
-commits, ties, rollbacks of old deployments and incidents:
+commits, copies, marks, ties, rollbacks of old deployments and incidents:
 
 - Putting the proved answers into each reply, and writing it as JSON.
 - Finding the failures and their recovery times.
 - The report's medians, percentiles, maximums and share, how a stage's changes divide between
   waited and skipped, and how `not_live` divides between waiting and unknown.
-- `possibly_introduced`, the lists of missing commits, `live_in`, and when `was_removed` is true.
+- `possibly_introduced`, the lists of missing commits, `live_in`, `copy_of`, and when `was_removed`
+  is true.
 - Which of two deployments with the same time an environment is running.
 
 Other tests cover that a route stores what was posted and accepts a valid record, which token gets
 which role, paging and cursors, late and repeated records, races, crashes and disk faults. They
-also cover the reply `too_long_ago`, that readers take turns, and the bound on memory.
+also cover that the order of pairs and marks changes no answer, the reply `too_long_ago`, that readers
+take turns, and the bound on memory.
 
-Two tests are too slow for `stet test --scripts`. After `stet build`, run them by hand:
+Three tests are too slow for `stet test --scripts`. After `stet build`, run them by hand:
 
     PROGRAM=$PWD/tmp/main DATA=$(mktemp -d) URL=http://127.0.0.1:8080 stet run slow/old_gap.stet
     PROGRAM=$PWD/tmp/main DATA=$(mktemp -d) URL=http://127.0.0.1:8080 stet run slow/longest_reads.stet
+    PROGRAM=$PWD/tmp/main DATA=$(mktemp -d) URL=http://127.0.0.1:8080 stet run slow/most_rework.stet

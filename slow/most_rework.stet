@@ -1,5 +1,5 @@
 // Long histories of squashes are read within README.md's bound on memory, with their pairs and
-// marks. This takes about ten minutes and 3 GB. README.md says how to run it.
+// marks. This takes about two minutes and 3 GB. README.md says how to run it.
 import exec
 import /test/crowd { check_peak_memory, grow_line, read_in_crowd }
 import /test/rework { abandon, check_report, post_squashes, set_up }
