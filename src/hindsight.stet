@@ -7,7 +7,7 @@ import ./arrivals { carries, is_absent_before, may_have_come_unseen }
 import ./contents { is_first_to_carry, is_fully_known, is_known_to_introduce }
 import ./gaps { could_be_over, could_hide }
 import ./history { Change, History }
-import ./lead_times { Delivery, arrival_time, arrival_times, is_delivered, of_change, waits_of }
+import ./lead_times { Delivery, arrival_time, arrival_times, of_change, waits_of }
 import ./ledger { Attempt, Ledger, has_deployments, has_pairs, has_rollbacks, restores_successes }
 import ./marks
 import ./pipeline { Environment, Pipeline, is_abandoned }
@@ -185,17 +185,26 @@ pub proof fn status_stays(earlier: Pipeline, was: Change, later: Pipeline, now: 
   presence_stays(earlier.ledger, later.ledger, earlier.production.name, was.number)
 }
 
-// A mark is ignored while the lead time is unknown, so only then can it come to count.
-pub proof fn abandonment_stays(earlier: Ledger, was: Change, later: Ledger, now: Change) {
-  require is_filled_in(earlier, later), is_same_change(earlier, was, later, now)
-  require is_well_dated(later, later.project.production, now.number)
+// The same for the status that's shown. A mark is ignored while the lead time is unknown, so it may
+// then come to count.
+pub proof fn standing_stays(earlier: Pipeline, was: Change, later: Pipeline, now: Change) {
+  require is_filled_in(earlier.ledger, later.ledger),
+    is_same_change(earlier.ledger, was, later.ledger, now)
+  require is_well_dated(later.ledger, later.ledger.project.production, now.number)
 
-  claim may_have_come_unseen(earlier, earlier.project.production, was.number)
-    or is_abandoned(earlier, was.number) == is_abandoned(later, now.number)
-  claim if is_delivered(earlier, was.number) { not is_abandoned(later, now.number) }
+  claim if earlier.standing_of(was.number) returns shown
+      and later.standing_of(now.number) returns truth {
+    shown is :unknown
+      or shown == truth
+      or (shown is :waiting
+        and truth is :abandoned
+        and may_have_come_unseen(earlier.ledger, earlier.ledger.project.production, was.number))
+  }
 
-  arrival_stays(earlier, later, later.project.production, was.number)
-  deliveries_stay(earlier, later, later.project.production, was.number)
+  status_stays(earlier, was, later, now)
+  abandonment_stays(earlier.ledger, was, later.ledger, now)
+  prove restores_successes(later.ledger)
+  pipeline.customers_never_had_it(later.ledger, now.number)
 }
 
 // What a deployment is said to have introduced, it did.

@@ -489,6 +489,17 @@ proof fn presence_stays(earlier: Ledger, later: Ledger, environment: Str, commit
   }
 }
 
+proof fn abandonment_stays(earlier: Ledger, was: Change, later: Ledger, now: Change) {
+  require is_filled_in(earlier, later), is_same_change(earlier, was, later, now)
+  require is_well_dated(later, later.project.production, now.number)
+
+  claim may_have_come_unseen(earlier, earlier.project.production, was.number)
+    or is_abandoned(earlier, was.number) == is_abandoned(later, now.number)
+
+  arrival_stays(earlier, later, later.project.production, was.number)
+  deliveries_stay(earlier, later, later.project.production, was.number)
+}
+
 spec fn is_sooner(a: (Moment, Text), b: (Moment, Text)) -> Bool {
   a.0 < b.0 or (a.0 == b.0 and a.1 < b.1)
 }
