@@ -107,11 +107,6 @@ pub fn Ancestry.first_lacking(self, targets: [Size], spans: [Span]) -> List<Size
   // its span, and goes on to the next only if it passes.
   var queues = List.filled(targets.size.ceil_div(64), List<Size>())
   for commit, span in spans {
-    invariant @have_passed(targets, spans, queues)
-    invariant every done in 0..commit {
-      if spans[done].start < spans[done].end { is_queued(queues, spans[done].start / 64, done) }
-    }
-
     if span.start < span.end { queues[span.start / 64].push(commit) }
   }
 

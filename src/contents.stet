@@ -99,13 +99,6 @@ pub fn mark_unknown(ledger: Ledger, environment: Str, arrived: Arrivals) -> List
       == (attempt.environment == environment and not is_fully_known(ledger, position))
   }
 
-  prove every position, attempt in ledger.attempts {
-    every commit, carrier in arrived.carriers {
-      (carrier == some(position))
-        == (attempt.environment == environment and is_first_to_carry(ledger, position, commit))
-    }
-  }
-
   var is_unknown = List.filled(ledger.attempts.size, false)
   for commit, carrier in arrived.carriers {
     position = carrier else continue

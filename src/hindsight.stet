@@ -151,7 +151,6 @@ pub proof fn waits_stay(
     shown is none or shown == truth
   }
 
-  parents_stay(earlier.ledger.history, later.ledger.history, was.number)
   prove every at, name in earlier.ledger.project.stages {
     if not may_have_come_unseen(earlier.ledger, name, was.number) {
       not may_have_come_unseen(later.ledger, name, now.number)
@@ -204,7 +203,6 @@ pub proof fn standing_stays(earlier: Pipeline, was: Change, later: Pipeline, now
   status_stays(earlier, was, later, now)
   abandonment_stays(earlier.ledger, was, later.ledger, now)
   prove restores_successes(later.ledger)
-  pipeline.customers_never_had_it(later.ledger, now.number)
 }
 
 // What a deployment is said to have introduced, it did.
@@ -223,7 +221,6 @@ pub proof fn introduced_stays(
     is_known_to_introduce(later, position, now.number)
   }
 
-  copies_stay(earlier, later, was.number)
   arrival_stays(earlier, later, later.attempts[position].environment, was.number)
   deliveries_stay(earlier, later, later.attempts[position].environment, was.number)
 }

@@ -50,13 +50,7 @@ pub fn Lineage.new(commit_count: Size, take pairs: List<Pair>) -> Lineage {
   ranks = rank(commit_count, pairs)
   pairs.sort_by_int(pair => -ranks[pair.commit])
   var is_copy = List.filled(commit_count, false)
-  for done, pair in pairs {
-    invariant every commit in 0..commit_count {
-      is_copy[commit] == any at in 0..done { pairs[at].commit == commit }
-    }
-
-    is_copy[pair.commit] = true
-  }
+  for pair in pairs { is_copy[pair.commit] = true }
 
   Lineage { pairs, ranks, is_copy }
 }

@@ -130,6 +130,7 @@ pub proof fn no_work_is_lost(pipeline: Pipeline, commit: Size) {
       == 1
   }
 
+  // This is why a change that production is running can't be set aside.
   customers_never_had_it(pipeline.ledger, commit)
 }
 

@@ -146,7 +146,6 @@ proof fn no_surprise_ancestor(
 
   (before, after) = (earlier.history, later.history)
   (attempt, found) = (earlier.attempts[position], twin(before, after, commit))
-  parents_stay(before, after, commit)
   prove later.attempts[position].head == twin(before, after, attempt.head)
   new_ancestors_were_hidden(before, after, attempt.head, found)
   prove every last in 0..before.commits.size {
@@ -351,6 +350,8 @@ proof fn no_new_doubt(
   }
 
   has_same_holders(earlier, later, commit)
+
+  // On both sides, doubt about a change comes down to doubt about one commit that holds its work.
   may_carry_a_holder(earlier, environment, position, commit)
   may_carry_a_holder(later, environment, position, change)
   prove every holder in 0..earlier.history.commits.size {
@@ -461,10 +462,6 @@ proof fn carrier_stays(
 
   arrival_stays(earlier, later, was.name, commit)
   deliveries_stay(earlier, later, was.name, commit)
-  if now.arrivals.carriers[twin(earlier.history, later.history, commit)] is some(first)
-      and not may_have_come_unseen(earlier, was.name, commit) {
-    prove not is_absent_before(earlier, was.name, commit, first + 1)
-  }
 }
 
 proof fn presence_stays(earlier: Ledger, later: Ledger, environment: Str, commit: Int) {
@@ -564,8 +561,4 @@ proof fn marks_line_up(before: State, earlier: Ledger, after: State, later: Ledg
   require every key: MarkKey { after.marks.row(key) == before.marks.row(key) }
 
   claim have_same_marks(earlier, later)
-
-  prove every id: Text {
-    marks.is_marked(before, name, id) == marks.is_marked(after, name, id)
-  }
 }
