@@ -4,7 +4,7 @@
 - **Should a marked change read as `unknown` while a missing commit may have delivered it earlier?**
   Say that commit was deployed and rolled back. The change is known not to be running, and the
   ticket has it read as if it had no mark: `waiting`, with an `unknown` lead time. Posting the
-  commit can then make it `abandoned`, which rule 3 used to rule out for any known status.
+  commit can then make it `abandoned`, so rule 3 has an exception for it.
 
 ## Rules that must always hold
 1. Each piece of work counts once. A change's lead time ends at the first successful production
@@ -15,7 +15,8 @@
 3. We're never given a guess. If a missing commit could change an answer, the answer is "unknown".
    But "unknown" trusts commits' dates: a change or a copy that's dated after a missing commit was
    deployed is taken not to be under it. If it is, then posting that commit delivers the change,
-   which may be `misdated`. And a mark is ignored while its change's lead time is unknown.
+   which may be `misdated`. And a mark is ignored while its change's lead time is unknown, so a
+   `waiting` change may turn out to be `abandoned`.
 4. A release counts once in the share that failed, however many things went wrong with it.
 5. What a build system was told is saved stays saved, and posting it again or late changes no figure.
 6. Only build systems write, and only they and team members read.
@@ -42,7 +43,7 @@
   compared exactly, so an abbreviated hash is another commit.
 - A commit has up to 100 parents and 1,000 bytes of title. The first title that's posted is kept.
 - A batch of commits, pairs or marks is saved whole or not at all. One that would close a cycle gets
-  409, unless it also names an unknown commit. An entry that it repeats is `already_known`.
+  409, but a pair's unknown commit gets its 422 first. An entry that's repeated is `already_known`.
 - Every posted commit is a change, even a merge, unless it has an original. A copy is in no figure
   and no list of changes, but still serves as ancestry.
 - A deployment contains a change if it contains that commit or any copy of it, however indirect. A

@@ -115,8 +115,8 @@ Projects of up to two million commits are supported, counting copies. Every read
 projects and of deployments works through the project's whole history. That takes about 0.3 s for
 100,000 commits, 2 to 4 s for a million and 4 to 8 s for two million. Each million pairs or marks
 adds 1 to 2 s. Posting an old missing commit holds up other writes for about 4 s per million commits
-after it. So does giving an original to a commit that's been copied, per million pairs that lead to
-it or that it has already.
+after it. So can giving an original to a commit that has copies, per million pairs that link it to
+others.
 
 Those reads take turns, in one of three queues. Writes wait in none of them.
 
