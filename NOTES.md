@@ -1,10 +1,10 @@
 # Notes
 
 ## Open questions
-- **Should a marked change read as `unknown` while a missing commit may have delivered it earlier?**
-  Say that commit was deployed and rolled back. The change is known not to be running, and the
-  ticket has it read as if it had no mark: `waiting`, with an `unknown` lead time. Posting the
-  commit can then make it `abandoned`, so rule 3 has an exception for it.
+- **Should a deployment that a rollback or an incident names be withdrawn too?** The ticket doesn't
+  mention them, and they can't be taken back. Without its deployment, such a record would break
+  rule 7, and dropping it would break rule 5. So for now that gets 409 `deployment_in_use`, and the
+  mistaken deployment stays in the figures for good.
 
 ## Rules that must always hold
 1. Each piece of work counts once. A change's lead time ends at the first successful production
@@ -15,28 +15,38 @@
 3. We're never given a guess. If a missing commit could change an answer, the answer is "unknown".
    But "unknown" trusts commits' dates: a change or a copy that's dated after a missing commit was
    deployed is taken not to be under it. If it is, then posting that commit delivers the change,
-   which may be `misdated`. And a mark is ignored while its change's lead time is unknown, so a
-   `waiting` change may turn out to be `abandoned`.
+   which may be `misdated`.
 4. A release counts once in the share that failed, however many things went wrong with it.
-5. What a build system was told is saved stays saved, and posting it again or late changes no figure.
+5. What a build system was told is saved stays saved, unless it's a deployment that's withdrawn.
+   Posting it again or late changes no figure, even then.
 6. Only build systems write, and only they and team members read.
 7. No stored record can break a project's reads: no commit is its own ancestor or a copy of itself,
    pairs and marks name posted commits, an incident's cause is a release of its project, and a
    rollback follows its deployment and restores an earlier success.
 8. No deployment, rollback, incident or mark dated before 2000 is newly saved, and a refused post
    changes no figure.
-9. Following `next` gives each deployment once, and a bad cursor is never answered with a page.
+9. Following `next` gives each deployment that remains once, and a bad cursor is never answered with
+   a page.
 10. However many people read at once, each gets the right answer or is told to try again.
 11. No work gets lost. Every posted commit is exactly one of live, on the waiting list, abandoned or
     a copy, and a change that has or may have reached production is never abandoned.
 12. The same pairs and marks give the same answers, in whatever order and however often they're
     posted.
+13. A withdrawn deployment is in no figure and no list, also after a restart.
+14. Where commits are rightly dated, posting a missing commit changes no status but `unknown`, with
+    or without marks.
 
 ## Other rules
 - Everyone with a token sees every project. A project is one repository.
 - A project whose read needs over 8 GiB isn't supported, whatever its number of commits, and gets
   507.
-- No record is edited or deleted, even a wrong one. An incident can only gain its cause and its end.
+- No record is edited, and only a deployment can be taken back, by withdrawing it. An incident can
+  only gain its cause and its end.
+- A withdrawal is final, and its id stays taken. Posting the same deployment again gets 200, like any
+  repeat, and doesn't bring it back. Another one with that id gets 409.
+- A new rollback or incident can't name a withdrawn deployment, and gets 422 `unknown_deployment`.
+- A cursor that was good stays good, whatever is withdrawn. If nothing older remains, its page is
+  empty.
 - A project's stages can be changed, up to 20, but not its production. A new deployment has to be to
   one of its environments, and those to a stage that was dropped are kept.
 - An id has 1 to 200 ASCII letters, digits or `._-+:@`, and starts with a letter or a digit. Ids are
@@ -53,7 +63,8 @@
 - A commit's mark with the latest `at` decides, and false wins a tie. It says nothing of the
   commit's ancestors. A mark on a copy is saved, and has no effect.
 - A marked change is `abandoned` only while its lead time is `pending`, even if a stage is running
-  it. Otherwise it reads as if it had no mark.
+  it. If a missing commit may have been all that delivered it, it's `unknown`. Once it's known to
+  have reached production, it reads as if it had no mark.
 - A deployment, a rollback, an incident or a mark may be dated at most 5 minutes ahead of the
   server's clock. A commit may have any date, since refusing it would leave a gap in the history.
 - A record from before 2000 that's already stored counts like any other, and can be posted again.
