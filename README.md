@@ -106,8 +106,9 @@ figures for good, and its original counts as delivered wherever that commit goes
 A mark is for just the commits that it names, and not their ancestors. Marks aren't edited or deleted
 either, but a commit's latest one decides, and false wins a tie. A marked change is `abandoned` only
 while its lead time is `pending`. It then leaves the waiting list, and the report counts it in
-`not_live.abandoned`, whatever the period. One that has or may have reached production reads as if
-it had no mark, and so does a copy.
+`not_live.abandoned`, whatever the period. If a missing commit leaves open whether it ever reached
+production, it's `unknown`, and stays on the waiting list. One that has reached production reads as
+if it had no mark, and so does a copy.
 
 ## Size, time and memory
 
@@ -158,7 +159,8 @@ work. "Contains" means by the ancestry that was posted, and covers a change or a
 - **The waiting list** has each change that isn't abandoned or in what production is running, once
   and oldest first, and nothing else. Production is running its latest success, or what a rollback at
   that time or later restored: the latest, and of several the one that goes furthest back. A change
-  is `unknown` just if a missing commit in what's running could hide it or a copy.
+  is `unknown` just if a missing commit in what's running could hide it or a copy, or it's marked and
+  only a missing commit can have delivered it.
 - **Abandoned work.** A change is `abandoned` just if it's marked, no production deployment has
   carried it, and no missing commit could have. Their list has each once, oldest first, and nothing
   else, and the report counts them.
@@ -168,9 +170,9 @@ work. "Contains" means by the ancestry that was posted, and covers a change or a
   bring to its environment, each once.
 - **No guesses.** When more commits are posted, a lead time, its split, a status and `was_removed`
   each stay the same unless they were unknown. A change stays `introduced`, and a deployment whose
-  `ancestry` was `known` introduced nothing else. There are two exceptions (NOTES.md). One is a
-  change or a copy that's dated after a deployment which turns out to have carried it. The other is
-  that a marked change whose lead time was unknown may go from `waiting` to `abandoned`.
+  `ancestry` was `known` introduced nothing else. That holds with or without marks. The one
+  exception is a change or a copy that's dated after a deployment which turns out to have carried it
+  (NOTES.md).
 - **The report** counts each measured, unknown or misdated change once, in its own period, and no
   copy. A release counts once among those that failed, just if it didn't succeed, was rolled back or
   caused an incident. It's in `releases_unknown` just if its `ancestry` is `unknown`. The counts of

@@ -136,16 +136,32 @@ test "a change isn't abandoned while a missing commit could hide a copy of it" {
   })
 }
 
-test "a change isn't abandoned while a missing commit that was rolled back could hide it" {
+test "a marked change is unknown while a missing commit that was rolled back could hide it" {
   with_a_released(() => {
-    commit("x", ["a"], clock("09:00"))
+    commit("b", ["a"], clock("09:00"))
     deploy("d2", "g", clock("11:00"))
     roll_back("r1", "d2", "d1", clock("11:30"))
-    mark(["x"], true, "12:00")
-    expect standing("x") == "waiting unknown"
+    expect standing("b") == "waiting unknown"
 
-    (parent, expected) = each(("a", "abandoned pending"), ("x", "waiting 7200"))
+    mark(["b"], true, "12:00")
+    expect standing("b") == "unknown unknown" and listed("waiting") == "b"
+    expect get("report").json_at("not_live")
+      == `{"waiting":0,"unknown":1,"abandoned":0,"oldest_waiting_since":null}`
+
+    (parent, expected, was_removed) =
+      each(("a", "abandoned pending", "false"), ("b", "waiting 7200", "true"))
     commit("g", [parent], clock("10:00"))
-    expect standing("x") == expected
+    expect standing("b") == expected and get("commits/b").json_at("was_removed") == was_removed
+  })
+}
+
+test "a marked change that's known to have been removed is waiting, even with no lead time" {
+  with_a_released(() => {
+    commit("b", ["a"], clock("09:00"))
+    deploy("d2", "g", clock("11:00"))
+    deploy("d3", "b", clock("11:15"))
+    roll_back("r1", "d3", "d1", clock("11:30"))
+    mark(["b"], true, "12:00")
+    expect standing("b") == "waiting unknown" and get("report").int_at("not_live.waiting") == 1
   })
 }

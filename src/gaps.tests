@@ -40,11 +40,7 @@ test "what's shown of a change stays the same when the missing commits are poste
         continue
       }
 
-      // A mark is ignored while the lead time is unknown (NOTES.md).
-      is_mark_held_back = shown.lead_time is :unknown and truth.status is :abandoned
-      expect shown.status is :unknown
-        or shown.status == truth.status
-        or (shown.status is :waiting and is_mark_held_back)
+      expect shown.status is :unknown or shown.status == truth.status
       expect shown.was_removed is none or shown.was_removed == truth.was_removed
       if shown.was_removed == true { removed += 1 }
       match shown.lead_time {

@@ -184,8 +184,7 @@ pub proof fn status_stays(earlier: Pipeline, was: Change, later: Pipeline, now: 
   presence_stays(earlier.ledger, later.ledger, earlier.production.name, was.number)
 }
 
-// The same for the status that's shown. A mark is ignored while the lead time is unknown, so it may
-// then come to count.
+// The same for the status that's shown, with or without marks.
 pub proof fn standing_stays(earlier: Pipeline, was: Change, later: Pipeline, now: Change) {
   require is_filled_in(earlier.ledger, later.ledger),
     is_same_change(earlier.ledger, was, later.ledger, now)
@@ -193,11 +192,7 @@ pub proof fn standing_stays(earlier: Pipeline, was: Change, later: Pipeline, now
 
   claim if earlier.standing_of(was.number) returns shown
       and later.standing_of(now.number) returns truth {
-    shown is :unknown
-      or shown == truth
-      or (shown is :waiting
-        and truth is :abandoned
-        and may_have_come_unseen(earlier.ledger, earlier.ledger.project.production, was.number))
+    shown is :unknown or shown == truth
   }
 
   status_stays(earlier, was, later, now)

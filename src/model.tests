@@ -100,7 +100,12 @@ pub fn standing(world: World, commit: Made) -> Text {
     return "abandoned"
   }
 
-  status(world, "production", commit)
+  now = status(world, "production", commit)
+  if is_marked(world, commit) and now == "waiting" and was_removed(world, commit) is none {
+    return "unknown"
+  }
+
+  now
 }
 
 // Returns a measured change's wait for each environment, or none if an arrival is unknown.

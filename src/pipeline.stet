@@ -56,7 +56,15 @@ pub spec fn is_abandoned(ledger: Ledger, commit: Int) -> Bool {
     and not may_have_come_unseen(ledger, ledger.project.production, commit)
 }
 
-// A change's presence in production, unless it's abandoned.
+// It's marked as abandoned, and only a missing commit can have delivered it.
+pub spec fn may_be_abandoned(ledger: Ledger, commit: Int) -> Bool {
+  0 <= commit < ledger.is_marked.size
+    and ledger.is_marked[commit]
+    and not is_delivered(ledger, commit)
+    and may_have_come_unseen(ledger, ledger.project.production, commit)
+}
+
+// A change's presence in production, unless it is or may be abandoned.
 pub type Standing = live | waiting | unknown | abandoned
 pub Standing is Json
 
@@ -64,13 +72,18 @@ pub fn Pipeline.standing_of(self, commit: Size) -> Standing {
   claim (result is :abandoned) == is_abandoned(@ledger, commit)
   claim result is :abandoned or match @production.presence[commit] {
     :live => result is :live
-    :waiting => result is :waiting
+    :waiting => if may_be_abandoned(@ledger, commit) {
+      result is :unknown
+    } else {
+      result is :waiting
+    }
     :unknown => result is :unknown
   }
 
   if @ledger.is_marked[commit] and @production.arrivals.of(commit) is :not_yet { return :abandoned }
   match @production.presence[commit] {
     :live => :live
+    :waiting if @ledger.is_marked[commit] and @production.has_removed(commit) is none => :unknown
     :waiting => :waiting
     :unknown => :unknown
   }

@@ -225,7 +225,7 @@ fn recovery_in(ledger: Ledger, period: Period) -> Recovery {
 
 fn not_live(pipeline: Pipeline) -> NotLive {
   listed = pipeline.waiting_list()
-  waiting = listed.filter(change => pipeline.production.presence[change.number] is :waiting)
+  waiting = listed.filter(change => pipeline.standing_of(change.number) is :waiting)
   NotLive {
     waiting: waiting.size,
     unknown: listed.size - waiting.size,
