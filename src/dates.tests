@@ -2,7 +2,8 @@
 import json
 import server/scenarios { Reply }
 import ./scene {
-  get, is_refused, post, post_commits, post_deployment_at, with_first_release, with_server,
+  delete_deployment, get, is_refused, post, post_commits, post_deployment_at, with_first_release,
+  with_server, withdraw,
 }
 
 with scenarios
@@ -92,6 +93,17 @@ test "records from 1970 that are already stored count as before, and can be post
       expected = reply.map(it => it.replace(`"oldest_waiting`, `"abandoned":0,"oldest_waiting`))
       expect some(get(path).body) == expected
     }
+  })
+}
+
+test "in data from an older build, a deployment can be withdrawn unless a rollback names it" {
+  with_old_data(() => {
+    for id in ["d0", "d00"] {
+      expect is_refused(delete_deployment(id), 409, "deployment_in_use")
+    }
+
+    withdraw("d1")
+    expect get("report").int_at("releases.total") == 2
   })
 }
 

@@ -9,10 +9,11 @@ import ./cursors
 import ./facts { Deployment, Id, Status }
 import ./paging { PageSize }
 import ./readers
-import ./state { database }
+import ./state { database, RecordKey }
 
 pub fn add_routes(edit router: http.Router<Text>) {
   router.write("POST /projects/:project/deployments", add)
+  router.write("DELETE /projects/:project/deployments/:id", withdraw)
   router.read("GET /projects/:project/deployments", list)
   router.with(readers.route_options, group => {
     group.read("GET /projects/:project/deployments/:id", show)
@@ -37,7 +38,7 @@ fn add(caller: Staff<Text>, request: Request, project: Str, new: DeploymentJson)
   deployment = Deployment { environment, commit, status, finished_at }
   database.write(request, caller, (state, tx) => {
     environments = state.project(project).environments()
-    if state.deployments.get((project, id)) is some(known) {
+    if state.posted_deployment(project, id) is some(known) {
       if known == deployment { return http.json_of(200, new) }
       fail error.conflict("another deployment has that id", code: "already_recorded")
     }
@@ -51,6 +52,28 @@ fn add(caller: Staff<Text>, request: Request, project: Str, new: DeploymentJson)
     facts.check_has_happened(finished_at, tx.now)
     state.deployments.insert((project, id), deployment)
     http.json_of(201, new)
+  })
+}
+
+data Withdrawal is Json { id: Text, withdrawn: Bool }
+
+fn withdraw(caller: Staff<Text>, request: Request, project: Str, id: Str) -> Response {
+  database.write(request, caller, (state, _) => {
+    _ = state.project(project)
+    key: RecordKey = (project, id)
+    if not state.withdrawn.has(key) {
+      deployment = error.found(state.deployments.get(key))
+
+      // Those records can't be taken back, and make no sense without it.
+      if state.is_in_use(key) {
+        fail error.conflict("a rollback or an incident names it", code: "deployment_in_use")
+      }
+
+      state.deployments.remove(key)
+      state.withdrawn.insert(key, deployment)
+    }
+
+    http.json_of(200, Withdrawal { id, withdrawn: true })
   })
 }
 
@@ -93,11 +116,12 @@ data DeploymentView is Json { deployment: DeploymentJson, contents: format.Flat<
 
 fn show(_: SignedIn<Text>, request: Request, project: Str, id: Str) -> DeploymentView {
   deployment = error.found(database.state().deployments.get((project, id)))
-  readers.with_ledger(request, project, ledger => {
-    position = ledger.attempts.find_where(attempt => attempt.id == id)
-      else panic("the ledger has each deployment")
-
+  view = readers.with_ledger<DeploymentView?>(request, project, ledger => {
+    // It may have been withdrawn while this read waited for its turn.
+    position = try ledger.attempts.find_where(attempt => attempt.id == id)
     contents = format.Flat(Contents(ledger, position))
     DeploymentView { deployment: to_json(id, deployment), contents }
   })
+
+  error.found(view)
 }

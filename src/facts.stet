@@ -108,7 +108,7 @@ pub fn Incident.merged_with(self, other: Incident) -> Incident? {
 // the records' types, since older builds stored such times.
 pub const earliest_time = Moment.from_seconds(946_684_800)
 
-// Records are never corrected, so a release from 1970 would leave all that it contains misdated.
+// Records are never edited, so a release from 1970 would leave all that it contains misdated.
 pub fn check_not_too_long_ago(time: Moment) {
   claim succeeds == (time >= earliest_time)
 
@@ -120,7 +120,7 @@ pub fn check_not_too_long_ago(time: Moment) {
 // How far ahead of the server's clock a build system's may be.
 const clock_allowance = 5m
 
-// Records are never corrected, so one from the future would stay the latest until its time came.
+// Records are never edited, so one from the future would stay the latest until its time came.
 pub fn check_has_happened(time: Moment, now: Moment) {
   if time > now + clock_allowance {
     fail error.new(422, "that time is in the future", code: "in_the_future")

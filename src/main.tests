@@ -8,7 +8,7 @@ import ./answers
 import ./worlds { World, random_world }
 import ./scene {
   at, builder, commit, commit_json, deploy, get, member, post_commits, post_copies, post_deployment,
-  post_incident, post_marks, post_rollback, roll_back, with_shop,
+  post_incident, post_marks, post_rollback, roll_back, with_shop, withdraw,
 }
 
 with scenarios
@@ -194,8 +194,10 @@ fn set_up_team(name: Str) -> Customer {
   deploy(second, second, 20)
   expect post_rollback(name, second, first, 30).status() == 201
   expect post_incident(name, 25, second, 35).status() == 201
+  deploy("{name}-dry-run", second, 40)
+  withdraw("{name}-dry-run")
   for path in ["commits/{first}", "deployments/{first}"] { expect get(path).status() == 200 }
-  Customer { people: [builder(), member()], refused: [(member(), "POST PUT /*")] }
+  Customer { people: [builder(), member()], refused: [(member(), "POST PUT DELETE /*")] }
 }
 
 test "a stranger can use no route, and a team member none that writes" {

@@ -135,6 +135,13 @@ pub fn deploy(
   expect post_deployment(id, head, minutes, environment, status).status() == 201
 }
 
+pub fn delete_deployment(id: Str) -> Reply { builder().delete("/projects/shop/deployments/{id}") }
+
+pub fn withdraw(id: Str) {
+  reply = delete_deployment(id)
+  expect reply.status() == 200 and reply.body == "\{\"id\":\"{id}\",\"withdrawn\":true}"
+}
+
 pub fn post_rollback(id: Str, deployment: Str, restores: Str, minutes: Int) -> Reply {
   body = json.object().put("id", id).put("deployment", deployment).put("restores", restores)
   post("rollbacks", body.put("finished_at", at(minutes)).finish())

@@ -21,10 +21,13 @@ pub type State {
   pub commits: store.Table<RecordKey, Commit, store.InMemory, CommitIndexes> = store.Table(),
   pub deployments: store.Table<RecordKey, Deployment, store.InMemory, DeploymentIndexes> =
     store.Table(),
-  pub rollbacks: store.Table<RecordKey, Rollback> = store.Table(),
-  pub incidents: store.Table<RecordKey, Incident> = store.Table(),
+  pub rollbacks: store.Table<RecordKey, Rollback, store.InMemory, RollbackIndexes> = store.Table(),
+  pub incidents: store.Table<RecordKey, Incident, store.InMemory, IncidentIndexes> = store.Table(),
   pub pairs: store.Table<PairKey, (), store.InMemory, PairIndexes> = store.Table(),
   pub marks: store.Table<MarkKey, ()> = store.Table(),
+
+  // A deployment that's withdrawn moves here, so that a late repeat can't bring it back.
+  pub withdrawn: store.Table<RecordKey, Deployment> = store.Table(),
 }
 
 pub State is store.Tables
@@ -59,16 +62,44 @@ DeploymentIndexes is store.Indexes<RecordKey, Deployment> {
   }
 }
 
+pub data RollbackIndexes { pub deployment: store.Index<RecordKey> }
+
+RollbackIndexes is store.Indexes<RecordKey, Rollback> {
+  fn add_keys(edit self, key: RecordKey, rollback: Rollback) {
+    @deployment.add((key.0, rollback.deployment))
+    @deployment.add((key.0, rollback.restores))
+  }
+}
+
+pub data IncidentIndexes { pub deployment: store.Index<RecordKey> }
+
+IncidentIndexes is store.Indexes<RecordKey, Incident> {
+  fn add_keys(edit self, key: RecordKey, incident: Incident) {
+    if incident.deployment is some(cause) { @deployment.add((key.0, cause)) }
+  }
+}
+
 pub const database = saved_state.Database<State>.new()
 
 pub fn State.project(self, name: Str) -> Project {
   @projects.get(name) else fail error.not_found("there's no such project")
 }
 
+// The deployment that was posted with this id, even if it has been withdrawn.
+pub fn State.posted_deployment(self, project: Str, id: Str) -> Deployment? {
+  @deployments.get((project, id)) else @withdrawn.get((project, id))
+}
+
 // The deployment that a posted record refers to.
 pub fn State.named_deployment(self, project: Str, id: Str) -> Deployment {
   @deployments.get((project, id))
     else fail error.new(422, "it names a deployment that isn't known", code: "unknown_deployment")
+}
+
+// Whether a rollback undoes or restores a deployment, or an incident blames it.
+pub fn State.is_in_use(self, deployment: RecordKey) -> Bool {
+  @rollbacks.count_by(it => it.deployment, deployment) > 0
+    or @incidents.count_by(it => it.deployment, deployment) > 0
 }
 
 // What reads rely on, of every row that's stored. Each change is proved to keep it true.
@@ -121,7 +152,7 @@ fn is_recent(time: Moment) -> Bool { time >= facts.earliest_time }
 pub State is saved_state.Stored {
   fn rules(before: State, after: State, edit tx: Tx) {
     // A new table won't compile until it's listed here.
-    State { projects, commits, deployments, rollbacks, incidents, pairs, marks } = after
+    State { projects, commits, deployments, rollbacks, incidents, pairs, marks, withdrawn } = after
 
     // Another production would give every change another lead time.
     same_production = projects.all_changes(before.projects, (_, was, now) => {
@@ -132,12 +163,33 @@ pub State is saved_state.Stored {
     proved require kept_production
 
     only_added = commits.all_old_rows(before.commits, _ => false)
-      and deployments.all_old_rows(before.deployments, _ => false)
+      and withdrawn.all_old_rows(before.withdrawn, _ => false)
       and rollbacks.all_old_rows(before.rollbacks, _ => false)
       and pairs.all_old_rows(before.pairs, _ => false)
       and marks.all_old_rows(before.marks, _ => false)
     kept_records = tx.keeps_rule("a record is never edited or removed", only_added)
     proved require kept_records
+
+    only_withdrawn = deployments.all_changes(before.deployments, (key, was, now) => {
+      was is none or (now is none and withdrawn.get(key) == was)
+    })
+
+    kept_deployments = tx.keeps_rule("a deployment stays, unless it's withdrawn", only_withdrawn)
+    proved require kept_deployments
+
+    are_gone = withdrawn.all_changes(before.withdrawn, (key, _, _) => {
+      before.deployments.has(key) and not deployments.has(key)
+    })
+      and deployments.all_changes(before.deployments, (key, _, now) => {
+        now is none or not withdrawn.has(key)
+      })
+
+    kept_gone = tx.keeps_rule("what's withdrawn was a deployment, and never is again", are_gone)
+    proved require kept_gone
+
+    are_unused = withdrawn.all_changes(before.withdrawn, (key, _, _) => not after.is_in_use(key))
+    kept_named = tx.keeps_rule("a deployment that's in use isn't withdrawn", are_unused)
+    proved require kept_named
 
     // An incident can't end before it starts, so its start is enough.
     are_recent = deployments.all_new_values(before.deployments, it => it.finished_at, is_recent)
@@ -197,7 +249,7 @@ pub State is saved_state.Stored {
     kept_incidents = tx.keeps_rule("what's known of an incident stays known", only_extended)
     proved require kept_incidents
 
-    // Each read looks up every incident's cause. The rules above keep a release once it's there.
+    // Each read looks up every incident's cause. The rules above keep a release once it's named.
     causes_exist = incidents.all_changes(before.incidents, ((project, _), was, now) => {
       cause = now?.deployment else return true
       if was?.deployment == cause { return true }

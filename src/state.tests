@@ -28,6 +28,8 @@ fn sample_state() -> State {
   state.pairs.insert(("shop", "pick", "fix"), ())
   state.marks.insert(("shop", "fix", noon, true), ())
 
+  state.withdrawn.insert(("shop", "gone"), deployment_at(noon))
+
   // An older build saved these.
   state.deployments.insert(("shop", "old1"), deployment_at(Moment.epoch()))
   state.deployments.insert(("shop", "old2"), deployment_at(Moment.epoch()))
@@ -95,11 +97,36 @@ test "a mark names a commit of its project, isn't before 2000, and is never remo
   expect not is_allowed(state => state.marks.remove(("shop", "fix", noon, true)))
 }
 
-test "a deployment is never edited or removed" {
+test "a deployment is never edited, or removed without being withdrawn" {
   later = deployment_at(noon + 1h)
   expect is_allowed(state => state.deployments.insert(("shop", "d2"), later))
   expect not is_allowed(state => state.deployments.put(("shop", "d1"), later))
   expect not is_allowed(state => state.deployments.remove(("shop", "d1")))
+}
+
+fn move_to_withdrawn(edit state: State, id: Str) {
+  state.withdrawn.insert(("shop", id), state.deployments.get(("shop", id)) else panic("it's there"))
+  state.deployments.remove(("shop", id))
+}
+
+test "a withdrawn deployment is kept as it was posted, and never comes back" {
+  expect is_allowed(state => move_to_withdrawn(edit state, "old1"))
+  expect not is_allowed(state => state.deployments.remove(("shop", "old1")))
+  expect not is_allowed(state => {
+    move_to_withdrawn(edit state, "old1")
+    state.withdrawn.put(("shop", "old1"), deployment_at(noon))
+  })
+
+  for id in ["old1", "zz", "gone"] {
+    expect not is_allowed(state => state.withdrawn.put(("shop", id), deployment_at(Moment.epoch())))
+  }
+
+  expect not is_allowed(state => state.withdrawn.remove(("shop", "gone")))
+  expect not is_allowed(state => state.deployments.insert(("shop", "gone"), deployment_at(noon)))
+}
+
+test "a deployment that a rollback or an incident names isn't withdrawn" {
+  expect not is_allowed(state => move_to_withdrawn(edit state, each("d0", "d1")))
 }
 
 test "a rollback restores an earlier success, and is never removed" {
