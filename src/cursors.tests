@@ -3,6 +3,7 @@ import json { Json }
 import server/scenarios { Reply, kill, start }
 import ./scene {
   builder, deploy, get, is_refused, member, post_deployment_at, with_first_release, with_shop,
+  delete_deployment, post_deployment, withdraw,
 }
 
 with scenarios
@@ -24,6 +25,20 @@ test "a cursor outlasts further deployments and a restart" {
     third = get("deployments?limit=1&cursor={second.text_at("next")}")
     expect third.text_at("deployments.0.id") == "d0" and third.json_at("next") == "null"
     expect get("deployments?limit=1&cursor=").text_at("deployments.0.id") == "d3"
+  })
+}
+
+test "a cursor outlasts the withdrawal of its deployment, and of all the older ones" {
+  with_shop(() => {
+    for n in 1..=3 { deploy("d{n}", "a", n) }
+    cursor = get("deployments?limit=1").text_at("next")
+    withdraw(each("d3", "d2"))
+    kill()
+    start([])
+    expect get("deployments?cursor={cursor}").contains(`"d1"`)
+
+    for id in ["d1", "d2"] { withdraw(id) }
+    expect get("deployments?cursor={cursor}").body == `{"deployments":[],"next":null}`
   })
 }
 
@@ -124,6 +139,39 @@ test "a cursor gets a page just if a page of that project's list could have give
       reply = get("deployments?cursor={cursor}")
       is_good = cursor.is_empty() or given.has(cursor)
       expect if is_good { reply.status() == 200 } else { is_bad_cursor(reply) }
+    }
+  })
+}
+
+// Each of a few deployments is posted or withdrawn, and they tie in pairs.
+type Slot = Int where 0 <= it <= 4
+type Step = post(Slot) | withdraw(Slot)
+type Steps = List<Step> where it.size <= 12
+
+test "whatever is withdrawn, just the cursors that a page once gave get the rest of the list" (
+  steps: Steps,
+) {
+  with_shop(() => {
+    var given = Set<Text>()
+    for step in steps {
+      _ = match step {
+        :post(n) => post_deployment("d{n}", "a", n / 2)
+        :withdraw(n) => delete_deployment("d{n}")
+      }
+
+      given.extend(every_cursor_of("shop"))
+    }
+
+    remaining = follow("shop", 100, _ => {})
+    for n in 0..=4 {
+      cursor = after("shop", "d{n}")
+      reply = get("deployments?cursor={cursor}")
+      if given.has(cursor) {
+        page = json.decode<Page>(reply.body)
+        expect page.deployments.map<Text>(it => it.id) == remaining.filter(id => id < "d{n}")
+      } else {
+        expect is_bad_cursor(reply)
+      }
     }
   })
 }

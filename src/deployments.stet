@@ -69,6 +69,10 @@ fn withdraw(caller: Staff<Text>, request: Request, project: Str, id: Str) -> Res
         fail error.conflict("a rollback or an incident names it", code: "deployment_in_use")
       }
 
+      if cursors.lost_without(state, (project, deployment.finished_at, id)) is some(last) {
+        state.past_cursors.put(last, ())
+      }
+
       state.deployments.remove(key)
       state.withdrawn.insert(key, deployment)
     }

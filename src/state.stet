@@ -28,6 +28,10 @@ pub type State {
 
   // A deployment that's withdrawn moves here, so that a late repeat can't bring it back.
   pub withdrawn: store.Table<RecordKey, Deployment> = store.Table(),
+
+  // The deployments whose cursors a page could give until a withdrawal. Readers may still hold
+  // them.
+  pub past_cursors: store.Table<RecordKey, ()> = store.Table(),
 }
 
 pub State is store.Tables
@@ -152,7 +156,17 @@ fn is_recent(time: Moment) -> Bool { time >= facts.earliest_time }
 pub State is saved_state.Stored {
   fn rules(before: State, after: State, edit tx: Tx) {
     // A new table won't compile until it's listed here.
-    State { projects, commits, deployments, rollbacks, incidents, pairs, marks, withdrawn } = after
+    State {
+      projects,
+      commits,
+      deployments,
+      rollbacks,
+      incidents,
+      pairs,
+      marks,
+      withdrawn,
+      past_cursors,
+    } = after
 
     // Another production would give every change another lead time.
     same_production = projects.all_changes(before.projects, (_, was, now) => {
@@ -164,6 +178,7 @@ pub State is saved_state.Stored {
 
     only_added = commits.all_old_rows(before.commits, _ => false)
       and withdrawn.all_old_rows(before.withdrawn, _ => false)
+      and past_cursors.all_old_rows(before.past_cursors, _ => false)
       and rollbacks.all_old_rows(before.rollbacks, _ => false)
       and pairs.all_old_rows(before.pairs, _ => false)
       and marks.all_old_rows(before.marks, _ => false)

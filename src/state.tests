@@ -29,6 +29,7 @@ fn sample_state() -> State {
   state.marks.insert(("shop", "fix", noon, true), ())
 
   state.withdrawn.insert(("shop", "gone"), deployment_at(noon))
+  state.past_cursors.insert(("shop", "gone"), ())
 
   // An older build saved these.
   state.deployments.insert(("shop", "old1"), deployment_at(Moment.epoch()))
@@ -127,6 +128,11 @@ test "a withdrawn deployment is kept as it was posted, and never comes back" {
 
 test "a deployment that a rollback or an incident names isn't withdrawn" {
   expect not is_allowed(state => move_to_withdrawn(edit state, each("d0", "d1")))
+}
+
+test "a past cursor is never forgotten" {
+  expect is_allowed(state => state.past_cursors.insert(("shop", "d1"), ()))
+  expect not is_allowed(state => state.past_cursors.remove(("shop", "gone")))
 }
 
 test "a rollback restores an earlier success, and is never removed" {
