@@ -5,10 +5,12 @@ import server/access_test { Customer }
 import server/request_search
 import server/scenarios { power_loss, start }
 import ./answers
+import ./model
 import ./worlds { World, random_world }
 import ./scene {
-  at, builder, commit, commit_json, deploy, get, member, post_commits, post_copies, post_deployment,
-  post_incident, post_marks, post_rollback, roll_back, with_shop, withdraw,
+  at, builder, commit, commit_json, delete_deployment, deploy, get, member, post_commits,
+  post_copies, post_deployment, post_incident, post_marks, post_rollback, roll_back, with_shop,
+  withdraw,
 }
 
 with scenarios
@@ -135,6 +137,41 @@ test "an incident's cause and its end can be posted at the same time" {
   })
 }
 
+test "when a withdrawal races with a record that names its deployment, just one of them is saved" {
+  is_rollback = each(false, true)
+  with_shop(() => {
+    deploy("d1", "a", 0)
+    deploy("d2", "b", 10)
+    (withdrawal, record) = simulate(
+      only: [],
+      () => tasks.all(
+        () => delete_deployment("d2"),
+        () => if is_rollback {
+          post_rollback("r1", "d2", "d1", 20)
+        } else {
+          post_incident("i1", 20, "d2")
+        },
+      ),
+    )
+
+    expect (withdrawal.status(), record.status()) is (200, 422) | (409, 201)
+    expect get("failures").int_at("total") == Int(record.status() == 201)
+  })
+}
+
+test "those who read a deployment while it's withdrawn get all of it, or 404" {
+  with_shop(() => {
+    deploy("d1", "a", 0)
+    whole = get("deployments/d1").body
+    (replies, _) = simulate(
+      only: [],
+      () => tasks.all(() => tasks.map_index(12, _ => get("deployments/d1")), () => withdraw("d1")),
+    )
+
+    expect replies.all(reply => reply.body == whole or reply.status() == 404)
+  })
+}
+
 test "each of a crowd of readers gets what a lone one does" {
   world = random_world(1, 10)
   with_shop(() => {
@@ -182,6 +219,21 @@ test "whatever fails, a batch of pairs or of marks is kept whole or not at all" 
   })
 }
 
+test "whatever fails, a withdrawal that was acknowledged is kept, and a repeat doesn't undo it" {
+  with_shop(() => {
+    deploy("d1", "a", 10)
+    (withdrawal, _) = simulate(() => {
+      tasks.all(() => delete_deployment("d1"), () => post_deployment("d1", "a", 10))
+    })
+
+    expect post_deployment("d1", "a", 10).status() == 200
+    releases = get("report").int_at("releases.total")
+    expect releases == 0 or (releases == 1 and withdrawal.end is not :status(200))
+    withdraw("d1")
+    expect get("report").int_at("releases.total") == 0
+  })
+}
+
 // Everyone with a token shares every project.
 fn set_up_team(name: Str) -> Customer {
   (first, second) = ("{name}-1", "{name}-2")
@@ -209,25 +261,60 @@ test "no sequence of requests breaks a rule or gets a 500" (seed: request_search
   request_search.run(with_shop, seed, set_up_team)
 }
 
+fn expect_answers_of(world: World) {
+  expect get("waiting").body == answers.waiting(world)
+  expect get("abandoned").body == answers.abandoned(world)
+  expect get("missing-commits").body == answers.missing_commits(world)
+  for it in world.posted() {
+    expect get("commits/{it.id}").body == answers.of_commit(world, it)
+  }
+
+  for it in world.deployments {
+    expect get("deployments/{it.id}").body.ends_with(answers.contents(world, it)[1..])
+  }
+
+  for (from, to) in [(-100, 100), (5, 15)] {
+    query = "from={at(from)}&to={at(to)}"
+    expect get("report?{query}").body == answers.report(world, from, to)
+    expect get("failures?{query}").body == answers.failures(world, from, to)
+  }
+}
+
 test "each read's JSON is what the model says" {
   world = random_world(each(0..8), 50, has_rework: each(false, true))
   with_shop(() => {
     post_world(world, order_of(world))
-    expect get("waiting").body == answers.waiting(world)
-    expect get("abandoned").body == answers.abandoned(world)
-    expect get("missing-commits").body == answers.missing_commits(world)
-    for it in world.posted() {
-      expect get("commits/{it.id}").body == answers.of_commit(world, it)
-    }
+    expect_answers_of(world)
+  })
+}
 
+test "after withdrawals, late repeats and a power loss, each read is as if they were never posted" {
+  seed = each(0..8)
+  world = random_world(seed, 50, has_rework: true)
+  var remaining = copy world, rng = random.new(seed)
+  with_shop(() => {
+    post_world(world, order_of(world))
     for it in world.deployments {
-      expect get("deployments/{it.id}").body.ends_with(answers.contents(world, it)[1..])
+      is_in_use = model.is_rolled_back(world, it)
+        or model.is_blamed(world, it)
+        or world.rollbacks.any(rollback => rollback.restored == it)
+      if is_in_use {
+        expect delete_deployment(it.id).status() == 409
+      } else if rng.below(2) == 0 {
+        withdraw(it.id)
+        remaining.deployments.retain(other => other != it)
+      }
     }
 
-    for (from, to) in [(-100, 100), (5, 15)] {
-      query = "from={at(from)}&to={at(to)}"
-      expect get("report?{query}").body == answers.report(world, from, to)
-      expect get("failures?{query}").body == answers.failures(world, from, to)
+    expect remaining.deployments.size < world.deployments.size
+    power_loss()
+    start([])
+    post_world(World { deployments: world.deployments }, order_of(world))
+    expect_answers_of(remaining)
+    listed = get("deployments")
+    expect listed.int_at("deployments.size") == remaining.deployments.size
+    for n, it in remaining.deployments.reversed() {
+      expect listed.text_at("deployments.{n}.id") == it.id
     }
   })
 }
