@@ -119,6 +119,13 @@ pub proof fn rollbacks_restore_successes(ledger: Ledger, state: State, name: Str
   claim restores_successes(ledger)
 }
 
+// So no figure is worked out from one.
+pub proof fn withdrawn_are_left_out(ledger: Ledger, state: State, name: Str) {
+  require state.is_valid(), ledger.is_loaded_from(state, name)
+
+  claim every attempt in ledger.attempts { state.withdrawn.row((name, attempt.id)) is none }
+}
+
 // The ledger has each of the project's stored records once, as it was posted, and nothing else.
 pub spec fn Ledger.is_loaded_from(self, state: State, name: Str) -> Bool {
   state.projects.row(name) == some(@project)

@@ -108,7 +108,11 @@ pub fn State.is_in_use(self, deployment: RecordKey) -> Bool {
 
 // What reads rely on, of every row that's stored. Each change is proved to keep it true.
 pub spec fn State.is_valid(self) -> Bool {
-  @rollbacks_fit() and @causes_exist() and @pairs_name_commits() and @marks_name_commits()
+  @rollbacks_fit()
+    and @causes_exist()
+    and @pairs_name_commits()
+    and @marks_name_commits()
+    and @withdrawn_are_gone()
 }
 
 pub spec fn State.rollbacks_fit(self) -> Bool {
@@ -147,6 +151,10 @@ pub spec fn State.marks_name_commits(self) -> Bool {
   every key: MarkKey {
     if @marks.row(key) is not none { @commits.row((key.0, key.1)) is not none }
   }
+}
+
+pub spec fn State.withdrawn_are_gone(self) -> Bool {
+  every key: RecordKey { @withdrawn.row(key) is none or @deployments.row(key) is none }
 }
 
 pub proof fn new_state_is_valid() { claim State {}.is_valid() }
