@@ -49,6 +49,7 @@ own. A build token may read and write, and a team token may read. The server lis
 | `POST /copies` | `copies`: up to 1,000 pairs, each with a `commit` and an `original` whose work it carries |
 | `POST /abandonments` | `commits`: up to 1,000 ids, with `abandoned` (true, or false for a reopened branch) and the time `at` |
 | `POST /deployments` | `id`, `environment`, `commit`, `status` (`succeeded` or `failed`) and `finished_at` |
+| `DELETE /deployments/ID` | No body. It withdraws a deployment that was posted by mistake |
 | `POST /rollbacks` | `id`, the `deployment` at fault, the earlier one that it `restores`, and `finished_at` |
 | `POST /incidents` | `id` and `started_at`. Give the `deployment` that caused it and `resolved_at` now, or in a later post |
 
@@ -59,8 +60,8 @@ one that's impossible gets 422. A batch is saved whole or not at all, and its re
 `added` and `already_known`.
 
 A new deployment, rollback, incident or mark with a time before `2000-01-01T00:00:00Z` gets 422
-`too_long_ago`. A wrong date after that can't be detected, unless it's in the future, and no record
-can be corrected. A commit may have any date.
+`too_long_ago`. A wrong date after that can't be detected, unless it's in the future. No record can
+be edited, and only a deployment can be withdrawn. A commit may have any date.
 
 Deployments with the same time go by id, as text, so `d9` is later than `d10`. Fractions of a second
 tell them apart, down to a microsecond.
@@ -79,14 +80,33 @@ tell them apart, down to a microsecond.
 The report and the failures take `from` (included) and `to` (not included). The waiting list, the
 abandoned changes, the failures and the missing commits take `offset` and `limit` (100, or up to
 1,000). The deployments take `limit`, and a page's `next` as `cursor`, which still works after
-further deployments and a restart. An empty cursor gives the first page. One that no page of the
-project's list could have given gets 400 `bad_cursor`.
+further deployments, withdrawals and a restart. An empty cursor gives the first page. One that no
+page of the project's list could have given gets 400 `bad_cursor`.
 
 A lead time is `measured`, `pending` (never in production), `unknown` (a missing commit may have
 carried it), or `misdated` (the commit is dated after its deployment). Only measured ones go into
 the figures. The report's `lead_time.releases_unknown` counts the period's releases whose `ancestry`
 is `unknown`. Unless it's 0, the period may have delivered more than its figures cover. NOTES.md has
 the finer rules.
+
+## Withdrawing a deployment
+
+    ci $shop/deployments --json '{"id": "dry-run", "environment": "production", "commit": "b2",
+      "status": "succeeded", "finished_at": "2026-11-02T12:00:00Z"}'
+    team $shop/commits/b2                     # its lead time is now 1 hour
+    ci -X DELETE $shop/deployments/dry-run    # {"id":"dry-run","withdrawn":true}
+    team $shop/commits/b2                     # and it's 3 hours again
+
+This is the only way to take back a saved record. It works in any environment, whether the
+deployment succeeded or failed, and it's safe to repeat. Every figure and list is then worked out
+from the deployments that remain, and reading the withdrawn one gets 404. So does withdrawing an id
+that was never posted to that project.
+
+**A withdrawal can't be undone.** Posting the same deployment again gets 200, and doesn't bring it
+back. Post the right one under a new id.
+
+**A deployment that a rollback or an incident names can't be withdrawn,** and gets 409
+`deployment_in_use`. That includes one that a rollback restores.
 
 ## Squashes, cherry-picks and closed branches
 
@@ -147,8 +167,8 @@ work. "Contains" means by the ancestry that was posted, and covers a change or a
 
 - **Loading.** A read works from each of its project's stored commits, deployments, rollbacks and
   incidents, once each and with the parents, times and references that were stored, and no others.
-  It has just the pairs that were stored. A commit is marked just if some mark abandons it, and none
-  reopens it at that time or later.
+  None of those deployments is a withdrawn one. It has just the pairs that were stored. A commit is
+  marked just if some mark abandons it, and none reopens it at that time or later.
 - **Lead times.** One that's measured runs from the commit to the first successful production
   deployment that contains it, and is never negative. It's `unknown` just if a missing commit could
   have carried it sooner, by the rule in NOTES.md. Otherwise it's `misdated` just if it's dated after
@@ -157,10 +177,10 @@ work. "Contains" means by the ancestry that was posted, and covers a change or a
 - **Stages.** A lead time is split unless its arrival at a stage is unknown. Each stage gets the wait
   that NOTES.md gives it, none is negative, and they add up to the lead time.
 - **The waiting list** has each change that isn't abandoned or in what production is running, once
-  and oldest first, and nothing else. Production is running its latest success, or what a rollback at
-  that time or later restored: the latest, and of several the one that goes furthest back. A change
-  is `unknown` just if a missing commit in what's running could hide it or a copy, or it's marked and
-  only a missing commit can have delivered it.
+  and oldest first, and nothing else. Production is running its latest success, or what a rollback
+  at that time or later restored: the latest, and of several the one that goes furthest back. A
+  change is `unknown` just if a missing commit in what's running could hide it or a copy, or it's
+  marked and only a missing commit can have delivered it.
 - **Abandoned work.** A change is `abandoned` just if it's marked, no production deployment has
   carried it, and no missing commit could have. Their list has each once, oldest first, and nothing
   else, and the report counts them.
@@ -177,12 +197,14 @@ work. "Contains" means by the ancestry that was posted, and covers a change or a
   copy. A release counts once among those that failed, just if it didn't succeed, was rolled back or
   caused an incident. It's in `releases_unknown` just if its `ancestry` is `unknown`. The counts of
   lead times, releases and recoveries for two periods that meet add up to those for the whole.
-- **The stored records.** No route edits or removes a commit, a pair, a mark, a deployment or a
-  rollback, drops what's known of an incident, or changes a project's production. A pair or a mark
-  names commits of its project. An incident's cause is a release of its project. A rollback is no
-  earlier than the deployment that it undoes, and restores another success in that environment
-  that's no later than that one. No route adds a deployment, a rollback, an incident or a mark that's
-  dated before 2000.
+- **Withdrawals.** No route edits a deployment, or removes one without keeping it as withdrawn. One
+  that's withdrawn stays so, and its id is never a deployment's again. None that a rollback or an
+  incident names is withdrawn.
+- **The stored records.** No route edits or removes a commit, a pair, a mark or a rollback, drops
+  what's known of an incident, or changes a project's production. A pair or a mark names commits of
+  its project. An incident's cause is a release of its project. A rollback is no earlier than the
+  deployment that it undoes, and restores another success in that environment that's no later than
+  that one. No route adds a deployment, a rollback, an incident or a mark that's dated before 2000.
 - **Access.** Each route but `GET /healthz` asks for a token, and each that writes asks for a staff
   role. That just the build tokens have that role is only tested.
 
@@ -207,10 +229,11 @@ commits, copies, marks, ties, rollbacks of old deployments and incidents:
   is true.
 - Which of two deployments with the same time an environment is running.
 
-Other tests cover that a route stores what was posted and accepts a valid record, which token gets
-which role, paging and cursors, late and repeated records, races, crashes and disk faults. They
-also cover that the order of pairs and marks changes no answer, the reply `too_long_ago`, that readers
-take turns, and the bound on memory.
+Other tests cover that a route stores what was posted and accepts a valid record, that a withdrawal
+takes just the deployment that it names out of the figures and the list of deployments, which token
+gets which role, paging and cursors, late and repeated records, races, crashes and disk faults. They
+also cover that the order of pairs and marks changes no answer, the reply `too_long_ago`, that
+readers take turns, and the bound on memory.
 
 Three tests are too slow for `stet test --scripts`. After `stet build`, run them by hand:
 

@@ -79,6 +79,25 @@ fn post_deployments(api: web.Client) {
   }
 }
 
+// Each of these would have delivered the whole history before it was written.
+fn withdraw_dry_runs(api: web.Client) {
+  for n in 0..100 {
+    dry_run = Deployment {
+      id: "dry-run-{n}",
+      environment: "production",
+      commit: id_of(commit_count - 1),
+      status: "succeeded",
+      finished_at: minute(n),
+    }
+
+    send(api, "POST", "/projects/shop/deployments", json.encode(dry_run))
+  }
+
+  for n in 0..100 {
+    send(api, "DELETE", "/projects/shop/deployments/dry-run-{n}", "")
+  }
+}
+
 pub fn check(what: Str, found: Int, expected: Int) {
   if found != expected { panic("{what} is {found}, and not {expected}") }
 }
@@ -136,6 +155,7 @@ fn main() {
   send(api, "PUT", "/projects/shop", `{"stages":["staging"],"production":"production"}`)
   post_commits_newest_first(api)
   post_deployments(api)
+  withdraw_dry_runs(api)
 
   rollback = json.object()
     .put("id", "r1")
