@@ -160,43 +160,46 @@ and 1.3 KB, so two million need 12 GB, and 10 to 16 s for a read. A project whos
 
 ## What's proved, and what's tested
 
-The proofs are about reads that return an answer, and take the store's word for how its tables
-work. "Contains" means by the ancestry that was posted, and covers a change or any copy of it.
+The proofs are about what a read answers, and not whether it finishes in time or fits in memory. They
+take the store's word for how its tables work. "Contains" means by the ancestry that was posted, and
+covers a change or any copy of it.
+
+**They trust commits' dates.** A missing commit is taken not to hide a change or a copy that's dated
+after that commit was deployed. If such a date is wrong, delivered work can read as `waiting` or
+`abandoned`, or get too long a lead time, until the missing commit is posted.
 
 ### Proved
 
-- **Loading.** A read works from each of its project's stored commits, deployments, rollbacks and
-  incidents, once each and with the parents, times and references that were stored, and no others.
-  None of those deployments is a withdrawn one. It has just the pairs that were stored. A commit is
-  marked just if some mark abandons it, and none reopens it at that time or later.
+- **Loading.** A read of a history works from all of its project's commits, pairs, deployments,
+  rollbacks and incidents, as they were stored, and from no others. It leaves out every withdrawn
+  deployment. A commit is marked just if its latest mark abandons it, and reopening wins a tie.
 - **Lead times.** One that's measured runs from the commit to the first successful production
   deployment that contains it, and is never negative. It's `unknown` just if a missing commit could
-  have carried it sooner, by the rule in NOTES.md. Otherwise it's `misdated` just if it's dated after
-  a deployment that delivered it, `pending` just if none did, and else `measured`. So with no commit
-  missing, none is `unknown`.
+  have delivered the change sooner. Otherwise it's `pending` if no deployment delivered the change,
+  `misdated` if the change is dated after one that did, and else `measured`.
 - **Stages.** A lead time is split unless its arrival at a stage is unknown. Each stage gets the wait
   that NOTES.md gives it, none is negative, and they add up to the lead time.
 - **The waiting list** has each change that isn't abandoned or in what production is running, once
-  and oldest first, and nothing else. Production is running its latest success, or what a rollback
-  at that time or later restored: the latest, and of several the one that goes furthest back. A
-  change is `unknown` just if a missing commit in what's running could hide it or a copy, or it's
-  marked and only a missing commit can have delivered it.
-- **Abandoned work.** A change is `abandoned` just if it's marked, no production deployment has
-  carried it, and no missing commit could have. Their list has each once, oldest first, and nothing
-  else, and the report counts them.
+  and oldest first, and nothing else. A listed change is `unknown` in just two cases: production may
+  be running it under a missing commit, or it's marked and only a missing commit can have delivered
+  it.
+- **What production is running** is its latest success, unless a rollback came at that time or later.
+  Then it's what the latest rollback restored, and a tie goes to the one that goes furthest back.
+- **Abandoned work.** A change is `abandoned` just if it's marked, no successful production
+  deployment contains it, and no missing commit could have delivered it. Their list has each once,
+  oldest first, and nothing else, and the report counts them.
 - **No work gets lost.** Every posted commit is exactly one of live, on the waiting list, abandoned
   or a copy.
 - **A deployment's `introduced`** has just the changes that it's known to have been the first to
   bring to its environment, each once.
-- **No guesses.** When more commits are posted, a lead time, its split, a status and `was_removed`
-  each stay the same unless they were unknown. A change stays `introduced`, and a deployment whose
-  `ancestry` was `known` introduced nothing else. That holds with or without marks. The one
-  exception is a change or a copy that's dated after a deployment which turns out to have carried it
-  (NOTES.md).
+- **No guesses.** Where dates are right, posting more commits changes no lead time, stage wait, status
+  or `was_removed`, unless it was unknown. A change stays `introduced`, and a deployment whose
+  `ancestry` was `known` introduced nothing else. That holds with or without marks. It's about
+  commits alone: a late deployment, rollback, pair or mark, or a withdrawal, can change a known answer.
 - **The report** counts each measured, unknown or misdated change once, in its own period, and no
   copy. A release counts once among those that failed, just if it didn't succeed, was rolled back or
-  caused an incident. It's in `releases_unknown` just if its `ancestry` is `unknown`. The counts of
-  lead times, releases and recoveries for two periods that meet add up to those for the whole.
+  caused an incident. It's in `releases_unknown` just if its `ancestry` is `unknown`. If a period is
+  cut in two, the parts' counts of lead times, releases and recoveries add up to those of the whole.
 - **Withdrawals.** No route edits a deployment, or removes one without keeping it as withdrawn. One
   that's withdrawn stays so, and its id is never a deployment's again. None that a rollback or an
   incident names is withdrawn.
@@ -206,7 +209,7 @@ work. "Contains" means by the ancestry that was posted, and covers a change or a
   deployment that it undoes, and restores another success in that environment that's no later than
   that one. No route adds a deployment, a rollback, an incident or a mark that's dated before 2000.
 - **Access.** Each route but `GET /healthz` asks for a token, and each that writes asks for a staff
-  role. That just the build tokens have that role is only tested.
+  role. Checking the token, and giving that role to build tokens alone, are only tested.
 
 ### Checked as it runs
 
@@ -225,15 +228,16 @@ commits, copies, marks, ties, rollbacks of old deployments and incidents:
 - Finding the failures and their recovery times.
 - The report's medians, percentiles, maximums and share, how a stage's changes divide between
   waited and skipped, and how `not_live` divides between waiting and unknown.
-- `possibly_introduced`, the lists of missing commits, `live_in`, `copy_of`, and when `was_removed`
-  is true.
+- `possibly_introduced`, the lists of missing commits, `live_in`, `copy_of`, and whether
+  `was_removed` is true, false or null.
 - Which of two deployments with the same time an environment is running.
 
 Other tests cover that a route stores what was posted and accepts a valid record, that a withdrawal
-takes just the deployment that it names out of the figures and the list of deployments, which token
-gets which role, paging and cursors, late and repeated records, races, crashes and disk faults. They
+takes just the deployment that it names out of the figures and the list of deployments, reading
+`from` and `to`, paging and cursors, late and repeated records, races, crashes and disk faults. They
 also cover that the order of pairs and marks changes no answer, the reply `too_long_ago`, that
-readers take turns, and the bound on memory.
+readers take turns, and the bound on memory. REVIEWS.md has cases that break the figures given above
+for time and memory.
 
 Three tests are too slow for `stet test --scripts`. After `stet build`, run them by hand:
 
