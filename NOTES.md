@@ -1,10 +1,7 @@
 # Notes
 
 ## Open questions
-- **Should a deployment that a rollback or an incident names be withdrawn too?** The ticket doesn't
-  mention them, and they can't be taken back. Without its deployment, such a record would break
-  rule 7, and dropping it would break rule 5. So for now that gets 409 `deployment_in_use`, and the
-  mistaken deployment stays in the figures for good.
+None.
 
 ## Rules that must always hold
 1. Each piece of work counts once. A change's lead time ends at the first successful production
@@ -42,6 +39,8 @@
   507.
 - No record is edited, and only a deployment can be taken back, by withdrawing it. An incident can
   only gain its cause and its end.
+- A deployment that a rollback or an incident names can't be withdrawn, and gets 409
+  `deployment_in_use`, even if it was posted by mistake.
 - A withdrawal is final, and its id stays taken. Posting the same deployment again gets 200, like any
   repeat, and doesn't bring it back. Another one with that id gets 409.
 - A new rollback or incident can't name a withdrawn deployment, and gets 422 `unknown_deployment`.
