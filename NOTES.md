@@ -32,9 +32,12 @@ None.
 13. A withdrawn deployment is in no figure and no list, also after a restart.
 14. Where commits are rightly dated, posting a missing commit changes no status but `unknown`, with
     or without marks.
+15. No request but `GET /healthz` is answered or carried out with a part of its query ignored.
 
 ## Other rules
 - Everyone with a token sees every project. A project is one repository.
+- A query name that a request doesn't take gets its 400 after a 401 or a 403, and before the project,
+  the record or the body is looked at. The message gives the first such name.
 - A project whose read needs over 8 GiB isn't supported, whatever its number of commits, and gets
   507.
 - No record is edited, and only a deployment can be taken back, by withdrawing it. An incident can

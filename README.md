@@ -83,6 +83,9 @@ abandoned changes, the failures and the missing commits take `offset` and `limit
 further deployments, withdrawals and a restart. An empty cursor gives the first page. One that no
 page of the project's list could have given gets 400 `bad_cursor`.
 
+No other read takes a query, and nor does any write. A name that a request doesn't take gets 400
+`bad_request`, even with an empty value, and changes nothing. Only `GET /healthz` ignores its query.
+
 A lead time is `measured`, `pending` (never in production), `unknown` (a missing commit may have
 carried it), or `misdated` (the commit is dated after its deployment). Only measured ones go into
 the figures. The report's `lead_time.releases_unknown` counts the period's releases whose `ancestry`

@@ -15,6 +15,7 @@ import ./copies
 import ./deployments
 import ./incidents
 import ./projects
+import ./queries
 import ./reports
 import ./rollbacks
 import ./state { database }
@@ -64,6 +65,7 @@ pub fn main() {
           router.health("/healthz", () => true)
         },
         store: database.upkeep(),
+        order: queries.KnownNamesOnly {},
       )
     })
   }
