@@ -44,12 +44,7 @@ test "each commit is tested against its own span" (seed: Int) {
   targets = List.filled_by<Size>(200, at => at + rng.below(20))
   spans = List.filled_by(300, _ => Span { start: rng.below(201), end: rng.below(201) })
   lacking = ancestry.first_lacking(targets, spans)
-  for commit, span in spans {
-    contained = ancestry.first_containing([commit])
-    asked = targets[min(span.start, span.end)..span.end]
-    first = asked.find_where(target => contained[target] is none)
-    expect lacking[commit] == first.map<Size>(at => span.start + at)
-  }
+  expect_lacking(ancestry, targets, spans, lacking, List.filled_by<Size>(300, commit => commit))
 }
 
 // Walking the history once for each 64 targets would take several times the limit.
@@ -85,4 +80,79 @@ test "a long line with many targets is quick, wherever commits branch from it" {
     expect (lacking[commit] is none) == (spans[commit].start > 0 and spans[commit].end <= end)
     expect (lacking[commit] else first) == first
   }
+}
+
+// What's made beside a main line, each of whose commits merges a root of its own.
+type Shape =
+  | side_commits       // which are never merged
+  | late_side_commits  // the same, but numbered after all of the line
+  | merged_branches    // which left the line a while ago, and have roots too
+  | longer_line        // which has no targets
+  | second_line        // which has, and keeps merging the main line
+
+// Returns a history and its roots, which are the targets.
+fn grow(shape: Shape, length: Int, edit rng: random.Rng) -> (Ancestry, List<Size>) {
+  var parents: List<List<Size>> = [[], []], roots = List<Size>()
+  var line: List<Size> = [0], other: Size = 1
+  for _ in 0..length {
+    var merged: List<Size> = [line[line.size - 1], add_root(edit parents, edit roots)]
+    match shape {
+      :side_commits => _ = add(edit parents, [merged[0]])
+      :late_side_commits => {}
+      :merged_branches => {
+        fork = line[max(line.size - 1 - rng.below(500), 0)]
+        merged.push(add(edit parents, [fork, add_root(edit parents, edit roots)]))
+      }
+      :longer_line => other = add(edit parents, [add(edit parents, [other])])
+      :second_line =>
+        other = add(edit parents, [other, merged[0], add_root(edit parents, edit roots)])
+    }
+
+    rng.shuffle(edit merged)
+    line.push(add(edit parents, merged))
+  }
+
+  if shape is :late_side_commits {
+    for commit in line { _ = add(edit parents, [commit]) }
+  }
+
+  (Ancestry { parents }, roots)
+}
+
+fn add(edit parents: List<List<Size>>, take own: List<Size>) -> Size {
+  parents.push(own)
+  parents.size - 1
+}
+
+fn add_root(edit parents: List<List<Size>>, edit roots: List<Size>) -> Size {
+  roots.push(parents.size)
+  add(edit parents, [])
+}
+
+// Compares some commits' answers with a walk from each.
+fn expect_lacking(
+  ancestry: Ancestry,
+  targets: [Size],
+  spans: [Span],
+  lacking: [Size?],
+  commits: [Size],
+) {
+  for commit in commits {
+    (span, contained) = (spans[commit], ancestry.first_containing([commit]))
+    asked = targets[min(span.start, span.end)..span.end]
+    first = asked.find_where(target => contained[target] is none)
+    expect lacking[commit] == first.map<Size>(at => span.start + at)
+  }
+}
+
+// Work that grew as the commits times the targets would take several times the limit.
+test "a long history of any shape is quick, even if every commit is asked about every target" {
+  set_time_limit(120s)
+  var rng = random.new(0)
+  (ancestry, targets) = grow(each(Shape.all), 300_000, edit rng)
+  count = ancestry.parents.size
+  spans = List.filled_by(count, _ => Span { start: rng.below(100), end: targets.size })
+  limits = tasks.Limits { cpu: :total(4s) }
+  lacking = tasks.isolated(limits: limits, () => ancestry.first_lacking(targets, spans))
+  expect_lacking(ancestry, targets, spans, lacking, List.filled_by<Size>(20, _ => rng.below(count)))
 }
