@@ -2,7 +2,7 @@
 // one pass over them answers a question for all of them at once.
 part proofs/ancestry
 
-import ./trunk { Trunk }
+import ./subsets { Subset, Subsets, Words, empty }
 
 pub data Ancestry { parents: List<List<Size>> }
   where every child in 0..parents.size {
@@ -103,143 +103,139 @@ pub fn Ancestry.first_lacking(self, targets: [Size], spans: [Span]) -> List<Size
   claim result.size == spans.size
   claim every commit, span in spans { @lacks_first(commit, targets, span, result[commit]) }
 
-  // Targets are tested 64 at a time, as the bits of a word. A commit waits for the first word of
-  // its span, and goes on to the next only if it passes.
-  var queues = List.filled(targets.size.ceil_div(64), List<Size>())
-  for commit, span in spans {
-    if span.start < span.end { queues[span.start / 64].push(commit) }
-  }
-
   var lacking = List<Size?>.filled(@parents.size, none)
-  if spans.all(span => span.end <= span.start) { return lacking }
-
-  trunk = Trunk(self)
-  for word in 0..queues.size {
-    invariant @have_passed(targets, spans, queues)
-    invariant every commit, span in spans {
-      lacking[commit] is none or @lacks_first(commit, targets, span, lacking[commit])
-    }
-
-    // A commit that lacks a target has either failed already, or is queued for a word still to
-    // come.
-    invariant every commit, span in spans {
-      if lacking[commit] is none and not @contains_span(commit, targets, span.start, span.end) {
-        @is_due(commit, targets, span, queues, word)
-      }
-    }
-
-    queue = replace(edit queues[word], [])
-    offset = word * 64
-    contained = @contained_bits(trunk, targets[offset..].first_items(64), queue)
-    for at, commit in queue {
-      invariant every other, span in spans {
-        if lacking[other] is none and not @contains_span(other, targets, span.start, span.end) {
-          @is_due(other, targets, span, queues, word + 1)
-            or (@contains_span(other, targets, span.start, offset)
-              and span.start < offset + 64
-              and any i in at..queue.size { queue[i] == other })
-        }
-      }
-
-      span = spans[commit]
-
-      if first_clear_bit(contained[at], span.start - offset, span.end - offset) is some(bit) {
-        lacking[commit] = offset + bit
-      } else if span.end > offset + 64 {
-        queues[word + 1].push(commit)
-      }
-    }
-  }
-
+  if targets.is_empty() { return lacking }
+  words = Words { start: 0, end: targets.size.ceil_div(64) }
+  @find_lacking(
+    targets,
+    spans,
+    words,
+    List.filled_by<Size>(spans.size, commit => commit),
+    edit lacking,
+  )
   lacking
 }
 
-// Returns, for each of `heads`, a word with a bit set for each of the `targets` that it contains.
-fn Ancestry.contained_bits(self, trunk: Trunk, targets: [Size], heads: [Size]) -> List<u64> {
-  require 1 <= targets.size <= 64
-  proved require trunk.is_true_of(self)
+// Targets are taken a part at a time, so that their sets fit in some tens of megabytes, whatever
+// the history's shape.
+const max_words = 1_024
+const max_halves = 4_000_000
 
-  claim result.size == heads.size
-  claim every at, head in heads { @marks_contained(result[at], head, targets) }
+// Extends `lacking` from the targets before `words` to those in them. `commits` has all whose
+// answer that may change.
+fn Ancestry.find_lacking(
+  self,
+  targets: [Size],
+  spans: [Span],
+  words: Words,
+  commits: [Size],
+  edit lacking: List<Size?>,
+) {
+  decreases words.count()
+  proved require spans.size == @parents.size and @have_reached(targets, spans, lacking, words.start)
+  proved require every span in spans { span.end <= targets.size }
+  proved require every commit in commits { commit < spans.size }
+  proved require every commit, span in spans {
+    if lacking[commit] is none and span.overlaps(words) { commits.has(commit) }
+  }
 
-  // The walk is as long as its highest head, so commit 0 stands in for those that don't need it.
-  has_all = trunk.branched_after(targets, heads)
-  unsure = List.filled_by<Size>(heads.size, at => if has_all[at] { 0 } else { heads[at] })
-  walked = @walk_bits(targets, unsure)
-  List.filled_by(heads.size, at => if has_all[at] { bits_below(64) } else { walked[at] })
+  claim @have_reached(targets, spans, lacking, words.end)
+  claim every commit, found in old lacking { found is none or lacking[commit] == found }
+
+  asking = commits.filter(commit => lacking[commit] is none and spans[commit].overlaps(words))
+  last = asking.max() else return
+  if words.count() <= max_words
+      and @contained_targets(targets, words, last) is some((sets, contained)) {
+    for done, commit in asking {
+      invariant @have_reached(targets, spans, lacking, words.start)
+      invariant every other, found in old lacking { found is none or lacking[other] == found }
+      invariant every other, span in spans {
+        @has_reached(other, targets, span, lacking[other], words.end)
+          or any at in done..asking.size { asking[at] == other }
+      }
+
+      span = spans[commit]
+      lacking[commit] = sets.first_absent(words, contained[commit], span.start, span.end)
+    }
+  } else {
+    @find_lacking(targets, spans, words.lower(), asking, edit lacking)
+    @find_lacking(targets, spans, words.upper(), asking, edit lacking)
+  }
 }
 
-fn Ancestry.walk_bits(self, targets: [Size], heads: [Size]) -> List<u64> {
-  require 1 <= targets.size <= 64
+fn Span.overlaps(self, words: Words) -> Bool {
+  max(@start, words.start * 64) < min(@end, words.end * 64)
+}
 
-  claim result.size == heads.size
-  claim every at, head in heads { @marks_contained(result[at], head, targets) }
+// Returns, for each commit up to `last`, the positions in `words` of the targets that it contains.
+// It's none if there are several words, and their sets take too much room.
+fn Ancestry.contained_targets(
+  self,
+  targets: [Size],
+  words: Words,
+  last: Size,
+) -> (Subsets, List<Subset>)? {
+  proved require last < @parents.size
 
-  // Only the commits from the lowest target to the highest head can link the two.
-  low = targets.min() else panic("there's a target")
-  high = heads.max() else return []
-  var bits = List.filled(max(high + 1 - low, 0), u64(0))
-  for bit, target in targets {
-    invariant every at in 0..bits.size {
-      every k in 0..targets.size { has_bit(bits[at], k) == (k < bit and targets[k] == low + at) }
-    }
-
-    if target <= high { bits[target - low] |= u64(1) << bit }
+  claim if result is some((sets, contained)) {
+    contained.size == last + 1
+      and every commit, set in contained { @is_set_of(commit, targets, words, sets, set) }
   }
 
-  for at in 0..bits.size {
-    invariant every done in 0..at { @marks_contained(bits[done], low + done, targets) }
+  var sets = Subsets(), contained = List.filled(last + 1, empty), lowest = last + 1
+  for at in words.start * 64..min(words.end * 64, targets.size) {
+    invariant contained.size == last + 1 and lowest <= last + 1
+    invariant every commit, set in contained { is_own_set(commit, targets, words, at, sets, set) }
+    invariant every done in words.start * 64..at { lowest <= targets[done] }
 
-    var word = bits[at]
-    for done, parent in @parents[low + at] {
-      invariant every k in 0..targets.size {
-        has_bit(word, k)
-          == (targets[k] == low + at
-            or any i in 0..done { @contains(@parents[low + at][i], targets[k]) })
-      }
-
-      prove every k in 0..targets.size {
-        if @contains(parent, targets[k]) { parent >= low }
-      } by {
-        @comes_before(parent, targets[k])
-      }
-
-      if parent >= low { word |= bits[parent - low] }
-    }
-
-    prove every k in 0..targets.size { has_bit(word, k) == @contains(low + at, targets[k]) } by {
-      @through_parents(low + at, targets[k])
-    }
-
-    bits[at] = word
+    target = targets[at]
+    if target > last { continue }
+    own = sets.single(words, at)
+    contained[target] = sets.union(words, contained[target], own)
+    lowest = min(lowest, target)
   }
 
-  prove every head in heads {
-    every target in targets {
-      if @contains(head, target) { head >= low }
+  prove every commit in 0..lowest {
+    every at, target in targets {
+      if words.covers(at) { not @contains(commit, target) }
     }
   } by {
-    @comes_before(head, target)
+    @comes_before(commit, target)
   }
 
-  heads.map(head => if head >= low { bits[head - low] } else { 0 })
-}
+  for child in lowest..last + 1 {
+    invariant contained.size == last + 1
+    invariant every commit, set in contained {
+      if commit < child {
+        @is_set_of(commit, targets, words, sets, set)
+      } else {
+        is_own_set(commit, targets, words, targets.size, sets, set)
+      }
+    }
 
-// The first of a word's bits from `start` up to `end` that isn't set.
-fn first_clear_bit(word: u64, start: Int, end: Int) -> Size? {
-  claim if result is some(bit) { start <= bit < min(end, 64) and not has_bit(word, bit) }
-  claim every k in 0..64 {
-    if start <= k < (result else end) { has_bit(word, k) }
+    var set = contained[child]
+    for done, parent in @parents[child] {
+      invariant sets.holds(words, set) and every at, target in targets {
+        if words.covers(at) {
+          sets.has(words, set, at)
+            == (target == child or any i in 0..done { @contains(@parents[child][i], target) })
+        }
+      }
+
+      set = sets.union(words, set, contained[parent])
+    }
+
+    prove every at, target in targets {
+      if words.covers(at) { sets.has(words, set, at) == @contains(child, target) }
+    } by {
+      @through_parents(child, target)
+    }
+
+    contained[child] = set
+    if sets.size() > max_halves and words.count() > 1 { return none }
   }
 
-  clear = bits_below(end) & ~bits_below(start) & ~word
-  if clear == 0 { none } else { clear.trailing_zeros() }
-}
-
-fn bits_below(end: Int) -> u64 {
-  claim every k in 0..64 { has_bit(result, k) == (k < end) }
-
-  if end <= 0 { 0 } else if end >= 64 { u64.max_value() } else { (u64(1) << end) - 1 }
+  (sets, contained)
 }
 
 pub spec fn is_at_most(position: Size?, limit: Int) -> Bool { position is some(at) and at <= limit }

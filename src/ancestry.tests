@@ -156,3 +156,22 @@ test "a long history of any shape is quick, even if every commit is asked about 
   lacking = tasks.isolated(limits: limits, () => ancestry.first_lacking(targets, spans))
   expect_lacking(ancestry, targets, spans, lacking, List.filled_by<Size>(20, _ => rng.below(count)))
 }
+
+// No two of these merges could share any part of their sets, which would take 250 MB.
+test "many merges of lines whose targets alternate take little room" {
+  set_time_limit(120s)
+  var parents: List<List<Size>> = [[], [], []], targets = List<Size>()
+  var tips: List<Size> = [0, 1, 2]
+  for at in 0..60_000 {
+    tips[at % 3] = add(edit parents, [tips[at % 3], add_root(edit parents, edit targets)])
+  }
+
+  merges = List.filled_by<Size>(16_000, _ => add(edit parents, [tips[0], tips[1]]))
+  spans = List.filled_by(parents.size, commit => Span { start: commit * 4 % 60_000, end: 60_000 })
+  ancestry = Ancestry { parents }
+  limits = tasks.Limits { memory: 120 << 20 }
+  lacking = tasks.isolated(limits: limits, () => ancestry.first_lacking(targets, spans))
+  for commit in merges {
+    expect lacking[commit] == Size.of(spans[commit].start / 3 * 3 + 2)
+  }
+}

@@ -41,7 +41,12 @@ pub fn post_commits(api: web.Client, project: Str, count: Int, commit_at: fn(Int
 pub fn deploy(api: web.Client, project: Str, environment: Str, n: Int, finished_at: Moment) {
   body = json.object().put("id", "{environment}-{n}").put("environment", environment)
   deployment = body.put("commit", id_of(n)).put("status", "succeeded")
-  send(api, "POST", "/projects/{project}/deployments", deployment.put("finished_at", finished_at).finish())
+  send(
+    api,
+    "POST",
+    "/projects/{project}/deployments",
+    deployment.put("finished_at", finished_at).finish(),
+  )
 }
 
 // Checks some of a reply's numbers. Each has its path, as in "not_live.waiting".

@@ -41,10 +41,6 @@ proof fn Ancestry.reaches_ancestors(self, heads: [Size?], first: [Size?], commit
   }
 }
 
-spec fn Ancestry.marks_contained(self, word: u64, head: Int, targets: [Size]) -> Bool {
-  every k in 0..targets.size { has_bit(word, k) == @contains(head, targets[k]) }
-}
-
 pub proof fn Ancestry.comes_before(self, head: Int, commit: Int) {
   decreases @parents.size - commit
 
@@ -91,28 +87,57 @@ pub proof fn Ancestry.is_transitive(self, head: Int, middle: Int, commit: Int) {
   }
 }
 
-spec fn is_queued(queues: [List<Size>], word: Int, commit: Int) -> Bool {
-  0 <= word < queues.size and any queued in queues[word] { queued == commit }
-}
-
-// Each commit that's queued for a word contains all of its span's targets before that word.
-spec fn Ancestry.have_passed(self, targets: [Size], spans: [Span], queues: [List<Size>]) -> Bool {
-  every word, queue in queues {
-    every commit in queue {
-      commit < spans.size and @contains_span(commit, targets, spans[commit].start, word * 64)
-    }
-  }
-}
-
-// A commit has passed the words before `word`, and is queued for the next one that its span has.
-spec fn Ancestry.is_due(
+// `found` is right for the targets before `word`, and if it isn't none, for all of them.
+spec fn Ancestry.has_reached(
   self,
   commit: Int,
   targets: [Size],
   span: Span,
-  queues: [List<Size>],
+  found: Size?,
   word: Int,
 ) -> Bool {
-  @contains_span(commit, targets, span.start, word * 64)
-    and is_queued(queues, max(word, span.start / 64), commit)
+  if found is none {
+    @contains_span(commit, targets, span.start, min(span.end, word * 64))
+  } else {
+    @lacks_first(commit, targets, span, found)
+  }
+}
+
+spec fn Ancestry.have_reached(
+  self,
+  targets: [Size],
+  spans: [Span],
+  lacking: [Size?],
+  word: Int,
+) -> Bool {
+  lacking.size == spans.size
+    and every commit, span in spans { @has_reached(commit, targets, span, lacking[commit], word) }
+}
+
+// `set` has the positions in `words` of the targets that `commit` contains.
+spec fn Ancestry.is_set_of(
+  self,
+  commit: Int,
+  targets: [Size],
+  words: Words,
+  sets: Subsets,
+  set: Subset,
+) -> Bool {
+  sets.holds(words, set) and every at, target in targets {
+    if words.covers(at) { sets.has(words, set, at) == @contains(commit, target) }
+  }
+}
+
+// It has those before `end` whose target is `commit` itself.
+spec fn is_own_set(
+  commit: Int,
+  targets: [Size],
+  words: Words,
+  end: Int,
+  sets: Subsets,
+  set: Subset,
+) -> Bool {
+  sets.holds(words, set) and every at, target in targets {
+    if words.covers(at) { sets.has(words, set, at) == (at < end and target == commit) }
+  }
 }
