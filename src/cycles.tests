@@ -1,4 +1,5 @@
 import random
+import tasks
 import server/saved_state
 import ./facts { Commit, Id }
 
@@ -102,4 +103,35 @@ test "the store refuses just the batches of pairs that close a cycle, whatever t
   }
 
   expect saved > 500 and refused > 500
+}
+
+// Posts a commit's links to the one before and to another that's a little older.
+fn add_links(edit state: State, link: Link, n: Int) {
+  parents = [n - 1, n - 2 - n % 7].filter(it => it >= 0).map<Id>(it => "c{it}")
+  match link {
+    :parent => {
+      state.commits.insert(("shop", "c{n}"), Commit {
+        parents,
+        committed_at: Moment.epoch(),
+        title: "",
+      })
+    }
+    :original => for original in parents { state.pairs.insert(("shop", "c{n}", original), ()) }
+  }
+}
+
+// Looking through all that came before would take several times the limit.
+test "a batch that's a few places out of order costs no more as the history grows" {
+  set_time_limit(120s)
+  (link, is_newest_first, spread) = (each(Link.all), each(false, true), each(1, 3, 8))
+  (batch_count, batch_size) = (400, 50)
+  var rng = random.new(spread), state = State {}
+  turns = List.filled_by(batch_count, batch => (batch + rng.below(spread), batch))
+  for (_, turn) in turns.sorted() {
+    first = (if is_newest_first { batch_count - 1 - turn } else { turn }) * batch_size
+    for n in first..first + batch_size { add_links(edit state, link, n) }
+    added = List.filled_by<RecordKey>(batch_size, at => ("shop", "c{first + at}"))
+    limits = tasks.Limits { cpu: :total(20ms) }
+    expect not tasks.isolated(limits: limits, () => any_through(state, link, added))
+  }
 }
