@@ -1,4 +1,4 @@
-// A history that's close to the longest that can be read can still have its oldest gap filled.
+// A history that's close to the longest that can be read can still have its old gaps filled.
 // This takes about two minutes and 3 GB. README.md says how to run it.
 import exec
 import json
@@ -7,6 +7,9 @@ import web
 import /test/run { Batch, Commit, batch_size, check, minute, send }
 
 const commit_count = 2_000_000
+
+// This has too many ancestors to look through, so filling it looks through all that came after it.
+const later_gap = 200_002
 
 // Like real hashes, these are scattered through the store.
 fn id_of(n: Int) -> Text { (n * 2_654_435_761 % 4_294_967_296).hex(40) }
@@ -32,8 +35,13 @@ fn main() {
   server = run.start()
   send(api, "PUT", "/projects/shop", `{"production":"production"}`)
   post_commits(api, 0, 1)
-  for first in 2..commit_count by batch_size { post_commits(api, first, batch_size) }
+  for first in 2..commit_count by batch_size {
+    skipped = Int(first == later_gap)
+    post_commits(api, first + skipped, batch_size - skipped)
+  }
 
+  check("the count of missing commits", count_missing(api), 2)
+  post_commits(api, later_gap, 1)
   check("the count of missing commits", count_missing(api), 1)
   post_commits(api, 1, 1)
   check("the count of missing commits", count_missing(api), 0)

@@ -51,7 +51,7 @@ pub spec fn has_cycle_without(state: State, link: Link, added: [RecordKey]) -> B
 pub fn any_through(state: State, link: Link, added: [RecordKey]) -> Bool {
   claim result or is_acyclic(state, link) or has_cycle_without(state, link, added)
 
-  region = Region(state, link, added)
+  region = smaller_region(state, link, added)
   links =
     graph.Graph.from_edges(region.keys.size, region.edges) else panic("each edge is in the region")
   order = links.reverse_toposort() catch _ { return true }
@@ -59,79 +59,93 @@ pub fn any_through(state: State, link: Link, added: [RecordKey]) -> Bool {
   false
 }
 
-// The commits that a new cycle could go through. An edge goes from a child's position in `keys` to
-// its parent's.
+type Side = ancestors | descendants
+
+// Some commits, and their ancestors or their descendants. An edge goes from a child's position in
+// `keys` to its parent's. The first `visited` have all of their edges on that side.
 type Region {
+  side: Side,
   keys: List<RecordKey> = [],
   positions: Map<RecordKey, Size> = Map(),
   edges: List<(Int, Int)> = [],
+  visited: Size = 0,
 }
 
-// A cycle through new commits could only go through their descendants, and they seldom have any but
-// each other. Old history that's posted late does, but if it rests on no earlier batch, a cycle
-// couldn't lead back to it from there.
-fn Region.new(state: State, link: Link, added: [RecordKey]) -> Region {
-  claim result.is_numbered() and every key in added { result.positions.has(key) }
-  claim result.links_children(state, link, result.keys.size, true)
-  claim result.has_its_parents(state, link)
-    or result.links_children(state, link, result.keys.size, false)
+// A cycle through a commit lies among its ancestors, and also among its descendants, so either will
+// do. A batch near one end of what's been posted has few on that side, so both are searched until
+// one runs out.
+fn smaller_region(state: State, link: Link, added: [RecordKey]) -> Region {
+  claim result.is_sound(state, link, added) and result.is_whole()
 
-  var region = Region {}
+  var later = Region(:descendants, added), earlier = Region(:ancestors, added)
+  loop {
+    invariant later.is_sound(state, link, added) and earlier.is_sound(state, link, added)
+
+    if later.is_whole() { return later }
+    if earlier.is_whole() { return earlier }
+
+    if earlier.edges.size < share_for_ancestors(later.edges.size, added.size) {
+      earlier.visit_next(state, link)
+    } else {
+      later.visit_next(state, link)
+    }
+  }
+}
+
+// How many edges to ancestors are worth following, once so many to descendants have been.
+fn share_for_ancestors(followed: Int, batch_size: Int) -> Int {
+  // A new batch seldom has descendants but its own, so those go first. A squash has none, and so
+  // its many parents needn't be read again for each new one.
+  equal_share = followed - batch_size
+
+  // That covers 200 batches of a line, or two with the most parents. Further off it's an old gap,
+  // whose cost an equal share would double.
+  min(equal_share, 200 * batch_size + followed / 16)
+}
+
+fn Region.new(side: Side, added: [RecordKey]) -> Region {
+  claim result.is_numbered() and result.visited == 0
+  claim every key in added { result.positions.has(key) }
+
+  var region = Region { side }
   for done, key in added {
     invariant region.is_numbered() and every at in 0..done { region.positions.has(added[at]) }
 
     _ = region.position_of(key)
   }
 
-  // A squash has no children, and so its many parents needn't be read again for each new one.
-  is_apart = region.keys.any(key => not children_of(state, link, key).is_empty())
-    and not region.rests_on_others(state, link)
-
-  var next = 0
-  while next < region.keys.size {
-    // The commits before `next` have had their children linked, and the rest are a queue.
-    invariant region.links_children(state, link, next, is_apart)
-    invariant if is_apart { region.has_its_parents(state, link) }
-
-    region.add_children(state, link, next, is_apart)
-    next += 1
-  }
-
   region
 }
 
-fn Region.rests_on_others(self, state: State, link: Link) -> Bool {
-  claim result or @has_its_parents(state, link)
+fn Region.is_whole(self) -> Bool { @visited >= @keys.size }
 
-  @keys.any(key => parents_of(state, link, key).any(parent => {
-    not @positions.has(parent) and not parents_of(state, link, parent).is_empty()
-  }))
-}
+fn Region.visit_next(edit self, state: State, link: Link) {
+  proved require not @is_whole() and @is_numbered() and @links_visited(state, link)
 
-// With `is_apart`, it only links the children that are here already.
-fn Region.add_children(edit self, state: State, link: Link, parent: Size, is_apart: Bool) {
-  proved require parent < @keys.size
-    and @is_numbered()
-    and @links_children(state, link, parent, is_apart)
+  claim @is_numbered() and @grew_from(old self) and @links_visited(state, link)
 
-  claim @is_numbered() and @grew_from(old self, is_apart)
-  claim @links_children(state, link, parent + 1, is_apart)
-
-  children = children_of(state, link, @keys[parent])
-  for done, child in children {
-    invariant every at in 0..done { @links(children[at], parent, is_apart) }
-
-    if is_apart and not @positions.has(child) { continue }
-    position = @position_of(child)
-    @edges.push((position, parent))
+  from = @visited
+  neighbors = match @side {
+    :ancestors => parents_of(state, link, @keys[from])
+    :descendants => children_of(state, link, @keys[from])
   }
+
+  for done, neighbor in neighbors {
+    invariant @is_numbered() and @grew_from(old self) and @visited == from
+    invariant every at in 0..done { @links(from, neighbors[at]) }
+
+    to = @position_of(neighbor)
+    @edges.push(if @side is :ancestors { (from, to) } else { (to, from) })
+  }
+
+  @visited += 1
 }
 
 fn Region.position_of(edit self, key: RecordKey) -> Size {
   proved require @is_numbered()
 
   claim @is_numbered() and @positions.get(key) == some(result)
-  claim @grew_from(old self, (old @positions).has(key)) and @edges == old @edges
+  claim @grew_from(old self) and @edges == old @edges and @visited == old @visited
 
   next = @keys.size
   position = @positions.get_or_insert(key, next)

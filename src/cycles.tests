@@ -135,3 +135,23 @@ test "a batch that's a few places out of order costs no more as the history grow
     expect not tasks.isolated(limits: limits, () => any_through(state, link, added))
   }
 }
+
+test "a cycle is found from either side, wherever in a line it's closed" {
+  (link, gap) = (each(Link.all), each(1, 5, 150, 294, 298))
+  var state = State {}
+  for n in 0..300 {
+    if n != gap { add_links(edit state, link, n) }
+  }
+
+  // Each commit after the gap descends from it.
+  parent = each(gap - 1, gap + 1, 299)
+  match link {
+    :parent => {
+      row = Commit { parents: ["c{parent}"], committed_at: Moment.epoch(), title: "" }
+      state.commits.insert(("shop", "c{gap}"), row)
+    }
+    :original => state.pairs.insert(("shop", "c{gap}", "c{parent}"), ())
+  }
+
+  expect any_through(state, link, [("shop", "c{gap}")]) == (parent > gap)
+}

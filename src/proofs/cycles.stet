@@ -6,48 +6,39 @@ spec fn Region.is_numbered(self) -> Bool {
     and every key, position in @positions { position < @keys.size and @keys[position] == key }
 }
 
-// With `is_fixed`, only its edges grew.
-spec fn Region.grew_from(self, was: Region, is_fixed: Bool) -> Bool {
-  was.keys.size <= @keys.size
+spec fn Region.grew_from(self, was: Region) -> Bool {
+  was.side == @side
+    and was.keys.size <= @keys.size
     and every position, key in was.keys { @keys[position] == key }
     and every key, position in was.positions { @positions.get(key) == some(position) }
     and every edge in was.edges { @edges.has(edge) }
-    and (not is_fixed or (identical(@keys, was.keys) and identical(@positions, was.positions)))
 }
 
-spec fn Region.links(self, child: RecordKey, parent: Int, may_be_outside: Bool) -> Bool {
-  position = @positions.get(child) else return may_be_outside
-  any edge in @edges { edge.0 == position and edge.1 == parent }
+spec fn Region.has_edge(self, child: Int, parent: Int) -> Bool {
+  any edge in @edges { edge.0 == child and edge.1 == parent }
 }
 
-// Each child of its first `count` commits has its edge.
-spec fn Region.links_children(
-  self,
-  state: State,
-  link: Link,
-  count: Int,
-  may_be_outside: Bool,
-) -> Bool {
-  every parent, key in @keys {
-    every child: RecordKey {
-      if parent < count and is_child(state, link, child, key) {
-        @links(child, parent, may_be_outside)
+// `neighbor` is here, and has its edge with the commit at `from`.
+spec fn Region.links(self, from: Int, neighbor: RecordKey) -> Bool {
+  to = @positions.get(neighbor) else return false
+  if @side is :ancestors { @has_edge(from, to) } else { @has_edge(to, from) }
+}
+
+spec fn Region.links_visited(self, state: State, link: Link) -> Bool {
+  every from, key in @keys {
+    every other: RecordKey {
+      if from < @visited and match @side {
+        :ancestors => is_child(state, link, key, other)
+        :descendants => is_child(state, link, other, key)
+      } {
+        @links(from, other)
       }
     }
   }
 }
 
-// A parent that has none of its own can't be in a cycle, and doesn't count.
-spec fn Region.has_its_parents(self, state: State, link: Link) -> Bool {
-  every child in @keys {
-    every parent: RecordKey {
-      every next: RecordKey {
-        if is_child(state, link, child, parent) and is_child(state, link, parent, next) {
-          @positions.has(parent)
-        }
-      }
-    }
-  }
+spec fn Region.is_sound(self, state: State, link: Link, added: [RecordKey]) -> Bool {
+  @is_numbered() and @links_visited(state, link) and every key in added { @positions.has(key) }
 }
 
 spec fn is_listed(order: [u32], position: Int, count: Int) -> Bool {
@@ -74,7 +65,8 @@ proof fn none_comes_first(
 ) {
   require region.is_numbered(),
     region.is_sorted_by(order),
-    region.links_children(state, link, region.keys.size, true)
+    region.links_visited(state, link),
+    region.is_whole()
   require every child in commits {
     if region.positions.has(child) {
       any parent in commits {
@@ -98,9 +90,8 @@ proof fn none_comes_first(
 proof fn stays_acyclic(state: State, link: Link, added: [RecordKey], region: Region, order: [u32]) {
   require region.is_numbered(),
     region.is_sorted_by(order),
-    region.links_children(state, link, region.keys.size, true)
-  require region.has_its_parents(state, link)
-    or region.links_children(state, link, region.keys.size, false)
+    region.links_visited(state, link),
+    region.is_whole()
   require every key in added { region.positions.has(key) }
 
   claim is_acyclic(state, link) or has_cycle_without(state, link, added)
@@ -123,16 +114,15 @@ proof fn is_endless_outside(
 ) {
   require region.is_numbered(),
     region.is_sorted_by(order),
-    region.links_children(state, link, region.keys.size, true)
-  require region.has_its_parents(state, link)
-    or region.links_children(state, link, region.keys.size, false)
+    region.links_visited(state, link),
+    region.is_whole()
   require is_endless(state, link, commits)
   require every key in outside { commits.has(key) and not region.positions.has(key) }
   require every key in commits { region.positions.has(key) or outside.has(key) }
 
   claim is_endless(state, link, outside)
 
-  if region.has_its_parents(state, link) or outside.size == 0 {
+  if region.side is :ancestors or outside.size == 0 {
     none_comes_first(state, link, region, order, commits, order.size)
   } else {
     prove every child in outside {
