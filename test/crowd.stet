@@ -66,11 +66,41 @@ fn use_small_project(api: web.Client, id_prefix: Str) {
   }
 }
 
+// Reads at 200 KB/s until `hurry_at`, and then at full speed. It tries again 10 s after a 503, and
+// returns whether it got `answer` by then.
+pub fn read_slowly(api: web.Client, path: Url, answer: [u8], hurry_at: MonotonicTime) -> Bool {
+  while Clock.monotonic() < hurry_at {
+    var call = api.open(path, web.Request { max_body: answer.size }) catch e {
+      :response(refusal) = e else panic("a slow reader got no reply")
+      check("a slow reader's status", refusal.status, 503)
+      if refusal.json().at("error").text() != "busy" or refusal.header("retry-after") is none {
+        panic("a slow reader wasn't told that the server is busy")
+      }
+
+      _ = tasks.sleep(min(10s, hurry_at - Clock.monotonic()))
+      continue
+    }
+
+    var piece = List<u8>(), received = 0
+    while call.next(edit piece) {
+      if not answer[received..].starts_with(piece) { panic("a slow reader's answer is wrong") }
+      received += piece.size
+      _ = tasks.sleep(min(5us * piece.size, hurry_at - Clock.monotonic()))
+    }
+
+    check("the size of a slow reader's answer", received, answer.size)
+    return true
+  }
+
+  false
+}
+
 pub fn check_peak_memory(server: exec.Child, max_megabytes: Int) {
   status = io.read_text("/proc/{Exec.pid(server)}/status")
   (_, rest) = status.cut_text("VmHWM:")
   kibibytes = (rest else "").words().first()?.to_int() else panic("Linux gives the peak memory")
   megabytes = kibibytes * 1_024 / 1_000_000
+  Console.print("the server has taken {megabytes} MB")
   if megabytes > max_megabytes {
     panic("the server took {megabytes} MB, which is over {max_megabytes}")
   }

@@ -1,12 +1,15 @@
-// Helpers for the scripts that post long histories, with ids that are scattered as real hashes are.
+// Helpers for the scripts that post long histories, with hashes for ids.
+import codec
 import json
+import sha256
 import web
 import ./run { Batch, Commit, batch_size, send }
 
 // 2026-01-01T00:00:00Z
 pub const midnight = Moment.from_seconds(1_767_225_600)
 
-pub fn id_of(n: Int) -> Text { (n * 2_654_435_761 % 4_294_967_296).hex(40) }
+// Ids that began alike would take less room in the store than real ones do.
+pub fn id_of(n: Int) -> Text { codec.hex(sha256.sha256("{n}")[..20]) }
 
 pub fn commit(n: Int, parents: [Int], committed_at: Moment) -> Commit {
   Commit { id: id_of(n), parents: parents.map(id_of), committed_at, title: "a".repeat(60) }

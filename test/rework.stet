@@ -5,9 +5,9 @@ import web
 import ./crowd { check_peak_memory, release }
 import ./run { Batch, Commit, batch_size, check, minute, send }
 
-data Pair is Json { commit: Text, original: Text }
-data Pairs is Json { copies: List<Pair> }
-data Marks is Json { commits: List<Text>, abandoned: Bool, at: Moment }
+pub data Pair is Json { commit: Text, original: Text }
+pub data Pairs is Json { copies: List<Pair> }
+pub data Marks is Json { commits: List<Text>, abandoned: Bool, at: Moment }
 
 // Gives `post` the numbers from `start` up to `end`.
 fn in_batches<E>(start: Int, end: Int, post: fn([Int]) fails E) {

@@ -20,18 +20,16 @@ pub const token = "token-of-the-build-system"
 const commit_count = 100_000
 pub const batch_size = 1_000
 
-// Starts the server, and waits until it says that it's ready.
-pub fn start() -> exec.Child {
+// Starts the server, and waits until it says that it's ready. `memory_limit` is as in "2G".
+pub fn start(memory_limit: Str? = none) -> exec.Child {
   program = settings.program("PROGRAM") else panic("PROGRAM isn't set")
-  options = exec.Start {
-    output: :pipe,
-    env: [
-      exec.Variable { name: "BUILD_TOKENS", value: "ci:{token}" },
-      exec.Variable { name: "TEAM_TOKENS", value: "ann:token-of-a-team-member" },
-    ],
-    overrides: exec.any_environment(),
-  }
+  var env: List<exec.Variable> = [
+    exec.Variable { name: "BUILD_TOKENS", value: "ci:{token}" },
+    exec.Variable { name: "TEAM_TOKENS", value: "ann:token-of-a-team-member" },
+  ]
 
+  if memory_limit is some(value) { env.push(exec.Variable { name: "STET_MEMORY", value }) }
+  options = exec.Start { output: :pipe, env, overrides: exec.any_environment() }
   :started(server) = exec.start(program, options) else panic("the server didn't start")
   if Exec.stream(server, :output)?.next() is none { panic("the server didn't start") }
   server
