@@ -141,7 +141,7 @@ fn position_of(edit positions: Map<Text, Size>, id: Str) -> Size {
 
 // Numbers each commit by its place in `order`, which lists each position once.
 fn renumber(
-  posted: [(Text, Commit)],
+  take posted: List<(Text, Commit)>,
   take positions: Map<Text, Size>,
   edges: [List<Int>],
   order: [u32],
@@ -149,14 +149,15 @@ fn renumber(
   proved require is_linked(posted, positions, edges)
   proved require order.size == edges.size and lists_all(order)
 
-  claim every (id, commit) in posted { result.posted_as(id) == some(commit) }
+  claim every (id, commit) in old posted { result.posted_as(id) == some(commit) }
   claim every number, found in result.commits {
-    if found is some(commit) { posted.has((result.ids[number], commit)) }
+    if found is some(commit) { (old posted).has((result.ids[number], commit)) }
   }
 
   number_at = inverse(order)
-  unordered_ids = positions.keys()
-  ids: List<Text> = order.map(position => unordered_ids[position])
+  commits = put_in_place(posted, number_at)
+  spec unordered_ids = positions.keys()
+  ids: List<Text> = order.map(position => positions.key_at(Int(position)))
   for _, edit position in positions { position = number_at[position] }
 
   prove positions.keys() == unordered_ids
@@ -165,9 +166,33 @@ fn renumber(
   History {
     ancestry: Ancestry { parents: order.map(child => edges[child].map(at => number_at[at])) },
     ids,
-    commits: order.map(position => posted.get(position)?.1),
+    commits,
     numbers: positions,
   }
+}
+
+// Moves each commit to its number. This is when a read takes the most memory, so none is copied.
+fn put_in_place(take posted: List<(Text, Commit)>, number_at: [Size]) -> List<Commit?> {
+  proved require posted.size <= number_at.size and number_at.all_distinct(number => number)
+  proved require every number in number_at { number < number_at.size }
+
+  claim result.size == number_at.size
+  claim every position, number in number_at { result[number] == (old posted).get(position)?.1 }
+
+  var commits = List<Commit?>.filled(number_at.size, none)
+  for done, (_, commit) in take posted {
+    invariant commits.size == number_at.size and every position, number in number_at {
+      if position < done {
+        commits[number] == some((old posted)[position].1)
+      } else {
+        commits[number] is none
+      }
+    }
+
+    commits[number_at[done]] = commit
+  }
+
+  commits
 }
 
 // Returns each position's place in `order`.
