@@ -33,6 +33,9 @@ None.
 14. Where commits are rightly dated, posting a missing commit changes no status but `unknown`, with
     or without marks.
 15. No request but `GET /healthz` is answered or carried out with a part of its query ignored.
+16. However many people read, and however slowly, the server stays within the memory that README.md
+    gives. A reader who gets 200 and keeps reading gets the whole reply, and one slow reader shuts
+    nobody out.
 
 ## Other rules
 - Everyone with a token sees every project. A project is one repository.
@@ -40,6 +43,7 @@ None.
   the record or the body is looked at. The message gives the first such name.
 - A project whose read needs over 8 GiB isn't supported, whatever its number of commits, and gets
   507.
+- A read that takes over two minutes to work out is stopped, and gets 503. Sending it has no limit.
 - No record is edited, and only a deployment can be taken back, by withdrawing it. An incident can
   only gain its cause and its end.
 - A deployment that a rollback or an incident names can't be withdrawn, and gets 409

@@ -9,3 +9,5 @@ limits src/main.stet
   nobody may use saved_state.Tx.skip_proof
   // A read has to wait for its turn before it loads a history.
   only src/readers may use src/ledger.Ledger.new
+  // And its reply has to count towards the bound on memory.
+  only src/replies may use http.Stream.send, http.Stream.send_with

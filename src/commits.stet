@@ -1,7 +1,7 @@
 // The routes for commits, which build systems may post in any order.
 import error
 import json { Json }
-import server/http { Request, Response, SignedIn, Staff }
+import server/http { Request, Response, SignedIn, Staff, Stream }
 import server/verbs { Verbs }
 import ./change_view { ChangeView, CopyView }
 import ./cycles
@@ -13,8 +13,8 @@ import ./state { database, State }
 
 pub fn add_routes(edit router: http.Router<Text>) {
   router.with(readers.route_options, group => {
-    group.read("GET /projects/:project/commits/:id", show)
-    group.read("GET /projects/:project/missing-commits", list_missing)
+    group.stream("GET /projects/:project/commits/:id", show)
+    group.stream("GET /projects/:project/missing-commits", list_missing)
   })
 
   // Filling a gap in old history has to look through all that came after it. This leaves time
@@ -24,12 +24,12 @@ pub fn add_routes(edit router: http.Router<Text>) {
   })
 }
 
-fn show(_: SignedIn<Text>, request: Request, project: Str, id: Str) -> Response {
+fn show(_: SignedIn<Text>, edit out: Stream, request: Request, project: Str, id: Str) {
   if not database.state().commits.has((project, id)) {
     fail error.not_found("there's no such commit")
   }
 
-  readers.with_ledger(request, project, ledger => {
+  readers.with_ledger(edit out, request, project, ledger => {
     number = ledger.history.number_of(id) else panic("the history has each commit")
     if ledger.lineage.is_copy[number] { return http.json_of(200, CopyView(ledger, number)) }
     http.json_of(200, ChangeView(Pipeline(ledger), number))
@@ -40,13 +40,15 @@ data MissingList is Json { total: Size, ids: List<Text> }
 
 fn list_missing(
   _: SignedIn<Text>,
+  edit out: Stream,
   request: Request,
   project: Str,
   wanted: OffsetPage,
-) -> MissingList {
-  readers.with_ledger(request, project, ledger => {
+) {
+  readers.with_ledger(edit out, request, project, ledger => {
     ids = ledger.history.missing_ids()
-    MissingList { total: ids.size, ids: paging.page(ids, wanted.offset, wanted.limit) }
+    page = paging.page(ids, wanted.offset, wanted.limit)
+    http.json_of(200, MissingList { total: ids.size, ids: page })
   })
 }
 

@@ -2,21 +2,22 @@
 import error
 import format
 import json { Json }
-import server/http { Request, Response, SignedIn, Staff }
+import server/http { Request, Response, SignedIn, Staff, Stream }
 import server/verbs { Verbs }
 import ./contents { Contents }
 import ./cursors
 import ./facts { Deployment, Id, Status }
 import ./paging { PageSize }
 import ./readers
+import ./replies
 import ./state { database, RecordKey }
 
 pub fn add_routes(edit router: http.Router<Text>) {
   router.write("POST /projects/:project/deployments", add)
   router.write("DELETE /projects/:project/deployments/:id", withdraw)
-  router.read("GET /projects/:project/deployments", list)
+  router.stream("GET /projects/:project/deployments", list)
   router.with(readers.route_options, group => {
-    group.read("GET /projects/:project/deployments/:id", show)
+    group.stream("GET /projects/:project/deployments/:id", show)
   })
 }
 
@@ -92,15 +93,16 @@ fn bad_cursor() -> error.Error {
 
 fn list(
   _: SignedIn<Text>,
+  edit out: Stream,
   request: Request,
   project: Str,
   query: http.Later<Wanted>,
-) -> DeploymentList {
+) {
   wanted = query.read() catch e {
     fail if error.field_of(e) == "cursor" { bad_cursor() } else { e }
   }
 
-  database.read(request, state => {
+  reply = database.read(request, state => {
     _ = state.project(project)
     var rest = state.deployments.all_by(it => it.time).under(project)
     if not wanted.cursor.is_empty() {
@@ -112,20 +114,20 @@ fn list(
     page = rest.reversed().page("", wanted.limit, ((_, id), row) => some(to_json(id, row)))
     last = if page.next is none { none } else { page.items.last() }
     next = last.map(it => cursors.after(project, it.id))
-    DeploymentList { deployments: page.items, next }
+    http.json_of(200, DeploymentList { deployments: page.items, next })
   })
+
+  replies.send(edit out, reply)
 }
 
 data DeploymentView is Json { deployment: DeploymentJson, contents: format.Flat<Contents> }
 
-fn show(_: SignedIn<Text>, request: Request, project: Str, id: Str) -> DeploymentView {
+fn show(_: SignedIn<Text>, edit out: Stream, request: Request, project: Str, id: Str) {
   deployment = error.found(database.state().deployments.get((project, id)))
-  view = readers.with_ledger<DeploymentView?>(request, project, ledger => {
+  readers.with_ledger(edit out, request, project, ledger => {
     // It may have been withdrawn while this read waited for its turn.
-    position = try ledger.attempts.find_where(attempt => attempt.id == id)
+    position = error.found(ledger.attempts.find_where(attempt => attempt.id == id))
     contents = format.Flat(Contents(ledger, position))
-    DeploymentView { deployment: to_json(id, deployment), contents }
+    http.json_of(200, DeploymentView { deployment: to_json(id, deployment), contents })
   })
-
-  error.found(view)
 }

@@ -16,6 +16,7 @@ import ./deployments
 import ./incidents
 import ./projects
 import ./queries
+import ./replies
 import ./reports
 import ./rollbacks
 import ./state { database }
@@ -40,6 +41,11 @@ pub fn main() {
       or (not route.writes and (route.entry is :credential or route.text == "GET /healthz"))
   }
 
+  // A read is a stream, so that `replies.send` can count its reply's memory until it has been sent.
+  claim before http.Router.adds(_, route, is_stream) {
+    is_stream or route.writes or route.text == "GET /healthz"
+  }
+
   system.private_file_modes()  // so that this machine's other users can't read what it saves
   host = settings.host("HOST") else "127.0.0.1"
   port = settings.port("PORT") else 8080
@@ -47,6 +53,8 @@ pub fn main() {
   http_config = http.Config {
     max_body: 65_536,
     memory: 2 << 30,  // Filling an old gap looks through all of one project's history.
+    max_connections: replies.max_connections,
+    write_timeout: replies.longest_silence,
     staff_role: access.build_role,
   }
 

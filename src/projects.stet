@@ -1,13 +1,14 @@
 // The routes for setting up projects.
 import error
 import json { Json }
-import server/http { Request, Response, SignedIn, Staff }
+import server/http { Request, Response, SignedIn, Staff, Stream }
 import server/verbs { Verbs }
 import ./facts { Id, Project, Stages }
+import ./replies
 import ./state { database }
 
 pub fn add_routes(edit router: http.Router<Text>) {
-  router.read("GET /projects", list)
+  router.stream("GET /projects", list)
   router.write("PUT /projects/:project", set_up)
 }
 
@@ -18,10 +19,13 @@ fn view(name: Str, project: Project) -> ProjectView {
   ProjectView { name, stages: project.stages, production: project.production }
 }
 
-fn list(_: SignedIn<Text>, request: Request) -> ProjectList {
-  database.read(request, state => {
-    ProjectList { projects: state.projects.all().map(row => view(row.key(), row.value())) }
+fn list(_: SignedIn<Text>, edit out: Stream, request: Request) {
+  reply = database.read(request, state => {
+    projects = state.projects.all().map(row => view(row.key(), row.value()))
+    http.json_of(200, ProjectList { projects })
   })
+
+  replies.send(edit out, reply)
 }
 
 data Pipeline is Json { stages: Stages = [], production: Id }

@@ -1,15 +1,16 @@
 // Reads that load a project's whole history. They take turns, so that the server's memory doesn't
 // grow with the number of readers. README.md gives the bound that these limits come to.
 import error
-import server/http { Request }
+import tasks
+import server/http { Request, Response, Stream }
 import server/slots
 import ./ledger { Ledger }
+import ./replies { busy }
 import ./state { database, State }
 
-// For each route that calls `with_ledger`.
+// For each route that calls `with_ledger`. Those are streams, so waiting readers take none of the
+// slots that writes need.
 pub const route_options = http.Options {
-  // With a time limit of their own, waiting readers take none of the slots that writes need.
-  time_limit: 2m,
   // This is for one step that can't be paused, such as freeing two million commits.
   cpu: 20s,
   // This fits two million commits with the longest titles and the most stages.
@@ -31,18 +32,26 @@ table lane_for(record_count: Int) -> Lane {
 }
 
 const longest_wait = 15s
-const retry_after = 10s
+
+// This is for working out a reply, and not for sending it.
+const time_limit = 2m
 
 // Waits for a turn, and then answers from the project's ledger. Fails with 503 if no turn comes.
-pub fn with_ledger<T: Copy + Owned>(
+pub fn with_ledger(
+  edit out: Stream,
   request: Request,
   project: Str,
-  answer: pure fn(take Ledger) -> T,
-) -> T {
-  in_turn(
-    () => count_records(database.state(), project),
-    () => database.read(request, state => answer(Ledger(state, project))),
+  answer: pure fn(take Ledger) -> Response fails error.Error,
+) {
+  reply = tasks.limit_waits(
+    time_limit,
+    () => in_turn(
+      () => count_records(database.state(), project),
+      () => database.read(request, state => answer(Ledger(state, project))),
+    ),
   )
+
+  replies.send(edit out, reply)
 }
 
 fn count_records(state: State, project: Str) -> Int {
@@ -71,8 +80,4 @@ fn in_lane<T: Copy + Owned>(lane: Lane, work: fn() -> T fails error.Error) -> T 
   slots.try_run(room, lane.name, () => {
     slots.run_when_free(lane.name, () => lane.reads_at_once, longest_wait, work) else fail busy()
   }) else fail busy()
-}
-
-fn busy() -> error.Error {
-  error.with_retry_after(error.unavailable("too many reads are waiting", code: "busy"), retry_after)
 }

@@ -1,7 +1,7 @@
 // The routes that report on a period of time.
 import json { Json }
 import time
-import server/http { Request, SignedIn }
+import server/http { Request, SignedIn, Stream }
 import server/verbs { Verbs }
 import ./failures { Failure, Kind }
 import ./paging { PageSize }
@@ -12,16 +12,24 @@ import ./report { Report }
 
 pub fn add_routes(edit router: http.Router<Text>) {
   router.with(readers.route_options, group => {
-    group.read("GET /projects/:project/report", show_report)
-    group.read("GET /projects/:project/failures", list_failures)
+    group.stream("GET /projects/:project/report", show_report)
+    group.stream("GET /projects/:project/failures", list_failures)
   })
 }
 
 data Wanted is http.Query { from: Moment?, to: Moment? }
 
-fn show_report(_: SignedIn<Text>, request: Request, project: Str, wanted: Wanted) -> Report {
+fn show_report(
+  _: SignedIn<Text>,
+  edit out: Stream,
+  request: Request,
+  project: Str,
+  wanted: Wanted,
+) {
   period = Period(wanted.from, wanted.to)
-  readers.with_ledger(request, project, ledger => Report(Pipeline(ledger), period))
+  readers.with_ledger(edit out, request, project, ledger => {
+    http.json_of(200, Report(Pipeline(ledger), period))
+  })
 }
 
 data WantedPage is http.Query {
@@ -52,14 +60,15 @@ fn view(failure: Failure) -> FailureView {
 
 fn list_failures(
   _: SignedIn<Text>,
+  edit out: Stream,
   request: Request,
   project: Str,
   wanted: WantedPage,
-) -> FailureList {
+) {
   period = Period(wanted.from, wanted.to)
-  readers.with_ledger(request, project, ledger => {
+  readers.with_ledger(edit out, request, project, ledger => {
     found = failures.in_period(ledger, period)
     page = paging.page(found, wanted.offset, wanted.limit)
-    FailureList { total: found.size, failures: page.map(view) }
+    http.json_of(200, FailureList { total: found.size, failures: page.map(view) })
   })
 }

@@ -1,6 +1,6 @@
 // The routes that list the changes that customers don't have.
 import json { Json }
-import server/http { Request, SignedIn }
+import server/http { Request, SignedIn, Stream }
 import server/verbs { Verbs }
 import ./change_view { ChangeView }
 import ./history { Change }
@@ -10,8 +10,8 @@ import ./readers
 
 pub fn add_routes(edit router: http.Router<Text>) {
   router.with(readers.route_options, group => {
-    group.read("GET /projects/:project/waiting", list_waiting)
-    group.read("GET /projects/:project/abandoned", list_abandoned)
+    group.stream("GET /projects/:project/waiting", list_waiting)
+    group.stream("GET /projects/:project/abandoned", list_abandoned)
   })
 }
 
@@ -24,24 +24,26 @@ fn ChangeList.new(pipeline: Pipeline, changes: [Change], wanted: OffsetPage) -> 
 
 fn list_waiting(
   _: SignedIn<Text>,
+  edit out: Stream,
   request: Request,
   project: Str,
   wanted: OffsetPage,
-) -> ChangeList {
-  readers.with_ledger(request, project, ledger => {
+) {
+  readers.with_ledger(edit out, request, project, ledger => {
     pipeline = Pipeline(ledger)
-    ChangeList(pipeline, pipeline.waiting_list(), wanted)
+    http.json_of(200, ChangeList(pipeline, pipeline.waiting_list(), wanted))
   })
 }
 
 fn list_abandoned(
   _: SignedIn<Text>,
+  edit out: Stream,
   request: Request,
   project: Str,
   wanted: OffsetPage,
-) -> ChangeList {
-  readers.with_ledger(request, project, ledger => {
+) {
+  readers.with_ledger(edit out, request, project, ledger => {
     pipeline = Pipeline(ledger)
-    ChangeList(pipeline, pipeline.abandoned_list(), wanted)
+    http.json_of(200, ChangeList(pipeline, pipeline.abandoned_list(), wanted))
   })
 }
