@@ -1,9 +1,9 @@
-// Tests of records that are dated too long ago.
+// Tests of records that are dated too long ago, or beyond the ends of the calendar.
 import json
-import server/scenarios { Reply }
+import server/scenarios { Reply, kill, start }
 import ./scene {
-  delete_deployment, get, is_refused, post, post_commits, post_deployment_at, with_first_release,
-  with_server, withdraw,
+  delete_deployment, get, is_refused, listed, post, post_commits, post_copies, post_deployment_at,
+  with_first_release, with_server, with_shop, withdraw,
 }
 
 with scenarios
@@ -148,5 +148,78 @@ test "a new record is refused just if a time of its is before 2000, and then cha
     } else {
       expect reply.status() == 201
     }
+  })
+}
+
+fn post_commit_at(id: Str, time: Str) -> Reply {
+  body = json.object().put("id", id).put("parents", List<Text>()).put("committed_at", time)
+  post_commits([body.finish()])
+}
+
+const first_shown = "0000-01-01T00:00:00.000Z"
+const last_shown = "9999-12-31T23:59:59.999999Z"
+
+test "a commit that's dated beyond either end of the calendar is shown at that end" {
+  batch: List<Text> = [
+    `{"id":"late","parents":[],"committed_at":"9999-12-31T23:59:59-12:00"}`,
+    `{"id":"early","parents":[],"committed_at":"0000-01-01T00:00:00+12:00"}`,
+  ]
+
+  with_shop(() => {
+    expect post_commits(batch).int_at("added") == 2
+    for _ in 0..2 {
+      expect listed("waiting") == "early late"
+      expect get("waiting").text_at("changes.0.committed_at") == first_shown
+      expect get("waiting").text_at("changes.1.committed_at") == last_shown
+      expect get("report").text_at("not_live.oldest_waiting_since") == first_shown
+      expect post_commits(batch).body == `{"added":0,"already_known":2}`
+      kill()
+      start([])
+    }
+  })
+}
+
+test "such a commit is ordered, measured and compared by the date that was posted" {
+  with_shop(() => {
+    for (id, offset) in [("a", "+01:00"), ("b", "+02:00")] {
+      expect post_commit_at(id, "0000-01-01T00:00:00{offset}").status() == 200
+    }
+
+    expect listed("waiting") == "b a"
+    expect is_refused(post_commit_at("a", first_shown), 409, "already_recorded")
+
+    // 2,000 years have 730,485 days.
+    expect post_deployment_at("d1", "a", "2000-01-01T00:00:00Z").status() == 201
+    expect get("commits/a").int_at("lead_time.seconds") == 730_485 * 86_400 + 3_600
+
+    expect post_copies([("b", "a")]).status() == 200
+    for id in ["a", "b"] {
+      expect get("commits/{id}").text_at("committed_at") == first_shown
+    }
+  })
+}
+
+// A build from before the limit of 2000 wrote this store. Each of its records is dated `ancient`,
+// and the incident i0 ended an hour later.
+const ancient = "0000-01-01T00:00:00+12:00"
+const ancient_header: [u8] = embed "old_data/ancient.0"
+const ancient_journal: [u8] = embed "old_data/ancient.1"
+
+test "stored records from before the year 0000 are shown at its start, also in reply to a repeat" {
+  with_server([("data/state.0", ancient_header), ("data/state.1", ancient_journal)], () => {
+    for (reply, path) in [
+      (get("deployments"), "deployments.0.finished_at"),
+      (get("deployments/d0"), "deployment.finished_at"),
+      (get("failures"), "failures.0.started_at"),
+      (get("failures"), "failures.0.recovered_at"),
+      (post_deployment_at("d0", "a", ancient), "finished_at"),
+      (post_rollback_at("r0", "d1", "d0", ancient), "finished_at"),
+      (post_incident_at("i0", "d1", ancient), "started_at"),
+      (post_incident_at("i0", "d1", ancient), "resolved_at"),
+    ] {
+      expect reply.text_at(path) == first_shown
+    }
+
+    expect get("failures").int_at("failures.0.recovery_seconds") == 3_600
   })
 }
