@@ -1,6 +1,7 @@
 // How a change or a copy is shown to a reader.
 import json { Json }
 import time
+import ./calendar { ShownTime }
 import ./history { Change }
 import ./lead_times
 import ./ledger { Ledger }
@@ -9,7 +10,7 @@ import ./pipeline { Pipeline, Standing }
 pub data ChangeView {
   id: Text,
   title: Text,
-  committed_at: Moment,
+  committed_at: ShownTime,
   status: Standing,     // in production
   was_removed: Bool?,   // It reached production, and has left again. It's none if that's unknown.
   live_in: List<Text>,  // the environments that are known to be running it
@@ -67,7 +68,14 @@ fn view_lead_time(pipeline: Pipeline, change: Change) -> LeadTimeView {
 }
 
 // `copy_of` has its direct originals, in order of id.
-pub data CopyView { id: Text, title: Text, committed_at: Moment, status: Text, copy_of: List<Text> }
+pub data CopyView {
+  id: Text,
+  title: Text,
+  committed_at: ShownTime,
+  status: Text,
+  copy_of: List<Text>,
+}
+
 pub CopyView is Json
 
 pub fn CopyView.new(ledger: Ledger, number: Size) -> CopyView {

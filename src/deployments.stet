@@ -4,6 +4,7 @@ import format
 import json { Json }
 import server/http { Request, Response, SignedIn, Staff, Stream }
 import server/verbs { Verbs }
+import ./calendar { ShownTime }
 import ./contents { Contents }
 import ./cursors
 import ./facts { Deployment, Id, Status }
@@ -21,7 +22,7 @@ pub fn add_routes(edit router: http.Router<Text>) {
   })
 }
 
-data DeploymentJson is Json {
+data NewDeployment is Json {
   id: Id,
   environment: Id,
   commit: Id,
@@ -29,18 +30,26 @@ data DeploymentJson is Json {
   finished_at: Moment,
 }
 
+data DeploymentJson is Json {
+  id: Id,
+  environment: Id,
+  commit: Id,
+  status: Status,
+  finished_at: ShownTime,
+}
+
 fn to_json(id: Str, deployment: Deployment) -> DeploymentJson {
   Deployment { environment, commit, status, finished_at } = deployment
   DeploymentJson { id, environment, commit, status, finished_at }
 }
 
-fn add(caller: Staff<Text>, request: Request, project: Str, new: DeploymentJson) -> Response {
-  DeploymentJson { id, environment, commit, status, finished_at } = new
+fn add(caller: Staff<Text>, request: Request, project: Str, new: NewDeployment) -> Response {
+  NewDeployment { id, environment, commit, status, finished_at } = new
   deployment = Deployment { environment, commit, status, finished_at }
   database.write(request, caller, (state, tx) => {
     environments = state.project(project).environments()
     if state.posted_deployment(project, id) is some(known) {
-      if known == deployment { return http.json_of(200, new) }
+      if known == deployment { return http.json_of(200, to_json(id, deployment)) }
       fail error.conflict("another deployment has that id", code: "already_recorded")
     }
 
@@ -52,7 +61,7 @@ fn add(caller: Staff<Text>, request: Request, project: Str, new: DeploymentJson)
     facts.check_not_too_long_ago(finished_at)
     facts.check_has_happened(finished_at, tx.now)
     state.deployments.insert((project, id), deployment)
-    http.json_of(201, new)
+    http.json_of(201, to_json(id, deployment))
   })
 }
 

@@ -3,6 +3,7 @@ import error
 import json { Json }
 import server/http { Request, Response, Staff }
 import server/verbs { Verbs }
+import ./calendar { ShownTime }
 import ./facts { Id, Incident }
 import ./state { database }
 
@@ -10,11 +11,13 @@ pub fn add_routes(edit router: http.Router<Text>) {
   router.write("POST /projects/:project/incidents", add)
 }
 
-data IncidentJson { id: Id, started_at: Moment, deployment: Id?, resolved_at: Moment? }
+data NewIncident is Json { id: Id, started_at: Moment, deployment: Id?, resolved_at: Moment? }
+
+data IncidentJson { id: Id, started_at: ShownTime, deployment: Id?, resolved_at: ShownTime? }
 IncidentJson is Json { writes_null = true }
 
-fn add(caller: Staff<Text>, request: Request, project: Str, new: IncidentJson) -> Response {
-  IncidentJson { id, started_at, deployment, resolved_at } = new
+fn add(caller: Staff<Text>, request: Request, project: Str, new: NewIncident) -> Response {
+  NewIncident { id, started_at, deployment, resolved_at } = new
   database.write(request, caller, (state, tx) => {
     known = state.incidents.get((project, id))
     is_new = known is none and state.projects.has(project)

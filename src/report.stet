@@ -1,6 +1,7 @@
 // The figures for one project over a period of time.
 import json { Json }
 import ./arrivals { may_have_come_unseen }
+import ./calendar { ShownTime }
 import ./contents { is_fully_known }
 import ./failures { Failure }
 import ./history { Change }
@@ -33,7 +34,7 @@ pub data Stage { environment: Text, wait: Summary, skipped: Size }
 pub data Recovery { recovered: Summary, ongoing: Size }
 
 // This is as things stand, whatever the period.
-pub data NotLive { waiting: Size, unknown: Size, abandoned: Size, oldest_waiting_since: Moment? }
+pub data NotLive { waiting: Size, unknown: Size, abandoned: Size, oldest_waiting_since: ShownTime? }
 pub NotLive is Json { writes_null = true }
 
 pub fn Report.new(pipeline: Pipeline, period: Period) -> Report {

@@ -3,6 +3,7 @@ import json { Json }
 import time
 import server/http { Request, SignedIn, Stream }
 import server/verbs { Verbs }
+import ./calendar { ShownTime }
 import ./failures { Failure, Kind }
 import ./paging { PageSize }
 import ./period { Period }
@@ -45,8 +46,8 @@ data FailureView {
   kind: Kind,
   incident: Text?,
   deployment: Text?,
-  started_at: Moment,
-  recovered_at: Moment?,
+  started_at: ShownTime,
+  recovered_at: ShownTime?,
   recovery_seconds: time.Seconds?,
 }
 

@@ -3,6 +3,7 @@ import error
 import json { Json }
 import server/http { Request, Response, Staff }
 import server/verbs { Verbs }
+import ./calendar { ShownTime }
 import ./facts { Id, Rollback }
 import ./state { database }
 
@@ -10,15 +11,17 @@ pub fn add_routes(edit router: http.Router<Text>) {
   router.write("POST /projects/:project/rollbacks", add)
 }
 
-data RollbackJson is Json { id: Id, deployment: Id, restores: Id, finished_at: Moment }
+data NewRollback is Json { id: Id, deployment: Id, restores: Id, finished_at: Moment }
+data RollbackJson is Json { id: Id, deployment: Id, restores: Id, finished_at: ShownTime }
 
-fn add(caller: Staff<Text>, request: Request, project: Str, new: RollbackJson) -> Response {
-  RollbackJson { id, deployment, restores, finished_at } = new
+fn add(caller: Staff<Text>, request: Request, project: Str, new: NewRollback) -> Response {
+  NewRollback { id, deployment, restores, finished_at } = new
   rollback = Rollback { deployment, restores, finished_at }
+  shown = RollbackJson { id, deployment, restores, finished_at }
   database.write(request, caller, (state, tx) => {
     _ = state.project(project)
     if state.rollbacks.get((project, id)) is some(known) {
-      if known == rollback { return http.json_of(200, new) }
+      if known == rollback { return http.json_of(200, shown) }
       fail error.conflict("another rollback has that id", code: "already_recorded")
     }
 
@@ -35,6 +38,6 @@ fn add(caller: Staff<Text>, request: Request, project: Str, new: RollbackJson) -
 
     facts.check_has_happened(finished_at, tx.now)
     state.rollbacks.insert((project, id), rollback)
-    http.json_of(201, new)
+    http.json_of(201, shown)
   })
 }
