@@ -63,6 +63,10 @@ A new deployment, rollback, incident or mark with a time before `2000-01-01T00:0
 `too_long_ago`. A wrong date after that can't be detected, unless it's in the future. No record can
 be edited, and only a deployment can be withdrawn. A commit may have any date.
 
+A time that's after the year 9999 in UTC is shown as `9999-12-31T23:59:59.999999Z`, and one before
+the year 0000 as `0000-01-01T00:00:00.000Z`. It's still ordered, measured and compared with a repeat
+by the date that was posted.
+
 Deployments with the same time go by id, as text, so `d9` is later than `d10`. Fractions of a second
 tell them apart, down to a microsecond.
 

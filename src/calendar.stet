@@ -6,3 +6,6 @@ const last = Moment.from_seconds(253_402_300_800) - 1us  // 9999-12-31T23:59:59.
 
 // Each time in a reply has this type.
 pub type ShownTime = Moment where first <= it <= last
+
+// This is only for showing a time. Order, measure and compare by the one that was posted.
+pub fn shown(time: Moment) -> ShownTime { min(max(time, first), last) }

@@ -42,7 +42,7 @@ pub fn ChangeView.new(pipeline: Pipeline, number: Size) -> ChangeView {
   ChangeView {
     id: ledger.history.ids[number],
     title: commit.title,
-    committed_at: commit.committed_at,
+    committed_at: calendar.shown(commit.committed_at),
     status,
     was_removed: production.has_removed(number),
     live_in,
@@ -85,7 +85,7 @@ pub fn CopyView.new(ledger: Ledger, number: Size) -> CopyView {
   CopyView {
     id: history.ids[number],
     title: commit.title,
-    committed_at: commit.committed_at,
+    committed_at: calendar.shown(commit.committed_at),
     status: "copy",
     copy_of: own_pairs.map<Text>(pair => history.ids[pair.original]).sorted(),
   }

@@ -40,7 +40,7 @@ data DeploymentJson is Json {
 
 fn to_json(id: Str, deployment: Deployment) -> DeploymentJson {
   Deployment { environment, commit, status, finished_at } = deployment
-  DeploymentJson { id, environment, commit, status, finished_at }
+  DeploymentJson { id, environment, commit, status, finished_at: calendar.shown(finished_at) }
 }
 
 fn add(caller: Staff<Text>, request: Request, project: Str, new: NewDeployment) -> Response {

@@ -49,5 +49,10 @@ fn add(caller: Staff<Text>, request: Request, project: Str, new: NewIncident) ->
 
 fn to_json(id: Id, incident: Incident) -> IncidentJson {
   Incident { started_at, deployment, resolved_at } = incident
-  IncidentJson { id, started_at, deployment, resolved_at }
+  IncidentJson {
+    id,
+    started_at: calendar.shown(started_at),
+    deployment,
+    resolved_at: resolved_at.map(calendar.shown),
+  }
 }

@@ -231,6 +231,6 @@ fn not_live(pipeline: Pipeline) -> NotLive {
     waiting: waiting.size,
     unknown: listed.size - waiting.size,
     abandoned: pipeline.abandoned_list().size,
-    oldest_waiting_since: waiting.first()?.committed_at,
+    oldest_waiting_since: waiting.first().map(change => calendar.shown(change.committed_at)),
   }
 }

@@ -56,7 +56,14 @@ FailureView is Json { writes_null = true }
 fn view(failure: Failure) -> FailureView {
   Failure { kind, incident, deployment, started_at, recovered_at } = failure
   recovery_seconds = failure.recovery_time()
-  FailureView { kind, incident, deployment, started_at, recovered_at, recovery_seconds }
+  FailureView {
+    kind,
+    incident,
+    deployment,
+    started_at: calendar.shown(started_at),
+    recovered_at: recovered_at.map(calendar.shown),
+    recovery_seconds,
+  }
 }
 
 fn list_failures(

@@ -17,7 +17,7 @@ data RollbackJson is Json { id: Id, deployment: Id, restores: Id, finished_at: S
 fn add(caller: Staff<Text>, request: Request, project: Str, new: NewRollback) -> Response {
   NewRollback { id, deployment, restores, finished_at } = new
   rollback = Rollback { deployment, restores, finished_at }
-  shown = RollbackJson { id, deployment, restores, finished_at }
+  shown = RollbackJson { id, deployment, restores, finished_at: calendar.shown(finished_at) }
   database.write(request, caller, (state, tx) => {
     _ = state.project(project)
     if state.rollbacks.get((project, id)) is some(known) {
