@@ -131,7 +131,7 @@ fn Ancestry.find_lacking(
   commits: [Size],
   edit lacking: List<Size?>,
 ) {
-  decreases words.count()
+  decreases max(words.count(), 0)
   proved require spans.size == @parents.size and @have_reached(targets, spans, lacking, words.start)
   proved require every span in spans { span.end <= targets.size }
   proved require every commit in commits { commit < spans.size }
@@ -177,6 +177,7 @@ fn Ancestry.contained_targets(
 ) -> (Subsets, List<Subset>)? {
   proved require last < @parents.size
 
+  claim result is not none or words.count() > 1
   claim if result is some((sets, contained)) {
     contained.size == last + 1
       and every commit, set in contained { @is_set_of(commit, targets, words, sets, set) }

@@ -3,7 +3,7 @@
 part proofs/subsets
 
 // The positions that a set may have, 64 to a word.
-pub data Words { start: Size, end: Size } where start < end
+pub data Words { start: Size, end: Size }
 
 pub fn Words.count(self) -> Int { @end - @start }
 pub fn Words.lower(self) -> Words { Words { start: @start, end: @middle() } }
@@ -29,21 +29,21 @@ pub fn Subsets.size(self) -> Size { @all.size }
 
 // Whether `set` is one of its sets of positions in `words`.
 pub spec fn Subsets.holds(self, words: Words, set: Subset) -> Bool {
-  decreases words.count()
+  decreases max(words.count(), 0)
 
-  if words.count() == 1 or set == empty or set == full { return true }
+  if words.count() <= 1 or set == empty or set == full { return true }
   halves = @all.get(Int(set) - 1) else return false
   @holds(words.lower(), halves.lower) and @holds(words.upper(), halves.upper)
 }
 
 pub spec fn Subsets.has(self, words: Words, set: Subset, position: Int) -> Bool {
-  decreases words.count()
+  decreases max(words.count(), 0)
 
   claim if result { words.covers(position) and set != empty }
 
   if set == empty or not words.covers(position) { return false }
   if set == full { return true }
-  if words.count() == 1 { return has_bit(set, position - words.start * 64) }
+  if words.count() <= 1 { return has_bit(set, position - words.start * 64) }
   halves = @all.get(Int(set) - 1) else return false
   @has(words.lower(), halves.lower, position) or @has(words.upper(), halves.upper, position)
 }
@@ -62,13 +62,13 @@ pub spec fn Subsets.keeps(self, was: Subsets) -> Bool {
 
 // Returns the set of just one position.
 pub fn Subsets.single(edit self, words: Words, position: Size) -> Subset {
-  decreases words.count()
+  decreases max(words.count(), 0)
   proved require words.covers(position)
 
   claim @keeps(old self) and @holds(words, result)
   claim every other: Int { @has(words, result, other) == (other == position) }
 
-  if words.count() == 1 { return u64(1) << (position - words.start * 64) }
+  if words.count() <= 1 { return u64(1) << (position - words.start * 64) }
   if position < words.middle() * 64 {
     lower = @single(words.lower(), position)
     @join(words, Halves { lower, upper: empty })
@@ -79,7 +79,7 @@ pub fn Subsets.single(edit self, words: Words, position: Size) -> Subset {
 }
 
 pub fn Subsets.union(edit self, words: Words, a: Subset, b: Subset) -> Subset {
-  decreases words.count()
+  decreases max(words.count(), 0)
   proved require @holds(words, a) and @holds(words, b)
 
   claim @keeps(old self) and @holds(words, result)
@@ -88,7 +88,7 @@ pub fn Subsets.union(edit self, words: Words, a: Subset, b: Subset) -> Subset {
       == ((old self).has(words, a, position) or (old self).has(words, b, position))
   }
 
-  if words.count() == 1 { return a | b }
+  if words.count() <= 1 { return a | b }
 
   // Of two that are equal, the older is kept, so that they soon come to be the same one.
   (older, newer) = (min(a, b), max(a, b))
@@ -130,7 +130,7 @@ fn Subsets.join(edit self, words: Words, halves: Halves) -> Subset {
 
 // Returns the first of the words' positions from `start` up to `end` that isn't in the set.
 pub fn Subsets.first_absent(self, words: Words, set: Subset, start: Int, end: Int) -> Size? {
-  decreases words.count()
+  decreases max(words.count(), 0)
 
   claim if result is some(first) {
     start <= first < end and words.covers(first) and not @has(words, set, first)
@@ -143,7 +143,7 @@ pub fn Subsets.first_absent(self, words: Words, set: Subset, start: Int, end: In
   offset = words.start * 64
   if set == full or min(end, words.end * 64) <= max(start, offset) { return none }
   if set == empty { return max(start, offset) }
-  if words.count() == 1 {
+  if words.count() <= 1 {
     return offset + try first_clear_bit(set, start - offset, end - offset)
   }
 

@@ -3,7 +3,7 @@ part of subsets
 
 proof fn stays_the_same(was: Subsets, now: Subsets, words: Words, set: Subset) {
   require was.all.size <= now.all.size, every at, halves in was.all { now.all[at] == halves }
-  decreases words.count()
+  decreases max(words.count(), 0)
 
   claim if was.holds(words, set) {
     now.holds(words, set) and every position: Int {
