@@ -147,8 +147,6 @@ fn Ancestry.find_lacking(
   if words.count() <= max_words
       and @contained_targets(targets, words, last) is some((sets, contained)) {
     for done, commit in asking {
-      invariant @have_reached(targets, spans, lacking, words.start)
-      invariant every other, found in old lacking { found is none or lacking[other] == found }
       invariant every other, span in spans {
         @has_reached(other, targets, span, lacking[other], words.end)
           or any at in done..asking.size { asking[at] == other }
@@ -187,7 +185,6 @@ fn Ancestry.contained_targets(
   for at in words.start * 64..min(words.end * 64, targets.size) {
     invariant contained.size == last + 1 and lowest <= last + 1
     invariant every commit, set in contained { is_own_set(commit, targets, words, at, sets, set) }
-    invariant every done in words.start * 64..at { lowest <= targets[done] }
 
     target = targets[at]
     if target > last { continue }
@@ -205,7 +202,6 @@ fn Ancestry.contained_targets(
   }
 
   for child in lowest..last + 1 {
-    invariant contained.size == last + 1
     invariant every commit, set in contained {
       if commit < child {
         @is_set_of(commit, targets, words, sets, set)

@@ -108,11 +108,7 @@ fn Region.new(side: Side, added: [RecordKey]) -> Region {
   claim every key in added { result.positions.has(key) }
 
   var region = Region { side }
-  for done, key in added {
-    invariant region.is_numbered() and every at in 0..done { region.positions.has(added[at]) }
-
-    _ = region.position_of(key)
-  }
+  for key in added { _ = region.position_of(key) }
 
   region
 }

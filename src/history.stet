@@ -161,7 +161,6 @@ fn renumber(
   for _, edit position in positions { position = number_at[position] }
 
   prove positions.keys() == unordered_ids
-  prove every at, id in unordered_ids { positions.get(id) == some(number_at[at]) }
   prove every at, id in unordered_ids { ids[number_at[at]] == id }
   History {
     ancestry: Ancestry { parents: order.map(child => edges[child].map(at => number_at[at])) },
@@ -180,17 +179,7 @@ fn put_in_place(take posted: List<(Text, Commit)>, number_at: [Size]) -> List<Co
   claim every position, number in number_at { result[number] == (old posted).get(position)?.1 }
 
   var commits = List<Commit?>.filled(number_at.size, none)
-  for done, (_, commit) in take posted {
-    invariant commits.size == number_at.size and every position, number in number_at {
-      if position < done {
-        commits[number] == some((old posted)[position].1)
-      } else {
-        commits[number] is none
-      }
-    }
-
-    commits[number_at[done]] = commit
-  }
+  for done, (_, commit) in take posted { commits[number_at[done]] = commit }
 
   commits
 }
