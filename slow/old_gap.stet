@@ -1,5 +1,6 @@
 // A history that's close to the longest that can be read can still have its old gaps filled.
-// This takes about two minutes and 3 GB. README.md says how to run it.
+// Its name and ids are the longest allowed. This takes about three minutes and 8 GB.
+// README.md says how to run it.
 import exec
 import json
 import settings
@@ -9,10 +10,11 @@ import /test/run { Batch, Commit, batch_size, check, minute, send }
 const commit_count = 2_000_000
 
 // This has too many ancestors to look through, so filling it looks through all that came after it.
-const later_gap = 200_002
+const later_gap = 130_002
 
 // Like real hashes, these are scattered through the store.
-fn id_of(n: Int) -> Text { (n * 2_654_435_761 % 4_294_967_296).hex(40) }
+fn id_of(n: Int) -> Text { (n * 2_654_435_761 % 4_294_967_296).hex(40).repeat(5) }
+const project = "s".repeat(200)
 
 fn post_commits(api: web.Client, first: Int, count: Size) {
   commits = List.filled_by(count, at => {
@@ -21,11 +23,11 @@ fn post_commits(api: web.Client, first: Int, count: Size) {
     Commit { id: id_of(n), parents, committed_at: minute(n), title: "" }
   })
 
-  send(api, "POST", "/projects/shop/commits", json.encode(Batch { commits }))
+  send(api, "POST", "/projects/{project}/commits", json.encode(Batch { commits }))
 }
 
 fn count_missing(api: web.Client) -> Int {
-  api.get("/projects/shop/missing-commits").json().at("total").int()
+  api.get("/projects/{project}/missing-commits").json().at("total").int()
 }
 
 fn main() {
@@ -33,7 +35,7 @@ fn main() {
   auth = web.bearer_from_secret(run.token, url)
   api = web.Client { site: web.site(url), auth, timeout: 60s }
   server = run.start()
-  send(api, "PUT", "/projects/shop", `{"production":"production"}`)
+  send(api, "PUT", "/projects/{project}", `{"production":"production"}`)
   post_commits(api, 0, 1)
   for first in 2..commit_count by batch_size {
     skipped = Int(first == later_gap)
