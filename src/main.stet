@@ -52,7 +52,7 @@ pub fn main() {
   tokens = access.tokens_from_settings()
   http_config = http.Config {
     max_body: 65_536,
-    memory: 2 << 30,  // Filling an old gap looks through all of one project's history.
+    memory: 8 << 30,  // Filling an old gap looks through a history, so it gets as much as a read.
     max_connections: replies.max_connections,
     write_timeout: replies.longest_silence,
     staff_role: access.build_role,
