@@ -139,14 +139,21 @@ if it had no mark, and so does a copy.
 
 ## Size, time and memory
 
-Projects of up to two million commits are supported, counting copies. Every read but the lists of
-projects and of deployments works through the project's whole history. That takes about 0.3 s for
-100,000 commits, 2 to 4 s for a million and 4 to 8 s for two million. Each million pairs or marks
-adds 1 to 2 s. Posting an old missing commit holds up other writes for about 4 s per million commits
-after it. So can giving an original to a commit that has copies, per million pairs that link it to
-others.
+Projects of up to two million commits are supported, counting copies. The figures here were measured
+on four cores, with 40-character hashes for ids and 60-byte titles. A missing commit counts as a
+commit in them.
 
-Those reads take turns, in one of three queues. Writes wait in none of them.
+Every read but the lists of projects and of deployments works through the project's whole history.
+That takes about 0.2 s for 100,000 commits, 1.5 s for a million and 3 s for two million. Each million
+pairs or marks adds 1 to 1.5 s. Each stage adds 0.1 s per million commits, or 0.7 s if half a million
+missing commits were deployed to it at once.
+
+A million commits import in about 22 s, newest or oldest first, also if their batches are a few
+places out of order. Posting an old missing commit holds up other writes for about 3 s per million
+commits after it, unless it has few ancestors. So can giving an original to a commit that has
+copies, per million pairs that link it to others.
+
+Reads of a history take turns, in one of three queues. Writes wait in none of them.
 
 | The project's commits, pairs, marks, deployments, rollbacks and incidents | Reads at once | Readers, with those waiting |
 |-|-|-|
@@ -157,13 +164,37 @@ Those reads take turns, in one of three queues. Writes wait in none of them.
 A reader who finds the queue full, or has waited for 15 s, gets 503 `busy` with `Retry-After`. A lone
 read starts at once.
 
-So however many people read, the reads hold at most the largest project and 440,000 other records.
-With 40-character ids and 60-byte titles, a commit takes about 0.8 KB in a read, and 0.3 KB in the
-store. **With a million such commits the server stays within 2 GB, and with two million within 3 GB.**
-That leaves room for a million pairs and a million marks. **Each further million pairs adds 0.4 GB,
-and each further million marks 0.2 GB.** With 1,000-byte titles and 20 stages, a commit takes 3.5 KB
-and 1.3 KB, so two million need 12 GB, and 10 to 16 s for a read. A project whose read needs over
-8 GiB isn't supported, whatever its number of commits, and gets 507.
+A reply stays in memory until its reader has taken it. Those of over 64 KB share 200 MB, in which
+none counts for more than half, and a reader whose reply doesn't fit gets 503 `busy` too. One who
+gets 200 may take as long as they like, unless they take nothing for 10 minutes. The server keeps up
+to 10,000 connections, and then closes idle or slow ones to make room.
+
+**However many people read, and however slowly, a server with a million commits stays within 2 GB,
+and one with two million within 3 GB.** That leaves room for three stages, a million pairs, a million
+marks and ordinary writes. Those figures also do as a limit, as in `STET_MEMORY=3G`. A read gets 507
+if it would take the server past three quarters of its limit.
+
+| Peak memory of a report | Alone | With 40 slow readers of a deployment, and writes |
+|-|-|-|
+| A million commits | 0.9 GB | 1.2 GB |
+| A million, with a million pairs and a million marks | 1.3 GB | 1.5 GB |
+| A million, and a million more that are missing | 1.6 GB | 1.8 GB |
+| Two million, with a million pairs and a million marks | 2.1 GB | 2.3 GB |
+
+These need more than that, and the sizes allow for the three quarters:
+
+| For each | Add |
+|-|-|
+| Stage after the third | 0.04 GB per million commits |
+| Write that fills an old gap during a read | 0.45 GB per million commits or pairs after the gap. Writes run one at a time |
+| Further million pairs | 0.4 GB |
+| Further million marks | 0.1 GB |
+| Million commits in other projects | 0.45 GB. Reads of the two smaller sizes can add 0.4 GB in all |
+| Thousand open connections | 0.03 GB |
+
+With 1,000-byte titles and 20 stages, two million commits peak at 7.2 GB, so they need 10 GB, and 10 s
+for a read. A project whose read needs over 8 GiB isn't supported, whatever its number of commits,
+and gets 507.
 
 ## What's proved, and what's tested
 
@@ -242,12 +273,13 @@ commits, copies, marks, ties, rollbacks of old deployments and incidents:
 Other tests cover that a route stores what was posted and accepts a valid record, that a withdrawal
 takes just the deployment that it names out of the figures and the list of deployments, reading
 `from` and `to`, paging and cursors, late and repeated records, races, crashes and disk faults. They
-also cover that the order of pairs and marks changes no answer, the reply `too_long_ago`, that
-readers take turns, and the bound on memory. REVIEWS.md has cases that break the figures given above
-for time and memory.
+also cover that the order of pairs and marks changes no answer, the reply `too_long_ago`, that no
+route ignores a query name, how times beyond the calendar are shown, that readers take turns, that
+slow readers get whole replies, and the figures for time and memory.
 
-Three tests are too slow for `stet test --scripts`. After `stet build`, run them by hand:
+The scripts in slow/ run the largest histories, and are too slow for `stet test --scripts`. After
+`stet build`, run them by hand, one at a time. They take about 20 minutes and 8 GB.
 
-    PROGRAM=$PWD/tmp/main DATA=$(mktemp -d) URL=http://127.0.0.1:8080 stet run slow/old_gap.stet
-    PROGRAM=$PWD/tmp/main DATA=$(mktemp -d) URL=http://127.0.0.1:8080 stet run slow/longest_reads.stet
-    PROGRAM=$PWD/tmp/main DATA=$(mktemp -d) URL=http://127.0.0.1:8080 stet run slow/most_rework.stet
+    for script in slow/*.stet; do
+      PROGRAM=$PWD/tmp/main DATA=$(mktemp -d) URL=http://127.0.0.1:8080 stet run $script
+    done

@@ -1,5 +1,8 @@
 # Reviews
 
+The five bugs below have been fixed, and so has the misspelled query name. The owner has decided that
+a deployment that a rollback names stays, and has left the other points as they are.
+
 ## 2027-01-07, at ee79c8e
 
 Two bugs, both at a million commits. No wrong figure, lost record or panic was found.
