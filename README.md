@@ -172,7 +172,8 @@ to 10,000 connections, and then closes idle or slow ones to make room.
 **However many people read, and however slowly, a server with a million commits stays within 2 GB,
 and one with two million within 3 GB.** That leaves room for three stages, a million pairs, a million
 marks and ordinary writes. Those figures also do as a limit, as in `STET_MEMORY=3G`. A read gets 507
-if it would take the server past three quarters of its limit.
+if it would take the server past three quarters of its limit. A full 10,000 connections take up to
+0.2 GB, which is within those figures, but add 0.3 GB to such a limit if you expect thousands.
 
 | Peak memory of a report | Alone | With 40 slow readers of a deployment, and writes |
 |-|-|-|
@@ -190,7 +191,6 @@ These need more than that, and the sizes allow for the three quarters:
 | Further million pairs | 0.4 GB |
 | Further million marks | 0.1 GB |
 | Million commits in other projects | 0.45 GB. Reads of the two smaller sizes can add 0.4 GB in all |
-| Thousand open connections | 0.03 GB |
 
 With 1,000-byte titles and 20 stages, two million commits peak at 7.2 GB, so they need 10 GB, and 10 s
 for a read. A project whose read needs over 8 GiB isn't supported, whatever its number of commits,
