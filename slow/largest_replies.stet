@@ -1,17 +1,16 @@
 // Eighty people on slow connections read a deployment of a million commits, within README.md's 2
 // GB. This takes about seven minutes. README.md says how to run it.
-import exec
 import tasks
 import web
-import /test/crowd { check_peak_memory, read_slowly }
-import /test/histories { commit_in_line, deploy, midnight, post_commits, read_quickly, set_up }
-import /test/run
+import /test/histories { commit_in_line, deploy, midnight, post_commits, set_up }
+import /test/helpers/program { check_peak_memory }
+import /test/helpers/reads { read_quickly, read_slowly }
 
 const length = 1_000_000
 
 fn main() {
-  api = crowd.connect()
-  var server = run.start()
+  api = program.connect()
+  var server = program.start()
   set_up(api, "long", [])
   post_commits(api, "long", length, n => commit_in_line(n, length))
   deploy(api, "long", "production", length - 1, midnight + 1h)
@@ -35,10 +34,10 @@ fn main() {
   check_peak_memory(server, 2_000)
 
   // With just that much memory, none gets 507.
-  _ = exec.stop(server, :kill, 0s)
-  server = run.start("2000000000")
+  program.kill(server)
+  server = program.start("2000000000")
   read_in_slow_crowd(api, path, answer, 1m)
-  _ = exec.stop(server, :kill, 0s)
+  program.kill(server)
 }
 
 fn read_in_slow_crowd(api: web.Client, path: Url, answer: [u8], length_of_time: Duration) {

@@ -1,15 +1,14 @@
 // Two million commits, with a million pairs and a million marks, are read with just the memory that
 // README.md gives them. This takes about three minutes. README.md says how to run it.
-import exec
 import json
 import web
-import /test/crowd { check_peak_memory }
 import /test/histories {
-  check_figures, commit, commit_in_line, date_in_line, deploy, id_of, midnight, post_batch,
-  post_commits, set_up,
+  commit, commit_in_line, date_in_line, deploy, id_of, midnight, post_batch, post_commits, set_up,
 }
 import /test/rework { Marks, Pair, Pairs }
 import /test/run { send }
+import /test/helpers/program { check_peak_memory }
+import /test/helpers/reads { check_figures }
 
 const length = 2_000_000
 const left_out = [48, 480, 4_800]
@@ -39,8 +38,8 @@ fn post_squashes(api: web.Client) {
 }
 
 fn main() {
-  api = crowd.connect()
-  server = run.start("3000000000")
+  api = program.connect()
+  server = program.start("3000000000")
   stages: List<Text> = ["dev", "qa", "staging"]
   set_up(api, "long", stages)
   post_squashes(api)
@@ -63,5 +62,5 @@ fn main() {
   post_batch(api, "long", left_out.map(n => commit_in_line(n, length)))
   check_figures(api.get("/projects/long/report").json(), [("lead_time.measured.count", 1_500_000)])
   check_peak_memory(server, 3_000)
-  _ = exec.stop(server, :kill, 0s)
+  program.kill(server)
 }

@@ -1,12 +1,11 @@
 // Crowds read a million commits, and lone readers two million, within README.md's bound on memory.
 // This takes about five minutes and 3 GB. README.md says how to run it.
-import exec
-import /test/crowd { check_peak_memory, grow_line, read_in_crowd }
-import /test/run
+import /test/crowd { grow_line, read_in_crowd }
+import /test/helpers/program { check_peak_memory }
 
 fn main() {
-  api = crowd.connect()
-  server = run.start()
+  api = program.connect()
+  server = program.start()
   grow_line(api, "small", 0, 1_000)
   grow_line(api, "long", 0, 1_000_000)
   for count in [40, 80] {
@@ -21,5 +20,5 @@ fn main() {
 
   read_in_crowd(api, ["/projects/long/report"], 200)
   check_peak_memory(server, 3_000)
-  _ = exec.stop(server, :kill, 0s)
+  program.kill(server)
 }

@@ -1,12 +1,10 @@
 // A million commits that were imported without their merged branches are read in seconds.
 // This takes about a minute and a half, and 2 GB. README.md says how to run it.
-import exec
 import web
-import /test/crowd
-import /test/histories {
-  check_figures, commit, date_in_line, deploy, id_of, midnight, post_commits, read_quickly, set_up,
-}
+import /test/histories { commit, date_in_line, deploy, id_of, midnight, post_commits, set_up }
 import /test/run { Commit }
+import /test/helpers/program
+import /test/helpers/reads { check_figures, read_quickly }
 
 // The commits of the main line have the lowest numbers. Each merges a branch that's never posted.
 const first_side_commit = 1_000_000
@@ -58,9 +56,9 @@ fn check_half_deployed(api: web.Client) {
 }
 
 fn main() {
-  api = crowd.connect()
-  server = run.start()
+  api = program.connect()
+  server = program.start()
   check_side_commits(api)
   check_half_deployed(api)
-  _ = exec.stop(server, :kill, 0s)
+  program.kill(server)
 }

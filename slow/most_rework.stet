@@ -1,13 +1,12 @@
 // Long histories of squashes are read within README.md's bound on memory, with their pairs and
 // marks. This takes about two minutes and 3 GB. README.md says how to run it.
-import exec
-import /test/crowd { check_peak_memory, grow_line, read_in_crowd }
+import /test/crowd { grow_line, read_in_crowd }
 import /test/rework { abandon, check_report, post_squashes, set_up }
-import /test/run
+import /test/helpers/program { check_peak_memory }
 
 fn main() {
-  api = crowd.connect()
-  server = run.start()
+  api = program.connect()
+  server = program.start()
   grow_line(api, "small", 0, 1_000)
 
   // That's a million and a half commits, and a million pairs.
@@ -22,5 +21,5 @@ fn main() {
   check_report(api, "long", 1_333_001, 332)
   read_in_crowd(api, ["/projects/long/report", "/projects/long/abandoned"], 200)
   check_peak_memory(server, 3_000)
-  _ = exec.stop(server, :kill, 0s)
+  program.kill(server)
 }

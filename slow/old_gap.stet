@@ -1,11 +1,11 @@
 // A history that's close to the longest that can be read can still have its old gaps filled.
 // Its name and ids are the longest allowed. This takes about three minutes and 8 GB.
 // README.md says how to run it.
-import exec
 import json
-import settings
 import web
-import /test/run { Batch, Commit, batch_size, check, minute, send }
+import /test/run { Batch, Commit, batch_size, minute, send }
+import /test/helpers/program
+import /test/helpers/reads { check }
 
 const commit_count = 2_000_000
 
@@ -31,10 +31,8 @@ fn count_missing(api: web.Client) -> Int {
 }
 
 fn main() {
-  url = settings.url("URL") else panic("URL isn't set")
-  auth = web.bearer_from_secret(run.token, url)
-  api = web.Client { site: web.site(url), auth, timeout: 60s }
-  server = run.start()
+  api = program.connect(timeout: 60s)
+  server = program.start()
   send(api, "PUT", "/projects/{project}", `{"production":"production"}`)
   post_commits(api, 0, 1)
   for first in 2..commit_count by batch_size {
@@ -47,5 +45,5 @@ fn main() {
   check("the count of missing commits", count_missing(api), 1)
   post_commits(api, 1, 1)
   check("the count of missing commits", count_missing(api), 0)
-  _ = exec.stop(server, :kill, 0s)
+  program.kill(server)
 }

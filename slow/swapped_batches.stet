@@ -1,13 +1,11 @@
 // A million commits whose batches are a few places out of order import about as fast as in order.
 // This takes about three minutes and 3 GB. README.md says how to run it.
-import exec
 import tasks
 import web
-import /test/crowd
-import /test/histories {
-  check_figures, commit_in_line, deploy, midnight, post_batch, read_quickly, set_up,
-}
+import /test/histories { commit_in_line, deploy, midnight, post_batch, set_up }
 import /test/run { batch_size }
+import /test/helpers/program
+import /test/helpers/reads { check_figures, read_quickly }
 
 const length = 1_000_000
 const batch_count = length / batch_size
@@ -49,13 +47,13 @@ fn import_line(
 }
 
 fn main() {
-  api = crowd.connect()
-  server = run.start()
+  api = program.connect()
+  server = program.start()
   for is_newest_first in [true, false] {
     usual = import_line(api, is_newest_first, :in_order, 5m)
     _ = import_line(api, is_newest_first, :swapped, usual * 3)
     _ = import_line(api, is_newest_first, :by_four_workers, usual * 3)
   }
 
-  _ = exec.stop(server, :kill, 0s)
+  program.kill(server)
 }

@@ -51,21 +51,3 @@ pub fn deploy(api: web.Client, project: Str, environment: Str, n: Int, finished_
     deployment.put("finished_at", finished_at).finish(),
   )
 }
-
-// Checks some of a reply's numbers. Each has its path, as in "not_live.waiting".
-pub fn check_figures(reply: json.Doc, expected: [(Str, Int)]) {
-  for (path, figure) in expected {
-    var node = reply.root()
-    for name in path.split('.') { node = node.at(name) }
-    run.check(path, node.int(), figure)
-  }
-}
-
-// Makes a read, which has to take at most 10 s.
-pub fn read_quickly(api: web.Client, path: Url) -> json.Doc {
-  start = Clock.monotonic()
-  reply = api.get(path)
-  length = Clock.monotonic() - start
-  if length > 10s { panic("a read took {length}") }
-  reply.json()
-}

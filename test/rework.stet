@@ -1,9 +1,10 @@
 // Runs the built server on long histories of squashes, copies of copies and abandoned commits.
-import exec
 import json { Json }
 import web
-import ./crowd { check_peak_memory, release }
-import ./run { Batch, Commit, batch_size, check, minute, send }
+import ./crowd { release }
+import ./run { Batch, Commit, batch_size, minute, send }
+import ./helpers/program { check_peak_memory }
+import ./helpers/reads { check }
 
 pub data Pair is Json { commit: Text, original: Text }
 pub data Pairs is Json { copies: List<Pair> }
@@ -101,8 +102,8 @@ fn check_chain(api: web.Client, project: Str, is_newest_first: Bool) {
 }
 
 fn main() {
-  api = crowd.connect()
-  server = run.start()
+  api = program.connect()
+  server = program.start()
   check_chain(api, "chain", false)
   check_chain(api, "reversed-chain", true)
 
@@ -113,5 +114,5 @@ fn main() {
   check_report(api, "squashes", 60_001, 200)
 
   check_peak_memory(server, 600)
-  _ = exec.stop(server, :kill, 0s)
+  program.kill(server)
 }

@@ -1,9 +1,10 @@
 // Runs the built server on a long history, for what a simulation can't show: real sockets and
-// files, speed and memory. PROGRAM is the server's path, and URL is its address.
+// files, speed and memory.
 import exec
 import json { Json }
-import settings
 import web
+import ./helpers/program
+import ./helpers/reads { check }
 
 pub data Commit is Json { id: Text, parents: List<Text>, committed_at: Moment, title: Text }
 pub data Batch is Json { commits: List<Commit> }
@@ -16,24 +17,8 @@ data Deployment is Json {
   finished_at: Moment,
 }
 
-pub const token = "token-of-the-build-system"
 const commit_count = 100_000
 pub const batch_size = 1_000
-
-// Starts the server, and waits until it says that it's ready. `memory_limit` is as in "2G".
-pub fn start(memory_limit: Str? = none) -> exec.Child {
-  program = settings.program("PROGRAM") else panic("PROGRAM isn't set")
-  var env: List<exec.Variable> = [
-    exec.Variable { name: "BUILD_TOKENS", value: "ci:{token}" },
-    exec.Variable { name: "TEAM_TOKENS", value: "ann:token-of-a-team-member" },
-  ]
-
-  if memory_limit is some(value) { env.push(exec.Variable { name: "STET_MEMORY", value }) }
-  options = exec.Start { output: :pipe, env, overrides: exec.any_environment() }
-  :started(server) = exec.start(program, options) else panic("the server didn't start")
-  if Exec.stream(server, :output)?.next() is none { panic("the server didn't start") }
-  server
-}
 
 pub fn send(api: web.Client, method: Str, path: Url, body: Str) {
   request = web.Request { method, body: :bytes("application/json", body.bytes) }
@@ -96,10 +81,6 @@ fn withdraw_dry_runs(api: web.Client) {
   }
 }
 
-pub fn check(what: Str, found: Int, expected: Int) {
-  if found != expected { panic("{what} is {found}, and not {expected}") }
-}
-
 fn check_reads(api: web.Client) {
   report = api.get("/projects/shop/report").json()
   measured = report.at("lead_time").at("measured")
@@ -147,9 +128,8 @@ fn check_import(api: web.Client) {
 }
 
 fn main() {
-  url = settings.url("URL") else panic("URL isn't set")
-  api = web.Client { site: web.site(url), auth: web.bearer_from_secret(token, url) }
-  var server = start()
+  api = program.connect(timeout: 10s)
+  var server = program.start()
   send(api, "PUT", "/projects/shop", `{"stages":["staging"],"production":"production"}`)
   post_commits_newest_first(api)
   post_deployments(api)
@@ -163,8 +143,8 @@ fn main() {
   send(api, "POST", "/projects/shop/rollbacks", rollback.finish())
 
   // It's all really on the disk.
-  _ = exec.stop(server, :kill, 0s)
-  server = start()
+  program.kill(server)
+  server = program.start()
   check_reads(api)
   check_import(api)
   if exec.stop(server, :term, 10s) is not :exited(0) { panic("the server didn't stop cleanly") }

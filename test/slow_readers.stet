@@ -1,13 +1,13 @@
 // Has a crowd on slow connections ask for each kind of large reply, and watches the server's
 // memory.
-import exec
 import json
 import tasks
 import web
-import ./crowd { check_peak_memory, read_slowly }
 import ./histories { commit, deploy, id_of, midnight, post_batch, post_commits, set_up }
 import ./rework { Marks, Pair, Pairs }
 import ./run { Commit, batch_size, send }
+import ./helpers/program { check_peak_memory }
+import ./helpers/reads { read_slowly }
 
 // Each of these titles takes 6 KB in JSON. Half of the commits are abandoned.
 fn post_long_titles(api: web.Client) {
@@ -52,8 +52,8 @@ fn use_other_project(api: web.Client, until: MonotonicTime) {
 }
 
 fn main() {
-  api = crowd.connect()
-  server = run.start()
+  api = program.connect()
+  server = program.start()
   post_long_titles(api)
   post_long_ids(api)
   paths: List<Url> = [
@@ -73,5 +73,5 @@ fn main() {
 
   if answered.count(it => it) < 20 { panic("too few readers were answered") }
   check_peak_memory(server, 700)
-  _ = exec.stop(server, :kill, 0s)
+  program.kill(server)
 }
