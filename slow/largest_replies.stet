@@ -2,9 +2,10 @@
 // GB. This takes about seven minutes. README.md says how to run it.
 import tasks
 import web
-import /test/histories { commit_in_line, deploy, midnight, post_commits, set_up }
+import /test/helpers/crowds { read_slowly }
 import /test/helpers/program { check_peak_memory }
-import /test/helpers/reads { read_quickly, read_slowly }
+import /test/helpers/reads { read_quickly }
+import /test/helpers/records { commit_in_line, deploy, minute, post_commits, set_up }
 
 const length = 1_000_000
 
@@ -12,8 +13,8 @@ fn main() {
   api = program.connect()
   var server = program.start()
   set_up(api, "long", [])
-  post_commits(api, "long", length, n => commit_in_line(n, length))
-  deploy(api, "long", "production", length - 1, midnight + 1h)
+  post_commits(api, "long", 0, length, n => commit_in_line(n))
+  deploy(api, "long", "production", length - 1, minute(length - 1) + 1h)
   path: Url = "/projects/long/deployments/production-{length - 1}"
   answer = api.request(path, web.Request { max_body: 50_000_000 }).body
 

@@ -1,6 +1,7 @@
 // Crowds read a million commits, and lone readers two million, within README.md's bound on memory.
 // This takes about five minutes and 3 GB. README.md says how to run it.
-import /test/crowd { grow_line, read_in_crowd }
+import /test/helpers/crowds { read_in_crowd }
+import /test/helpers/histories { grow_line }
 import /test/helpers/program { check_peak_memory }
 
 fn main() {

@@ -2,10 +2,9 @@
 // This takes about three minutes and 3 GB. README.md says how to run it.
 import tasks
 import web
-import /test/histories { commit_in_line, deploy, midnight, post_batch, set_up }
-import /test/run { batch_size }
 import /test/helpers/program
 import /test/helpers/reads { check_figures, read_quickly }
+import /test/helpers/records { batch_size, commit_in_line, deploy, minute, post_commits, set_up }
 
 const length = 1_000_000
 const batch_count = length / batch_size
@@ -28,7 +27,7 @@ fn import_line(
     turn => {
       place = if posting is :swapped and turn % 4 < 2 { turn ^ 1 } else { turn }
       first = (if is_newest_first { batch_count - 1 - place } else { place }) * batch_size
-      post_batch(api, project, List.filled_by(batch_size, at => commit_in_line(first + at, length)))
+      post_commits(api, project, first, first + batch_size, n => commit_in_line(n))
       if Clock.monotonic() - start > limit { panic("{project} took over {limit}") }
     },
   )
@@ -36,7 +35,7 @@ fn import_line(
   taken = Clock.monotonic() - start
   Console.print("{project} took {taken}")
   check_figures(read_quickly(api, "/projects/{project}/missing-commits"), [("total", 0)])
-  deploy(api, project, "production", length - 1, midnight + 1h)
+  deploy(api, project, "production", length - 1, minute(length - 1) + 1h)
   check_figures(read_quickly(api, "/projects/{project}/report"), [
     ("lead_time.measured.count", length),
     ("lead_time.measured.median_seconds", 30_003_570),

@@ -1,96 +1,60 @@
 // Runs the built server on a long history, for what a simulation can't show: real sockets and
 // files, speed and memory.
 import exec
-import json { Json }
+import json
 import web
 import ./helpers/program
-import ./helpers/reads { check }
-
-pub data Commit is Json { id: Text, parents: List<Text>, committed_at: Moment, title: Text }
-pub data Batch is Json { commits: List<Commit> }
-
-data Deployment is Json {
-  id: Text,
-  environment: Text,
-  commit: Text,
-  status: Text,
-  finished_at: Moment,
+import ./helpers/reads { check, check_figures }
+import ./helpers/records {
+  Commit, batch_size, commit, deploy, minute, post_commits, request, set_up,
 }
 
 const commit_count = 100_000
-pub const batch_size = 1_000
 
-pub fn send(api: web.Client, method: Str, path: Url, body: Str) {
-  request = web.Request { method, body: :bytes("application/json", body.bytes) }
-  _ = api.request(path, request)
+// Its parents are a branch that's never posted, and the `count` commits before it.
+fn merge(n: Int, count: Int) -> Commit {
+  earlier = List.filled_by<Int>(min(n, count), back => n - 1 - back)
+  commit(n, [commit_count + n] + earlier)
 }
 
-pub fn minute(n: Int) -> Moment { Moment.from_seconds(1_600_000_000 + n * 60) }
-fn id_of(n: Int) -> Text { n.hex(40) }
-
-// A commit each minute, which merges a branch that's never posted. The first batch that's sent has
-// the longest titles and comes close to the largest body.
+// The first batch that's sent has the longest titles and comes close to the largest body.
 fn post_commits_newest_first(api: web.Client) {
-  for batch in reverse 0..commit_count / batch_size {
-    is_largest = batch == commit_count / batch_size - 1
-    commits = List.filled_by(batch_size, at => {
-      n = batch * batch_size + at
-      var parents: List<Text> = ["branch-{n}"]
-      for back in 1..=min(n, if is_largest { 19 } else { 1 }) { parents.push(id_of(n - back)) }
-      title = "a".repeat(if is_largest { 1_000 } else { 60 })
-      Commit { id: id_of(n), parents, committed_at: minute(n), title }
-    })
-
-    send(api, "POST", "/projects/shop/commits", json.encode(Batch { commits }))
+  newest = commit_count - batch_size
+  title = "a".repeat(1_000)
+  post_commits(api, "shop", newest, commit_count, n => Commit { ..merge(n, 19), title })
+  for batch in reverse 0..newest / batch_size {
+    post_commits(api, "shop", batch * batch_size, (batch + 1) * batch_size, n => merge(n, 1))
   }
 }
 
 // Every hundredth commit is staged at once, and released half a minute later.
 fn post_deployments(api: web.Client) {
   for n in 99..commit_count by 100 {
-    for (environment, delay) in [("staging", 0s), ("production", 30s)] {
-      deployment = Deployment {
-        id: "{environment}-{n}",
-        environment,
-        commit: id_of(n),
-        status: "succeeded",
-        finished_at: minute(n) + delay,
-      }
-
-      send(api, "POST", "/projects/shop/deployments", json.encode(deployment))
-    }
+    deploy(api, "shop", "staging", n, minute(n))
+    deploy(api, "shop", "production", n, minute(n) + 30s)
   }
 }
 
 // Each of these would have delivered the whole history before it was written.
 fn withdraw_dry_runs(api: web.Client) {
   for n in 0..100 {
-    dry_run = Deployment {
-      id: "dry-run-{n}",
-      environment: "production",
-      commit: id_of(commit_count - 1),
-      status: "succeeded",
-      finished_at: minute(n),
-    }
-
-    send(api, "POST", "/projects/shop/deployments", json.encode(dry_run))
+    deploy(api, "shop", "production", commit_count - 1, minute(n), "dry-run-{n}")
   }
 
   for n in 0..100 {
-    send(api, "DELETE", "/projects/shop/deployments/dry-run-{n}", "")
+    _ = api.request("/projects/shop/deployments/dry-run-{n}", request("DELETE", ""))
   }
 }
 
 fn check_reads(api: web.Client) {
-  report = api.get("/projects/shop/report").json()
-  measured = report.at("lead_time").at("measured")
-  check("the count of lead times", measured.at("count").int(), commit_count)
-  check("the longest lead time", measured.at("max_seconds").int(), 99 * 60 + 30)
-  check("the count of failed releases", report.at("releases").at("failed").int(), 1)
+  check_figures(api.get("/projects/shop/report").json(), [
+    ("lead_time.measured.count", commit_count),
+    ("lead_time.measured.max_seconds", 99 * 60 + 30),
+    ("releases.failed", 1),
+  ])
 
-  check("the waiting list", api.get("/projects/shop/waiting").json().at("total").int(), 99_900)
-  missing = api.get("/projects/shop/missing-commits").json()
-  check("the count of missing commits", missing.at("total").int(), commit_count)
+  check_figures(api.get("/projects/shop/waiting").json(), [("total", 99_900)])
+  check_figures(api.get("/projects/shop/missing-commits").json(), [("total", commit_count)])
   failure = api.get("/projects/shop/failures").json().at("failures").item(0).tree()
   check("the recovery time", failure.at("recovery_seconds").int(), 30)
 }
@@ -99,38 +63,19 @@ fn check_reads(api: web.Client) {
 // once. The newest commit is left waiting.
 fn check_import(api: web.Client) {
   stages = List.filled_by<Text>(20, n => "stage-{n}")
-  project = json.object().put("stages", stages).put("production", "production")
-  send(api, "PUT", "/projects/import", project.finish())
-  for first in 0..commit_count by batch_size {
-    commits = List.filled_by(batch_size, at => {
-      n = first + at
-      parents: List<Text> = if n == 0 { [] } else { [id_of(n - 1), "branch-{n}"] }
-      Commit { id: id_of(n), parents, committed_at: minute(n), title: "" }
-    })
-
-    send(api, "POST", "/projects/import/commits", json.encode(Batch { commits }))
-  }
-
+  set_up(api, "import", stages)
+  post_commits(api, "import", 0, commit_count, n => merge(n, 1))
   for environment in stages + ["production"] {
-    deployment = Deployment {
-      id: environment,
-      environment,
-      commit: id_of(commit_count - 2),
-      status: "succeeded",
-      finished_at: minute(commit_count),
-    }
-
-    send(api, "POST", "/projects/import/deployments", json.encode(deployment))
+    deploy(api, "import", environment, commit_count - 2, minute(commit_count))
   }
 
-  not_live = api.get("/projects/import/report").json().at("not_live").tree()
-  check("the count of waiting changes", not_live.at("waiting").int(), 1)
+  check_figures(api.get("/projects/import/report").json(), [("not_live.waiting", 1)])
 }
 
 fn main() {
   api = program.connect(timeout: 10s)
   var server = program.start()
-  send(api, "PUT", "/projects/shop", `{"stages":["staging"],"production":"production"}`)
+  set_up(api, "shop", ["staging"])
   post_commits_newest_first(api)
   post_deployments(api)
   withdraw_dry_runs(api)
@@ -140,7 +85,7 @@ fn main() {
     .put("finished_at", minute(commit_count))
     .put("deployment", "production-{commit_count - 1}")
     .put("restores", "production-99")
-  send(api, "POST", "/projects/shop/rollbacks", rollback.finish())
+  _ = api.request("/projects/shop/rollbacks", request("POST", rollback.finish()))
 
   // It's all really on the disk.
   program.kill(server)

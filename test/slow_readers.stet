@@ -1,51 +1,41 @@
 // Has a crowd on slow connections ask for each kind of large reply, and watches the server's
 // memory.
-import json
 import tasks
 import web
-import ./histories { commit, deploy, id_of, midnight, post_batch, post_commits, set_up }
-import ./rework { Marks, Pair, Pairs }
-import ./run { Commit, batch_size, send }
+import ./helpers/crowds { read_slowly }
 import ./helpers/program { check_peak_memory }
-import ./helpers/reads { read_slowly }
+import ./helpers/records {
+  Commit, Pair, abandon, batch_size, commit, id_of, long_id_of, post_batch, post_commits,
+  post_pairs, release, set_up,
+}
 
 // Each of these titles takes 6 KB in JSON. Half of the commits are abandoned.
 fn post_long_titles(api: web.Client) {
   set_up(api, "titles", [])
   title = "\u{1}".repeat(1_000)
   for first in 0..2_000 by 250 {
-    commits = List.filled_by(250, at => Commit { ..commit(first + at, [], midnight), title })
-    post_batch(api, "titles", commits)
+    post_commits(api, "titles", first, first + 250, n => Commit { ..commit(n, []), title })
   }
 
-  marks = Marks { commits: List.filled_by(1_000, n => id_of(n)), abandoned: true, at: midnight }
-  send(api, "POST", "/projects/titles/abandonments", json.encode(marks))
+  abandon(api, "titles", 1_000, id_of)
 }
 
 // Commit 0 is deployed, and is a copy of all the others.
 fn post_long_ids(api: web.Client) {
   set_up(api, "ids", [])
-  post_commits(api, "ids", 1, n => commit(n, [], midnight))
-  for first in 0..25_000 by batch_size {
-    commits = List.filled_by(batch_size, at => {
-      Commit { ..commit(0, [], midnight), id: id_of(first + at).repeat(5) }
-    })
-
-    post_batch(api, "ids", commits)
-    copies = commits.map(it => Pair { commit: id_of(0), original: it.id })
-    send(api, "POST", "/projects/ids/copies", json.encode(Pairs { copies }))
-  }
-
-  deploy(api, "ids", "production", 0, midnight)
+  post_batch(api, "ids", [commit(0, [])])
+  post_commits(api, "ids", 0, 25_000, n => Commit { ..commit(0, []), id: long_id_of(n) })
+  post_pairs(api, "ids", 0, 25_000, n => Pair { commit: id_of(0), original: long_id_of(n) })
+  release(api, "ids", 0)
 }
 
 // Large batches and short replies get through meanwhile.
 fn use_other_project(api: web.Client, until: MonotonicTime) {
   set_up(api, "other", [])
   title = "a".repeat(1_000)
-  commits = List.filled_by(batch_size, n => Commit { ..commit(n, [], midnight), title })
+  commits = List.filled_by(batch_size, n => Commit { ..commit(n, []), title })
   while Clock.monotonic() < until {
-    post_batch(api, "other", copy commits)
+    post_batch(api, "other", commits)
     _ = api.get("/projects/other/report")
     _ = tasks.sleep(500ms)
   }
