@@ -1,5 +1,4 @@
-import json
-import server/scenarios { Reply, kill, start }
+import server/scenarios { kill, start }
 import ./copies { release_a_squash }
 import ./scene {
   builder, commit, is_refused, member, post, post_marks, with_first_release, clock, deploy, get,
@@ -7,12 +6,6 @@ import ./scene {
 }
 
 with scenarios
-
-fn mark_a_at(time: Str) -> Reply {
-  commits: List<Text> = ["a"]
-  body = json.object().put("commits", commits).put("abandoned", true)
-  post("abandonments", body.put("at", time).finish())
-}
 
 test "a mark is known just if its commit, its verdict and its time all match" {
   with_first_release(() => {
@@ -22,8 +15,8 @@ test "a mark is known just if its commit, its verdict and its time all match" {
     expect post_marks(["b"], true, 9).int_at("added") == 1
     expect post_marks(["b"], true, 10).int_at("already_known") == 1
 
-    expect mark_a_at("2026-03-02T12:00:00Z").int_at("added") == 1
-    expect mark_a_at("2026-03-02T13:00:00+01:00").int_at("already_known") == 1
+    expect post_marks(["a"], true, "2026-03-02T12:00:00Z").int_at("added") == 1
+    expect post_marks(["a"], true, "2026-03-02T13:00:00+01:00").int_at("already_known") == 1
   })
 }
 
@@ -39,12 +32,12 @@ test "a batch that marks a commit that wasn't posted saves nothing" {
 test "a mark's time has the limits of a deployment's" {
   with_first_release(() => {
     for time in ["1970-01-01T00:00:00Z", "1999-12-31T23:59:59Z"] {
-      expect is_refused(mark_a_at(time), 422, "too_long_ago")
+      expect is_refused(post_marks(["a"], true, time), 422, "too_long_ago")
     }
 
-    expect is_refused(mark_a_at("{Clock.now() + each(6m, 1h)}"), 422, "in_the_future")
-    expect mark_a_at("2000-01-01T00:00:00Z").status() == 200
-    expect mark_a_at("{Clock.now() + 4m}").status() == 200
+    expect is_refused(post_marks(["a"], true, Clock.now() + each(6m, 1h)), 422, "in_the_future")
+    expect post_marks(["a"], true, "2000-01-01T00:00:00Z").status() == 200
+    expect post_marks(["a"], true, Clock.now() + 4m).status() == 200
   })
 }
 
@@ -87,7 +80,7 @@ test "a closed branch leaves the waiting list, until it's reopened or deployed" 
     for path in ["report", "report?to=2001-01-01T00:00:00Z"] {
       expect get(path).json_at("not_live")
         == `{"waiting":1,"unknown":0,"abandoned":2,`
-          + `"oldest_waiting_since":"2026-03-02T11:00:00.000Z"}`
+          + `"oldest_waiting_since":"2026-01-01T11:00:00.000Z"}`
     }
 
     expect listed("abandoned") == "x y" and listed("abandoned?offset=1") == "y"

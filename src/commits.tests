@@ -1,7 +1,8 @@
 import json
 import server/scenarios { Reply }
 import ./scene {
-  at, builder, commit, commit_json, deploy, get, is_refused, post, post_commits, with_shop,
+  at, builder, commit, commit_json, deploy, get, is_refused, post, post_commit, post_commits,
+  with_shop,
 }
 
 with scenarios
@@ -30,13 +31,13 @@ test "a batch that contradicts a known commit saves nothing" {
 
 test "a commit can't be its own ancestor" {
   with_shop(() => {
-    expect is_refused(post_commits([commit_json("a", ["a"], 0)]), 409, "cycle")
+    expect is_refused(post_commit("a", ["a"], 0), 409, "cycle")
     pair = [commit_json("a", ["b"], 0), commit_json("b", ["a"], 0)]
     expect is_refused(post_commits(pair), 409, "cycle")
 
     commit("c", ["b"], 2)
     commit("b", ["a", "a"], 1)
-    expect is_refused(post_commits([commit_json("a", ["c"], 0)]), 409, "cycle")
+    expect is_refused(post_commit("a", ["c"], 0), 409, "cycle")
     expect get("missing-commits").json_at("ids") == `["a"]`
     commit("a", [], 0)
   })
@@ -79,7 +80,7 @@ test "a commit is taken at each of its limits, and refused past it" {
   with_shop(() => {
     (extra, status) = each((0, 200), (1, 400))
     parents = List.filled_by<Text>(100 + extra, n => "p{n}")
-    expect post_commits([commit_json("merge", parents, 0)]).status() == status
+    expect post_commit("merge", parents, 0).status() == status
     expect post_titled("wordy", "a".repeat(1_000 + extra)).status() == status
     expect post_titled("a".repeat(200 + extra), "").status() == status
     expect post_commits(List.filled(1_000 + extra, commit_json("a", [], 0))).status() == status

@@ -80,7 +80,7 @@ test "a squash delivers its originals, and isn't a change itself" {
     expect get("commits/b1").json_at("lead_time.stages")
       == `[{"environment":"staging","seconds":10800},{"environment":"production","seconds":7200}]`
     expect get("commits/m").body
-      == `{"id":"m","title":"","committed_at":"2026-03-02T11:00:00.000Z",`
+      == `{"id":"m","title":"","committed_at":"2026-01-01T11:00:00.000Z",`
         + `"status":"copy","copy_of":["b1","b2"]}`
   })
 }

@@ -1,35 +1,22 @@
 // Tests of records that are dated too long ago, or beyond the ends of the calendar.
-import json
 import server/scenarios { Reply, kill, start }
 import ./scene {
-  delete_deployment, get, is_refused, listed, post, post_commits, post_copies, post_deployment_at,
-  with_first_release, with_server, with_shop, withdraw,
+  delete_deployment, get, is_refused, listed, post_commit, post_commits, post_copies,
+  post_deployment, post_incident, post_rollback, unset, with_first_release, with_server, with_shop,
+  withdraw,
 }
 
 with scenarios
 
-const unset = "1970-01-01T00:00:00Z"
-
-fn post_incident_at(id: Str, cause: Str, start: Str, end: Str? = none) -> Reply {
-  var body = json.object().put("id", id).put("deployment", cause).put("started_at", start)
-  if end is some(time) { body = body.put("resolved_at", time) }
-  post("incidents", body.finish())
-}
-
-fn post_rollback_at(id: Str, deployment: Str, restores: Str, time: Str) -> Reply {
-  body = json.object().put("id", id).put("deployment", deployment).put("restores", restores)
-  post("rollbacks", body.put("finished_at", time).finish())
-}
-
 fn is_too_long_ago(reply: Reply) -> Bool { is_refused(reply, 422, "too_long_ago") }
 
 fn release_b() {
-  expect post_deployment_at("d2", "b", "2026-03-02T14:00:00Z").status() == 201
+  expect post_deployment("d2", "b", "2026-03-02T14:00:00Z").status() == 201
 }
 
 test "a deployment whose time was never set is refused, and can then be posted with the right one" {
   with_first_release(() => {
-    expect is_too_long_ago(post_deployment_at("d2", "b", unset))
+    expect is_too_long_ago(post_deployment("d2", "b", unset))
     report = get("report")
     expect report.int_at("releases.total") == 1 and report.int_at("lead_time.misdated") == 0
     expect report.int_at("lead_time.measured.count") == 1
@@ -44,13 +31,13 @@ test "a deployment whose time was never set is refused, and can then be posted w
 test "the limit is the instant that 2000 began in UTC, and isn't for commits" {
   with_first_release(() => {
     for time in ["1999-12-31T23:59:59Z", "2000-01-01T00:30:00+01:00"] {
-      expect is_too_long_ago(post_deployment_at("d0", "a", time, "failed"))
+      expect is_too_long_ago(post_deployment("d0", "a", time, status: "failed"))
     }
 
-    expect post_deployment_at("d0", "a", "2000-01-01T00:00:00Z", "failed").status() == 201
-    expect post_deployment_at("west", "a", "1999-12-31T23:30:00-01:00", "failed").status() == 201
-    old_commit = json.object().put("id", "old").put("parents", List<Text>())
-    expect post_commits([old_commit.put("committed_at", unset).finish()]).int_at("added") == 1
+    expect post_deployment("d0", "a", "2000-01-01T00:00:00Z", status: "failed").status() == 201
+    expect post_deployment("west", "a", "1999-12-31T23:30:00-01:00", status: "failed").status()
+      == 201
+    expect post_commit("old", [], unset).int_at("added") == 1
   })
 }
 
@@ -58,8 +45,8 @@ test "an incident that started in the year 1 is refused" {
   with_first_release(() => {
     release_b()
     end = "2026-03-02T14:35:00Z"
-    expect is_too_long_ago(post_incident_at("i1", "d2", "0001-01-01T00:00:00Z", end))
-    expect post_incident_at("i1", "d2", "2026-03-02T14:10:00Z", end).status() == 201
+    expect is_too_long_ago(post_incident("i1", "0001-01-01T00:00:00Z", "d2", end))
+    expect post_incident("i1", "2026-03-02T14:10:00Z", "d2", end).status() == 201
     expect get("failures").int_at("failures.0.recovery_seconds") == 1_500
   })
 }
@@ -67,7 +54,7 @@ test "an incident that started in the year 1 is refused" {
 test "a rollback whose time was never set is refused" {
   with_first_release(() => {
     release_b()
-    expect is_too_long_ago(post_rollback_at("r1", "d2", "d1", unset))
+    expect is_too_long_ago(post_rollback("r1", "d2", "d1", unset))
     expect get("commits/b").text_at("status") == "live"
   })
 }
@@ -84,8 +71,8 @@ fn with_old_data(scene: fn()) {
 
 test "records from 1970 that are already stored count as before, and can be posted again" {
   with_old_data(() => {
-    expect post_deployment_at("d0", "a", unset).status() == 200
-    expect post_rollback_at("r0", "d00", "d0", unset).status() == 200
+    expect post_deployment("d0", "a", unset).status() == 200
+    expect post_rollback("r0", "d00", "d0", unset).status() == 200
     for line in old_replies.lines() {
       (path, reply) = line.cut(' ')
 
@@ -110,9 +97,9 @@ test "in data from an older build, a deployment can be withdrawn unless a rollba
 test "an incident from 1970 that's already stored can be given its cause and its end" {
   end = each("2026-03-02T14:35:00Z", "1970-01-01T00:05:00Z")
   with_old_data(() => {
-    expect post_incident_at("i0", "d1", unset).status() == 200
+    expect post_incident("i0", unset, "d1").status() == 200
     expect get("report").int_at("recovery.ongoing") == 1
-    expect post_incident_at("i0", "d1", unset, end).status() == 200
+    expect post_incident("i0", unset, "d1", end).status() == 200
     expect get("report").int_at("recovery.ongoing") == 0
   })
 }
@@ -137,10 +124,10 @@ test "a new record is refused just if a time of its is before 2000, and then cha
   with_old_data(() => {
     before = get("report").body
     reply = match field {
-      :deployment_end => post_deployment_at("new", "b", time)
-      :rollback_end => post_rollback_at("new", "d00", "d0", time)
-      :incident_start => post_incident_at("new", "d1", time)
-      :incident_end => post_incident_at("new", "d1", "2000-01-01T00:00:00Z", time)
+      :deployment_end => post_deployment("new", "b", time)
+      :rollback_end => post_rollback("new", "d00", "d0", time)
+      :incident_start => post_incident("new", time, "d1")
+      :incident_end => post_incident("new", "2000-01-01T00:00:00Z", "d1", time)
     }
 
     if seconds < 0 {
@@ -149,11 +136,6 @@ test "a new record is refused just if a time of its is before 2000, and then cha
       expect reply.status() == 201
     }
   })
-}
-
-fn post_commit_at(id: Str, time: Str) -> Reply {
-  body = json.object().put("id", id).put("parents", List<Text>()).put("committed_at", time)
-  post_commits([body.finish()])
 }
 
 const first_shown = "0000-01-01T00:00:00.000Z"
@@ -182,14 +164,14 @@ test "a commit that's dated beyond either end of the calendar is shown at that e
 test "such a commit is ordered, measured and compared by the date that was posted" {
   with_shop(() => {
     for (id, offset) in [("a", "+01:00"), ("b", "+02:00")] {
-      expect post_commit_at(id, "0000-01-01T00:00:00{offset}").status() == 200
+      expect post_commit(id, [], "0000-01-01T00:00:00{offset}").status() == 200
     }
 
     expect listed("waiting") == "b a"
-    expect is_refused(post_commit_at("a", first_shown), 409, "already_recorded")
+    expect is_refused(post_commit("a", [], first_shown), 409, "already_recorded")
 
     // 2,000 years have 730,485 days.
-    expect post_deployment_at("d1", "a", "2000-01-01T00:00:00Z").status() == 201
+    expect post_deployment("d1", "a", "2000-01-01T00:00:00Z").status() == 201
     expect get("commits/a").int_at("lead_time.seconds") == 730_485 * 86_400 + 3_600
 
     expect post_copies([("b", "a")]).status() == 200
@@ -212,10 +194,10 @@ test "stored records from before the year 0000 are shown at its start, also in r
       (get("deployments/d0"), "deployment.finished_at"),
       (get("failures"), "failures.0.started_at"),
       (get("failures"), "failures.0.recovered_at"),
-      (post_deployment_at("d0", "a", ancient), "finished_at"),
-      (post_rollback_at("r0", "d1", "d0", ancient), "finished_at"),
-      (post_incident_at("i0", "d1", ancient), "started_at"),
-      (post_incident_at("i0", "d1", ancient), "resolved_at"),
+      (post_deployment("d0", "a", ancient), "finished_at"),
+      (post_rollback("r0", "d1", "d0", ancient), "finished_at"),
+      (post_incident("i0", ancient, "d1"), "started_at"),
+      (post_incident("i0", ancient, "d1"), "resolved_at"),
     ] {
       expect reply.text_at(path) == first_shown
     }

@@ -1,7 +1,5 @@
 import server/scenarios
-import ./scene {
-  builder, commit, deploy, get, is_refused, member, post_deployment, post_deployment_at, with_shop,
-}
+import ./scene { builder, commit, deploy, get, is_refused, member, post_deployment, with_shop }
 
 with scenarios
 
@@ -92,10 +90,10 @@ test "deployments with the same time go by id, unless a fraction of a second tel
   with_shop(() => {
     commit("a", [], 0)
     commit("b", ["a"], 1)
-    expect post_deployment_at("d9", "a", "2027-03-01T08:00:00Z").status() == 201
-    expect post_deployment_at("d10", "b", "2027-03-01T08:00:00Z").status() == 201
+    expect post_deployment("d9", "a", "2027-03-01T08:00:00Z").status() == 201
+    expect post_deployment("d10", "b", "2027-03-01T08:00:00Z").status() == 201
     expect get("commits/b").text_at("status") == "waiting"
-    expect post_deployment_at("d11", "b", "2027-03-01T08:00:00.000001Z").status() == 201
+    expect post_deployment("d11", "b", "2027-03-01T08:00:00.000001Z").status() == 201
     expect get("commits/b").text_at("status") == "live"
   })
 }

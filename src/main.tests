@@ -8,9 +8,9 @@ import ./answers
 import ./model
 import ./worlds { World, random_world }
 import ./scene {
-  at, builder, commit, commit_json, delete_deployment, deploy, get, member, post_commits,
-  post_copies, post_deployment, post_incident, post_marks, post_rollback, roll_back, with_shop,
-  withdraw,
+  at, builder, commit, commit_json, delete_deployment, deploy, get, member, post_commit,
+  post_commits, post_copies, post_deployment, post_incident, post_marks, post_rollback, roll_back,
+  with_shop, withdraw,
 }
 
 with scenarios
@@ -98,7 +98,7 @@ test "when build systems race, only one version of a record is kept" {
 test "two batches can't make a cycle between them" {
   with_shop(() => {
     statuses = simulate(only: [], () => tasks.map_index(2, n => {
-      post_commits([commit_json("c{n}", ["c{1 - n}"], 0)]).status()
+      post_commit("c{n}", ["c{1 - n}"], 0).status()
     }))
 
     expect statuses.sorted() == [200, 409] and get("waiting").int_at("total") == 1

@@ -27,7 +27,7 @@ fn measured(path: Str) -> (Int, Int) {
 
 test "a misspelled period is refused, and isn't answered with the figures for all time" {
   with_two_releases(() => {
-    noon = at(clock("12:00"))
+    noon = clock("12:00")
     expect measured("report?from={noon}") == (1, 18_000)
     expect refuses(get("report?form={noon}"), "form")
     expect refuses(get("report?since={noon}"), "since")
@@ -110,7 +110,7 @@ test "each route refuses just the names that README.md doesn't give it, and save
 
 test "a name is read as it's decoded, wherever it comes in the query" {
   with_two_releases(() => {
-    expect measured("report?&%66rom={at(clock("12:00"))}&") == (1, 18_000)
+    expect measured("report?&%66rom={clock("12:00")}&") == (1, 18_000)
     for (query, name) in [("from=&f%6Frm=", "form"), ("%zz=1&to=", "%zz"), ("=1", ""), ("?", "?")] {
       expect refuses(get("report?{query}"), name)
     }

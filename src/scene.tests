@@ -38,17 +38,9 @@ pub fn with_first_release(scene: fn()) {
     ]
 
     expect post_commits(commits).status() == 200
-    expect post_deployment_at("d1", "a", "2026-03-02T10:00:00Z").status() == 201
+    expect post_deployment("d1", "a", "2026-03-02T10:00:00Z").status() == 201
     scene()
   })
-}
-
-// A time of day such as "09:00", on the day of `with_first_release`. It's in the minutes of `at`.
-pub fn clock(time: Str) -> Int {
-  day = (Moment.from_seconds(1_772_409_600) - at(0)).seconds() / 60
-  day
-    + (time[..2].to_int() else panic("no hour")) * 60
-    + (time[3..].to_int() else panic("no minute"))
 }
 
 // Runs a scene on `with_shop`'s project, once `d1` has released the commit `a`.
@@ -81,18 +73,56 @@ pub fn is_refused(reply: Reply, status: Int, code: Str) -> Bool {
 // The time, so many minutes into the day before a scene starts.
 pub fn at(minutes: Int) -> Moment { Moment.from_seconds(1_803_772_800 + minutes * 60) }
 
+// A time of day such as "09:00", on 2026-01-01.
+pub fn clock(time: Str) -> Moment {
+  hours = time[..2].to_int() else panic("no hour")
+  minutes = time[3..].to_int() else panic("no minute")
+  Moment.from_seconds(1_767_225_600) + 1h * hours + 1m * minutes
+}
+
+// What a build system sends for a time that was never set.
+pub const unset = "1970-01-01T00:00:00Z"
+
+// Each helper takes a time in any of these forms. A number is short for `at` of that number. Text
+// is sent as it's written, for a test of an offset or a fraction of a second.
+pub trait Time { in_rfc_3339(self) -> Text }
+
+pub Moment is Time {
+  fn in_rfc_3339(self) -> Text { "{self}" }
+}
+
+pub Int is Time {
+  fn in_rfc_3339(self) -> Text { "{at(self)}" }
+}
+
+pub Str is Time {
+  fn in_rfc_3339(self) -> Text { self }
+}
+
+pub Text is Time {
+  fn in_rfc_3339(self) -> Text { self }
+}
+
 pub fn post(path: Str, body: Str) -> Reply { builder().post("/projects/shop/{path}", body) }
 
-pub fn commit_json(id: Str, parents: [Text], minutes: Int) -> Text {
-  json.object().put("id", id).put("parents", parents).put("committed_at", at(minutes)).finish()
+pub fn commit_json(id: Str, parents: [Text], time: any Time) -> Text {
+  json.object()
+    .put("id", id)
+    .put("parents", parents)
+    .put("committed_at", time.in_rfc_3339())
+    .finish()
 }
 
 pub fn post_commits(commits: [Text]) -> Reply {
   post("commits", "\{\"commits\":[{commits.join(",")}]}")
 }
 
-pub fn commit(id: Str, parents: [Text], minutes: Int) {
-  expect post_commits([commit_json(id, parents, minutes)]).status() == 200
+pub fn post_commit(id: Str, parents: [Text], time: any Time) -> Reply {
+  post_commits([commit_json(id, parents, time)])
+}
+
+pub fn commit(id: Str, parents: [Text], time: any Time) {
+  expect post_commit(id, parents, time).status() == 200
 }
 
 // Each pair is a commit and its original.
@@ -101,9 +131,9 @@ pub fn post_copies(pairs: [(Text, Text)]) -> Reply {
   post("copies", "\{\"copies\":[{entries.join(",")}]}")
 }
 
-pub fn post_marks(commits: [Text], is_abandoned: Bool, minutes: Int) -> Reply {
+pub fn post_marks(commits: [Text], is_abandoned: Bool, time: any Time) -> Reply {
   body = json.object().put("commits", commits).put("abandoned", is_abandoned)
-  post("abandonments", body.put("at", at(minutes)).finish())
+  post("abandonments", body.put("at", time.in_rfc_3339()).finish())
 }
 
 pub fn get(path: Str) -> Reply { member().get("/projects/shop/{path}") }
@@ -111,28 +141,22 @@ pub fn get(path: Str) -> Reply { member().get("/projects/shop/{path}") }
 pub fn post_deployment(
   id: Str,
   head: Str,
-  minutes: Int,
+  time: any Time,
   environment: Str = "production",
   status: Str = "succeeded",
 ) -> Reply {
   body = json.object().put("id", id).put("environment", environment).put("commit", head)
-  post("deployments", body.put("status", status).put("finished_at", at(minutes)).finish())
-}
-
-// For a time that `at` can't give, in RFC 3339.
-pub fn post_deployment_at(id: Str, head: Str, time: Str, status: Str = "succeeded") -> Reply {
-  body = json.object().put("id", id).put("environment", "production").put("commit", head)
-  post("deployments", body.put("status", status).put("finished_at", time).finish())
+  post("deployments", body.put("status", status).put("finished_at", time.in_rfc_3339()).finish())
 }
 
 pub fn deploy(
   id: Str,
   head: Str,
-  minutes: Int,
+  time: any Time,
   environment: Str = "production",
   status: Str = "succeeded",
 ) {
-  expect post_deployment(id, head, minutes, environment, status).status() == 201
+  expect post_deployment(id, head, time, environment, status).status() == 201
 }
 
 pub fn delete_deployment(id: Str) -> Reply { builder().delete("/projects/shop/deployments/{id}") }
@@ -142,18 +166,18 @@ pub fn withdraw(id: Str) {
   expect reply.status() == 200 and reply.body == "\{\"id\":\"{id}\",\"withdrawn\":true}"
 }
 
-pub fn post_rollback(id: Str, deployment: Str, restores: Str, minutes: Int) -> Reply {
+pub fn post_rollback(id: Str, deployment: Str, restores: Str, time: any Time) -> Reply {
   body = json.object().put("id", id).put("deployment", deployment).put("restores", restores)
-  post("rollbacks", body.put("finished_at", at(minutes)).finish())
+  post("rollbacks", body.put("finished_at", time.in_rfc_3339()).finish())
 }
 
-pub fn roll_back(id: Str, deployment: Str, restores: Str, minutes: Int) {
-  expect post_rollback(id, deployment, restores, minutes).status() == 201
+pub fn roll_back(id: Str, deployment: Str, restores: Str, time: any Time) {
+  expect post_rollback(id, deployment, restores, time).status() == 201
 }
 
-pub fn post_incident(id: Str, start: Int, cause: Str? = none, end: Int? = none) -> Reply {
-  var body = json.object().put("id", id).put("started_at", at(start))
+pub fn post_incident<T: Time>(id: Str, start: T, cause: Str? = none, end: T? = none) -> Reply {
+  var body = json.object().put("id", id).put("started_at", start.in_rfc_3339())
   if cause is some(deployment) { body = body.put("deployment", deployment) }
-  if end is some(minutes) { body = body.put("resolved_at", at(minutes)) }
+  if end is some(time) { body = body.put("resolved_at", time.in_rfc_3339()) }
   post("incidents", body.finish())
 }
