@@ -1,14 +1,14 @@
 import server/scenarios { kill, start }
 import ./copies { release_a_squash }
 import ./scene {
-  builder, commit, is_refused, member, post, post_marks, with_first_release, clock, deploy, get,
-  listed, post_copies, roll_back, standing, with_a_released,
+  all_reads, builder, clock, commit, deploy, get, is_refused, listed, member, post, post_copies,
+  post_marks, roll_back, standing, with_a_released, with_b_waiting,
 }
 
 with scenarios
 
 test "a mark is known just if its commit, its verdict and its time all match" {
-  with_first_release(() => {
+  with_b_waiting(() => {
     expect post_marks(["b", "b"], true, 10).body == `{"added":1,"already_known":1}`
     expect post_marks(["a", "b"], true, 10).body == `{"added":1,"already_known":1}`
     expect post_marks(["b"], false, 10).int_at("added") == 1
@@ -21,7 +21,7 @@ test "a mark is known just if its commit, its verdict and its time all match" {
 }
 
 test "a batch that marks a commit that wasn't posted saves nothing" {
-  with_first_release(() => {
+  with_b_waiting(() => {
     commit("x", ["missing"], 0)
     refused = post_marks(["x", each("zz", "missing")], true, 10)
     expect is_refused(refused, 422, "unknown_commit") and refused.contains("commits[1]")
@@ -30,7 +30,7 @@ test "a batch that marks a commit that wasn't posted saves nothing" {
 }
 
 test "a mark's time has the limits of a deployment's" {
-  with_first_release(() => {
+  with_b_waiting(() => {
     for time in ["1970-01-01T00:00:00Z", "1999-12-31T23:59:59Z"] {
       expect is_refused(post_marks(["a"], true, time), 422, "too_long_ago")
     }
@@ -42,7 +42,7 @@ test "a mark's time has the limits of a deployment's" {
 }
 
 test "marks need a build system, a project and a verdict" {
-  with_first_release(() => {
+  with_b_waiting(() => {
     body = `{"commits":[],"abandoned":true,"at":"2026-03-02T12:00:00Z"}`
     expect member().post("/projects/shop/abandonments", body).status() == 403
     expect builder().post("/projects/blog/abandonments", body).status() == 404
@@ -52,7 +52,7 @@ test "marks need a build system, a project and a verdict" {
 }
 
 test "a batch marks up to 1,000 commits, even with the longest ids" {
-  with_first_release(() => {
+  with_b_waiting(() => {
     id = "x".repeat(200)
     commit(id, [], 0)
     expect post_marks(List.filled(1_001, id), true, 10).status() == 400
@@ -62,11 +62,6 @@ test "a batch marks up to 1,000 commits, even with the longest ids" {
 
 fn mark(commits: [Text], is_abandoned: Bool, time: Str) {
   expect post_marks(commits, is_abandoned, clock(time)).status() == 200
-}
-
-fn all_reads(commits: [Text]) -> List<Text> {
-  lists: List<Text> = ["report", "waiting", "abandoned"]
-  (lists + commits.map<Text>(id => "commits/{id}")).map(path => get(path).body)
 }
 
 test "a closed branch leaves the waiting list, until it's reopened or deployed" {
@@ -130,8 +125,7 @@ test "a change isn't abandoned while a missing commit could hide a copy of it" {
 }
 
 test "a marked change is unknown while a missing commit that was rolled back could hide it" {
-  with_a_released(() => {
-    commit("b", ["a"], clock("09:00"))
+  with_b_waiting(() => {
     deploy("d2", "g", clock("11:00"))
     roll_back("r1", "d2", "d1", clock("11:30"))
     expect standing("b") == "waiting unknown"
@@ -149,8 +143,7 @@ test "a marked change is unknown while a missing commit that was rolled back cou
 }
 
 test "a marked change that's known to have been removed is waiting, even with no lead time" {
-  with_a_released(() => {
-    commit("b", ["a"], clock("09:00"))
+  with_b_waiting(() => {
     deploy("d2", "g", clock("11:00"))
     deploy("d3", "b", clock("11:15"))
     roll_back("r1", "d3", "d1", clock("11:30"))

@@ -1,13 +1,13 @@
 import server/scenarios
 import ./scene {
-  builder, commit, is_refused, member, post_copies, with_first_release, clock, deploy, get, listed,
-  roll_back, standing, with_a_released,
+  builder, clock, commit, deploy, get, is_refused, listed, measured, member, post_copies, roll_back,
+  standing, with_a_released, with_b_waiting,
 }
 
 with scenarios
 
 test "a pair that's posted again is only added once" {
-  with_first_release(() => {
+  with_b_waiting(() => {
     commit("m", ["a"], 0)
     expect post_copies([("m", "b"), ("m", "b")]).body == `{"added":1,"already_known":1}`
     expect post_copies([("m", "a"), ("m", "b")]).body == `{"added":1,"already_known":1}`
@@ -16,7 +16,7 @@ test "a pair that's posted again is only added once" {
 }
 
 test "a batch that names a commit that wasn't posted saves nothing" {
-  with_first_release(() => {
+  with_b_waiting(() => {
     commit("m", ["missing"], 0)
     refused = post_copies([("m", "b"), each(("m", "zz"), ("zz", "b"), ("m", "missing"))])
     expect is_refused(refused, 422, "unknown_commit") and refused.contains("copies[1]")
@@ -25,7 +25,7 @@ test "a batch that names a commit that wasn't posted saves nothing" {
 }
 
 test "a commit can't be a copy of itself, however indirectly" {
-  with_first_release(() => {
+  with_b_waiting(() => {
     commit("m", ["b"], 0)
     expect is_refused(post_copies([("a", "a")]), 409, "cycle")
     expect is_refused(post_copies([("a", "b"), ("b", "a")]), 409, "cycle")
@@ -39,25 +39,19 @@ test "a commit can't be a copy of itself, however indirectly" {
 }
 
 test "pairs need a build system and a project" {
-  with_first_release(() => {
+  with_b_waiting(() => {
     expect member().post("/projects/shop/copies", `{"copies":[]}`).status() == 403
     expect builder().post("/projects/blog/copies", `{"copies":[]}`).status() == 404
   })
 }
 
 test "a batch has up to 1,000 pairs, even with the longest ids" {
-  with_first_release(() => {
+  with_b_waiting(() => {
     pair = ("x".repeat(200), "y".repeat(200))
     for id in [pair.0, pair.1] { commit(id, [], 0) }
     expect post_copies(List.filled(1_001, pair)).status() == 400
     expect post_copies(List.filled(1_000, pair)).body == `{"added":1,"already_known":999}`
   })
-}
-
-// How many lead times the report has measured, and their median.
-fn measured() -> (Int, Int) {
-  report = get("report")
-  (report.int_at("lead_time.measured.count"), report.int_at("lead_time.measured.median_seconds"))
 }
 
 pub fn release_a_squash() {
@@ -115,8 +109,7 @@ test "a cherry-pick delivers its original alone, which isn't counted again" {
 }
 
 test "a copy of a copy delivers the first original, even if it's told late" {
-  with_a_released(() => {
-    commit("b", ["a"], clock("09:00"))
+  with_b_waiting(() => {
     commit("r", ["a"], clock("10:00"))
     commit("m", ["a"], clock("11:00"))
     deploy("d2", "m", clock("12:00"))

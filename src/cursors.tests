@@ -2,8 +2,8 @@
 import json { Json }
 import server/scenarios { Reply, kill, start }
 import ./scene {
-  builder, deploy, get, is_refused, member, with_first_release, with_shop, delete_deployment,
-  post_deployment, withdraw,
+  builder, clock, delete_deployment, deploy, get, is_refused, member, post, post_deployment,
+  with_b_waiting, with_shop, withdraw,
 }
 
 with scenarios
@@ -11,13 +11,13 @@ with scenarios
 fn is_bad_cursor(reply: Reply) -> Bool { is_refused(reply, 400, "bad_cursor") }
 
 test "a cursor outlasts further deployments and a restart" {
-  with_first_release(() => {
-    expect post_deployment("d2", "b", "2026-03-02T14:00:00Z").status() == 201
+  with_b_waiting(() => {
+    expect post_deployment("d2", "b", clock("14:00")).status() == 201
     expect post_deployment("d0", "a", "2000-01-01T00:00:00Z", status: "failed").status() == 201
     first = get("deployments?limit=1")
     expect first.text_at("deployments.0.id") == "d2"
 
-    expect post_deployment("d3", "b", "2026-03-02T15:00:00Z").status() == 201
+    expect post_deployment("d3", "b", clock("15:00")).status() == 201
     kill()
     start([])
     second = get("deployments?limit=1&cursor={first.text_at("next")}")
@@ -44,16 +44,16 @@ test "a cursor outlasts the withdrawal of its deployment, and of all the older o
 
 test "a bad cursor is refused, even if it's a deployment's id" {
   cursor = each("null", "zz")
-  with_first_release(() => {
+  with_b_waiting(() => {
     expect is_bad_cursor(get("deployments?cursor={cursor}"))
-    expect post_deployment(cursor, "b", "2026-03-02T14:00:00Z").status() == 201
+    expect post_deployment(cursor, "b", clock("14:00")).status() == 201
     expect is_bad_cursor(get("deployments?cursor={cursor}"))
   })
 }
 
 test "a cursor that isn't text is a bad cursor too" {
   cursor = each("%00", "%0A", "%FF", "%", "%zz")
-  with_first_release(() => { expect is_bad_cursor(get("deployments?cursor={cursor}")) })
+  with_b_waiting(() => { expect is_bad_cursor(get("deployments?cursor={cursor}")) })
 }
 
 // There are few times, so that many deployments tie.

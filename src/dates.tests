@@ -1,35 +1,29 @@
 // Tests of records that are dated too long ago, or beyond the ends of the calendar.
 import server/scenarios { Reply, kill, start }
 import ./scene {
-  delete_deployment, get, is_refused, listed, post_commit, post_commits, post_copies,
-  post_deployment, post_incident, post_rollback, unset, with_first_release, with_server, with_shop,
-  withdraw,
+  clock, delete_deployment, deploy, get, is_refused, listed, measured, post_commit, post_commits,
+  post_copies, post_deployment, post_incident, post_rollback, unset, with_b_waiting, with_server,
+  with_shop, withdraw,
 }
 
 with scenarios
 
 fn is_too_long_ago(reply: Reply) -> Bool { is_refused(reply, 422, "too_long_ago") }
 
-fn release_b() {
-  expect post_deployment("d2", "b", "2026-03-02T14:00:00Z").status() == 201
-}
-
 test "a deployment whose time was never set is refused, and can then be posted with the right one" {
-  with_first_release(() => {
+  with_b_waiting(() => {
     expect is_too_long_ago(post_deployment("d2", "b", unset))
     report = get("report")
     expect report.int_at("releases.total") == 1 and report.int_at("lead_time.misdated") == 0
-    expect report.int_at("lead_time.measured.count") == 1
-    expect report.int_at("lead_time.measured.median_seconds") == 3_600
+    expect measured() == (1, 1_800)
 
-    release_b()
-    expect get("report").int_at("lead_time.measured.count") == 2
-    expect get("report").int_at("lead_time.measured.median_seconds") == 7_200
+    deploy("d2", "b", clock("14:00"))
+    expect measured() == (2, 9_900)
   })
 }
 
 test "the limit is the instant that 2000 began in UTC, and isn't for commits" {
-  with_first_release(() => {
+  with_b_waiting(() => {
     for time in ["1999-12-31T23:59:59Z", "2000-01-01T00:30:00+01:00"] {
       expect is_too_long_ago(post_deployment("d0", "a", time, status: "failed"))
     }
@@ -42,18 +36,18 @@ test "the limit is the instant that 2000 began in UTC, and isn't for commits" {
 }
 
 test "an incident that started in the year 1 is refused" {
-  with_first_release(() => {
-    release_b()
-    end = "2026-03-02T14:35:00Z"
+  with_b_waiting(() => {
+    deploy("d2", "b", clock("14:00"))
+    end = "2026-01-01T14:35:00Z"
     expect is_too_long_ago(post_incident("i1", "0001-01-01T00:00:00Z", "d2", end))
-    expect post_incident("i1", "2026-03-02T14:10:00Z", "d2", end).status() == 201
+    expect post_incident("i1", "2026-01-01T14:10:00Z", "d2", end).status() == 201
     expect get("failures").int_at("failures.0.recovery_seconds") == 1_500
   })
 }
 
 test "a rollback whose time was never set is refused" {
-  with_first_release(() => {
-    release_b()
+  with_b_waiting(() => {
+    deploy("d2", "b", clock("14:00"))
     expect is_too_long_ago(post_rollback("r1", "d2", "d1", unset))
     expect get("commits/b").text_at("status") == "live"
   })

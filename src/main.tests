@@ -8,7 +8,7 @@ import ./answers
 import ./model
 import ./worlds { World, random_world }
 import ./scene {
-  at, builder, commit, commit_json, delete_deployment, deploy, get, member, post_commit,
+  all_reads, at, builder, commit, commit_json, delete_deployment, deploy, get, member, post_commit,
   post_commits, post_copies, post_deployment, post_incident, post_marks, post_rollback, roll_back,
   with_shop, withdraw,
 }
@@ -52,26 +52,17 @@ fn post_world(world: World, order: [Int]) {
   }
 }
 
-fn all_that_is_shown(world: World) -> List<Text> {
-  lists: List<Text> = [
-    "report", "waiting", "abandoned", "failures", "deployments", "missing-commits",
-  ]
-  paths = lists
-    + world.posted().map<Text>(it => "commits/{it.id}")
-    + world.deployments.map<Text>(it => "deployments/{it.id}")
-
-  paths.map(path => {
-    reply = get(path)
-    expect reply.status() == 200
-    reply.body
-  })
+fn all_that_is_shown(world: World) -> List<(Int, Text)> {
+  reads = all_reads(world.posted().map<Text>(it => it.id), world.deployments.map<Text>(it => it.id))
+  expect reads.all(((status, _)) => status == 200)
+  reads
 }
 
 test "records that come shuffled and twice give the same answers, even after a power loss" {
   seed = each(0..6)
   world = random_world(seed, 25, has_rework: each(false, true))
   in_order = order_of(world)
-  var expected = List<Text>(), shuffled = in_order + in_order, rng = random.new(seed)
+  var expected = List<(Int, Text)>(), shuffled = in_order + in_order, rng = random.new(seed)
   rng.shuffle(edit shuffled)
   with_shop(() => {
     post_world(world, in_order)

@@ -1,15 +1,14 @@
 // Tests of query names that a request doesn't take.
 import server/scenarios { Reply, anonymous, served_routes, stored_rows }
 import ./scene {
-  at, builder, clock, commit, commit_json, deploy, get, is_refused, member, post, standing,
-  with_a_released,
+  builder, clock, commit_json, deploy, get, is_refused, measured, member, post, standing,
+  with_b_waiting,
 }
 
 with scenarios
 
 fn with_two_releases(scene: fn()) {
-  with_a_released(() => {
-    commit("b", ["a"], clock("09:00"))
+  with_b_waiting(() => {
     deploy("d2", "b", clock("14:00"))
     scene()
   })
@@ -17,12 +16,6 @@ fn with_two_releases(scene: fn()) {
 
 fn refuses(reply: Reply, name: Str) -> Bool {
   is_refused(reply, 400, "bad_request") and reply.text_at("message").contains(name)
-}
-
-// A report's count of lead times, and their median.
-fn measured(path: Str) -> (Int, Int) {
-  report = get(path)
-  (report.int_at("lead_time.measured.count"), report.int_at("lead_time.measured.median_seconds"))
 }
 
 test "a misspelled period is refused, and isn't answered with the figures for all time" {

@@ -28,26 +28,19 @@ pub fn with_shop(scene: fn()) {
   })
 }
 
-// The same, but "shop" has no stages. It has the commits `a` and `b`, and `d1`, which released `a`.
-pub fn with_first_release(scene: fn()) {
-  with_server(() => {
-    expect builder().put("/projects/shop", `{"production":"production"}`).status() == 201
-    commits: List<Text> = [
-      `{"id":"a","parents":[],"committed_at":"2026-03-02T09:00:00Z"}`,
-      `{"id":"b","parents":["a"],"committed_at":"2026-03-02T11:00:00Z"}`,
-    ]
-
-    expect post_commits(commits).status() == 200
-    expect post_deployment("d1", "a", "2026-03-02T10:00:00Z").status() == 201
-    scene()
-  })
-}
-
 // Runs a scene on `with_shop`'s project, once `d1` has released the commit `a`.
 pub fn with_a_released(scene: fn()) {
   with_shop(() => {
     commit("a", [], clock("08:00"))
     deploy("d1", "a", clock("08:30"))
+    scene()
+  })
+}
+
+// The same, and `a` has the child `b`, which hasn't been deployed.
+pub fn with_b_waiting(scene: fn()) {
+  with_a_released(() => {
+    commit("b", ["a"], clock("09:00"))
     scene()
   })
 }
@@ -64,6 +57,30 @@ pub fn standing(id: Str) -> Text {
   kind = reply.text_at("lead_time.status")
   lead_time = if kind == "measured" { reply.json_at("lead_time.seconds") } else { kind }
   "{reply.text_at("status")} {lead_time}"
+}
+
+// A report's count of lead times, and their median.
+pub fn measured(path: Str = "report") -> (Int, Int) {
+  report = get(path)
+  (report.int_at("lead_time.measured.count"), report.int_at("lead_time.measured.median_seconds"))
+}
+
+// The status and the body of each of the project's lists, and of these commits and deployments.
+pub fn all_reads(
+  commits: [Text] = ["a", "b"],
+  deployments: [Text] = ["d1", "d2", "d3"],
+) -> List<(Int, Text)> {
+  lists: List<Text> = [
+    "report", "waiting", "abandoned", "failures", "deployments", "missing-commits",
+  ]
+
+  paths = lists
+    + commits.map<Text>(id => "commits/{id}")
+    + deployments.map<Text>(id => "deployments/{id}")
+  paths.map(path => {
+    reply = get(path)
+    (reply.status(), reply.body)
+  })
 }
 
 pub fn is_refused(reply: Reply, status: Int, code: Str) -> Bool {

@@ -1,27 +1,12 @@
 // Tests of withdrawing a deployment.
 import server/scenarios { anonymous, kill, start }
 import ./scene {
-  builder, clock, commit, delete_deployment, deploy, get, is_refused, member, post_deployment,
-  post_incident, post_marks, post_rollback, roll_back, standing, with_a_released, withdraw,
+  all_reads, builder, clock, commit, delete_deployment, deploy, get, is_refused, measured, member,
+  post_deployment, post_incident, post_marks, post_rollback, roll_back, standing, with_b_waiting,
+  withdraw,
 }
 
 with scenarios
-
-fn with_b_waiting(scene: fn()) {
-  with_a_released(() => {
-    commit("b", ["a"], clock("09:00"))
-    scene()
-  })
-}
-
-fn all_reads() -> List<Text> {
-  paths = [
-    "report", "waiting", "abandoned", "failures", "missing-commits", "commits/a", "commits/b",
-    "deployments", "deployments/d1", "deployments/d2", "deployments/d3",
-  ]
-
-  paths.map(path => get(path).body)
-}
 
 fn listed_deployments() -> Text {
   reply = get("deployments")
@@ -37,9 +22,7 @@ test "once a dry run is withdrawn, the real release ends the lead time, even aft
 
     withdraw("d2")
     expect standing("b") == "live 18000" and get("deployments/d3").json_at("introduced") == `["b"]`
-    report = get("report")
-    expect report.int_at("releases.total") == 2 and report.int_at("lead_time.measured.count") == 2
-    expect report.int_at("lead_time.measured.median_seconds") == 9_900
+    expect get("report").int_at("releases.total") == 2 and measured() == (2, 9_900)
     expect listed_deployments() == "d3 d1" and get("deployments/d2").status() == 404
 
     before = all_reads()
