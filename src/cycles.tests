@@ -3,6 +3,10 @@ import tasks
 import server/saved_state
 import ./facts { Commit, Id }
 
+fn commit_on(parents: [Id]) -> Commit {
+  Commit { parents, committed_at: Moment.epoch(), title: "" }
+}
+
 test "a batch is refused just when it would close a cycle" {
   // Three commits, each with any one parent or with the missing commit 3, in two batches.
   parents = [each(0..4), each(0..4), each(0..4)]
@@ -10,8 +14,7 @@ test "a batch is refused just when it would close a cycle" {
   var state = State {}
   for batch in [[0, 1, 2][..split], [0, 1, 2][split..]] {
     for n in batch {
-      row = Commit { parents: ["c{parents[n]}"], committed_at: Moment.epoch(), title: "" }
-      state.commits.insert(("shop", "c{n}"), row)
+      state.commits.insert(("shop", "c{n}"), commit_on(["c{parents[n]}"]))
     }
 
     // Only a cycle can keep a walk among the posted commits for four steps.
@@ -39,54 +42,49 @@ fn can_walk(posted: Map<RecordKey, List<Id>>, steps: Int) -> Bool {
   not starts.is_empty()
 }
 
-test "the store refuses just the batches that close a cycle, with merges and two projects" {
-  var saved = 0, refused = 0
-  for seed in 0..300 {
-    var rng = random.new(seed), state = State {}, posted = Map<RecordKey, List<Id>>()
-    for _ in 0..12 {
-      var after = copy state, with_batch = copy posted
-      for _ in 0..=rng.below(3) {
-        key: RecordKey = (if rng.below(4) == 0 { "blog" } else { "shop" }, "c{rng.below(10)}")
-        if with_batch.has(key) { continue }
-        parents = List.filled_by<Id>(rng.below(3), _ => "c{rng.below(10)}")
-        after.commits.insert(key, Commit { parents, committed_at: Moment.epoch(), title: "" })
-        with_batch[key] = parents
-      }
+// Gives a commit some parents, unless it has been posted, or one more original.
+fn add_random_links(
+  edit state: State,
+  edit links: Map<RecordKey, List<Id>>,
+  link: Link,
+  edit rng: random.Rng,
+) {
+  key: RecordKey = (if rng.below(4) == 0 { "blog" } else { "shop" }, "c{rng.below(10)}")
+  match link {
+    :parent => {
+      if links.has(key) { return }
+      parents = List.filled_by<Id>(rng.below(3), _ => "c{rng.below(10)}")
+      state.commits.insert(key, commit_on(parents))
+      links[key] = parents
+    }
+    :original => {
+      original: Id = "c{rng.below(10)}"
+      state.pairs.put((key.0, key.1, original), ())
+      links.get_or_insert(key, []).push(original)
+    }
+  }
+}
 
-      var tx = saved_state.fake_tx("ci", Moment.epoch())
-      saved_state.run_rules(state, after, edit tx)
-      expect (tx.broken_rule is not none) == can_walk(with_batch, with_batch.size)
-      if tx.broken_rule is none {
-        state = after
-        posted = with_batch
-        saved += 1
-      } else {
-        refused += 1
+test "the store refuses just the batches that close a cycle, of merges or pairs in two projects" {
+  link = each(Link.all)
+
+  // A pair needs its commits, whose ancestry must make no difference.
+  var initial = State {}
+  if link is :original {
+    for n in 0..10 {
+      for project in ["blog", "shop"] {
+        initial.commits.insert((project, "c{n}"), commit_on(["c{n + 1}"]))
       }
     }
   }
 
-  expect saved > 500 and refused > 500
-}
-
-test "the store refuses just the batches of pairs that close a cycle, whatever the ancestry" {
   var saved = 0, refused = 0
   for seed in 0..300 {
-    var rng = random.new(seed), state = State {}, posted = Map<RecordKey, List<Id>>()
-    for n in 0..10 {
-      for project in ["blog", "shop"] {
-        row = Commit { parents: ["c{n + 1}"], committed_at: Moment.epoch(), title: "" }
-        state.commits.insert((project, "c{n}"), row)
-      }
-    }
-
+    var rng = random.new(seed), state = copy initial, posted = Map<RecordKey, List<Id>>()
     for _ in 0..12 {
       var after = copy state, with_batch = copy posted
       for _ in 0..=rng.below(3) {
-        key: RecordKey = (if rng.below(4) == 0 { "blog" } else { "shop" }, "c{rng.below(10)}")
-        original: Id = "c{rng.below(10)}"
-        after.pairs.put((key.0, key.1, original), ())
-        with_batch.get_or_insert(key, []).push(original)
+        add_random_links(edit after, edit with_batch, link, edit rng)
       }
 
       var tx = saved_state.fake_tx("ci", Moment.epoch())
@@ -109,13 +107,7 @@ test "the store refuses just the batches of pairs that close a cycle, whatever t
 fn add_links(edit state: State, link: Link, n: Int) {
   parents = [n - 1, n - 2 - n % 7].filter(it => it >= 0).map<Id>(it => "c{it}")
   match link {
-    :parent => {
-      state.commits.insert(("shop", "c{n}"), Commit {
-        parents,
-        committed_at: Moment.epoch(),
-        title: "",
-      })
-    }
+    :parent => state.commits.insert(("shop", "c{n}"), commit_on(parents))
     :original => for original in parents { state.pairs.insert(("shop", "c{n}", original), ()) }
   }
 }
@@ -146,10 +138,7 @@ test "a cycle is found from either side, wherever in a line it's closed" {
   // Each commit after the gap descends from it.
   parent = each(gap - 1, gap + 1, 299)
   match link {
-    :parent => {
-      row = Commit { parents: ["c{parent}"], committed_at: Moment.epoch(), title: "" }
-      state.commits.insert(("shop", "c{gap}"), row)
-    }
+    :parent => state.commits.insert(("shop", "c{gap}"), commit_on(["c{parent}"]))
     :original => state.pairs.insert(("shop", "c{gap}", "c{parent}"), ())
   }
 
