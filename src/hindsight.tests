@@ -1,18 +1,13 @@
 // We're never given a guess: what's shown while commits are missing is still shown once they're
 // posted. These tests don't rest on the rule for what's unknown, which the model shares.
 import json
-import ./change_view { ChangeView }
 import ./contents { Contents }
 import ./model
 import ./period { Period }
-import ./pipeline { Pipeline }
+import ./pipeline { answers_of, view }
 import ./report { Report }
 import ./scene { at }
 import ./worlds { World, environments, random_world }
-
-fn view(pipeline: Pipeline, id: Str) -> ChangeView {
-  ChangeView(pipeline, pipeline.ledger.history.number_of(id) else panic("it was posted"))
-}
 
 // A missing commit is taken not to hide one that's dated after it was deployed (NOTES.md).
 fn misdated_in(world: World, environment: Str) -> List<Text> {
@@ -24,6 +19,29 @@ fn misdated_in(world: World, environment: Str) -> List<Text> {
   misdated.map<Text>(it => it.id)
 }
 
+test "an answer that isn't unknown stays the same when the missing commits are posted" {
+  has_rework = each(false, true)
+  var known = 0, unknown = 0
+  for seed in 0..500 {
+    world = random_world(seed, 60, has_rework)
+    (partial, whole) = (world.pipeline(), world.with_all_posted().pipeline())
+    for commit in world.changes() {
+      (delivery, status) = answers_of(partial, partial.production, commit)
+      (true_delivery, true_status) = answers_of(whole, whole.production, commit)
+      expect true_delivery != "unknown" and true_status != "unknown"
+
+      // A missing commit is taken not to hide one that's dated after it was deployed (NOTES.md).
+      if model.is_misdated(world.with_all_posted(), "production", commit) { continue }
+      if model.has_misdated_copy(world.with_all_posted(), "production", commit) { continue }
+      expect delivery == "unknown" or delivery == true_delivery
+      expect status == "unknown" or status == true_status
+      if delivery == "unknown" { unknown += 1 } else { known += 1 }
+    }
+  }
+
+  expect known > 1_000 and unknown > 1_000
+}
+
 test "what's shown of a change stays the same when the missing commits are posted" {
   has_rework = each(false, true)
   var splits = 0, unknown_splits = 0, removed = 0
@@ -32,7 +50,7 @@ test "what's shown of a change stays the same when the missing commits are poste
     (partial, whole) = (world.pipeline(), world.with_all_posted().pipeline())
     misdated = environments.map(environment => misdated_in(world, environment))
     for commit in world.changes() {
-      (shown, truth) = (view(partial, commit.id), view(whole, commit.id))
+      (shown, truth) = (view(partial, commit), view(whole, commit))
       expect shown.live_in.all(environment => truth.live_in.has(environment))
       if misdated[2].has(commit.id) {
         expect truth.lead_time is :misdated
@@ -62,6 +80,23 @@ test "what's shown of a change stays the same when the missing commits are poste
   }
 
   expect splits > 500 and unknown_splits > 500 and removed > 500
+}
+
+test "a change that's abandoned was never in production, whatever the missing commits hold" {
+  var count = 0
+  for seed in 0..600 by 2 {  // With an even seed, no commit is misdated.
+    world = random_world(seed, 60, has_rework: true)
+    shown = world.pipeline()
+    truth = World { ..world.with_all_posted(), marks: [] }.pipeline()
+    for commit in world.changes() {
+      if view(shown, commit).status is not :abandoned { continue }
+      real = view(truth, commit)
+      expect real.status is :waiting and real.lead_time is :pending and real.was_removed == false
+      count += 1
+    }
+  }
+
+  expect count > 100
 }
 
 test "what a deployment introduced stays the same when the missing commits are posted" {
