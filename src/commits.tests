@@ -1,8 +1,8 @@
 import json
 import server/scenarios { Reply }
 import ./scene {
-  at, builder, commit, commit_json, deploy, get, is_refused, post, post_commit, post_commits,
-  with_shop,
+  at, builder, clock, commit, commit_json, deploy, get, is_refused, post, post_commit, post_commits,
+  with_b_waiting, with_shop,
 }
 
 with scenarios
@@ -60,6 +60,14 @@ test "a commit that a parent or a deployment names is listed as missing until it
     commit("b", ["a"], 1)
     commit("a", [], 0)
     expect get("missing-commits").body == `{"total":0,"ids":[]}`
+  })
+}
+
+test "an id in capitals is another commit" {
+  with_b_waiting(() => {
+    deploy("d2", "B", clock("10:00"))
+    expect get("missing-commits").json_at("ids") == `["B"]` and get("commits/B").status() == 404
+    expect get("commits/b").text_at("status") == "unknown"
   })
 }
 

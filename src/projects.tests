@@ -1,6 +1,8 @@
+import json
 import server/scenarios { anonymous, kill, start }
 import ./scene {
-  builder, commit, deploy, get, is_refused, member, post_deployment, with_server, with_shop,
+  builder, clock, commit, deploy, get, is_refused, member, post_deployment, standing, waits,
+  with_b_waiting, with_server, with_shop,
 }
 
 with scenarios
@@ -35,6 +37,42 @@ test "a stage that's dropped keeps its deployments, and takes no new ones" {
       == `[{"environment":"production","seconds":1800}]`
     expect post_deployment("s1", "a", 10, "staging").status() == 200
     expect is_refused(post_deployment("s2", "a", 11, "staging"), 422, "unknown_environment")
+  })
+}
+
+fn set_stages(stages: [Text]) -> Int {
+  body = json.object().put("stages", stages).put("production", "production")
+  builder().put("/projects/shop", body.finish()).status()
+}
+
+test "when stages are reordered, a change's waits follow and its lead time stays" {
+  with_b_waiting(() => {
+    expect set_stages(["qa", "staging"]) == 200
+    deploy("q1", "b", clock("10:00"), "qa")
+    deploy("s1", "b", clock("12:00"), "staging")
+    deploy("d2", "b", clock("15:00"))
+    expect waits("b") == "qa:3600 staging:7200 production:10800"
+
+    expect set_stages(["staging", "qa"]) == 200
+    expect waits("b") == "staging:10800 qa:null production:10800" and standing("b") == "live 21600"
+  })
+}
+
+test "a project has up to 20 stages" {
+  (count, status) = each((20, 200), (21, 400))
+  with_shop(() => {
+    expect set_stages(List.filled_by(count, n => "stage-{n}")) == status
+  })
+}
+
+test "projects are listed with capitals first" {
+  with_server(() => {
+    for name in ["blog", "Zoo"] {
+      expect builder().put("/projects/{name}", `{"production":"production"}`).status() == 201
+    }
+
+    list = member().get("/projects")
+    expect list.text_at("projects.0.name") == "Zoo" and list.text_at("projects.1.name") == "blog"
   })
 }
 

@@ -1,5 +1,7 @@
-import server/scenarios
-import ./scene { at, commit, deploy, get, post_incident, roll_back, with_shop }
+import server/scenarios { Reply }
+import ./scene {
+  at, clock, commit, deploy, get, post_incident, roll_back, standing, with_b_waiting, with_shop,
+}
 
 with scenarios
 
@@ -106,5 +108,38 @@ test "a period's report says that one of its releases has missing ancestry" {
     commit("lost", ["slow"], 30)
     expect get(late).int_at("lead_time.measured.median_seconds") == 975 * 60
     expect get(late).int_at("lead_time.releases_unknown") == 0
+  })
+}
+
+// How many releases a report has, how many of them failed, and how many recoveries it has.
+fn counts(report: Reply) -> (Int, Int, Int) {
+  (
+    report.int_at("releases.total"),
+    report.int_at("releases.failed"),
+    report.int_at("recovery.recovered.count"),
+  )
+}
+
+test "an incident during a long rollout is in its own period, and fails a release in the next" {
+  with_b_waiting(() => {
+    deploy("d2", "b", clock("14:00"))
+    expect post_incident("i1", clock("11:00"), "d2", clock("11:20")).status() == 201
+
+    morning = get("report?to={clock("12:00")}")
+    expect counts(morning) == (1, 0, 1)
+    expect morning.int_at("recovery.recovered.max_seconds") == 1_200
+    expect counts(get("report?from={clock("12:00")}")) == (1, 1, 0)
+    instant = get("report?from={clock("14:00")}&to={clock("14:00")}")
+    expect instant.status() == 200 and counts(instant) == (0, 0, 0)
+  })
+}
+
+test "fractions of a second are shown, and count in the figures" {
+  with_b_waiting(() => {
+    deploy("d2", "b", "2026-01-01T10:00:00.5Z")
+    expect get("deployments/d2").text_at("deployment.finished_at") == "2026-01-01T10:00:00.500Z"
+    expect standing("b") == "live 3600.5"
+    expect get("report").json_at("lead_time.measured")
+      == `{"count":2,"median_seconds":2700.25,"p90_seconds":3420.45,"max_seconds":3600.5}`
   })
 }

@@ -59,6 +59,17 @@ pub fn standing(id: Str) -> Text {
   "{reply.text_at("status")} {lead_time}"
 }
 
+// A change's wait for each environment, as in "staging:null production:600".
+pub fn waits(id: Str) -> Text {
+  reply = get("commits/{id}")
+  entries = List.filled_by(reply.int_at("lead_time.stages.size"), n => {
+    stage = "lead_time.stages.{n}"
+    "{reply.text_at("{stage}.environment")}:{reply.json_at("{stage}.seconds")}"
+  })
+
+  entries.join(" ")
+}
+
 // A report's count of lead times, and their median.
 pub fn measured(path: Str = "report") -> (Int, Int) {
   report = get(path)

@@ -2,8 +2,8 @@
 import server/scenarios { anonymous, kill, start }
 import ./scene {
   all_reads, builder, clock, commit, delete_deployment, deploy, get, is_refused, measured, member,
-  post_deployment, post_incident, post_marks, post_rollback, roll_back, standing, with_b_waiting,
-  withdraw,
+  post_deployment, post_incident, post_marks, post_rollback, roll_back, standing, waits,
+  with_b_waiting, withdraw,
 }
 
 with scenarios
@@ -47,20 +47,16 @@ test "once a release of the wrong commit is withdrawn, its changes were never li
   })
 }
 
-fn waits_of_b() -> List<Text> {
-  List.filled_by(2, n => get("commits/b").json_at("lead_time.stages.{n}.seconds"))
-}
-
 test "a stage's wait goes by the deployments that remain" {
   with_b_waiting(() => {
     deploy("s1", "b", clock("10:00"), "staging")
     deploy("s2", "b", clock("12:00"), "staging")
     deploy("d2", "b", clock("14:00"))
-    expect waits_of_b() == ["3600", "14400"]
+    expect waits("b") == "staging:3600 production:14400"
     withdraw("s1")
-    expect waits_of_b() == ["10800", "7200"]
+    expect waits("b") == "staging:10800 production:7200"
     withdraw("s2")
-    expect waits_of_b() == ["null", "18000"]
+    expect waits("b") == "staging:null production:18000"
     expect get("commits/b").json_at("live_in") == `["production"]`
   })
 }
