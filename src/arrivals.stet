@@ -1,7 +1,7 @@
 // Which deployment first carried each commit to an environment.
 import ./ancestry { is_at_most }
 import ./gaps { Gap, could_hide }
-import ./ledger { Attempt, Ledger }
+import ./ledger { Deployment, Ledger }
 
 // `by` has the deployment's position in the ledger.
 pub type Arrival = not_yet | by(Size) | unknown
@@ -50,25 +50,26 @@ pub fn Arrivals.of(self, commit: Size) -> Arrival {
 
 // Whether, by the ancestry that was posted, a deployment brought a commit or a copy of it to an
 // environment.
-pub spec fn carries(ledger: Ledger, attempt: Attempt, environment: Str, commit: Int) -> Bool {
-  attempt.status is :succeeded
-    and attempt.environment == environment
-    and ledger.contains(attempt.head, commit)
+pub spec fn carries(ledger: Ledger, deployment: Deployment, environment: Str, commit: Int) -> Bool {
+  deployment.status is :succeeded
+    and deployment.environment == environment
+    and ledger.contains(deployment.head, commit)
 }
 
 // Whether none of the first `count` deployments did.
 pub spec fn is_absent_before(ledger: Ledger, environment: Str, commit: Int, count: Int) -> Bool {
-  every position, attempt in ledger.attempts {
-    if position < count { not carries(ledger, attempt, environment, commit) }
+  every position, deployment in ledger.deployments {
+    if position < count { not carries(ledger, deployment, environment, commit) }
   }
 }
 
 // A missing commit that could hide this one got there before this one is known to have.
 pub spec fn may_have_come_unseen(ledger: Ledger, environment: Str, commit: Int) -> Bool {
-  any position, attempt in ledger.attempts {
+  any position, deployment in ledger.deployments {
     is_absent_before(ledger, environment, commit, position + 1)
       and any gap in 0..ledger.history.commits.size {
-        carries(ledger, attempt, environment, gap) and could_hide(ledger, environment, gap, commit)
+        carries(ledger, deployment, environment, gap)
+          and could_hide(ledger, environment, gap, commit)
       }
   }
 }
@@ -79,16 +80,16 @@ pub spec fn are_first_carriers(ledger: Ledger, environment: Str, carriers: [Size
   carriers.size == ledger.history.ancestry.parents.size
     and every commit in 0..carriers.size {
       if carriers[commit] is some(first) {
-        first < ledger.attempts.size
-          and carries(ledger, ledger.attempts[first], environment, commit)
+        first < ledger.deployments.size
+          and carries(ledger, ledger.deployments[first], environment, commit)
       }
     }
     and every commit in 0..carriers.size {
-      every position, attempt in ledger.attempts {
-        if carries(ledger, attempt, environment, commit) {
+      every position, deployment in ledger.deployments {
+        if carries(ledger, deployment, environment, commit) {
           carriers[commit] is some(first)
             and first <= position
-            and ledger.attempts[first].finished_at <= attempt.finished_at
+            and ledger.deployments[first].finished_at <= deployment.finished_at
         }
       }
     }
@@ -99,8 +100,8 @@ fn first_carriers(ledger: Ledger, environment: Str) -> List<Size?> {
   claim are_first_carriers(ledger, environment, result)
   claim ledger.lineage.puts_originals_first(result)
 
-  heads = ledger.attempts.map<Size?>(attempt => {
-    if attempt.succeeded_in(environment) { attempt.head } else { none }
+  heads = ledger.deployments.map<Size?>(deployment => {
+    if deployment.succeeded_in(environment) { deployment.head } else { none }
   })
 
   ledger.first_containing(heads)

@@ -61,7 +61,7 @@ fn view_lead_time(pipeline: Pipeline, change: Change) -> LeadTimeView {
         List.filled_by(names.size, at => StageWait { environment: names[at], seconds: waits[at] })
       })
 
-      deployment = pipeline.ledger.attempts[delivery.deployment].id
+      deployment = pipeline.ledger.deployments[delivery.deployment].id
       :measured(Measured { deployment, seconds: delivery.lead_time, stages })
     }
   }

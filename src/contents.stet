@@ -18,17 +18,17 @@ pub data Contents is Json {
 // By the ancestry that was posted, this deployment was the first to bring a commit to its
 // environment.
 pub spec fn is_first_to_carry(ledger: Ledger, position: Int, commit: Int) -> Bool {
-  ledger.attempts.get(position) is some(attempt)
-    and carries(ledger, attempt, attempt.environment, commit)
-    and is_absent_before(ledger, attempt.environment, commit, position)
+  ledger.deployments.get(position) is some(deployment)
+    and carries(ledger, deployment, deployment.environment, commit)
+    and is_absent_before(ledger, deployment.environment, commit, position)
 }
 
 // It's also a change, and no missing commit can have brought it sooner.
 pub spec fn is_known_to_introduce(ledger: Ledger, position: Int, commit: Int) -> Bool {
   is_first_to_carry(ledger, position, commit)
     and ledger.is_change(commit)
-    and ledger.attempts.get(position) is some(attempt)
-    and not may_have_come_unseen(ledger, attempt.environment, commit)
+    and ledger.deployments.get(position) is some(deployment)
+    and not may_have_come_unseen(ledger, deployment.environment, commit)
 }
 
 pub spec fn is_fully_known(ledger: Ledger, position: Int) -> Bool {
@@ -50,7 +50,7 @@ pub fn Contents.new(ledger: Ledger, position: Size) -> Contents {
   claim (result.ancestry is :known) == is_fully_known(ledger, position)
 
   history = ledger.history
-  arrivals = Arrivals(ledger, ledger.attempts[position].environment)
+  arrivals = Arrivals(ledger, ledger.deployments[position].environment)
   prove every commit in 0..history.commits.size {
     (arrivals.carriers[commit] == some(position)) == is_first_to_carry(ledger, position, commit)
   }
@@ -93,13 +93,13 @@ pub fn Contents.new(ledger: Ledger, position: Size) -> Contents {
 pub fn mark_unknown(ledger: Ledger, environment: Str, arrived: Arrivals) -> List<Bool> {
   proved require arrived.are_true_of(ledger, environment)
 
-  claim result.size == ledger.attempts.size
-  claim every position, attempt in ledger.attempts {
+  claim result.size == ledger.deployments.size
+  claim every position, deployment in ledger.deployments {
     result[position]
-      == (attempt.environment == environment and not is_fully_known(ledger, position))
+      == (deployment.environment == environment and not is_fully_known(ledger, position))
   }
 
-  var is_unknown = List.filled(ledger.attempts.size, false)
+  var is_unknown = List.filled(ledger.deployments.size, false)
   for commit, carrier in arrived.carriers {
     position = carrier else continue
     if ledger.lineage.is_copy[commit] { continue }

@@ -135,7 +135,7 @@ fn show(_: SignedIn<Text>, edit out: Stream, request: Request, project: Str, id:
   deployment = error.found(database.state().deployments.get((project, id)))
   readers.with_ledger(edit out, request, project, ledger => {
     // It may have been withdrawn while this read waited for its turn.
-    position = error.found(ledger.attempts.find_where(attempt => attempt.id == id))
+    position = error.found(ledger.deployments.find_where(it => it.id == id))
     contents = format.Flat(Contents(ledger, position))
     http.json_of(200, DeploymentView { deployment: to_json(id, deployment), contents })
   })

@@ -30,12 +30,12 @@ pub fn in_period(ledger: Ledger, period: Period) -> List<Failure> {
 
 // Each incident is a failure, and so is each failed release that no incident already stands for.
 pub fn of_project(ledger: Ledger) -> List<Failure> {
-  incidents = ledger.outages.map(outage => Failure {
+  incidents = ledger.incidents.map(incident => Failure {
     kind: :incident,
-    incident: outage.id,
-    deployment: outage.cause.map<Text>(cause => ledger.attempts[cause].id),
-    started_at: outage.started_at,
-    recovered_at: outage.resolved_at,
+    incident: incident.id,
+    deployment: incident.cause.map<Text>(cause => ledger.deployments[cause].id),
+    started_at: incident.started_at,
+    recovered_at: incident.resolved_at,
   })
 
   incidents + releases_without_incident(ledger)
@@ -43,13 +43,13 @@ pub fn of_project(ledger: Ledger) -> List<Failure> {
 
 fn releases_without_incident(ledger: Ledger) -> List<Failure> {
   production = ledger.project.production
-  blamed = Set.of(ledger.outages.filter_map(outage => outage.cause))
-  rollbacks = ledger.reversals.filter(reversal => reversal.environment == production)
+  blamed = Set.of(ledger.incidents.filter_map(incident => incident.cause))
+  rollbacks = ledger.rollbacks.filter(rollback => rollback.environment == production)
   var first_undone_at = Map<Size, Moment>()
   for rollback in reverse rollbacks { first_undone_at[rollback.undone] = rollback.finished_at }
 
   var failures = List<Failure>(), next_success: Moment? = none
-  for position, release in reverse ledger.attempts {
+  for position, release in reverse ledger.deployments {
     if release.environment != production { continue }
     if release.status is :succeeded { next_success = release.finished_at }
     if blamed.has(position) { continue }

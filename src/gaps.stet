@@ -21,9 +21,9 @@ pub spec fn could_be_over(ledger: Ledger, environment: Str, gap: Int, commit: In
   ledger.history.is_missing(gap)
     and ledger.history.date_of(commit) is some(date)
     and not ledger.history.ancestry.contains(commit, gap)
-    and any attempt in ledger.attempts { carries(ledger, attempt, environment, gap) }
-    and every attempt in ledger.attempts {
-      if carries(ledger, attempt, environment, gap) { date <= attempt.finished_at }
+    and any deployment in ledger.deployments { carries(ledger, deployment, environment, gap) }
+    and every deployment in ledger.deployments {
+      if carries(ledger, deployment, environment, gap) { date <= deployment.finished_at }
     }
 }
 
@@ -45,8 +45,8 @@ pub spec fn is_found(ledger: Ledger, carriers: [Size?], gap: Gap) -> Bool {
   ledger.history.is_missing(gap.commit)
     and gap.commit < carriers.size
     and carriers[gap.commit] == some(gap.carrier)
-    and gap.carrier < ledger.attempts.size
-    and gap.deployed_at == ledger.attempts[gap.carrier].finished_at
+    and gap.carrier < ledger.deployments.size
+    and gap.deployed_at == ledger.deployments[gap.carrier].finished_at
 }
 
 pub spec fn are_in_time_order(gaps: [Gap]) -> Bool {
@@ -81,7 +81,7 @@ pub fn find(ledger: Ledger, carriers: [Size?]) -> List<Gap> {
     }
 
     if posted is none and carriers[commit] is some(carrier) {
-      gaps.push(Gap { commit, carrier, deployed_at: ledger.attempts[carrier].finished_at })
+      gaps.push(Gap { commit, carrier, deployed_at: ledger.deployments[carrier].finished_at })
     }
   }
 

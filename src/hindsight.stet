@@ -8,7 +8,9 @@ import ./contents { is_first_to_carry, is_fully_known, is_known_to_introduce }
 import ./gaps { could_be_over, could_hide }
 import ./history { Change, History }
 import ./lead_times { Delivery, arrival_time, arrival_times, of_change, waits_of }
-import ./ledger { Attempt, Ledger, has_deployments, has_pairs, has_rollbacks, restores_successes }
+import ./ledger {
+  Deployment, Ledger, has_deployments, has_pairs, has_rollbacks, restores_successes,
+}
 import ./marks
 import ./pipeline { Environment, Pipeline, is_abandoned }
 import ./presence { is_live, may_be_live_unseen, running }
@@ -19,11 +21,11 @@ import ./state { MarkKey, PairKey, State }
 pub spec fn is_filled_in(earlier: Ledger, later: Ledger) -> Bool {
   later.project == earlier.project
     and keeps_commits(earlier.history, later.history)
-    and later.attempts.size == earlier.attempts.size
-    and every position, attempt in earlier.attempts {
-      is_same_deployment(attempt, earlier.history, later.attempts[position], later.history)
+    and later.deployments.size == earlier.deployments.size
+    and every position, deployment in earlier.deployments {
+      is_same_deployment(deployment, earlier.history, later.deployments[position], later.history)
     }
-    and later.reversals == earlier.reversals
+    and later.rollbacks == earlier.rollbacks
     and restores_successes(earlier)
     and keeps_pairs(earlier, later)
     and keeps_pairs(later, earlier)
@@ -51,7 +53,7 @@ pub spec fn have_same_marks(a: Ledger, b: Ledger) -> Bool {
   }
 }
 
-pub spec fn is_same_deployment(a: Attempt, in_a: History, b: Attempt, in_b: History) -> Bool {
+pub spec fn is_same_deployment(a: Deployment, in_a: History, b: Deployment, in_b: History) -> Bool {
   a.environment == b.environment
     and a.status == b.status
     and a.finished_at == b.finished_at
@@ -98,19 +100,19 @@ pub spec fn is_well_dated(ledger: Ledger, environment: Str, commit: Int) -> Bool
 }
 
 pub spec fn has_possible_date(ledger: Ledger, environment: Str, commit: Int) -> Bool {
-  ledger.history.date_of(commit) is some(date) and every attempt in ledger.attempts {
-    if carries_itself(ledger, attempt, environment, commit) { date <= attempt.finished_at }
+  ledger.history.date_of(commit) is some(date) and every deployment in ledger.deployments {
+    if carries_itself(ledger, deployment, environment, commit) { date <= deployment.finished_at }
   }
 }
 
 // Like `carries`, but a copy doesn't count.
 pub spec fn carries_itself(
   ledger: Ledger,
-  attempt: Attempt,
+  deployment: Deployment,
   environment: Str,
   commit: Int,
 ) -> Bool {
-  attempt.succeeded_in(environment) and ledger.history.ancestry.contains(attempt.head, commit)
+  deployment.succeeded_in(environment) and ledger.history.ancestry.contains(deployment.head, commit)
 }
 
 // The two are one commit, which was already posted in `earlier`.
@@ -209,15 +211,15 @@ pub proof fn introduced_stays(
   position: Size,
 ) {
   require is_filled_in(earlier, later), is_same_change(earlier, was, later, now)
-  require position < later.attempts.size
-  require is_well_dated(later, later.attempts[position].environment, now.number)
+  require position < later.deployments.size
+  require is_well_dated(later, later.deployments[position].environment, now.number)
 
   claim if is_known_to_introduce(earlier, position, was.number) {
     is_known_to_introduce(later, position, now.number)
   }
 
-  arrival_stays(earlier, later, later.attempts[position].environment, was.number)
-  deliveries_stay(earlier, later, later.attempts[position].environment, was.number)
+  arrival_stays(earlier, later, later.deployments[position].environment, was.number)
+  deliveries_stay(earlier, later, later.deployments[position].environment, was.number)
 }
 
 // If its ancestry is `known`, it introduced nothing else, whatever the dates.
@@ -237,7 +239,7 @@ pub proof fn nothing_more_was_introduced(
 
   prove every found in 0..later.history.commits.size {
     if later.lineage.holds(found, commit)
-        and later.history.ancestry.contains(later.attempts[position].head, found) {
+        and later.history.ancestry.contains(later.deployments[position].head, found) {
       was_introduced(earlier, later, position, commit)
     }
   } by {

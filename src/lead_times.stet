@@ -14,19 +14,21 @@ pub type LeadTime =
 pub data Delivery { deployment: Size, finished_at: Moment, lead_time: Duration }
 
 pub spec fn is_delivered(ledger: Ledger, commit: Int) -> Bool {
-  any attempt in ledger.attempts { carries(ledger, attempt, ledger.project.production, commit) }
+  any deployment in ledger.deployments {
+    carries(ledger, deployment, ledger.project.production, commit)
+  }
 }
 
 pub spec fn is_delivered_before(ledger: Ledger, commit: Int, time: Moment) -> Bool {
-  any attempt in ledger.attempts {
-    carries(ledger, attempt, ledger.project.production, commit) and attempt.finished_at < time
+  any deployment in ledger.deployments {
+    carries(ledger, deployment, ledger.project.production, commit) and deployment.finished_at < time
   }
 }
 
 pub fn of_change(pipeline: Pipeline, change: Change) -> LeadTime {
   // It ends at the first successful production deployment that contains the change.
   claim if result is :measured(delivery) {
-    pipeline.ledger.attempts.get(delivery.deployment) is some(first)
+    pipeline.ledger.deployments.get(delivery.deployment) is some(first)
       and carries(pipeline.ledger, first, pipeline.ledger.project.production, change.number)
       and is_absent_before(
         pipeline.ledger, pipeline.ledger.project.production, change.number, delivery.deployment,
@@ -37,10 +39,10 @@ pub fn of_change(pipeline: Pipeline, change: Change) -> LeadTime {
 
   // It's never negative, and doesn't run on once customers have had the change.
   claim if result is :measured(delivery) { delivery.lead_time >= 0s }
-  claim every attempt in pipeline.ledger.attempts {
-    if carries(pipeline.ledger, attempt, pipeline.ledger.project.production, change.number) {
+  claim every deployment in pipeline.ledger.deployments {
+    if carries(pipeline.ledger, deployment, pipeline.ledger.project.production, change.number) {
       match result {
-        :measured(delivery) => delivery.finished_at <= attempt.finished_at
+        :measured(delivery) => delivery.finished_at <= deployment.finished_at
         :pending => false
         :unknown | :misdated => true
       }
@@ -72,7 +74,7 @@ pub fn of_change(pipeline: Pipeline, change: Change) -> LeadTime {
     :not_yet => :pending
     :unknown => :unknown
     :by(deployment) => {
-      finished_at = pipeline.ledger.attempts[deployment].finished_at
+      finished_at = pipeline.ledger.deployments[deployment].finished_at
       if finished_at < change.committed_at { return :misdated }
       :measured(Delivery { deployment, finished_at, lead_time: finished_at - change.committed_at })
     }
@@ -105,7 +107,9 @@ pub fn waits_of(pipeline: Pipeline, change: Change, delivery: Delivery) -> List<
 
   if pipeline.stages.any(stage => stage.arrivals.of(change.number) is :unknown) { return none }
   reached_at = pipeline.stages.map(stage => {
-    stage.arrivals.carriers[change.number].map(first => pipeline.ledger.attempts[first].finished_at)
+    stage.arrivals.carriers[change.number].map(
+      first => pipeline.ledger.deployments[first].finished_at
+    )
   })
 
   split_by_stage(change.committed_at, reached_at, delivery.finished_at)
@@ -118,7 +122,7 @@ pub spec fn arrival_times(pipeline: Pipeline, commit: Int) -> [Moment?] {
 
 pub spec fn arrival_time(ledger: Ledger, environment: Environment, commit: Int) -> Moment? {
   carrier = try environment.arrivals.carriers.get(commit)
-  ledger.attempts.get(try carrier)?.finished_at
+  ledger.deployments.get(try carrier)?.finished_at
 }
 
 // Each stage's wait ends when the change reached it, and production's when it was delivered.

@@ -1,46 +1,47 @@
 // All that's known about one project, in the order that it happened. A read builds this afresh, so
 // it doesn't matter in which order the records came.
 import ./ancestry { is_at_most }
-import ./facts { Commit, Deployment, Incident, Project, Rollback, Status }
+import ./facts { Commit, Project, Status }
 import ./history { Change, History, is_oldest_first }
 import ./lineage { Lineage, Pair }
 import ./marks
 import ./state { State }
 
-// A deployment. `head` is the number of its commit.
-pub data Attempt { id: Text, environment: Text, head: Size, status: Status, finished_at: Moment }
+// A ledger's records are those of facts.stet, with their ids, and with numbers in place of the ids
+// that they name. `head` is the number of a deployment's commit.
+pub data Deployment { id: Text, environment: Text, head: Size, status: Status, finished_at: Moment }
 
-pub fn Attempt.succeeded_in(self, environment: Str) -> Bool {
+pub fn Deployment.succeeded_in(self, environment: Str) -> Bool {
   @status is :succeeded and @environment == environment
 }
 
-// A rollback. `undone` and `restored` are deployments.
-pub data Reversal { id: Text, environment: Text, undone: Size, restored: Size, finished_at: Moment }
+// `undone` and `restored` are deployments' positions.
+pub data Rollback { id: Text, environment: Text, undone: Size, restored: Size, finished_at: Moment }
 
-// An incident. `cause` is a deployment.
-pub data Outage { id: Text, cause: Size?, started_at: Moment, resolved_at: Moment? }
+// `cause` is a deployment's position.
+pub data Incident { id: Text, cause: Size?, started_at: Moment, resolved_at: Moment? }
 
 // Deployments and rollbacks go by time, and then by id.
-// A deployment is referred to by its position in `attempts`.
+// A deployment is referred to by its position in `deployments`.
 pub type Ledger {
   pub readonly project: Project,
   pub readonly history: History,
   pub readonly lineage: Lineage,
   pub readonly is_marked: List<Bool>,  // as abandoned, by commit
-  pub readonly attempts: List<Attempt>,
-  pub readonly reversals: List<Reversal>,
-  pub readonly outages: List<Outage>,
+  pub readonly deployments: List<Deployment>,
+  pub readonly rollbacks: List<Rollback>,
+  pub readonly incidents: List<Incident>,
 }
   claim @lineage.is_copy.size == @history.commits.size and are_posted(@lineage.pairs, @history)
   claim @is_marked.size == @history.commits.size
-  claim every later in 0..@attempts.size {
+  claim every later in 0..@deployments.size {
     every earlier in 0..later {
-      @attempts[earlier].finished_at <= @attempts[later].finished_at
+      @deployments[earlier].finished_at <= @deployments[later].finished_at
     }
   }
-  claim every later in 0..@reversals.size {
+  claim every later in 0..@rollbacks.size {
     every earlier in 0..later {
-      @reversals[earlier].finished_at <= @reversals[later].finished_at
+      @rollbacks[earlier].finished_at <= @rollbacks[later].finished_at
     }
   }
 
@@ -106,10 +107,10 @@ pub fn Ledger.changes_where(self, is_wanted: fn(Size) -> Bool) -> List<Change> {
 
 // This is one of the store's rules.
 pub spec fn restores_successes(ledger: Ledger) -> Bool {
-  every reversal in ledger.reversals {
-    ledger.attempts.get(reversal.restored) is some(restored)
+  every rollback in ledger.rollbacks {
+    ledger.deployments.get(rollback.restored) is some(restored)
       and restored.status is :succeeded
-      and restored.environment == reversal.environment
+      and restored.environment == rollback.environment
   }
 }
 
@@ -123,7 +124,9 @@ pub proof fn rollbacks_restore_successes(ledger: Ledger, state: State, name: Str
 pub proof fn withdrawn_are_left_out(ledger: Ledger, state: State, name: Str) {
   require state.is_valid(), ledger.is_loaded_from(state, name)
 
-  claim every attempt in ledger.attempts { state.withdrawn.row((name, attempt.id)) is none }
+  claim every deployment in ledger.deployments {
+    state.withdrawn.row((name, deployment.id)) is none
+  }
 }
 
 // The ledger has each of the project's stored records once, as it was posted, and nothing else.
@@ -132,9 +135,9 @@ pub spec fn Ledger.is_loaded_from(self, state: State, name: Str) -> Bool {
     and every id: Text { @history.posted_as(id) == state.commits.row((name, id)) }
     and has_pairs(@lineage.pairs, @history, state, name)
     and every commit, id in @history.ids { @is_marked[commit] == marks.is_marked(state, name, id) }
-    and has_deployments(@attempts, @history, state, name)
-    and has_rollbacks(@reversals, @attempts, state, name)
-    and has_incidents(@outages, @attempts, state, name)
+    and has_deployments(@deployments, @history, state, name)
+    and has_rollbacks(@rollbacks, @deployments, state, name)
+    and has_incidents(@incidents, @deployments, state, name)
 }
 
 pub spec fn has_pairs(pairs: [Pair], history: History, state: State, name: Str) -> Bool {
@@ -164,29 +167,30 @@ pub spec fn lists_pair(pairs: [Pair], history: History, commit: Str, original: S
 }
 
 pub spec fn has_deployments(
-  attempts: [Attempt],
+  deployments: [Deployment],
   history: History,
   state: State,
   name: Str,
 ) -> Bool {
-  every attempt in attempts {
-    state.deployments.row((name, attempt.id)) is some(stored)
-      and attempt.stands_for(stored, history)
+  every deployment in deployments {
+    state.deployments.row((name, deployment.id)) is some(stored)
+      and deployment.stands_for(stored, history)
   }
     and every id: Text {
-      state.deployments.row((name, id)) is none or any attempt in attempts { attempt.id == id }
+      state.deployments.row((name, id)) is none
+        or any deployment in deployments { deployment.id == id }
     }
-    and attempts.all_distinct(attempt => attempt.id)
-    and every later in 0..attempts.size {
+    and deployments.all_distinct(deployment => deployment.id)
+    and every later in 0..deployments.size {
       every earlier in 0..later {
-        attempts[earlier].finished_at < attempts[later].finished_at
-          or (attempts[earlier].finished_at == attempts[later].finished_at
-            and attempts[earlier].id <= attempts[later].id)
+        deployments[earlier].finished_at < deployments[later].finished_at
+          or (deployments[earlier].finished_at == deployments[later].finished_at
+            and deployments[earlier].id <= deployments[later].id)
       }
     }
 }
 
-pub spec fn Attempt.stands_for(self, stored: Deployment, history: History) -> Bool {
+pub spec fn Deployment.stands_for(self, stored: facts.Deployment, history: History) -> Bool {
   @environment == stored.environment
     and @status == stored.status
     and @finished_at == stored.finished_at
@@ -195,51 +199,57 @@ pub spec fn Attempt.stands_for(self, stored: Deployment, history: History) -> Bo
 }
 
 pub spec fn has_rollbacks(
-  reversals: [Reversal],
-  attempts: [Attempt],
+  rollbacks: [Rollback],
+  deployments: [Deployment],
   state: State,
   name: Str,
 ) -> Bool {
-  every reversal in reversals {
-    state.rollbacks.row((name, reversal.id)) is some(stored)
-      and reversal.stands_for(stored, attempts)
+  every rollback in rollbacks {
+    state.rollbacks.row((name, rollback.id)) is some(stored)
+      and rollback.stands_for(stored, deployments)
   }
     and every id: Text {
-      state.rollbacks.row((name, id)) is none or any reversal in reversals { reversal.id == id }
+      state.rollbacks.row((name, id)) is none or any rollback in rollbacks { rollback.id == id }
     }
-    and reversals.all_distinct(reversal => reversal.id)
-    and every later in 0..reversals.size {
+    and rollbacks.all_distinct(rollback => rollback.id)
+    and every later in 0..rollbacks.size {
       every earlier in 0..later {
-        reversals[earlier].finished_at < reversals[later].finished_at
-          or (reversals[earlier].finished_at == reversals[later].finished_at
-            and reversals[earlier].id <= reversals[later].id)
+        rollbacks[earlier].finished_at < rollbacks[later].finished_at
+          or (rollbacks[earlier].finished_at == rollbacks[later].finished_at
+            and rollbacks[earlier].id <= rollbacks[later].id)
       }
     }
 }
 
-pub spec fn Reversal.stands_for(self, stored: Rollback, attempts: [Attempt]) -> Bool {
-  @undone < attempts.size
-    and @restored < attempts.size
-    and attempts[@undone].id == stored.deployment
-    and attempts[@restored].id == stored.restores
-    and @environment == attempts[@undone].environment
+pub spec fn Rollback.stands_for(self, stored: facts.Rollback, deployments: [Deployment]) -> Bool {
+  @undone < deployments.size
+    and @restored < deployments.size
+    and deployments[@undone].id == stored.deployment
+    and deployments[@restored].id == stored.restores
+    and @environment == deployments[@undone].environment
     and @finished_at == stored.finished_at
 }
 
-pub spec fn has_incidents(outages: [Outage], attempts: [Attempt], state: State, name: Str) -> Bool {
-  every outage in outages {
-    state.incidents.row((name, outage.id)) is some(stored) and outage.stands_for(stored, attempts)
+pub spec fn has_incidents(
+  incidents: [Incident],
+  deployments: [Deployment],
+  state: State,
+  name: Str,
+) -> Bool {
+  every incident in incidents {
+    state.incidents.row((name, incident.id)) is some(stored)
+      and incident.stands_for(stored, deployments)
   }
     and every id: Text {
-      state.incidents.row((name, id)) is none or any outage in outages { outage.id == id }
+      state.incidents.row((name, id)) is none or any incident in incidents { incident.id == id }
     }
-    and outages.all_distinct(outage => outage.id)
+    and incidents.all_distinct(incident => incident.id)
 }
 
-pub spec fn Outage.stands_for(self, stored: Incident, attempts: [Attempt]) -> Bool {
+pub spec fn Incident.stands_for(self, stored: facts.Incident, deployments: [Deployment]) -> Bool {
   @started_at == stored.started_at and @resolved_at == stored.resolved_at and match @cause {
     some(cause) =>
-      cause < attempts.size and stored.deployment is some(id) and attempts[cause].id == id
+      cause < deployments.size and stored.deployment is some(id) and deployments[cause].id == id
     none => stored.deployment is none
   }
 }
@@ -251,11 +261,11 @@ pub fn Ledger.new(state: State, name: Str) -> Ledger {
   history = load_history(state, name)
   lineage = Lineage(history.commits.size, load_pairs(state, name, history))
   is_marked = marks.load(state, name, history)
-  attempts = load_attempts(state, name, history)
-  positions = positions_by_id(attempts)
-  reversals = load_reversals(state, name, attempts, positions)
-  outages = load_outages(state, name, attempts, positions)
-  Ledger { project, history, lineage, is_marked, attempts, reversals, outages }
+  deployments = load_deployments(state, name, history)
+  positions = positions_by_id(deployments)
+  rollbacks = load_rollbacks(state, name, deployments, positions)
+  incidents = load_incidents(state, name, deployments, positions)
+  Ledger { project, history, lineage, is_marked, deployments, rollbacks, incidents }
 }
 
 fn load_history(state: State, name: Str) -> History {
@@ -305,93 +315,93 @@ fn load_pairs(state: State, name: Str, history: History) -> List<Pair> {
   pairs
 }
 
-fn load_attempts(state: State, name: Str, history: History) -> List<Attempt> {
+fn load_deployments(state: State, name: Str, history: History) -> List<Deployment> {
   claim has_deployments(result, history, state, name)
 
   rows = state.deployments.all().under(name).to_list()
-  var attempts = rows.map((((_, id), deployment)) => Attempt {
+  var deployments = rows.map((((_, id), stored)) => Deployment {
     id,
-    environment: deployment.environment,
-    head: history.number_of(deployment.commit) else panic("the history has each deployed commit"),
-    status: deployment.status,
-    finished_at: deployment.finished_at,
+    environment: stored.environment,
+    head: history.number_of(stored.commit) else panic("the history has each deployed commit"),
+    status: stored.status,
+    finished_at: stored.finished_at,
   })
 
-  prove attempts.all_distinct(attempt => attempt.id)
-  prove every attempt in attempts {
-    state.deployments.row((name, attempt.id)) is some(stored)
-      and attempt.stands_for(stored, history)
+  prove deployments.all_distinct(deployment => deployment.id)
+  prove every deployment in deployments {
+    state.deployments.row((name, deployment.id)) is some(stored)
+      and deployment.stands_for(stored, history)
   }
 
   prove every id: Text {
-    state.deployments.row((name, id)) is none or any attempt in attempts { attempt.id == id }
+    state.deployments.row((name, id)) is none
+      or any deployment in deployments { deployment.id == id }
   }
 
-  attempts.sort_by(attempt => (attempt.finished_at, attempt.id[..]))
-  attempts
+  deployments.sort_by(deployment => (deployment.finished_at, deployment.id[..]))
+  deployments
 }
 
-spec fn points_into(positions: Map<Text, Size>, attempts: [Attempt]) -> Bool {
-  every id, position in positions { position < attempts.size and attempts[position].id == id }
+spec fn points_into(positions: Map<Text, Size>, deployments: [Deployment]) -> Bool {
+  every id, position in positions {
+    position < deployments.size and deployments[position].id == id
+  }
 }
 
-fn positions_by_id(attempts: [Attempt]) -> Map<Text, Size> {
-  claim points_into(result, attempts)
+fn positions_by_id(deployments: [Deployment]) -> Map<Text, Size> {
+  claim points_into(result, deployments)
 
   var positions = Map<Text, Size>()
-  for position, attempt in attempts { positions[attempt.id] = position }
+  for position, deployment in deployments { positions[deployment.id] = position }
   positions
 }
 
-fn load_reversals(
+fn load_rollbacks(
   state: State,
   name: Str,
-  attempts: [Attempt],
+  deployments: [Deployment],
   positions: Map<Text, Size>,
-) -> List<Reversal> {
-  proved require points_into(positions, attempts)
+) -> List<Rollback> {
+  proved require points_into(positions, deployments)
 
-  claim has_rollbacks(result, attempts, state, name)
+  claim has_rollbacks(result, deployments, state, name)
 
-  var reversals = state.rollbacks.all()
-    .under(name)
-    .to_list()
-    .map((((_, id), rollback)) => Reversal {
-      id,
-      environment: attempts[positions[rollback.deployment]].environment,
-      undone: positions[rollback.deployment],
-      restored: positions[rollback.restores],
-      finished_at: rollback.finished_at,
-    })
+  var rollbacks = state.rollbacks.all().under(name).to_list().map((((_, id), stored)) => Rollback {
+    id,
+    environment: deployments[positions[stored.deployment]].environment,
+    undone: positions[stored.deployment],
+    restored: positions[stored.restores],
+    finished_at: stored.finished_at,
+  })
 
-  prove reversals.all_distinct(reversal => reversal.id)
-  prove every reversal in reversals {
-    state.rollbacks.row((name, reversal.id)) is some(stored)
-      and reversal.stands_for(stored, attempts)
+  prove rollbacks.all_distinct(rollback => rollback.id)
+  prove every rollback in rollbacks {
+    state.rollbacks.row((name, rollback.id)) is some(stored)
+      and rollback.stands_for(stored, deployments)
   }
 
   prove every id: Text {
-    state.rollbacks.row((name, id)) is none or any reversal in reversals { reversal.id == id }
+    state.rollbacks.row((name, id)) is none or any rollback in rollbacks { rollback.id == id }
   }
 
-  reversals.sort_by(reversal => (reversal.finished_at, reversal.id[..]))
-  reversals
+  rollbacks.sort_by(rollback => (rollback.finished_at, rollback.id[..]))
+  rollbacks
 }
 
-fn load_outages(
+fn load_incidents(
   state: State,
   name: Str,
-  attempts: [Attempt],
+  deployments: [Deployment],
   positions: Map<Text, Size>,
-) -> List<Outage> {
-  proved require points_into(positions, attempts)
+) -> List<Incident> {
+  proved require points_into(positions, deployments)
 
-  claim has_incidents(result, attempts, state, name)
+  claim has_incidents(result, deployments, state, name)
 
-  state.incidents.all().under(name).to_list().map((((_, id), incident)) => Outage {
+  state.incidents.all().under(name).to_list().map((((_, id), stored)) => Incident {
     id,
-    cause: incident.deployment.map(deployment => positions[deployment]),
-    started_at: incident.started_at,
-    resolved_at: incident.resolved_at,
+    cause: stored.deployment.map(deployment => positions[deployment]),
+    started_at: stored.started_at,
+    resolved_at: stored.resolved_at,
   })
 }

@@ -9,7 +9,7 @@ import ./worlds { Made, World, random_world }
 pub fn answers_of(pipeline: Pipeline, environment: Environment, commit: Made) -> (Text, Text) {
   number = pipeline.ledger.history.number_of(commit.id) else panic("it was posted")
   delivery: Text = match environment.arrivals.of(number) {
-    :by(position) => pipeline.ledger.attempts[position].id
+    :by(position) => pipeline.ledger.deployments[position].id
     :not_yet => "pending"
     :unknown => "unknown"
   }

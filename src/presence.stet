@@ -7,13 +7,13 @@ pub type Presence = live | waiting | unknown
 
 // No deployment succeeded there after that time, and no rollback was made.
 pub spec fn is_quiet_after(ledger: Ledger, environment: Str, time: Moment) -> Bool {
-  every attempt in ledger.attempts {
-    if attempt.status is :succeeded and attempt.environment == environment {
-      attempt.finished_at <= time
+  every deployment in ledger.deployments {
+    if deployment.status is :succeeded and deployment.environment == environment {
+      deployment.finished_at <= time
     }
   }
-    and every reversal in ledger.reversals {
-      if reversal.environment == environment { reversal.finished_at <= time }
+    and every rollback in ledger.rollbacks {
+      if rollback.environment == environment { rollback.finished_at <= time }
     }
 }
 
@@ -22,40 +22,41 @@ pub spec fn is_quiet_after(ledger: Ledger, environment: Str, time: Moment) -> Bo
 // further back, since a rollback can't go forward.
 pub fn running(ledger: Ledger, environment: Str) -> Size? {
   claim if result is none {
-    every attempt in ledger.attempts {
-      attempt.status is :failed or attempt.environment != environment
+    every deployment in ledger.deployments {
+      deployment.status is :failed or deployment.environment != environment
     }
   }
 
   // Either the last thing that happened was a rollback to it, or it was itself.
   claim if result is some(position) {
-    any reversal in ledger.reversals {
-      reversal.environment == environment
-        and reversal.restored == position
-        and is_quiet_after(ledger, environment, reversal.finished_at)
+    any rollback in ledger.rollbacks {
+      rollback.environment == environment
+        and rollback.restored == position
+        and is_quiet_after(ledger, environment, rollback.finished_at)
     }
-      or (ledger.attempts.get(position) is some(attempt)
-        and attempt.status is :succeeded
-        and attempt.environment == environment
-        and is_quiet_after(ledger, environment, attempt.finished_at)
-        and every reversal in ledger.reversals {
-          if reversal.environment == environment { reversal.finished_at < attempt.finished_at }
+      or (ledger.deployments.get(position) is some(deployment)
+        and deployment.status is :succeeded
+        and deployment.environment == environment
+        and is_quiet_after(ledger, environment, deployment.finished_at)
+        and every rollback in ledger.rollbacks {
+          if rollback.environment == environment { rollback.finished_at < deployment.finished_at }
         })
   }
 
   // What a rollback removed stays out until something later happens there.
-  claim every reversal in ledger.reversals {
-    if reversal.environment == environment
-        and is_quiet_after(ledger, environment, reversal.finished_at)
+  claim every rollback in ledger.rollbacks {
+    if rollback.environment == environment
+        and is_quiet_after(ledger, environment, rollback.finished_at)
         and result is some(position) {
-      position <= reversal.restored
+      position <= rollback.restored
     }
   }
 
-  latest = try ledger.attempts.find_last_where(attempt => attempt.succeeded_in(environment))
-  rollbacks = ledger.reversals.filter(reversal => reversal.environment == environment)
-  if rollbacks.max_by(reversal => (reversal.finished_at, -reversal.restored)) is some(last)
-      and last.finished_at >= ledger.attempts[latest].finished_at {
+  latest =
+    try ledger.deployments.find_last_where(deployment => deployment.succeeded_in(environment))
+  rollbacks = ledger.rollbacks.filter(rollback => rollback.environment == environment)
+  if rollbacks.max_by(rollback => (rollback.finished_at, -rollback.restored)) is some(last)
+      and last.finished_at >= ledger.deployments[latest].finished_at {
     return last.restored
   }
 
@@ -66,16 +67,16 @@ pub fn running(ledger: Ledger, environment: Str) -> Size? {
 // a copy of it.
 pub spec fn is_live(ledger: Ledger, environment: Str, commit: Int) -> Bool {
   running(ledger, environment) is some(position)
-    and ledger.attempts.get(position) is some(attempt)
-    and ledger.contains(attempt.head, commit)
+    and ledger.deployments.get(position) is some(deployment)
+    and ledger.contains(deployment.head, commit)
 }
 
 // What the environment is running has a missing commit that could hide this one.
 pub spec fn may_be_live_unseen(ledger: Ledger, environment: Str, commit: Int) -> Bool {
   running(ledger, environment) is some(position)
-    and ledger.attempts.get(position) is some(attempt)
+    and ledger.deployments.get(position) is some(deployment)
     and any gap in 0..ledger.history.commits.size {
-      ledger.contains(attempt.head, gap) and could_hide(ledger, environment, gap, commit)
+      ledger.contains(deployment.head, gap) and could_hide(ledger, environment, gap, commit)
     }
 }
 
@@ -100,7 +101,7 @@ pub fn of_commits(ledger: Ledger, environment: Str, arrived: Arrivals) -> List<P
   claim marks_live(ledger, environment, result)
   claim marks_unknown(ledger, environment, result)
 
-  head = running(ledger, environment).map(position => ledger.attempts[position].head)
+  head = running(ledger, environment).map(position => ledger.deployments[position].head)
   contained = ledger.first_containing([head])
   live_gaps = arrived.gaps.filter(gap => contained[gap.commit] is not none)
   counts = contained.map<Size>(first => if first is none { live_gaps.size } else { 0 })

@@ -16,17 +16,21 @@ pub data Releases {
 pub Releases is Json { writes_null = true }
 
 pub spec fn is_release_in(ledger: Ledger, period: Period, position: Int) -> Bool {
-  ledger.attempts.get(position) is some(attempt)
-    and attempt.environment == ledger.project.production
-    and period.has(attempt.finished_at)
+  ledger.deployments.get(position) is some(deployment)
+    and deployment.environment == ledger.project.production
+    and period.has(deployment.finished_at)
 }
 
 spec type Tally = total | failed | failed_to_deploy | rolled_back | caused_incident
 
 spec fn is_under(ledger: Ledger, tally: Tally, position: Int) -> Bool {
-  did_not_deploy = ledger.attempts.get(position) is some(attempt) and attempt.status is :failed
-  was_undone = any reversal in ledger.reversals { reversal.undone == position }
-  was_blamed = any outage in ledger.outages { outage.cause is some(cause) and cause == position }
+  did_not_deploy =
+    ledger.deployments.get(position) is some(deployment) and deployment.status is :failed
+  was_undone = any rollback in ledger.rollbacks { rollback.undone == position }
+  was_blamed = any incident in ledger.incidents {
+    incident.cause is some(cause) and cause == position
+  }
+
   match tally {
     :total => true
     :failed => did_not_deploy or was_undone or was_blamed
@@ -44,7 +48,7 @@ spec fn count_of(ledger: Ledger, period: Period, tally: Tally, end: Int) -> Int 
 }
 
 pub spec fn Releases.are_counted(self, ledger: Ledger, period: Period) -> Bool {
-  end = ledger.attempts.size
+  end = ledger.deployments.size
   @total == count_of(ledger, period, :total, end)
     and @failed == count_of(ledger, period, :failed, end)
     and @failed_to_deploy == count_of(ledger, period, :failed_to_deploy, end)
@@ -59,24 +63,24 @@ pub fn in_period(ledger: Ledger, period: Period) -> Releases {
   // However much goes wrong, no more releases fail than were made.
   claim result.failed <= result.total
 
-  undone = Set.of(ledger.reversals.map(reversal => reversal.undone))
-  blamed = Set.of(ledger.outages.filter_map(outage => outage.cause))
+  undone = Set.of(ledger.rollbacks.map(rollback => rollback.undone))
+  blamed = Set.of(ledger.incidents.filter_map(incident => incident.cause))
   var total = 0, failed = 0, failed_to_deploy = 0, rolled_back = 0, caused_incident = 0
-  for position, attempt in ledger.attempts {
+  for position, deployment in ledger.deployments {
     invariant total == count_of(ledger, period, :total, position) and failed <= total
     invariant failed == count_of(ledger, period, :failed, position)
     invariant failed_to_deploy == count_of(ledger, period, :failed_to_deploy, position)
     invariant rolled_back == count_of(ledger, period, :rolled_back, position)
     invariant caused_incident == count_of(ledger, period, :caused_incident, position)
 
-    if attempt.environment != ledger.project.production { continue }
-    if not period.has(attempt.finished_at) { continue }
+    if deployment.environment != ledger.project.production { continue }
+    if not period.has(deployment.finished_at) { continue }
 
     total += 1
-    if attempt.status is :failed { failed_to_deploy += 1 }
+    if deployment.status is :failed { failed_to_deploy += 1 }
     if undone.has(position) { rolled_back += 1 }
     if blamed.has(position) { caused_incident += 1 }
-    if attempt.status is :failed or undone.has(position) or blamed.has(position) { failed += 1 }
+    if deployment.status is :failed or undone.has(position) or blamed.has(position) { failed += 1 }
   }
 
   failed_share: F64? = if total == 0 { none } else { F64(failed) / F64(total) }
@@ -95,8 +99,8 @@ pub proof fn periods_add_up(ledger: Ledger, whole: Period, earlier: Period, late
   require whole.is_made_of(earlier, later)
 
   claim every tally: Tally {
-    count_of(ledger, whole, tally, ledger.attempts.size)
-      == count_of(ledger, earlier, tally, ledger.attempts.size)
-        + count_of(ledger, later, tally, ledger.attempts.size)
+    count_of(ledger, whole, tally, ledger.deployments.size)
+      == count_of(ledger, earlier, tally, ledger.deployments.size)
+        + count_of(ledger, later, tally, ledger.deployments.size)
   }
 }

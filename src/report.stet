@@ -169,11 +169,11 @@ spec fn Report.is_sum_of(self, a: Report, b: Report) -> Bool {
 // have been delivered, or else when it was committed.
 fn counted_at(pipeline: Pipeline, change: Change) -> Moment {
   carrier = pipeline.production.arrivals.carriers[change.number] else return change.committed_at
-  pipeline.ledger.attempts[carrier].finished_at
+  pipeline.ledger.deployments[carrier].finished_at
 }
 
 spec fn unknown_releases(ledger: Ledger, period: Period) -> Int {
-  range_list(0, ledger.attempts.size).count(at => {
+  range_list(0, ledger.deployments.size).count(at => {
     is_release_in(ledger, period, at) and not is_fully_known(ledger, at)
   })
 }
@@ -184,8 +184,8 @@ fn count_unknown_releases(pipeline: Pipeline, period: Period) -> Size {
   Pipeline { ledger, production, .. } = pipeline
   is_unknown = contents.mark_unknown(ledger, production.name, production.arrivals)
   var count = 0
-  for position, attempt in ledger.attempts {
-    if is_unknown[position] and period.has(attempt.finished_at) { count += 1 }
+  for position, deployment in ledger.deployments {
+    if is_unknown[position] and period.has(deployment.finished_at) { count += 1 }
   }
 
   count

@@ -82,17 +82,17 @@ proof fn new_ancestors_were_hidden(earlier: History, later: History, head: Int, 
 proof fn own_deliveries_stay(earlier: Ledger, later: Ledger, environment: Str, commit: Int) {
   require is_filled_in(earlier, later)
 
-  claim every position, attempt in earlier.attempts {
-    if carries_itself(earlier, attempt, environment, commit) {
+  claim every position, deployment in earlier.deployments {
+    if carries_itself(earlier, deployment, environment, commit) {
       carries_itself(
         later,
-        later.attempts[position],
+        later.deployments[position],
         environment,
         twin(earlier.history, later.history, commit),
       )
     }
   } by {
-    ancestors_stay(earlier.history, later.history, attempt.head, commit)
+    ancestors_stay(earlier.history, later.history, deployment.head, commit)
   }
 }
 
@@ -100,14 +100,14 @@ proof fn own_deliveries_stay(earlier: Ledger, later: Ledger, environment: Str, c
 proof fn hidden_came_along(earlier: Ledger, later: Ledger, environment: Str, gap: Int, found: Int) {
   require is_filled_in(earlier, later), leads_to(earlier.history, later.history, gap, found)
 
-  claim every position, attempt in earlier.attempts {
-    if carries_itself(earlier, attempt, environment, gap) {
-      carries_itself(later, later.attempts[position], environment, found)
+  claim every position, deployment in earlier.deployments {
+    if carries_itself(earlier, deployment, environment, gap) {
+      carries_itself(later, later.deployments[position], environment, found)
     }
   } by {
     own_deliveries_stay(earlier, later, environment, gap)
     later.history.ancestry.is_transitive(
-      later.attempts[position].head,
+      later.deployments[position].head,
       twin(earlier.history, later.history, gap),
       found,
     )
@@ -116,10 +116,11 @@ proof fn hidden_came_along(earlier: Ledger, later: Ledger, environment: Str, gap
 
 // A deployment has a missing commit that could be over this very one.
 spec fn may_carry_itself(ledger: Ledger, environment: Str, position: Int, commit: Int) -> Bool {
-  ledger.attempts.get(position) is some(attempt) and any gap in 0..ledger.history.commits.size {
-    carries_itself(ledger, attempt, environment, gap)
-      and could_be_over(ledger, environment, gap, commit)
-  }
+  ledger.deployments.get(position) is some(deployment)
+    and any gap in 0..ledger.history.commits.size {
+      carries_itself(ledger, deployment, environment, gap)
+        and could_be_over(ledger, environment, gap, commit)
+    }
 }
 
 // A deployment only turns out to have carried a commit if that was known to be possible.
@@ -130,26 +131,26 @@ proof fn no_surprise_ancestor(
   position: Int,
   commit: Int,
 ) {
-  require is_filled_in(earlier, later), 0 <= position < earlier.attempts.size
+  require is_filled_in(earlier, later), 0 <= position < earlier.deployments.size
   require earlier.history.date_of(commit) is not none
   require has_possible_date(later, environment, twin(earlier.history, later.history, commit))
 
   claim if carries_itself(
     later,
-    later.attempts[position],
+    later.deployments[position],
     environment,
     twin(earlier.history, later.history, commit),
   ) {
-    carries_itself(earlier, earlier.attempts[position], environment, commit)
+    carries_itself(earlier, earlier.deployments[position], environment, commit)
       or may_carry_itself(earlier, environment, position, commit)
   }
 
   (before, after) = (earlier.history, later.history)
-  (attempt, found) = (earlier.attempts[position], twin(before, after, commit))
-  prove later.attempts[position].head == twin(before, after, attempt.head)
-  new_ancestors_were_hidden(before, after, attempt.head, found)
+  (deployment, found) = (earlier.deployments[position], twin(before, after, commit))
+  prove later.deployments[position].head == twin(before, after, deployment.head)
+  new_ancestors_were_hidden(before, after, deployment.head, found)
   prove every last in 0..before.commits.size {
-    if carries_itself(earlier, attempt, environment, last)
+    if carries_itself(earlier, deployment, environment, last)
         and leads_to(before, after, last, found) {
       last == commit or could_be_over(earlier, environment, last, commit)
     }
@@ -171,7 +172,7 @@ proof fn no_new_own_doubt(
   position: Int,
   commit: Int,
 ) {
-  require is_filled_in(earlier, later), 0 <= position < earlier.attempts.size
+  require is_filled_in(earlier, later), 0 <= position < earlier.deployments.size
   require earlier.history.date_of(commit) is not none
 
   claim if may_carry_itself(
@@ -184,17 +185,17 @@ proof fn no_new_own_doubt(
   }
 
   (before, after) = (earlier.history, later.history)
-  (attempt, change) = (earlier.attempts[position], twin(before, after, commit))
-  prove later.attempts[position].head == twin(before, after, attempt.head)
+  (deployment, change) = (earlier.deployments[position], twin(before, after, commit))
+  prove later.deployments[position].head == twin(before, after, deployment.head)
   prove every gap in 0..after.commits.size {
-    if carries_itself(later, later.attempts[position], environment, gap)
+    if carries_itself(later, later.deployments[position], environment, gap)
         and could_be_over(later, environment, gap, change) {
       may_carry_itself(earlier, environment, position, commit)
     }
   } by {
-    new_ancestors_were_hidden(before, after, attempt.head, gap)
+    new_ancestors_were_hidden(before, after, deployment.head, gap)
     prove every last in 0..before.commits.size {
-      if carries_itself(earlier, attempt, environment, last)
+      if carries_itself(earlier, deployment, environment, last)
           and leads_to(before, after, last, gap) {
         could_be_over(earlier, environment, last, commit)
       }
@@ -265,18 +266,18 @@ proof fn deliveries_stay(earlier: Ledger, later: Ledger, environment: Str, commi
   require is_filled_in(earlier, later), earlier.history.date_of(commit) is not none
 
   spec change = twin(earlier.history, later.history, commit)
-  claim every position, attempt in earlier.attempts {
-    if carries(earlier, attempt, environment, commit) {
-      carries(later, later.attempts[position], environment, change)
+  claim every position, deployment in earlier.deployments {
+    if carries(earlier, deployment, environment, commit) {
+      carries(later, later.deployments[position], environment, change)
     }
   }
 
   has_same_holders(earlier, later, commit)
   prove every holder in 0..earlier.history.commits.size {
-    every position, attempt in earlier.attempts {
+    every position, deployment in earlier.deployments {
       if earlier.lineage.holds(holder, commit)
-          and carries_itself(earlier, attempt, environment, holder) {
-        carries(later, later.attempts[position], environment, change)
+          and carries_itself(earlier, deployment, environment, holder) {
+        carries(later, later.deployments[position], environment, change)
       }
     }
   } by {
@@ -286,9 +287,10 @@ proof fn deliveries_stay(earlier: Ledger, later: Ledger, environment: Str, commi
 
 // A deployment has a missing commit that could hide this one.
 spec fn may_carry(ledger: Ledger, environment: Str, position: Int, commit: Int) -> Bool {
-  ledger.attempts.get(position) is some(attempt) and any gap in 0..ledger.history.commits.size {
-    carries(ledger, attempt, environment, gap) and could_hide(ledger, environment, gap, commit)
-  }
+  ledger.deployments.get(position) is some(deployment)
+    and any gap in 0..ledger.history.commits.size {
+      carries(ledger, deployment, environment, gap) and could_hide(ledger, environment, gap, commit)
+    }
 }
 
 proof fn may_carry_a_holder(ledger: Ledger, environment: Str, position: Int, commit: Int) {
@@ -306,13 +308,13 @@ proof fn no_surprise_delivery(
   position: Int,
   commit: Int,
 ) {
-  require is_filled_in(earlier, later), 0 <= position < earlier.attempts.size
+  require is_filled_in(earlier, later), 0 <= position < earlier.deployments.size
   require earlier.history.date_of(commit) is not none
   require is_well_dated(later, environment, twin(earlier.history, later.history, commit))
 
   spec change = twin(earlier.history, later.history, commit)
-  claim if carries(later, later.attempts[position], environment, change) {
-    carries(earlier, earlier.attempts[position], environment, commit)
+  claim if carries(later, later.deployments[position], environment, change) {
+    carries(earlier, earlier.deployments[position], environment, commit)
       or may_carry(earlier, environment, position, commit)
   }
 
@@ -322,11 +324,11 @@ proof fn no_surprise_delivery(
     if earlier.lineage.holds(holder, commit)
         and carries_itself(
           later,
-          later.attempts[position],
+          later.deployments[position],
           environment,
           twin(earlier.history, later.history, holder),
         ) {
-      carries_itself(earlier, earlier.attempts[position], environment, holder)
+      carries_itself(earlier, earlier.deployments[position], environment, holder)
         or may_carry_itself(earlier, environment, position, holder)
     }
   } by {
@@ -341,7 +343,7 @@ proof fn no_new_doubt(
   position: Int,
   commit: Int,
 ) {
-  require is_filled_in(earlier, later), 0 <= position < earlier.attempts.size
+  require is_filled_in(earlier, later), 0 <= position < earlier.deployments.size
   require earlier.history.date_of(commit) is not none
 
   spec change = twin(earlier.history, later.history, commit)
@@ -388,29 +390,29 @@ proof fn holder_was_known(
   require is_filled_in(earlier, later), is_fully_known(earlier, position)
   require is_first_to_carry(later, position, commit), not later.is_copy(commit)
   require later.lineage.holds(found, commit)
-  require later.history.ancestry.contains(later.attempts[position].head, found)
+  require later.history.ancestry.contains(later.deployments[position].head, found)
 
   claim was_introduced(earlier, later, position, commit)
 
-  (before, after, attempt) = (earlier.history, later.history, earlier.attempts[position])
-  prove later.attempts[position].head == twin(before, after, attempt.head)
-  new_ancestors_were_hidden(before, after, attempt.head, found)
+  (before, after, deployment) = (earlier.history, later.history, earlier.deployments[position])
+  prove later.deployments[position].head == twin(before, after, deployment.head)
+  new_ancestors_were_hidden(before, after, deployment.head, found)
   prove every last in 0..before.commits.size {
-    if before.ancestry.contains(attempt.head, last) and leads_to(before, after, last, found) {
+    if before.ancestry.contains(deployment.head, last) and leads_to(before, after, last, found) {
       not before.is_missing(last)
     }
   } by {
-    hidden_came_along(earlier, later, attempt.environment, last, found)
+    hidden_came_along(earlier, later, deployment.environment, last, found)
     prove if before.is_missing(last) { is_first_to_carry(earlier, position, last) }
   }
 
   holder = twin(after, before, found)
   listed = twin(after, before, commit)
-  prove before.date_of(holder) is not none and before.ancestry.contains(attempt.head, holder)
+  prove before.date_of(holder) is not none and before.ancestry.contains(deployment.head, holder)
   holders_stay(later, earlier, found, commit)
   prove earlier.lineage.holds(holder, listed) and before.date_of(listed) is not none
   prove twin(before, after, listed) == commit
-  deliveries_stay(earlier, later, attempt.environment, listed)
+  deliveries_stay(earlier, later, deployment.environment, listed)
   copies_stay(earlier, later, listed)
   prove is_first_to_carry(earlier, position, listed)
 }
@@ -421,9 +423,9 @@ proof fn arrival_stays(earlier: Ledger, later: Ledger, environment: Str, commit:
 
   claim if not may_have_come_unseen(earlier, environment, commit) {
     not may_have_come_unseen(later, environment, twin(earlier.history, later.history, commit))
-      and every position, attempt in later.attempts {
+      and every position, deployment in later.deployments {
         if is_absent_before(earlier, environment, commit, position + 1) {
-          not carries(later, attempt, environment, twin(earlier.history, later.history, commit))
+          not carries(later, deployment, environment, twin(earlier.history, later.history, commit))
         }
       }
   }
@@ -431,9 +433,9 @@ proof fn arrival_stays(earlier: Ledger, later: Ledger, environment: Str, commit:
   change = twin(earlier.history, later.history, commit)
   deliveries_stay(earlier, later, environment, commit)
   if not may_have_come_unseen(earlier, environment, commit) {
-    prove every position, attempt in later.attempts {
+    prove every position, deployment in later.deployments {
       if is_absent_before(earlier, environment, commit, position + 1) {
-        not carries(later, attempt, environment, change)
+        not carries(later, deployment, environment, change)
           and not may_carry(later, environment, position, change)
       }
     } by {
@@ -509,41 +511,47 @@ proof fn deployments_line_up(
   later: Ledger,
   name: Str,
 ) {
-  require has_deployments(earlier.attempts, earlier.history, before, name)
-  require has_deployments(later.attempts, later.history, after, name)
+  require has_deployments(earlier.deployments, earlier.history, before, name)
+  require has_deployments(later.deployments, later.history, after, name)
   require every id: Text {
     after.deployments.row((name, id)) == before.deployments.row((name, id))
   }
 
-  claim later.attempts.size == earlier.attempts.size
-    and every position, attempt in earlier.attempts {
-      later.attempts[position].id == attempt.id
-        and is_same_deployment(attempt, earlier.history, later.attempts[position], later.history)
+  claim later.deployments.size == earlier.deployments.size
+    and every position, deployment in earlier.deployments {
+      later.deployments[position].id == deployment.id
+        and is_same_deployment(
+          deployment,
+          earlier.history,
+          later.deployments[position],
+          later.history,
+        )
     }
 
-  was = earlier.attempts.map(it => (it.finished_at, it.id))
-  now = later.attempts.map(it => (it.finished_at, it.id))
+  was = earlier.deployments.map(it => (it.finished_at, it.id))
+  now = later.deployments.map(it => (it.finished_at, it.id))
 
   same_members_sorted(was, now, (a, b) => is_sooner(a, b))
 }
 
 proof fn rollbacks_line_up(before: State, earlier: Ledger, after: State, later: Ledger, name: Str) {
-  require has_rollbacks(earlier.reversals, earlier.attempts, before, name)
-  require has_rollbacks(later.reversals, later.attempts, after, name)
+  require has_rollbacks(earlier.rollbacks, earlier.deployments, before, name)
+  require has_rollbacks(later.rollbacks, later.deployments, after, name)
   require every id: Text {
     after.rollbacks.row((name, id)) == before.rollbacks.row((name, id))
   }
 
-  require earlier.attempts.all_distinct(it => it.id), later.attempts.size == earlier.attempts.size
-  require every position, attempt in earlier.attempts {
-    later.attempts[position].id == attempt.id
-      and later.attempts[position].environment == attempt.environment
+  require earlier.deployments.all_distinct(it => it.id),
+    later.deployments.size == earlier.deployments.size
+  require every position, deployment in earlier.deployments {
+    later.deployments[position].id == deployment.id
+      and later.deployments[position].environment == deployment.environment
   }
 
-  claim later.reversals == earlier.reversals
+  claim later.rollbacks == earlier.rollbacks
 
-  was = earlier.reversals.map(it => (it.finished_at, it.id))
-  now = later.reversals.map(it => (it.finished_at, it.id))
+  was = earlier.rollbacks.map(it => (it.finished_at, it.id))
+  now = later.rollbacks.map(it => (it.finished_at, it.id))
 
   same_members_sorted(was, now, (a, b) => is_sooner(a, b))
 }
