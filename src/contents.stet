@@ -90,7 +90,7 @@ pub fn Contents.new(ledger: Ledger, position: Size) -> Contents {
 }
 
 // Returns, for each deployment, whether it's to this environment and its `ancestry` is unknown.
-pub fn mark_unknown(ledger: Ledger, environment: Str, arrived: Arrivals) -> List<Bool> {
+pub fn have_unknown_ancestry(ledger: Ledger, environment: Str, arrived: Arrivals) -> List<Bool> {
   proved require arrived.are_true_of(ledger, environment)
 
   claim result.size == ledger.deployments.size

@@ -170,7 +170,13 @@ pub proof fn waits_stay(
   }
 }
 
-pub proof fn status_stays(earlier: Pipeline, was: Change, later: Pipeline, now: Change) {
+// A change's presence in production, and its `was_removed`.
+pub proof fn presence_and_removal_stay(
+  earlier: Pipeline,
+  was: Change,
+  later: Pipeline,
+  now: Change,
+) {
   require is_filled_in(earlier.ledger, later.ledger),
     is_same_change(earlier.ledger, was, later.ledger, now)
   require is_well_dated(later.ledger, later.ledger.project.production, now.number)
@@ -186,7 +192,7 @@ pub proof fn status_stays(earlier: Pipeline, was: Change, later: Pipeline, now: 
   presence_stays(earlier.ledger, later.ledger, earlier.production.name, was.number)
 }
 
-// The same for the status that's shown, with or without marks.
+// The status that's shown, with or without marks.
 pub proof fn standing_stays(earlier: Pipeline, was: Change, later: Pipeline, now: Change) {
   require is_filled_in(earlier.ledger, later.ledger),
     is_same_change(earlier.ledger, was, later.ledger, now)
@@ -197,7 +203,7 @@ pub proof fn standing_stays(earlier: Pipeline, was: Change, later: Pipeline, now
     shown is :unknown or shown == truth
   }
 
-  status_stays(earlier, was, later, now)
+  presence_and_removal_stay(earlier, was, later, now)
   abandonment_stays(earlier.ledger, was, later.ledger, now)
   prove restores_successes(later.ledger)
 }

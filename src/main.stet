@@ -14,10 +14,10 @@ import ./commits
 import ./copies
 import ./deployments
 import ./incidents
+import ./period_routes
 import ./projects
 import ./queries
 import ./replies
-import ./reports
 import ./rollbacks
 import ./state { database }
 import ./waiting
@@ -31,7 +31,7 @@ fn add_routes(edit router: http.Router<Text>) {
   rollbacks.add_routes(edit router)
   incidents.add_routes(edit router)
   waiting.add_routes(edit router)
-  reports.add_routes(edit router)
+  period_routes.add_routes(edit router)
 }
 
 pub fn main() {

@@ -4,7 +4,9 @@ import ./arrivals { Arrivals, may_have_come_unseen }
 import ./history { Change, is_oldest_first }
 import ./lead_times { is_delivered }
 import ./ledger { Ledger, restores_successes }
-import ./presence { Presence, is_live, marks_live, marks_unknown, may_be_live_unseen }
+import ./presence {
+  Presence, is_live, is_right_about_live, is_right_about_unknown, may_be_live_unseen,
+}
 
 // `presence` is by commit.
 pub data Environment { name: Text, arrivals: Arrivals, presence: List<Presence> }
@@ -19,8 +21,8 @@ fn Environment.new(ledger: Ledger, name: Str) -> Environment {
 pub spec fn Environment.is_true_of(self, ledger: Ledger, name: Str) -> Bool {
   @name == name
     and @arrivals.are_true_of(ledger, name)
-    and marks_live(ledger, name, @presence)
-    and marks_unknown(ledger, name, @presence)
+    and is_right_about_live(ledger, name, @presence)
+    and is_right_about_unknown(ledger, name, @presence)
 }
 
 // Whether a commit was here and is no longer, or none if a missing commit leaves that open.

@@ -80,7 +80,7 @@ pub spec fn may_be_live_unseen(ledger: Ledger, environment: Str, commit: Int) ->
     }
 }
 
-pub spec fn marks_unknown(ledger: Ledger, environment: Str, presence: [Presence]) -> Bool {
+pub spec fn is_right_about_unknown(ledger: Ledger, environment: Str, presence: [Presence]) -> Bool {
   every commit in 0..presence.size {
     (presence[commit] is :unknown)
       == (not is_live(ledger, environment, commit)
@@ -88,7 +88,7 @@ pub spec fn marks_unknown(ledger: Ledger, environment: Str, presence: [Presence]
   }
 }
 
-pub spec fn marks_live(ledger: Ledger, environment: Str, presence: [Presence]) -> Bool {
+pub spec fn is_right_about_live(ledger: Ledger, environment: Str, presence: [Presence]) -> Bool {
   presence.size == ledger.history.ancestry.parents.size and every commit in 0..presence.size {
     (presence[commit] is :live) == is_live(ledger, environment, commit)
   }
@@ -98,8 +98,8 @@ pub spec fn marks_live(ledger: Ledger, environment: Str, presence: [Presence]) -
 pub fn of_commits(ledger: Ledger, environment: Str, arrived: Arrivals) -> List<Presence> {
   proved require arrived.are_true_of(ledger, environment)
 
-  claim marks_live(ledger, environment, result)
-  claim marks_unknown(ledger, environment, result)
+  claim is_right_about_live(ledger, environment, result)
+  claim is_right_about_unknown(ledger, environment, result)
 
   head = running(ledger, environment).map(position => ledger.deployments[position].head)
   contained = ledger.first_containing([head])

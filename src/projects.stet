@@ -28,10 +28,10 @@ fn list(_: SignedIn<Text>, edit out: Stream, request: Request) {
   replies.send(edit out, reply)
 }
 
-data Pipeline is Json { stages: Stages = [], production: Id }
+data NewProject is Json { stages: Stages = [], production: Id }
 
-fn set_up(caller: Staff<Text>, request: Request, project: Id, pipeline: Pipeline) -> Response {
-  wanted = Project { stages: pipeline.stages, production: pipeline.production }
+fn set_up(caller: Staff<Text>, request: Request, project: Id, new: NewProject) -> Response {
+  wanted = Project { stages: new.stages, production: new.production }
   environments = wanted.environments()
   if Set.of(environments).size != environments.size {
     fail error.bad_request("an environment is listed twice", code: "repeated_environment")

@@ -182,7 +182,7 @@ fn count_unknown_releases(pipeline: Pipeline, period: Period) -> Size {
   claim result == unknown_releases(pipeline.ledger, period)
 
   Pipeline { ledger, production, .. } = pipeline
-  is_unknown = contents.mark_unknown(ledger, production.name, production.arrivals)
+  is_unknown = contents.have_unknown_ancestry(ledger, production.name, production.arrivals)
   var count = 0
   for position, deployment in ledger.deployments {
     if is_unknown[position] and period.has(deployment.finished_at) { count += 1 }
