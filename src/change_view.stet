@@ -2,9 +2,8 @@
 import json { Json }
 import time
 import ./calendar { ShownTime }
-import ./history { Change }
 import ./lead_times
-import ./ledger { Ledger }
+import ./ledger { Change, Ledger }
 import ./pipeline { Pipeline, Standing }
 
 pub data ChangeView {

@@ -6,10 +6,10 @@ part proofs/hindsight
 import ./arrivals { carries, is_absent_before, may_have_come_unseen }
 import ./contents { is_first_to_carry, is_fully_known, is_known_to_introduce }
 import ./gaps { could_be_over, could_hide }
-import ./history { Change, History }
+import ./history { History }
 import ./lead_times { Delivery, arrival_time, arrival_times, of_change, waits_of }
 import ./ledger {
-  Deployment, Ledger, has_deployments, has_pairs, has_rollbacks, restores_successes,
+  Change, Deployment, Ledger, has_deployments, has_pairs, has_rollbacks, restores_successes,
 }
 import ./marks
 import ./pipeline { Environment, Pipeline, is_abandoned }
@@ -117,8 +117,8 @@ pub spec fn carries_itself(
 
 // The two are one commit, which was already posted in `earlier`.
 pub spec fn is_same_change(earlier: Ledger, was: Change, later: Ledger, now: Change) -> Bool {
-  earlier.history.has_change(was)
-    and later.history.has_change(now)
+  was.is_posted_in(earlier.history)
+    and now.is_posted_in(later.history)
     and earlier.history.ids[was.number] == later.history.ids[now.number]
 }
 

@@ -225,46 +225,3 @@ pub fn History.missing_ids(self) -> List<Text> {
 
   missing.sorted()
 }
-
-// A change is a commit that was posted, and isn't a copy.
-pub data Change { number: Size, committed_at: Moment }
-
-pub spec fn History.has_change(self, change: Change) -> Bool {
-  @date_of(change.number) == some(change.committed_at)
-}
-
-pub spec fn is_oldest_first(changes: [Change]) -> Bool {
-  every later in 0..changes.size {
-    every earlier in 0..later { changes[earlier].committed_at <= changes[later].committed_at }
-  }
-}
-
-// Returns the posted commits that pass a test, oldest first.
-pub fn History.posted_where(self, is_wanted: fn(Size) -> Bool) -> List<Change> {
-  claim every change in result { @has_change(change) and is_wanted(change.number) }
-  claim every number in 0..@commits.size {
-    @is_missing(number) or not is_wanted(number) or any change in result { change.number == number }
-  }
-
-  claim result.all_distinct(change => change.number)
-  claim is_oldest_first(result)
-
-  var changes = List<Change>()
-  for number, posted in @commits {
-    invariant every change in changes {
-      change.number < number and @has_change(change) and is_wanted(change.number)
-    }
-
-    invariant changes.all_distinct(change => change.number)
-    invariant every done in 0..number {
-      @is_missing(done) or not is_wanted(done) or any change in changes { change.number == done }
-    }
-
-    if posted is some(commit) and is_wanted(number) {
-      changes.push(Change { number, committed_at: commit.committed_at })
-    }
-  }
-
-  changes.sort_by(change => (change.committed_at, @ids[change.number][..]))
-  changes
-}

@@ -1,7 +1,6 @@
 // How long a change took to reach customers, and where it spent that time.
 import ./arrivals { carries, is_absent_before, may_have_come_unseen }
-import ./history { Change }
-import ./ledger { Ledger }
+import ./ledger { Change, Ledger }
 import ./pipeline { Environment, Pipeline }
 
 pub type LeadTime =

@@ -2,7 +2,7 @@
 // it doesn't matter in which order the records came.
 import ./ancestry { is_at_most }
 import ./facts { Commit, Project, Status }
-import ./history { Change, History, is_oldest_first }
+import ./history { History }
 import ./lineage { Lineage, Pair }
 import ./marks
 import ./state { State }
@@ -87,10 +87,24 @@ pub fn Ledger.first_containing(self, heads: [Size?]) -> List<Size?> {
   @lineage.least_of_holders(@history.ancestry.first_containing(heads))
 }
 
+// A change is a commit that was posted, and isn't a copy.
+pub data Change { number: Size, committed_at: Moment }
+
+// The history has that commit, with that date.
+pub spec fn Change.is_posted_in(self, history: History) -> Bool {
+  history.date_of(@number) == some(@committed_at)
+}
+
+pub spec fn is_oldest_first(changes: [Change]) -> Bool {
+  every later in 0..changes.size {
+    every earlier in 0..later { changes[earlier].committed_at <= changes[later].committed_at }
+  }
+}
+
 // Returns the changes that pass a test, oldest first.
 pub fn Ledger.changes_where(self, is_wanted: fn(Size) -> Bool) -> List<Change> {
   claim every change in result {
-    @history.has_change(change) and @is_change(change.number) and is_wanted(change.number)
+    change.is_posted_in(@history) and @is_change(change.number) and is_wanted(change.number)
   }
 
   claim every number in 0..@history.commits.size {
@@ -102,7 +116,27 @@ pub fn Ledger.changes_where(self, is_wanted: fn(Size) -> Bool) -> List<Change> {
   claim result.all_distinct(change => change.number)
   claim is_oldest_first(result)
 
-  @history.posted_where(number => not @lineage.is_copy[number] and is_wanted(number))
+  var changes = List<Change>()
+  for number, posted in @history.commits {
+    invariant every change in changes {
+      change.number < number
+        and change.is_posted_in(@history)
+        and @is_change(change.number)
+        and is_wanted(change.number)
+    }
+
+    invariant changes.all_distinct(change => change.number)
+    invariant every done in 0..number {
+      not @is_change(done) or not is_wanted(done) or any change in changes { change.number == done }
+    }
+
+    if posted is some(commit) and not @lineage.is_copy[number] and is_wanted(number) {
+      changes.push(Change { number, committed_at: commit.committed_at })
+    }
+  }
+
+  changes.sort_by(change => (change.committed_at, @history.ids[change.number][..]))
+  changes
 }
 
 // This is one of the store's rules.

@@ -1,9 +1,8 @@
 // Where each of a project's changes has been, and where it is now.
 import json { Json }
 import ./arrivals { Arrivals, may_have_come_unseen }
-import ./history { Change, is_oldest_first }
 import ./lead_times { is_delivered }
-import ./ledger { Ledger, restores_successes }
+import ./ledger { Change, Ledger, is_oldest_first, restores_successes }
 import ./presence {
   Presence, is_live, is_right_about_live, is_right_about_unknown, may_be_live_unseen,
 }
@@ -108,7 +107,7 @@ pub fn Pipeline.waiting_list(self) -> List<Change> {
 
   // Each is a commit that was posted, with its own date. It's no copy, and is listed once.
   claim every change in result {
-    @ledger.history.has_change(change) and not @ledger.is_copy(change.number)
+    change.is_posted_in(@ledger.history) and not @ledger.is_copy(change.number)
   }
 
   claim result.all_distinct(change => change.number)
@@ -124,7 +123,7 @@ pub fn Pipeline.abandoned_list(self) -> List<Change> {
       == (@ledger.is_change(commit) and is_abandoned(@ledger, commit))
   }
 
-  claim every change in result { @ledger.history.has_change(change) }
+  claim every change in result { change.is_posted_in(@ledger.history) }
   claim result.all_distinct(change => change.number)
   claim is_oldest_first(result)
 

@@ -4,9 +4,8 @@ import ./arrivals { may_have_come_unseen }
 import ./calendar { ShownTime }
 import ./contents { is_fully_known }
 import ./failures { Failure }
-import ./history { Change }
 import ./lead_times { arrival_time, is_delivered, is_delivered_before }
-import ./ledger { Ledger }
+import ./ledger { Change, Ledger }
 import ./period { Period }
 import ./pipeline { Pipeline }
 import ./releases { Releases, is_release_in }

@@ -3,7 +3,7 @@ import json { Json }
 import server/http { Request, SignedIn, Stream }
 import server/verbs { Verbs }
 import ./change_view { ChangeView }
-import ./history { Change }
+import ./ledger { Change }
 import ./paging { OffsetPage }
 import ./pipeline { Pipeline }
 import ./readers
