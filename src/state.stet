@@ -1,4 +1,6 @@
-// The stored data, and the rules that every change to it follows.
+// The stored data. state/rules.stet has the rules that every change to it follows.
+part state/rules
+
 import error
 import server/saved_state { Tx }
 import server/store
@@ -158,134 +160,3 @@ pub spec fn State.withdrawn_are_gone(self) -> Bool {
 }
 
 pub proof fn new_state_is_valid() { claim State {}.is_valid() }
-
-fn is_recent(time: Moment) -> Bool { time >= facts.earliest_time }
-
-pub State is saved_state.Stored {
-  fn rules(before: State, after: State, edit tx: Tx) {
-    // A new table won't compile until it's listed here.
-    State {
-      projects,
-      commits,
-      deployments,
-      rollbacks,
-      incidents,
-      pairs,
-      marks,
-      withdrawn,
-      past_cursors,
-    } = after
-
-    // Another production would give every change another lead time.
-    same_production = projects.all_changes(before.projects, (_, was, now) => {
-      was is none or now?.production == was?.production
-    })
-
-    kept_production = tx.keeps_rule("a project keeps its production", same_production)
-    proved require kept_production
-
-    only_added = commits.all_old_rows(before.commits, _ => false)
-      and withdrawn.all_old_rows(before.withdrawn, _ => false)
-      and past_cursors.all_old_rows(before.past_cursors, _ => false)
-      and rollbacks.all_old_rows(before.rollbacks, _ => false)
-      and pairs.all_old_rows(before.pairs, _ => false)
-      and marks.all_old_rows(before.marks, _ => false)
-    kept_records = tx.keeps_rule("a record is never edited or removed", only_added)
-    proved require kept_records
-
-    only_withdrawn = deployments.all_changes(before.deployments, (key, was, now) => {
-      was is none or (now is none and withdrawn.get(key) == was)
-    })
-
-    kept_deployments = tx.keeps_rule("a deployment stays, unless it's withdrawn", only_withdrawn)
-    proved require kept_deployments
-
-    are_gone = withdrawn.all_changes(before.withdrawn, (key, _, _) => {
-      before.deployments.has(key) and not deployments.has(key)
-    })
-      and deployments.all_changes(before.deployments, (key, _, now) => {
-        now is none or not withdrawn.has(key)
-      })
-
-    kept_gone = tx.keeps_rule("what's withdrawn was a deployment, and never is again", are_gone)
-    proved require kept_gone
-
-    are_unused = withdrawn.all_changes(before.withdrawn, (key, _, _) => not after.is_in_use(key))
-    kept_named = tx.keeps_rule("a deployment that's in use isn't withdrawn", are_unused)
-    proved require kept_named
-
-    // An incident can't end before it starts, so its start is enough.
-    are_recent = deployments.all_new_values(before.deployments, it => it.finished_at, is_recent)
-      and rollbacks.all_new_values(before.rollbacks, it => it.finished_at, is_recent)
-      and incidents.all_new_values(before.incidents, it => it.started_at, is_recent)
-    kept_dates = tx.keeps_rule("no new deployment, rollback or incident is before 2000", are_recent)
-    proved require kept_dates
-
-    var added = List<RecordKey>()
-    _ = commits.all_changes(before.commits, (key, _, now) => {
-      if now is not none { added.push(key) }
-      true
-    })
-
-    // This can take a long walk, so the route leaves it to the rule and doesn't test it first.
-    has_cycle = cycles.any_through(after, :parent, added)
-    tx.guard_rule("no commit is its own ancestor", not has_cycle, message: cycles.own_ancestor)
-
-    pairs_fit = pairs.all_changes(before.pairs, ((project, commit, original), _, _) => {
-      commits.has((project, commit)) and commits.has((project, original))
-    })
-
-    kept_pairs = tx.keeps_rule("a pair names two commits of its project", pairs_fit)
-    proved require kept_pairs
-
-    var paired = List<RecordKey>()
-    _ = pairs.all_changes(before.pairs, ((project, commit, _), _, _) => {
-      paired.push((project, commit))
-      true
-    })
-
-    copies_itself = cycles.any_through(after, :original, paired)
-    tx.guard_rule("no commit is its own copy", not copies_itself, message: cycles.own_copy)
-
-    marks_fit = marks.all_changes(before.marks, ((project, commit, at, _), _, _) => {
-      commits.has((project, commit)) and is_recent(at)
-    })
-
-    kept_marks = tx.keeps_rule("a mark names a commit, and isn't before 2000", marks_fit)
-    proved require kept_marks
-
-    rollbacks_fit = rollbacks.all_changes(before.rollbacks, ((project, _), _, saved) => {
-      rollback = saved else return true
-      deployments.get((project, rollback.deployment)) is some(undone)
-        and deployments.get((project, rollback.restores)) is some(restored)
-        and rollback.fits(undone, restored)
-    })
-
-    kept_rollbacks = tx.keeps_rule("a rollback restores an earlier success", rollbacks_fit)
-    proved require kept_rollbacks
-
-    only_extended = incidents.all_changes(before.incidents, (_, was, now) => {
-      earlier = was else return true
-      now is some(incident) and incident.extends(earlier)
-    })
-
-    kept_incidents = tx.keeps_rule("what's known of an incident stays known", only_extended)
-    proved require kept_incidents
-
-    // Each read looks up every incident's cause. The rules above keep a release once it's named.
-    causes_exist = incidents.all_changes(before.incidents, ((project, _), was, now) => {
-      cause = now?.deployment else return true
-      if was?.deployment == cause { return true }
-      deployments.get((project, cause)) is some(release)
-        and projects.get(project) is some(owner)
-        and release.environment == owner.production
-    })
-
-    kept_causes = tx.keeps_rule("an incident's cause is a release of its project", causes_exist)
-    proved require kept_causes
-
-    if not tx.skips_proof {
-      proved require if before.is_valid() { after.is_valid() }
-    }
-  }
-}
