@@ -31,7 +31,9 @@ fn add(caller: Staff<Text>, request: Request, project: Str, batch: Batch) -> Res
   })
 }
 
-// Returns how many of the marks are new.
+// Returns how many of the marks are new. The claim is a step in the proof that this route keeps the
+// rules in `guard_marks`. The prover follows the loops that save commits and pairs by itself, but
+// finds no proof for this one, even if it's written in the route as they are.
 fn save(edit marks: store.Table<MarkKey, ()>, project: Str, batch: Batch) -> Int {
   claim every key: MarkKey {
     marks.row(key) == (old marks).row(key)

@@ -20,8 +20,12 @@ fn add(caller: Staff<Text>, request: Request, project: Str, new: NewIncident) ->
   NewIncident { id, started_at, deployment, resolved_at } = new
   database.write(request, caller, (state, tx) => {
     known = state.incidents.get((project, id))
-    is_new = known is none and state.projects.has(project)
-    if is_new {
+    is_new = known is none
+
+    // Callers see the order of these refusals. An end that was never set is also before the start,
+    // so `too_long_ago` comes first and names the real fault. As on the other routes, it mustn't
+    // hide a 404, though `ends_before_start` does.
+    if is_new and state.projects.has(project) {
       facts.check_not_too_long_ago(min(started_at, resolved_at else started_at))
     }
 

@@ -81,10 +81,14 @@ pub fn Pipeline.standing_of(self, commit: Size) -> Standing {
     :unknown => result is :unknown
   }
 
-  if @ledger.is_marked[commit] and @production.arrivals.of(commit) is :not_yet { return :abandoned }
+  // It's marked, and no deployment is known to have delivered it. Then it `is_abandoned`, unless a
+  // missing commit may have delivered it, in which case it `may_be_abandoned`.
+  arrivals = @production.arrivals
+  is_set_aside = @ledger.is_marked[commit] and arrivals.carriers[commit] is none
+  if is_set_aside and arrivals.of(commit) is not :unknown { return :abandoned }
   match @production.presence[commit] {
     :live => :live
-    :waiting if @ledger.is_marked[commit] and @production.has_removed(commit) is none => :unknown
+    :waiting if is_set_aside => :unknown
     :waiting => :waiting
     :unknown => :unknown
   }
