@@ -8,7 +8,7 @@ import ./calendar { ShownTime }
 import ./contents { Contents }
 import ./cursors
 import ./facts { Deployment, Id, Status }
-import ./paging { PageSize }
+import ./paging { CursorPage }
 import ./readers
 import ./replies
 import ./state { database, RecordKey }
@@ -91,8 +91,6 @@ fn withdraw(caller: Staff<Text>, request: Request, project: Str, id: Str) -> Res
   })
 }
 
-data Wanted is http.Query { cursor: Text = "", limit: PageSize = 100 }
-
 data DeploymentList { deployments: List<DeploymentJson>, next: Text? }
 DeploymentList is Json { writes_null = true }
 
@@ -105,7 +103,7 @@ fn list(
   edit out: Stream,
   request: Request,
   project: Str,
-  query: http.Later<Wanted>,
+  query: http.Later<CursorPage>,
 ) {
   wanted = query.read() catch e {
     fail if error.field_of(e) == "cursor" { bad_cursor() } else { e }

@@ -1,11 +1,12 @@
 // The routes that report on a period of time.
+import format
 import json { Json }
 import time
 import server/http { Request, SignedIn, Stream }
 import server/verbs { Verbs }
 import ./calendar { ShownTime }
 import ./failures { Failure, Kind }
-import ./paging { PageSize }
+import ./paging { OffsetPage }
 import ./period { Period }
 import ./pipeline { Pipeline }
 import ./readers
@@ -18,14 +19,14 @@ pub fn add_routes(edit router: http.Router<Text>) {
   })
 }
 
-data Wanted is http.Query { from: Moment?, to: Moment? }
+pub data WantedPeriod is http.Query { from: Moment?, to: Moment? }
 
 fn show_report(
   _: SignedIn<Text>,
   edit out: Stream,
   request: Request,
   project: Str,
-  wanted: Wanted,
+  wanted: WantedPeriod,
 ) {
   period = Period(wanted.from, wanted.to)
   readers.with_ledger(edit out, request, project, ledger => {
@@ -33,11 +34,9 @@ fn show_report(
   })
 }
 
-data WantedPage is http.Query {
-  from: Moment?,
-  to: Moment?,
-  offset: Size = 0,
-  limit: PageSize = 100,
+pub data WantedFailures is http.Query {
+  period: format.Flat<WantedPeriod>,
+  page: format.Flat<OffsetPage>,
 }
 
 data FailureList is Json { total: Size, failures: List<FailureView> }
@@ -71,12 +70,14 @@ fn list_failures(
   edit out: Stream,
   request: Request,
   project: Str,
-  wanted: WantedPage,
+  wanted: WantedFailures,
 ) {
-  period = Period(wanted.from, wanted.to)
+  WantedPeriod { from, to } = wanted.period.value
+  OffsetPage { offset, limit } = wanted.page.value
+  period = Period(from, to)
   readers.with_ledger(edit out, request, project, ledger => {
     found = failures.in_period(ledger, period)
-    page = paging.page(found, wanted.offset, wanted.limit)
+    page = paging.page(found, offset, limit)
     http.json_of(200, FailureList { total: found.size, failures: page.map(view) })
   })
 }

@@ -1,17 +1,23 @@
 // Refuses a query name that a request doesn't take. The server library would skip it, so a
 // misspelled period would get the figures for all time.
 import error
+import format
 import url
 import server/http
+import ./paging { CursorPage, OffsetPage }
+import ./period_routes { WantedFailures, WantedPeriod }
 
-// The fields of each read's `http.Query`. A write takes no names.
+const fields_of<T: http.Query>: List<Str> = format.names_of<T, http.InQuery>()
+
+// Each read has the `http.Query` that its handler takes, which the router doesn't tell. A write
+// takes no names.
 table names_read_by(pattern: Str) -> [Str] {
-  "/projects/:project/report"          => ["from", "to"]
-  "/projects/:project/failures"        => ["from", "to", "offset", "limit"]
-  "/projects/:project/waiting"         => ["offset", "limit"]
-  "/projects/:project/abandoned"       => ["offset", "limit"]
-  "/projects/:project/missing-commits" => ["offset", "limit"]
-  "/projects/:project/deployments"     => ["cursor", "limit"]
+  "/projects/:project/report"          => fields_of<WantedPeriod>
+  "/projects/:project/failures"        => fields_of<WantedFailures>
+  "/projects/:project/waiting"         => fields_of<OffsetPage>
+  "/projects/:project/abandoned"       => fields_of<OffsetPage>
+  "/projects/:project/missing-commits" => fields_of<OffsetPage>
+  "/projects/:project/deployments"     => fields_of<CursorPage>
   else                                 => []
 }
 
