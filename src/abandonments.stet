@@ -4,17 +4,17 @@ import json { Json }
 import server/http { Request, Response, Staff }
 import server/store
 import server/verbs { Verbs }
-import ./commits { Receipt }
+import ./batches
 import ./facts { Id }
 import ./state { database, MarkKey }
 
 pub fn add_routes(edit router: http.Router<Text>) {
-  router.with(http.Options { max_body: 2_000_000 }, group => {
+  router.with(batches.route_options, group => {
     group.write("POST /projects/:project/abandonments", add)
   })
 }
 
-type Ids = List<Id> where it.size <= 1_000
+type Ids = List<Id> where it.size <= batches.max_entries
 data Batch is Json { commits: Ids, abandoned: Bool, at: Moment }
 
 fn add(caller: Staff<Text>, request: Request, project: Str, batch: Batch) -> Response {
@@ -27,7 +27,7 @@ fn add(caller: Staff<Text>, request: Request, project: Str, batch: Batch) -> Res
     }
 
     added = save(edit state.marks, project, batch)
-    http.json_of(200, Receipt { added, already_known: batch.commits.size - added })
+    batches.receipt(batch.commits.size, added)
   })
 }
 

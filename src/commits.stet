@@ -3,6 +3,7 @@ import error
 import json { Json }
 import server/http { Request, Response, SignedIn, Staff, Stream }
 import server/verbs { Verbs }
+import ./batches
 import ./change_view { ChangeView, CopyView }
 import ./cycles
 import ./facts { Commit, Id, Parents, Title }
@@ -17,9 +18,7 @@ pub fn add_routes(edit router: http.Router<Text>) {
     group.stream("GET /projects/:project/missing-commits", list_missing)
   })
 
-  // Filling a gap in old history has to look through all that came after it. This leaves time
-  // for that in the longest history that's supported.
-  router.with(http.Options { max_body: 2_000_000, cpu: 20s }, group => {
+  router.with(batches.cycle_check_options, group => {
     group.write("POST /projects/:project/commits", add)
   })
 }
@@ -54,9 +53,8 @@ fn list_missing(
 
 // `parents` has no default, since leaving it out would pass for the start of history.
 data NewCommit is Json { id: Id, parents: Parents, committed_at: Moment, title: Title = "" }
-type NewCommits = List<NewCommit> where it.size <= 1_000
+type NewCommits = List<NewCommit> where it.size <= batches.max_entries
 data Batch is Json { commits: NewCommits }
-pub data Receipt is Json { added: Int, already_known: Int }
 
 fn add(caller: Staff<Text>, request: Request, project: Str, batch: Batch) -> Response {
   database.write(request, caller, (state, _) => {
@@ -76,7 +74,7 @@ fn add(caller: Staff<Text>, request: Request, project: Str, batch: Batch) -> Res
       added += 1
     }
 
-    http.json_of(200, Receipt { added, already_known: batch.commits.size - added })
+    batches.receipt(batch.commits.size, added)
   }) catch error.Error(e) {
     fail cycles.with_code(e)
   }

@@ -3,20 +3,19 @@ import error
 import json { Json }
 import server/http { Request, Response, Staff }
 import server/verbs { Verbs }
-import ./commits { Receipt }
+import ./batches
 import ./cycles
 import ./facts { Id }
 import ./state { database }
 
 pub fn add_routes(edit router: http.Router<Text>) {
-  // Ruling out a cycle may have to look through all of the project's pairs.
-  router.with(http.Options { max_body: 2_000_000, cpu: 20s }, group => {
+  router.with(batches.cycle_check_options, group => {
     group.write("POST /projects/:project/copies", add)
   })
 }
 
 data NewPair is Json { commit: Id, original: Id }
-type NewPairs = List<NewPair> where it.size <= 1_000
+type NewPairs = List<NewPair> where it.size <= batches.max_entries
 data Batch is Json { copies: NewPairs }
 
 fn add(caller: Staff<Text>, request: Request, project: Str, batch: Batch) -> Response {
@@ -38,7 +37,7 @@ fn add(caller: Staff<Text>, request: Request, project: Str, batch: Batch) -> Res
       added += 1
     }
 
-    http.json_of(200, Receipt { added, already_known: batch.copies.size - added })
+    batches.receipt(batch.copies.size, added)
   }) catch error.Error(e) {
     fail cycles.with_code(e)
   }

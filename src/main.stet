@@ -17,6 +17,7 @@ import ./incidents
 import ./period_routes
 import ./projects
 import ./queries
+import ./readers
 import ./replies
 import ./rollbacks
 import ./state { database }
@@ -52,7 +53,8 @@ pub fn main() {
   tokens = access.tokens_from_settings()
   http_config = http.Config {
     max_body: 65_536,
-    memory: 8 << 30,  // Filling an old gap looks through a history, so it gets as much as a read.
+    // Filling an old gap looks through a history, so a write gets as much as a read.
+    memory: readers.max_memory,
     max_connections: replies.max_connections,
     write_timeout: replies.longest_silence,
     staff_role: access.build_role,

@@ -8,13 +8,16 @@ import ./ledger { Ledger }
 import ./replies { busy }
 import ./state { database, State }
 
+// What one request may take. It fits a read of two million commits with the longest titles and the
+// most stages.
+pub const max_memory = 8 << 30
+
 // For each route that calls `with_ledger`. Those are streams, so waiting readers take none of the
 // slots that writes need.
 pub const route_options = http.Options {
   // This is for one step that can't be paused, such as freeing two million commits.
   cpu: 20s,
-  // This fits two million commits with the longest titles and the most stages.
-  memory: 8 << 30,
+  memory: max_memory,
 }
 
 // Projects of each size queue apart, so that a quick read never waits for a slow one.
