@@ -204,6 +204,8 @@ pub proof fn standing_stays(earlier: Pipeline, was: Change, later: Pipeline, now
   }
 
   presence_and_removal_stay(earlier, was, later, now)
+
+  // A marked change's status also hangs on whether it was ever delivered.
   abandonment_stays(earlier.ledger, was, later.ledger, now)
   prove restores_successes(later.ledger)
 }
