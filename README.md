@@ -277,7 +277,8 @@ longer gets 422 `over_cpu`, and saves nothing.
 **So an old gap in the largest histories may be impossible to fill.** slow/old_gap.stet has two
 million commits, and 200 characters in the project's name and in each id. On one machine, posting its
 later gap got 422 `over_cpu` after 20 s, so that commit stayed missing and the script failed. With
-40-character ids, the same post took 10 s there.
+40-character ids, the same post took 10 s there. On another machine it passed, with the long ids, in
+18 s.
 
 ### Memory
 

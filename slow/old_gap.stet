@@ -1,6 +1,6 @@
 // A history that's close to the longest that can be read can still have its old gaps filled.
 // Its name and ids are the longest allowed. This takes about three minutes and 8 GB.
-// README.md says how to run it.
+// README.md says how to run it, and why the later gap can get 422 `over_cpu` on a slower machine.
 import web
 import /test/helpers/program
 import /test/helpers/reads { check }
